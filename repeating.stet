@@ -1,0 +1,3 @@
+// Sets of integers that repeat, such as every third number after ten.
+
+pub module
