@@ -1,0 +1,116 @@
+// A set of integers that repeats forever in both directions.
+//
+// A pattern is stored as its edges, which are the numbers n where just one of n - 1 and n is a
+// member. So its size goes by its runs of consecutive members, and not by its period, and its
+// complement is as small as it is. It's always reduced to its shortest period, so two patterns
+// have the same members exactly when they're ==.
+
+import ./span { Span }
+
+pub type Period = Int where it >= 1
+
+pub type Pattern {
+  pub readonly period: Period,
+  has_minus_one: Bool,
+  // The edges in 0..period, in order. There's an even number of them.
+  edges: List<Int>,
+}
+
+Pattern is Equal
+
+// Every integer, or none.
+pub fn Pattern.constant(is_full: Bool) -> Pattern {
+  Pattern { period: 1, has_minus_one: is_full, edges: [] }
+}
+
+// The members of the spans, repeated at every multiple of the period. The spans may lie anywhere,
+// be empty or overlap.
+pub fn Pattern.repeating(spans: [Span], period: Period) -> Pattern {
+  var edges = List<Int>()
+  for (start, end) in fold_into_period(spans, period) {
+    if edges.last() is some(reached) and start <= reached {
+      edges[edges.size - 1] = max(reached, end)
+    } else {
+      edges.extend([start, end])
+    }
+  }
+
+  // A run that reaches the end of the period either ends at 0 or joins the one that starts there.
+  has_minus_one = edges.last() == period
+  if has_minus_one {
+    _ = edges.pop()
+    if edges[0] == 0 { _ = edges.remove(0) } else { edges.insert(0, 0) }
+  }
+
+  shortest = shortest_period(edges, period)
+  edges.retain(edge => edge < shortest)
+  Pattern { period: shortest, has_minus_one, edges }
+}
+
+// Moves the spans into 0..period, splits those that cross its end, and sorts them.
+fn fold_into_period(spans: [Span], period: Period) -> List<(Int, Int)> {
+  var folded = List<(Int, Int)>()
+  for span in spans {
+    if span.is_empty() { continue }
+    if span.length() >= period { return [(0, period)] }
+
+    start = Int(span.start.floor_mod(period))
+    length = Int(span.length())
+    if length <= period - start {
+      folded.push((start, start + length))
+    } else {
+      folded.extend([(start, period), (0, length - (period - start))])
+    }
+  }
+
+  folded.sort_by_int(((start, _)) => start)
+  folded
+}
+
+// A shorter period cuts both the period and the runs into equal parts, so only the factors of the
+// number of runs have to be tried, however long the period is.
+fn shortest_period(edges: [Int], period: Period) -> Period {
+  if edges.is_empty() { return 1 }
+
+  var shortest = period, runs = edges.size / 2, parts = 2
+  while parts <= runs {
+    divides_both = runs % parts == 0 and shortest % parts == 0
+    if divides_both and repeats(edges[..2 * runs], 2 * runs / parts, shortest / parts) {
+      shortest /= parts
+      runs /= parts
+    } else {
+      parts += 1
+    }
+  }
+
+  shortest
+}
+
+// Whether each edge is the given distance from the one that's `stride` places before it.
+fn repeats(edges: [Int], stride: Int, distance: Int) -> Bool {
+  every at in stride..edges.size { edges[at] - edges[at - stride] == distance }
+}
+
+pub fn Pattern.has(self, n: i128) -> Bool {
+  @has_minus_one != (@edges_through(Int(n.floor_mod(@period))) % 2 == 1)
+}
+
+// The number of edges in 0..=remainder.
+fn Pattern.edges_through(self, remainder: Int) -> Int {
+  @edges.partition_point(edge => edge <= remainder)
+}
+
+pub fn Pattern.complement(self) -> Pattern { Pattern { ..self, has_minus_one: not @has_minus_one } }
+
+pub fn Pattern.shifted(self, distance: Int) -> Pattern {
+  offset = distance.floor_mod(@period)
+
+  // The edges from this one on move past the end of the period, and so come first.
+  wrapped = @edges_through(@period - offset - 1)
+  Pattern {
+    period: @period,
+    has_minus_one: @has_minus_one != (wrapped % 2 == 1),
+    edges: @edges[wrapped..].map(edge => edge - (@period - offset))
+      + @edges[..wrapped].map(edge => edge + offset),
+  }
+}

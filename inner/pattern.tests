@@ -1,0 +1,61 @@
+import ./samples { all_samples, plain_period }
+
+test "a pattern has its members, at its shortest period" {
+  for sample in all_samples(12) {
+    pattern = sample.pattern()
+    expect pattern.period == plain_period(sample.period, n => sample.has(n))
+    expect every n in -13..13 { pattern.has(n) == sample.has(n) }
+  }
+}
+
+test "patterns are == exactly when they have the same members" {
+  samples = all_samples(6)
+  for a in samples {
+    for b in samples {
+      expect (a.pattern() == b.pattern()) == every n in 0..30 { a.has(n) == b.has(n) }
+    }
+  }
+}
+
+type Near = Int where -30 <= it <= 30
+type ShortLength = Int where -1 <= it <= 8
+type ShortPeriod = Int where 1 <= it <= 24
+
+test "spans may lie anywhere, be empty or overlap" (
+  parts: List<(Near, ShortLength)>,
+  period: ShortPeriod,
+) {
+  spans = parts.map(((start, length)) => Span { start, end: start + length })
+  pattern = Pattern.repeating(spans, period)
+  for n in 0..period {
+    expect pattern.has(n) == parts.any(((start, length)) => (n - start).floor_mod(period) < length)
+  }
+}
+
+test "a complement and a shift are stored as if they'd been built directly" {
+  for sample in all_samples(7) {
+    pattern = sample.pattern()
+    expect pattern.complement() == samples.Sample { ..sample, mask: ~sample.mask }.pattern()
+    for distance in -8..8 {
+      mask = range_mask(sample.period, n => sample.has(n - distance))
+      expect pattern.shifted(distance) == samples.Sample { ..sample, mask }.pattern()
+    }
+  }
+}
+
+fn range_mask(period: Int, has: fn(Int) -> Bool) -> Int {
+  var mask = 0
+  for n in 0..period {
+    if has(n) { mask |= 1 << n }
+  }
+
+  mask
+}
+
+test "the longest period doesn't overflow" {
+  longest = Int.max_value()
+  pattern = Pattern.repeating([Span { start: -2, end: 3 }], longest)
+  expect pattern.period == longest
+  expect pattern.has(longest) and pattern.has(i128(longest) + 2) and not pattern.has(longest - 3)
+  expect pattern.shifted(Int.min_value()) == pattern.shifted(-1)
+}

@@ -1,0 +1,17 @@
+// The integers from start up to end, without end itself. It's empty unless start < end.
+//
+// Positions are i128s, since shifting a set can move its ends beyond the range of an Int. It would
+// take 2^63 shifts to get near the end of an i128.
+pub data Span { start: i128, end: i128 }
+
+pub fn Span.length(self) -> i128 { max(@end - @start, 0) }
+
+pub fn Span.is_empty(self) -> Bool { @end <= @start }
+
+pub fn Span.within(self, other: Span) -> Span {
+  Span { start: max(@start, other.start), end: min(@end, other.end) }
+}
+
+pub fn Span.shifted(self, distance: i128) -> Span {
+  Span { start: @start + distance, end: @end + distance }
+}
