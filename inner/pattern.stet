@@ -14,14 +14,24 @@ pub type Pattern {
   has_minus_one: Bool,
   // The edges in 0..period, in order. There's an even number of them.
   edges: List<Int>,
+  // The edges pair up around the numbers whose membership differs from that of -1. Item k is how
+  // many numbers the first k pairs enclose, which lets a count skip the runs.
+  enclosed: List<Int>,
 }
 
 Pattern is Equal
 
-// Every integer, or none.
-pub fn Pattern.constant(is_full: Bool) -> Pattern {
-  Pattern { period: 1, has_minus_one: is_full, edges: [] }
+fn Pattern.of_edges(period: Period, has_minus_one: Bool, take edges: List<Int>) -> Pattern {
+  var enclosed: List<Int> = [0]
+  for pair in 0..edges.size / 2 {
+    enclosed.push(enclosed[pair] + (edges[2 * pair + 1] - edges[2 * pair]))
+  }
+
+  Pattern { period, has_minus_one, edges, enclosed }
 }
+
+// Every integer, or none.
+pub fn Pattern.constant(is_full: Bool) -> Pattern { Pattern.of_edges(1, is_full, []) }
 
 // The members of the spans, repeated at every multiple of the period. The spans may lie anywhere,
 // be empty or overlap.
@@ -44,7 +54,7 @@ pub fn Pattern.repeating(spans: [Span], period: Period) -> Pattern {
 
   shortest = shortest_period(edges, period)
   edges.retain(edge => edge < shortest)
-  Pattern { period: shortest, has_minus_one, edges }
+  Pattern.of_edges(shortest, has_minus_one, edges)
 }
 
 // Moves the spans into 0..period, splits those that cross its end, and sorts them.
@@ -107,10 +117,63 @@ pub fn Pattern.shifted(self, distance: Int) -> Pattern {
 
   // The edges from this one on move past the end of the period, and so come first.
   wrapped = @edges_through(@period - offset - 1)
-  Pattern {
-    period: @period,
-    has_minus_one: @has_minus_one != (wrapped % 2 == 1),
-    edges: @edges[wrapped..].map(edge => edge - (@period - offset))
-      + @edges[..wrapped].map(edge => edge + offset),
+  edges = @edges[wrapped..].map(edge => edge - (@period - offset))
+    + @edges[..wrapped].map(edge => edge + offset)
+  Pattern.of_edges(@period, @has_minus_one != (wrapped % 2 == 1), edges)
+}
+
+pub fn Pattern.is_empty(self) -> Bool { @edges.is_empty() and not @has_minus_one }
+
+// The number of runs in each period, which is 0 for a constant pattern.
+pub fn Pattern.run_count(self) -> Int { @edges.size / 2 }
+
+// The least edge that's greater than n. Only a constant pattern has none.
+pub fn Pattern.edge_after(self, n: i128) -> i128? {
+  first = try @edges.first()
+  remainder = Int(n.floor_mod(@period))
+  base = n - remainder
+  if @edges.get(@edges_through(remainder)) is some(edge) {
+    base + edge
+  } else {
+    base + @period + first
   }
+}
+
+// The least member that's at least n.
+pub fn Pattern.first_from(self, n: i128) -> i128? {
+  if @has(n) { n } else { @edge_after(n) }
+}
+
+// The first run of members in the span, cut to fit it.
+pub fn Pattern.first_run_in(self, span: Span) -> Span? {
+  start = try @first_from(span.start)
+  if start >= span.end { return none }
+  Span { start, end: min(@edge_after(start) else span.end, span.end) }
+}
+
+// The runs that start in 0..period, in order. The last may end beyond the period. A constant
+// pattern has none, even if it's full.
+pub fn Pattern.runs(self) -> List<Span> {
+  first_start = if @has_minus_one { 1 } else { 0 }
+  List.filled_by(@run_count(), run => {
+    at = first_start + 2 * run
+    end: i128 = if at + 1 < @edges.size { @edges[at + 1] } else { i128(@period) + @edges[0] }
+    Span { start: @edges[at], end }
+  })
+}
+
+// The number of members in the span.
+pub fn Pattern.count(self, span: Span) -> i128 {
+  if span.is_empty() { return 0 }
+
+  enclosed = @enclosed_before(span.end) - @enclosed_before(span.start)
+  if @has_minus_one { span.length() - enclosed } else { enclosed }
+}
+
+// How many numbers in 0..n a pair of edges encloses, or for a negative n, minus how many in n..0.
+fn Pattern.enclosed_before(self, n: i128) -> i128 {
+  remainder = Int(n.floor_mod(@period))
+  passed = @edges_through(remainder)
+  in_open_pair = if passed % 2 == 1 { remainder - @edges[passed - 1] } else { 0 }
+  n.floor_div(@period) * @enclosed[@run_count()] + @enclosed[passed / 2] + in_open_pair
 }

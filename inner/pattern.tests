@@ -59,3 +59,34 @@ test "the longest period doesn't overflow" {
   expect pattern.has(longest) and pattern.has(i128(longest) + 2) and not pattern.has(longest - 3)
   expect pattern.shifted(Int.min_value()) == pattern.shifted(-1)
 }
+
+test "counts and first runs agree with a walk" {
+  for sample in all_samples(6) {
+    pattern = sample.pattern()
+    for start in -7..7 {
+      var members = List<Int>()
+      for end in start..start + 15 {
+        span = Span { start, end }
+        expect pattern.count(span) == members.size
+        expect pattern.first_run_in(span) == first_run_of(members)
+        if sample.has(end) { members.push(end) }
+      }
+    }
+  }
+}
+
+fn first_run_of(members: [Int]) -> Span? {
+  start = try members.first()
+  var end = start
+  while members.has(end) { end += 1 }
+  Span { start, end }
+}
+
+test "a pattern can be rebuilt from its runs" {
+  for sample in all_samples(8) {
+    pattern = sample.pattern()
+    if pattern.period > 1 {
+      expect Pattern.repeating(pattern.runs(), pattern.period) == pattern
+    }
+  }
+}
