@@ -1,3 +1,103 @@
 // Sets of integers that repeat, such as every third number after ten.
+//
+// A set holds integers of any size, though it's built and asked about with Ints. It's a value, so
+// each operation returns a new set.
 
 pub module
+
+part inner/draft
+
+import ./inner/pattern { Pattern }
+import ./inner/span { Span }
+
+pub type Period = pattern.Period
+
+// The distance from one member of a progression to the next. A negative step counts down.
+pub type Step = Int where it != 0 and it > Int.min_value()
+
+// The integers are cut into pieces, and each piece follows one pattern until the next one starts.
+// An end is a cut, and an exception is a piece of length 1.
+pub type RepeatingSet {
+  // Pieces refer to these by index, so that many can share one.
+  patterns: List<Pattern>,
+  // The pattern that holds below the first piece.
+  lowest: Size,
+  // These are in order of their starts.
+  pieces: List<Piece>,
+}
+
+data Piece { start: i128, pattern: Size }
+
+fn RepeatingSet.of_pattern(take pattern: Pattern) -> RepeatingSet {
+  RepeatingSet { patterns: [pattern], lowest: 0, pieces: [] }
+}
+
+// The set with no members.
+pub fn empty() -> RepeatingSet { RepeatingSet.of_pattern(Pattern.constant(false)) }
+
+// Every integer.
+pub fn integers() -> RepeatingSet { RepeatingSet.of_pattern(Pattern.constant(true)) }
+
+// Just these members, which may be in any order and may repeat.
+pub fn of(members: [Int]) -> RepeatingSet {
+  var draft = Draft.new(Pattern.constant(false))
+  var in_order = members.sorted()
+  in_order.dedup()
+  for member in in_order {
+    draft.switch_at(member, all_members)
+    draft.switch_at(i128(member) + 1, no_members)
+  }
+
+  draft.finish()
+}
+
+// The numbers start, start + step, start + 2 * step and so on. They go on forever, or else as far
+// as `end`, which is a member if a step lands on it. An end that's behind the start leaves none.
+pub fn progression(start: Int, step: Step, end: Int? = none) -> RepeatingSet {
+  pattern = blocks(start, 1, step.abs())
+  if step > 0 { cut(pattern, start, end) } else { cut(pattern, end, start) }
+}
+
+// The numbers from first to last, including both.
+pub fn between(first: Int, last: Int) -> RepeatingSet { progression(first, 1, last) }
+
+// Every integer that differs from `member` by a multiple of the period, in both directions.
+pub fn congruent(member: Int, period: Period) -> RepeatingSet { cycle(member, 1, period) }
+
+// The `length` numbers that begin at `start`, repeated every period in both directions. Four days
+// on and three off is `cycle(first_day, 4, 7)`.
+pub fn cycle(start: Int, length: Int, period: Period) -> RepeatingSet {
+  require length >= 0
+
+  RepeatingSet.of_pattern(blocks(start, length, period))
+}
+
+fn blocks(start: Int, length: Int, period: Period) -> Pattern {
+  Pattern.repeating([Span { start, end: i128(start) + length }], period)
+}
+
+// The pattern's members from first to last, where none means that there's no such end.
+fn cut(pattern: Pattern, first: Int?, last: Int?) -> RepeatingSet {
+  if first is some(low) and last is some(high) and high < low { return empty() }
+
+  var draft = Draft.new(if first is none { pattern } else { Pattern.constant(false) })
+  if first is some(low) { draft.switch_at(low, draft.index_of(pattern)) }
+  if last is some(high) { draft.switch_at(i128(high) + 1, no_members) }
+  draft.finish()
+}
+
+pub fn RepeatingSet.has(self, n: Int) -> Bool { @pattern_after(@pieces_through(n)).has(n) }
+
+// The number of pieces that start at or before n.
+fn RepeatingSet.pieces_through(self, n: i128) -> Int {
+  @pieces.partition_point(piece => piece.start <= n)
+}
+
+// The index of the pattern that holds once this many pieces have started.
+fn RepeatingSet.index_after(self, started: Int) -> Size {
+  if started == 0 { @lowest } else { @pieces[started - 1].pattern }
+}
+
+fn RepeatingSet.pattern_after(self, started: Int) -> read Pattern {
+  @patterns[@index_after(started)]
+}

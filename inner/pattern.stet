@@ -177,3 +177,20 @@ fn Pattern.enclosed_before(self, n: i128) -> i128 {
   in_open_pair = if passed % 2 == 1 { remainder - @edges[passed - 1] } else { 0 }
   n.floor_div(@period) * @enclosed[@run_count()] + @enclosed[passed / 2] + in_open_pair
 }
+
+// Whether two patterns have the same members in the span. Patterns that differ at all do so within
+// about a period's edges of each (Fine and Wilf's theorem), so a long span takes no longer.
+pub fn Pattern.agrees_with(self, other: Pattern, span: Span) -> Bool {
+  if span.is_empty() { return true }
+  if @has(span.start) != other.has(span.start) { return false }
+
+  var at = span.start
+  for _ in 0..@edges.size + other.edges.size + 1 {
+    next = min(@edge_after(at) else span.end, span.end)
+    if next != min(other.edge_after(at) else span.end, span.end) { return false }
+    if next == span.end { return true }
+    at = next
+  }
+
+  true
+}

@@ -90,3 +90,33 @@ test "a pattern can be rebuilt from its runs" {
     }
   }
 }
+
+test "patterns agree on a span exactly when a walk finds no difference" {
+  samples = all_samples(5)
+  patterns = samples.map(sample => sample.pattern())
+  for i, a in samples {
+    for j, b in samples {
+      for start in -2..3 {
+        for end in [start, start + 1, start + 2, start + 3, start + 5, start + 7, start + 40] {
+          expect patterns[i].agrees_with(patterns[j], Span { start, end })
+            == every n in start..end { a.has(n) == b.has(n) }
+        }
+      }
+    }
+  }
+}
+
+// Fibonacci words agree for as long as any two different patterns can.
+test "patterns that differ as late as possible are told apart" {
+  var shorter: List<Int> = [2], longer: List<Int> = [2, 3]
+  for _ in 0..10 {
+    (shorter, longer) = (longer, longer + shorter)
+    expect not with_gaps(shorter).agrees_with(with_gaps(longer), Span { start: 0, end: 1_000_000 })
+  }
+}
+
+fn with_gaps(gaps: [Int]) -> Pattern {
+  spans =
+    List.filled_by(gaps.size, at => Span { start: gaps[..at].sum(), end: gaps[..at].sum() + 1 })
+  Pattern.repeating(spans, gaps.sum())
+}
