@@ -8,6 +8,7 @@ pub module
 part inner/draft
 
 import ./inner/pattern { Pattern }
+import ./inner/remainders { lcm }
 import ./inner/span { Span }
 
 pub type Period = pattern.Period
@@ -100,4 +101,75 @@ fn RepeatingSet.index_after(self, started: Int) -> Size {
 
 fn RepeatingSet.pattern_after(self, started: Int) -> read Pattern {
   @patterns[@index_after(started)]
+}
+
+// The patterns that hold forever, below and above every cut.
+fn RepeatingSet.below(self) -> read Pattern { @pattern_after(0) }
+
+fn RepeatingSet.above(self) -> read Pattern { @pattern_after(@pieces.size) }
+
+// Whether no integer at all is a member, even beyond the range of an Int.
+pub fn RepeatingSet.is_empty(self) -> Bool {
+  @below().is_empty() and (@pieces.is_empty() or @first_from(@pieces[0].start) is none)
+}
+
+pub fn RepeatingSet.is_finite(self) -> Bool { @below().is_empty() and @above().is_empty() }
+
+// The least p > 0 such that n and n + p are both members or both not, for every n that's far enough
+// from 0. So ends and exceptions don't count, and a finite set's period is 1.
+pub fn RepeatingSet.period(self) -> Period { Int(lcm(@below().period, @above().period)) }
+
+// The next member exists, but is too large for an Int.
+pub data BeyondInt { member: i128 }
+
+BeyondInt is Shown {
+  fn text(self) -> Text {
+    "the next member is {@member}, which is too large for an Int"
+  }
+}
+
+// The least member that's greater than n, or none if there isn't one.
+pub fn RepeatingSet.next_after(self, n: Int) -> Int? fails BeyondInt {
+  member = try @first_from(i128(n) + 1)
+  Int.of(member) else fail BeyondInt { member }
+}
+
+fn RepeatingSet.first_from(self, n: i128) -> i128? {
+  var from = n
+  for at in @pieces_through(n)..@pieces.size {
+    end = @pieces[at].start
+    if @pattern_after(at).first_from(from) is some(member) and member < end { return member }
+    from = end
+  }
+
+  @above().first_from(from)
+}
+
+// The number of members from first to last, including both. That can be too many for an Int.
+pub fn RepeatingSet.count(self, first: Int, last: Int) -> i128 {
+  if last < first { return 0 }
+
+  var total: i128 = 0, start: i128 = first
+  last_piece = @pieces_through(last)
+  for at in @pieces_through(first)..last_piece {
+    end = @pieces[at].start
+    total += @pattern_after(at).count(Span { start, end })
+    start = end
+  }
+
+  total + @pattern_after(last_piece).count(Span { start, end: i128(last) + 1 })
+}
+
+// Every integer that isn't a member.
+pub fn RepeatingSet.complement(self) -> RepeatingSet {
+  RepeatingSet { ..self, patterns: @patterns.map(pattern => pattern.complement()) }
+}
+
+// The set with the distance added to each member.
+pub fn RepeatingSet.shifted(self, distance: Int) -> RepeatingSet {
+  RepeatingSet {
+    patterns: @patterns.map(pattern => pattern.shifted(distance)),
+    lowest: @lowest,
+    pieces: @pieces.map(piece => Piece { ..piece, start: piece.start + distance }),
+  }
 }

@@ -36,3 +36,30 @@ test "a set can reach both ends of Int" {
 }
 
 test "neighboring members share a piece" { expect of([3, 1, 2, 2]).pieces.size == 2 }
+
+test "counts and next members don't walk an enormous range" {
+  thirds = progression(10, 3)
+  expect thirds.count(0, 1_000_000_000_000_000_000) == 333_333_333_333_333_331
+  expect thirds.next_after(Int.min_value()) == 10
+  expect thirds.next_after(1_000_000_000_000_000_000) == 1_000_000_000_000_000_003
+  expect integers().count(Int.min_value(), Int.max_value()) == 0x1_0000_0000_0000_0000
+  expect thirds.count(20, 10) == 0
+}
+
+test "a member beyond Int isn't mistaken for no member" {
+  most = Int.max_value()
+  expect between(0, most).next_after(most) is none
+  expect integers().next_after(most) fails BeyondInt { member: 0x8000_0000_0000_0000 }
+
+  far = of([most]).shifted(most)
+  expect not far.is_empty() and far.count(Int.min_value(), most) == 0
+  expect far.next_after(0) fails BeyondInt { member: 0xffff_ffff_ffff_fffe }
+  expect far.shifted(-most).next_after(0) == most
+}
+
+test "ends don't count toward the period" {
+  expect progression(10, 3).period() == 3
+  expect progression(10, -3).complement().period() == 3
+  expect progression(10, 3, end: 100).period() == 1
+  expect cycle(0, 7, 7).period() == 1
+}
