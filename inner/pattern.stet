@@ -122,7 +122,9 @@ pub fn Pattern.shifted(self, distance: Int) -> Pattern {
   Pattern.of_edges(@period, @has_minus_one != (wrapped % 2 == 1), edges)
 }
 
-pub fn Pattern.is_empty(self) -> Bool { @edges.is_empty() and not @has_minus_one }
+pub fn Pattern.is_constant(self) -> Bool { @edges.is_empty() }
+
+pub fn Pattern.is_empty(self) -> Bool { @is_constant() and not @has_minus_one }
 
 // The number of runs in each period, which is 0 for a constant pattern.
 pub fn Pattern.run_count(self) -> Int { @edges.size / 2 }
