@@ -35,3 +35,28 @@ pub fn Moduli.solve(self, a: i128, b: i128) -> i128? {
   steps = (((b - a) / @gcd).floor_mod(cycles) * @multiplier).floor_mod(cycles)
   a + steps * @left
 }
+
+// The least k >= 0 such that start + k * step has a remainder below `width`, if there is one.
+pub fn steps_to_land(start: i128, step: Period, modulus: Period, width: Int) -> Int? {
+  require width >= 1
+
+  remainder = Int(start.floor_mod(modulus))
+  if remainder < width { return 0 }
+
+  low = modulus - remainder
+  first_multiple_in(step % modulus, modulus, low, low + (width - 1))
+}
+
+// The least k such that k * step % modulus is in low..=high. Like Euclid's algorithm, it swaps the
+// step and the modulus each time, so it takes a logarithmic number of calls.
+fn first_multiple_in(step: Int, modulus: Int, low: Int, high: Int) -> Int? {
+  require 0 <= step < modulus and 0 < low <= high < modulus
+  decreases step
+
+  if step == 0 { return none }
+  if low.ceil_div(step) <= high / step { return low.ceil_div(step) }
+
+  // The first lap steps over the range. Find the first lap that doesn't.
+  laps = try first_multiple_in(modulus % step, step, step - high % step, step - low % step)
+  Int((i128(laps) * modulus + high) / step)
+}

@@ -19,3 +19,25 @@ test "moduli of any size are solved" (left: Period, right: Period, n: Int) {
   solution = Moduli.new(left, right).solve(n % left, n % right) else panic("n is a solution")
   expect (solution - n) % lcm(left, right) == 0
 }
+
+test "the steps to land are those that a walk takes" {
+  for modulus in 1..=21 {
+    for step in 1..=22 {
+      for width in 1..=3 {
+        for start in -1..modulus {
+          var walked: Int? = none
+          for k in reverse 0..modulus {
+            if (start + k * step).floor_mod(modulus) < width { walked = k }
+          }
+
+          expect steps_to_land(start, step, modulus, width) == walked
+        }
+      }
+    }
+  }
+}
+
+test "a known landing is found, at any size" (step: Period, modulus: Period, known: Size) {
+  start = -(i128(known) * step)
+  expect steps_to_land(start, step, modulus, 1) == known % (modulus / modulus.gcd(step))
+}

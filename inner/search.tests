@@ -1,0 +1,69 @@
+import ./samples { all_samples }
+
+// The common members in each run that was found.
+fn meetings(runs: [Span], other: Pattern) -> List<List<i128>> {
+  runs.map(run => {
+    var common = List<i128>()
+    for n in Int(run.start)..Int(run.end) {
+      if other.has(n) { common.push(n) }
+    }
+
+    common
+  })
+}
+
+// The same, by looking at every number.
+fn plain_meetings(pattern: Pattern, other: Pattern, span: Span) -> List<List<i128>> {
+  var groups: List<List<i128>> = [[]]
+  for n in Int(span.start)..Int(span.end) {
+    if not pattern.has(n) {
+      groups.push([])
+    } else if other.has(n) {
+      groups[groups.size - 1].push(n)
+    }
+  }
+
+  groups.filter(group => not group.is_empty())
+}
+
+fn expect_found(pattern: Pattern, other: Pattern, span: Span) {
+  expected = plain_meetings(pattern, other, span)
+  found = runs_meeting(pattern, other, span, expected.size) else panic("there's room for them")
+  expect meetings(found, other) == expected
+  expect expected.is_empty() or runs_meeting(pattern, other, span, expected.size - 1) is none
+  if pattern.is_constant() or other.is_constant() { return }
+
+  jumped = runs_by_jumps(pattern, other, span, expected.size) else panic("there's room for them")
+  expect meetings(jumped, other) == expected
+  expect expected.is_empty() or runs_by_jumps(pattern, other, span, expected.size - 1) is none
+}
+
+test "walks and jumps both find every meeting of small patterns" {
+  patterns = all_samples(5).map(sample => sample.pattern())
+  for pattern in patterns {
+    for other in patterns {
+      for (start, end) in [(0, 0), (1, 3), (-7, 19), (3, 12)] {
+        expect_found(pattern, other, Span { start, end })
+      }
+    }
+  }
+}
+
+type Medium = Int where 20 <= it <= 60
+type Short = Int where 1 <= it <= 4
+
+test "a walk that turns to jumps loses nothing" (a: Medium, b: Medium, length: Short, start: i8) {
+  pattern = Pattern.repeating([Span { start: 0, end: length }], a)
+  other = Pattern.repeating([Span { start: 7, end: 9 }], b)
+  expect_found(pattern, other, Span { start, end: 4000 })
+}
+
+test "a meeting that's a billion periods away is found at once" {
+  (a, b) = (1_000_000_007, 1_000_000_008)
+  pattern = Pattern.repeating([Span { start: 0, end: 1 }], a)
+  other = Pattern.repeating([Span { start: 1, end: 2 }], b)
+  meeting = a * a
+  expect runs_meeting(pattern, other, Span { start: 0, end: meeting }, 9) == []
+  expect runs_meeting(pattern, other, Span { start: 0, end: meeting + 1 }, 9)
+    == [Span { start: meeting, end: meeting + 1 }]
+}
