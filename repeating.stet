@@ -5,10 +5,12 @@
 
 pub module
 
-part inner/draft
+part inner/comparing, inner/draft
 
+import ./inner/overlap { Overlap }
 import ./inner/pattern { Pattern }
 import ./inner/remainders { lcm }
+import ./inner/search { runs_meeting }
 import ./inner/span { Span }
 
 pub type Period = pattern.Period
@@ -172,4 +174,19 @@ pub fn RepeatingSet.shifted(self, distance: Int) -> RepeatingSet {
     lowest: @lowest,
     pieces: @pieces.map(piece => Piece { ..piece, start: piece.start + distance }),
   }
+}
+
+// Sets are == exactly when they have the same members, however they were built.
+RepeatingSet is Equal {
+  fn equals(self, other: RepeatingSet) -> Bool { have_same_members(self, other) }
+}
+
+// Whether no integer is in both sets. This has an answer even if their intersection is refused.
+pub fn RepeatingSet.is_disjoint_from(self, other: RepeatingSet) -> Bool {
+  not have_common_member(self, other)
+}
+
+// Whether every member of this set is in the other.
+pub fn RepeatingSet.is_subset_of(self, other: RepeatingSet) -> Bool {
+  @is_disjoint_from(other.complement())
 }

@@ -63,3 +63,35 @@ test "ends don't count toward the period" {
   expect progression(10, 3, end: 100).period() == 1
   expect cycle(0, 7, 7).period() == 1
 }
+
+test "sets with the same members are equal, however they were built" {
+  expect progression(1, 3, end: 11) == of([10, 7, 4, 1])
+  expect progression(1, 3, end: 11) == progression(10, -3, end: 0)
+  expect progression(0, 1).complement() == progression(-1, -1)
+  expect congruent(0, 2).complement() == congruent(0, 2).shifted(-7)
+  expect progression(10, 3) != progression(13, 3)
+
+  huge = 3_000_000_000_000_000_000
+  expect progression(0, 3, end: huge) == progression(huge, -3, end: -2)
+  expect progression(0, 3, end: huge) != progression(0, 3, end: huge - 1)
+}
+
+test "steps that share a factor may never coincide" {
+  expect congruent(0, 6).is_disjoint_from(congruent(1, 4))
+  expect not congruent(0, 6).is_disjoint_from(congruent(2, 4))
+  expect progression(10, 6).is_subset_of(congruent(1, 3))
+  expect not congruent(1, 3).is_subset_of(progression(10, 3))
+}
+
+test "sets that first meet beyond Int aren't disjoint" {
+  most = Int.max_value()
+  expect not progression(0, most).is_disjoint_from(progression(2, most - 1))
+  expect progression(0, most, end: most).is_disjoint_from(progression(2, most - 1))
+}
+
+test "an end just short of the first meeting keeps two sets apart" {
+  step = 1_000_000_007
+  others = congruent(1, step + 1)
+  expect progression(0, step, end: step * step - 1).is_disjoint_from(others)
+  expect not progression(0, step, end: step * step).is_disjoint_from(others)
+}

@@ -26,3 +26,20 @@ test "every answer agrees with the model" (seed: u64) {
   formula = small_formula(edit rng, rng.below(5))
   expect_same(formula.build(), formula)
 }
+
+test "comparisons agree with the model" (seed: u64) {
+  var rng = random.new(seed), built = List<(RepeatingSet, Set<Int>)>()
+  for _ in 0..12 {
+    formula = small_formula(edit rng, rng.below(4))
+    built.push((formula.build(), Set.of(formula.members())))
+  }
+
+  for (a, a_members) in built {
+    for (b, b_members) in built {
+      common = a_members.count(n => b_members.has(n))
+      expect (a == b) == (a_members == b_members)
+      expect a.is_disjoint_from(b) == (common == 0)
+      expect a.is_subset_of(b) == (common == a_members.size)
+    }
+  }
+}
