@@ -5,7 +5,7 @@
 
 pub module
 
-part inner/comparing, inner/draft
+part inner/combining, inner/comparing, inner/draft
 
 import ./inner/overlap { Overlap }
 import ./inner/pattern { Pattern }
@@ -89,7 +89,10 @@ fn cut(pattern: Pattern, first: Int?, last: Int?) -> RepeatingSet {
   draft.finish()
 }
 
-pub fn RepeatingSet.has(self, n: Int) -> Bool { @pattern_after(@pieces_through(n)).has(n) }
+pub fn RepeatingSet.has(self, n: Int) -> Bool { @patterns[@index_at(n)].has(n) }
+
+// The index of the pattern that holds at n.
+fn RepeatingSet.index_at(self, n: i128) -> Size { @index_after(@pieces_through(n)) }
 
 // The number of pieces that start at or before n.
 fn RepeatingSet.pieces_through(self, n: i128) -> Int {
@@ -189,4 +192,44 @@ pub fn RepeatingSet.is_disjoint_from(self, other: RepeatingSet) -> Bool {
 // Whether every member of this set is in the other.
 pub fn RepeatingSet.is_subset_of(self, other: RepeatingSet) -> Bool {
   @is_disjoint_from(other.complement())
+}
+
+// The longest period that a union, an intersection or a difference may have, unless its caller
+// gives another limit. Time and memory can grow in proportion to a result's period.
+pub const default_limit: Period = 1_000_000
+
+// The result, or some part of it, has this shortest period.
+pub data PeriodTooLong { period: i128, limit: Period }
+
+PeriodTooLong is Shown {
+  fn text(self) -> Text {
+    "the result needs a period of {@period}, but `limit` is {@limit}"
+  }
+}
+
+// The integers that are in both sets.
+//
+// It fails if the result's shortest period is over the limit, whatever the two sets' own periods
+// are. It also fails if a stretch between two ends has such a period, and too many runs to list.
+pub fn RepeatingSet.intersection(
+  self,
+  other: RepeatingSet,
+  limit: Period = default_limit,
+) -> RepeatingSet fails PeriodTooLong {
+  intersect(self, other, limit)
+}
+
+// The integers that are in either set. The limit is as for `intersection`.
+pub fn RepeatingSet.union(self, other: RepeatingSet, limit: Period = default_limit) -> RepeatingSet
+    fails PeriodTooLong {
+  intersect(@complement(), other.complement(), limit).complement()
+}
+
+// The members that aren't in the other set. The limit is as for `intersection`.
+pub fn RepeatingSet.difference(
+  self,
+  other: RepeatingSet,
+  limit: Period = default_limit,
+) -> RepeatingSet fails PeriodTooLong {
+  intersect(self, other.complement(), limit)
 }

@@ -95,3 +95,72 @@ test "an end just short of the first meeting keeps two sets apart" {
   expect progression(0, step, end: step * step - 1).is_disjoint_from(others)
   expect not progression(0, step, end: step * step).is_disjoint_from(others)
 }
+
+test "steps that share a factor are combined" {
+  expect progression(10, 6).intersection(progression(0, 4)) == progression(16, 12)
+  expect progression(10, 6).intersection(progression(1, 4)).is_empty()
+  expect congruent(0, 4).union(congruent(2, 4)).period() == 2
+}
+
+test "the limit is on the result's shortest period" {
+  expect congruent(0, 7).intersection(congruent(0, 11), limit: 77).period() == 77
+  expect congruent(0, 7).intersection(congruent(0, 11), limit: 76) fails PeriodTooLong {
+    period: 77,
+    limit: 76,
+  }
+
+  huge = 1_000_000_000_000_000_000
+  evens = congruent(0, 2)
+  expect evens.difference(congruent(1, huge), limit: 2) == evens
+  expect congruent(5, huge).union(congruent(5, huge).complement(), limit: 1) == integers()
+  expect evens.difference(congruent(0, huge)) fails PeriodTooLong {
+    period: 1_000_000_000_000_000_000,
+    ..,
+  }
+}
+
+test "the period has to suit both directions" {
+  expect progression(0, -3).union(progression(0, 5)).period() == 15
+  expect progression(0, -3).union(progression(0, 5), limit: 14) fails PeriodTooLong {
+    period: 15,
+    ..,
+  }
+}
+
+test "a period that doesn't fit in an Int is refused" {
+  most = Int.max_value()
+  refusal = congruent(0, most).union(congruent(0, most - 1), limit: most) catch e {
+    expect e.period == i128(most) * (most - 1)
+    expect "{e}".contains("`limit` is {most}")
+    return
+  }
+
+  panic("it has period {refusal.period()}")
+}
+
+test "a long period between two ends is refused, unless it's short enough to list" {
+  sevens = progression(0, 7, end: 1_000_000_000_000_000_000)
+  expect sevens.intersection(congruent(0, 11), limit: 50) fails PeriodTooLong { period: 77, .. }
+  expect sevens.intersection(congruent(0, 11), limit: 77)
+    == progression(0, 77, end: 1_000_000_000_000_000_000)
+  expect progression(0, 7, end: 200).intersection(congruent(0, 11), limit: 3) == of([0, 77, 154])
+}
+
+test "a rare hole in a long progression doesn't list its members" {
+  huge = 1_000_000_000_000_000_000
+  evens = progression(0, 2, end: 3 * huge)
+  for limit in [5, Int.max_value()] {
+    expect progression(0, 2, end: huge - 1).difference(congruent(0, huge), limit)
+      == progression(2, 2, end: huge - 1)
+    expect evens.difference(congruent(0, huge), limit)
+      == evens.difference(of([0, huge, 2 * huge, 3 * huge]))
+  }
+}
+
+test "a lone meeting of long steps is found under any limit" {
+  step = 1_000_000_007
+  bounded = progression(0, step, end: step * step)
+  for limit in [1, 2 * step, Int.max_value()] {
+    expect bounded.intersection(congruent(1, step + 1), limit) == of([step * step])
+  }
+}

@@ -2,8 +2,11 @@
 
 part of repeating
 
-// A span in which neither set has a cut, with the index of each set's pattern there.
-data Stretch { span: Span, left: Size, right: Size }
+// The index of a pattern in the left set, and of one in the right set.
+type Pair = (Size, Size)
+
+// A span in which neither set has a cut, with the patterns that they follow there.
+data Stretch { span: Span, pair: Pair }
 
 // The stretches from the first cut of either set to the last, in order. Beyond those, each set
 // follows its `below` or its `above`.
@@ -11,8 +14,7 @@ fn stretches(left: RepeatingSet, right: RepeatingSet) -> List<Stretch> {
   cuts = cuts_of_both(left, right)
   List.filled_by(max(cuts.size - 1, 0), at => Stretch {
     span: Span { start: cuts[at], end: cuts[at + 1] },
-    left: left.index_after(left.pieces_through(cuts[at])),
-    right: right.index_after(right.pieces_through(cuts[at])),
+    pair: (left.index_at(cuts[at]), right.index_at(cuts[at])),
   })
 }
 
@@ -27,11 +29,11 @@ fn cuts_of_both(left: RepeatingSet, right: RepeatingSet) -> List<i128> {
 fn have_same_members(left: RepeatingSet, right: RepeatingSet) -> Bool {
   if left.below() != right.below() or left.above() != right.above() { return false }
 
-  var are_identical = Map<(Size, Size), Bool>()
+  var are_identical = Map<Pair, Bool>()
   for stretch in stretches(left, right) {
-    a = left.patterns[stretch.left]
-    b = right.patterns[stretch.right]
-    if are_identical.get_or_insert_by((stretch.left, stretch.right), () => a == b) { continue }
+    a = left.patterns[stretch.pair.0]
+    b = right.patterns[stretch.pair.1]
+    if are_identical.get_or_insert_by(stretch.pair, () => a == b) { continue }
     if not a.agrees_with(b, stretch.span) { return false }
   }
 
@@ -43,13 +45,11 @@ fn have_common_member(left: RepeatingSet, right: RepeatingSet) -> Bool {
     return true
   }
 
-  var can_meet = Map<(Size, Size), Bool>()
+  var can_meet = Map<Pair, Bool>()
   for stretch in stretches(left, right) {
-    a = left.patterns[stretch.left]
-    b = right.patterns[stretch.right]
-    if not can_meet.get_or_insert_by((stretch.left, stretch.right), () => ever_meet(a, b)) {
-      continue
-    }
+    a = left.patterns[stretch.pair.0]
+    b = right.patterns[stretch.pair.1]
+    if not can_meet.get_or_insert_by(stretch.pair, () => ever_meet(a, b)) { continue }
 
     if runs_meeting(a, b, stretch.span, most: 0) is none { return true }
   }

@@ -9,6 +9,9 @@ pub type Formula =
   | listed(List<Int>)
   | complement(Formula)
   | shifted(Formula, Int)
+  | union(Formula, Formula)
+  | intersection(Formula, Formula)
+  | difference(Formula, Formula)
 
 pub fn Formula.has(self, n: i128) -> Bool {
   match self {
@@ -20,6 +23,9 @@ pub fn Formula.has(self, n: i128) -> Bool {
     :listed(members) => members.any(member => member == n)
     :complement(inner) => not inner.has(n)
     :shifted(inner, distance) => inner.has(n - distance)
+    :union(a, b) => a.has(n) or b.has(n)
+    :intersection(a, b) => a.has(n) and b.has(n)
+    :difference(a, b) => a.has(n) and not b.has(n)
   }
 }
 
@@ -31,6 +37,9 @@ pub fn Formula.build(self) -> RepeatingSet {
     :listed(members) => repeating.of(members)
     :complement(inner) => inner.build().complement()
     :shifted(inner, distance) => inner.build().shifted(distance)
+    :union(a, b) => a.build().union(b.build())
+    :intersection(a, b) => a.build().intersection(b.build())
+    :difference(a, b) => a.build().difference(b.build())
   }
 }
 
@@ -46,9 +55,12 @@ pub fn small_formula(edit rng: random.Rng, depth: Int) -> Formula {
   if depth <= 0 { return small_leaf(edit rng) }
 
   inner = small_formula(edit rng, depth - 1)
-  match rng.below(2) {
+  match rng.below(8) {
     0 => :complement(inner)
-    else => :shifted(inner, rng.below(21) - 10)
+    1 => :shifted(inner, rng.below(21) - 10)
+    2 | 3 | 4 => :union(inner, small_formula(edit rng, rng.below(depth)))
+    5 => :intersection(inner, small_formula(edit rng, rng.below(depth)))
+    else => :difference(inner, small_formula(edit rng, rng.below(depth)))
   }
 }
 

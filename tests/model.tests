@@ -2,7 +2,7 @@
 
 import random
 import repeating { RepeatingSet }
-import ./formulas { Formula, reach, small_formula, window }
+import ./formulas { Formula, common_period, reach, small_formula, window }
 
 fn expect_same(set: RepeatingSet, formula: Formula) {
   members = formula.members()
@@ -42,4 +42,58 @@ test "comparisons agree with the model" (seed: u64) {
       expect a.is_subset_of(b) == (common == a_members.size)
     }
   }
+}
+
+test "a limit refuses the long periods, and changes no result" (seed: u64) {
+  var rng = random.new(seed)
+  a = small_formula(edit rng, rng.below(3))
+  b = small_formula(edit rng, rng.below(3))
+  for formula in [Formula.union(a, b), :intersection(a, b), :difference(a, b)] {
+    period = formula.period()
+    members = formula.members()
+    for limit in [1, 2, 5, 11, 30, max(period - 1, 1), period] {
+      set = combine(formula, limit) catch refusal {
+        expect refusal.limit == limit and refusal.period > limit
+        expect common_period % refusal.period == 0
+
+        // If its own period is short enough, it has to be too long to list between its ends.
+        expect period > limit or changes(formula) > limit
+        continue
+      }
+
+      expect period <= limit and set.period() == period
+      expect set.count(-window, window) == members.size and members.all(n => set.has(n))
+      expect set == formula.build()
+    }
+  }
+}
+
+fn combine(formula: Formula, limit: Int) -> RepeatingSet {
+  match formula {
+    :union(a, b) => a.build().union(b.build(), limit)
+    :intersection(a, b) => a.build().intersection(b.build(), limit)
+    :difference(a, b) => a.build().difference(b.build(), limit)
+    else => panic("it isn't a combination")
+  }
+}
+
+// The number of times that membership changes between the ends.
+fn changes(formula: Formula) -> Int {
+  var total = 0
+  for n in -reach..reach {
+    if formula.has(n) != formula.has(n + 1) { total += 1 }
+  }
+
+  total
+}
+
+test "the laws of sets hold under ==" (seed: u64) {
+  var rng = random.new(seed)
+  a = small_formula(edit rng, 2).build()
+  b = small_formula(edit rng, 2).build()
+  c = small_formula(edit rng, 2).build()
+  expect a.intersection(b.union(c)) == a.intersection(b).union(c.intersection(a))
+  expect a.intersection(b).union(a.difference(b)) == a
+  expect a.union(b).shifted(7) == b.shifted(7).union(a.shifted(7))
+  expect a.union(a.complement()) == repeating.integers()
 }
