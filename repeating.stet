@@ -233,3 +233,16 @@ pub fn RepeatingSet.difference(
 ) -> RepeatingSet fails PeriodTooLong {
   intersect(self, other.complement(), limit)
 }
+
+// The set with these members too. An exception doesn't change the period, so there's no limit.
+// Each call copies the set, so pass many exceptions at once.
+pub fn RepeatingSet.including(self, members: [Int]) -> RepeatingSet {
+  @complement().excluding(members).complement()
+}
+
+// The set without these numbers, which needn't be members.
+pub fn RepeatingSet.excluding(self, numbers: [Int]) -> RepeatingSet {
+  @difference(of(numbers), limit: Int.max_value()) catch _ {
+    panic("an exception can't lengthen a period")
+  }
+}

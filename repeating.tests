@@ -164,3 +164,19 @@ test "a lone meeting of long steps is found under any limit" {
     expect bounded.intersection(congruent(1, step + 1), limit) == of([step * step])
   }
 }
+
+test "exceptions add and remove single numbers, at any period" {
+  expect members(progression(10, 3).including([2, 14]).excluding([13, 15]), 0, 19)
+    == [2, 10, 14, 16, 19]
+  expect progression(10, 3).excluding([10]) == progression(13, 3)
+  expect progression(10, 3).including([7]) == progression(7, 3)
+
+  rare = congruent(0, Int.max_value()).excluding([0]).including([5])
+  expect rare.period() == Int.max_value() and rare.next_after(-9) == 5
+}
+
+test "an exception that's undone leaves no cut behind" {
+  var set = congruent(0, 3)
+  for n in 0..50 { set = set.excluding([3 * n]).including([3 * n]) }
+  expect set.pieces.is_empty() and set.patterns.size == 1
+}

@@ -7,6 +7,8 @@ pub type Formula =
   | progression(Int, Int, Int?)
   | cycle(Int, Int, Int)
   | listed(List<Int>)
+  | including(Formula, List<Int>)
+  | excluding(Formula, List<Int>)
   | complement(Formula)
   | shifted(Formula, Int)
   | union(Formula, Formula)
@@ -21,6 +23,8 @@ pub fn Formula.has(self, n: i128) -> Bool {
     }
     :cycle(start, length, period) => (n - start).floor_mod(period) < length
     :listed(members) => members.any(member => member == n)
+    :including(inner, members) => inner.has(n) or members.any(member => member == n)
+    :excluding(inner, numbers) => inner.has(n) and numbers.all(number => number != n)
     :complement(inner) => not inner.has(n)
     :shifted(inner, distance) => inner.has(n - distance)
     :union(a, b) => a.has(n) or b.has(n)
@@ -35,6 +39,8 @@ pub fn Formula.build(self) -> RepeatingSet {
     :progression(start, step, end) => repeating.progression(start, step, end)
     :cycle(start, length, period) => repeating.cycle(start, length, period)
     :listed(members) => repeating.of(members)
+    :including(inner, members) => inner.build().including(members)
+    :excluding(inner, numbers) => inner.build().excluding(numbers)
     :complement(inner) => inner.build().complement()
     :shifted(inner, distance) => inner.build().shifted(distance)
     :union(a, b) => a.build().union(b.build())
@@ -55,11 +61,13 @@ pub fn small_formula(edit rng: random.Rng, depth: Int) -> Formula {
   if depth <= 0 { return small_leaf(edit rng) }
 
   inner = small_formula(edit rng, depth - 1)
-  match rng.below(8) {
+  match rng.below(10) {
     0 => :complement(inner)
     1 => :shifted(inner, rng.below(21) - 10)
     2 | 3 | 4 => :union(inner, small_formula(edit rng, rng.below(depth)))
     5 => :intersection(inner, small_formula(edit rng, rng.below(depth)))
+    6 => :including(inner, small_list(edit rng))
+    7 => :excluding(inner, small_list(edit rng))
     else => :difference(inner, small_formula(edit rng, rng.below(depth)))
   }
 }
