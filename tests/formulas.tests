@@ -34,18 +34,18 @@ pub fn Formula.has(self, n: i128) -> Bool {
 }
 
 // Builds the real set.
-pub fn Formula.build(self) -> RepeatingSet {
+pub fn Formula.build(self, limit: Int = repeating.default_limit) -> RepeatingSet {
   match self {
     :progression(start, step, end) => repeating.progression(start, step, end)
     :cycle(start, length, period) => repeating.cycle(start, length, period)
     :listed(members) => repeating.of(members)
-    :including(inner, members) => inner.build().including(members)
-    :excluding(inner, numbers) => inner.build().excluding(numbers)
-    :complement(inner) => inner.build().complement()
-    :shifted(inner, distance) => inner.build().shifted(distance)
-    :union(a, b) => a.build().union(b.build())
-    :intersection(a, b) => a.build().intersection(b.build())
-    :difference(a, b) => a.build().difference(b.build())
+    :including(inner, members) => inner.build(limit).including(members)
+    :excluding(inner, numbers) => inner.build(limit).excluding(numbers)
+    :complement(inner) => inner.build(limit).complement()
+    :shifted(inner, distance) => inner.build(limit).shifted(distance)
+    :union(a, b) => a.build(limit).union(b.build(limit), limit)
+    :intersection(a, b) => a.build(limit).intersection(b.build(limit), limit)
+    :difference(a, b) => a.build(limit).difference(b.build(limit), limit)
   }
 }
 

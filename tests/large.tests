@@ -1,0 +1,152 @@
+// Sets that are far too large to walk. Each is checked against the model at the numbers where a
+// mistake would show, and against laws that tie its counts to those of the sets that made it.
+
+import random
+import repeating { RepeatingSet }
+import ./formulas { Formula }
+
+// A number of any magnitude up to 2^bits.
+fn magnitude(edit rng: random.Rng, bits: Int) -> Int { 1 + rng.below(1 << rng.below(bits + 1)) }
+
+fn position(edit rng: random.Rng) -> Int {
+  match rng.below(8) {
+    0 => Int.min_value() + rng.below(3)
+    1 => Int.max_value() - rng.below(3)
+    2 | 3 | 4 => magnitude(edit rng, 62)
+    else => -magnitude(edit rng, 62)
+  }
+}
+
+// The periods are mostly multiples of `factor`, or close to one, so that they share a large factor
+// or drift slowly past each other.
+fn large_leaf(edit rng: random.Rng, factor: Int) -> Formula {
+  period = match rng.below(4) {
+    0 => magnitude(edit rng, 62)
+    1 => factor + rng.below(3)
+    else => factor * (1 + rng.below(6))
+  }
+
+  start = position(edit rng)
+  step = if rng.below(2) == 0 { period } else { -period }
+  match rng.below(5) {
+    0 => :progression(start, step, none)
+    1 => :progression(start, step, position(edit rng))
+    2 => :cycle(start, rng.below(period), period)
+    3 => :intersection(
+      :cycle(start, rng.below(period), period),
+      :progression(start, 1, position(edit rng)),
+    )
+    else => :listed([start, position(edit rng)])
+  }
+}
+
+fn large_formula(edit rng: random.Rng, factor: Int) -> Formula {
+  leaf = large_leaf(edit rng, factor)
+  match rng.below(5) {
+    0 => :complement(leaf)
+    1 => :shifted(leaf, position(edit rng))
+    2 => :excluding(leaf, [position(edit rng)])
+    else => leaf
+  }
+}
+
+// Checks both sides of the next member and of the next gap.
+fn expect_same_after(set: RepeatingSet, formula: Formula, n: Int) {
+  expect set.has(n) == formula.has(n)
+  for (side, is_member) in [(set, true), (set.complement(), false)] {
+    next = side.next_after(n) catch beyond {
+      expect formula.has(beyond.member) == is_member and formula.has(beyond.member - 1) != is_member
+        or n == Int.max_value()
+      continue
+    }
+
+    found = next else continue
+    expect formula.has(found) == is_member
+    expect found - 1 == n or formula.has(found - 1) != is_member
+    expect side.count(n + 1, found) == 1
+  }
+}
+
+test "large sets agree with the model and with each other" (seed: u64) {
+  var rng = random.new(seed)
+  for _ in 0..10 {
+    factor = magnitude(edit rng, 58)
+    left = large_formula(edit rng, factor)
+    right = large_formula(edit rng, factor)
+    expect_combined(edit rng, left, right)
+  }
+}
+
+fn expect_combined(edit rng: random.Rng, left: Formula, right: Formula) {
+  a = left.build(limit: Int.max_value())
+  b = right.build(limit: Int.max_value())
+  limit = 2000
+  both = a.intersection(b, limit) catch refusal {
+    expect refusal.period > limit and not a.is_disjoint_from(b)
+    return
+  }
+
+  expect both.period() <= limit
+  expect both.is_empty() == a.is_disjoint_from(b)
+  expect both.is_subset_of(a) and both.is_subset_of(b)
+  expect (both == a) == a.is_subset_of(b)
+  for _ in 0..5 {
+    n = position(edit rng)
+    expect_same_after(a, left, n)
+    expect_same_after(both, :intersection(left, right), n)
+  }
+
+  only_a = a.difference(b, limit) catch _ { return }
+  (first, last) = (position(edit rng), position(edit rng))
+  expect both.count(first, last) + only_a.count(first, last) == a.count(first, last)
+  expect only_a.is_disjoint_from(b)
+}
+
+type Unit = Int where 1 <= it <= 1 << 50
+
+// If each number is replaced by a block of numbers, the model still says what's right.
+test "a small set that's stretched keeps its shape" (seed: u64, unit: Unit) {
+  var rng = random.new(seed)
+  formula = formulas.small_formula(edit rng, 3)
+  set = stretched(formula, unit)
+  period = formula.period()
+  expect set.period() == if period == 1 { 1 } else { period * unit }
+
+  members = formula.members()
+  expect set.count(-formulas.window * unit, (formulas.window + 1) * unit - 1) == members.size * unit
+  for n in members { expect set.count(n * unit, (n + 1) * unit - 1) == unit }
+}
+
+fn stretched(formula: Formula, unit: Int) -> RepeatingSet {
+  limit = formulas.common_period * unit
+  match formula {
+    :progression(start, step, end) => {
+      blocks = repeating.cycle(start * unit, unit, step.abs() * unit)
+
+      // The far edge of the last block is at `last * unit + edge`.
+      (direction, edge) = if step > 0 { (1, unit - 1) } else { (-1, 0) }
+      reach = repeating.progression(
+        start * unit + (unit - 1 - edge),
+        direction,
+        end.map(last => last * unit + edge),
+      )
+      blocks.intersection(reach, limit)
+    }
+    :cycle(start, length, period) => repeating.cycle(start * unit, length * unit, period * unit)
+    :listed(members) => {
+      var set = repeating.empty()
+      for n in members {
+        set = set.union(repeating.between(n * unit, (n + 1) * unit - 1), limit)
+      }
+
+      set
+    }
+    :including(inner, members) => stretched(:union(inner, :listed(members)), unit)
+    :excluding(inner, numbers) => stretched(:difference(inner, :listed(numbers)), unit)
+    :complement(inner) => stretched(inner, unit).complement()
+    :shifted(inner, distance) => stretched(inner, unit).shifted(distance * unit)
+    :union(a, b) => stretched(a, unit).union(stretched(b, unit), limit)
+    :intersection(a, b) => stretched(a, unit).intersection(stretched(b, unit), limit)
+    :difference(a, b) => stretched(a, unit).difference(stretched(b, unit), limit)
+  }
+}
