@@ -5,7 +5,7 @@
 
 pub module
 
-part inner/combining, inner/comparing, inner/draft
+part inner/combining, inner/comparing, inner/draft, inner/showing
 
 import ./inner/overlap { Overlap }
 import ./inner/pattern { Pattern }
@@ -245,4 +245,9 @@ pub fn RepeatingSet.excluding(self, numbers: [Int]) -> RepeatingSet {
   @difference(of(numbers), limit: Int.max_value()) catch _ {
     panic("an exception can't lengthen a period")
   }
+}
+
+// A set prints as its pieces, as in {5; 1 mod 3 in 10..}.
+RepeatingSet is Shown {
+  fn text(self) -> Text { describe(self) }
 }

@@ -180,3 +180,11 @@ test "an exception that's undone leaves no cut behind" {
   for n in 0..50 { set = set.excluding([3 * n]).including([3 * n]) }
   expect set.pieces.is_empty() and set.patterns.size == 1
 }
+
+test "a set prints as its pieces" {
+  expect "{empty()} {integers()}" == `{} {..}`
+  expect "{progression(10, 3).including([5])}" == `{5; 1 mod 3 in 10..}`
+  expect "{between(1, 4).complement()}" == `{..=0; 5..}`
+  expect "{cycle(0, 3, 7).union(congruent(4, 7))}" == `{0..=2, 4 mod 7}`
+  expect "{BeyondInt { member: 1 }}" == "the next member is 1, which is too large for an Int"
+}
