@@ -1,0 +1,64 @@
+// Runs the package at full size: periods at the default limit, a million exceptions, and ranges as
+// wide as an Int. It prints how long each part took.
+
+import repeating { RepeatingSet }
+
+const far = 1_000_000_000_000_000_000
+
+fn timed<E>(label: Str, work: fn() -> Bool fails E) fails E {
+  started = Clock.monotonic()
+  if not work() { panic("wrong answer: {label}") }
+  Console.print("{label}: {Clock.monotonic() - started}")
+}
+
+// It has period 999,998, and about as many runs as any set can.
+fn dense_set() -> RepeatingSet {
+  repeating.congruent(0, 2).difference(repeating.congruent(0, 499_999))
+}
+
+fn main() {
+  timed("build a pattern at the limit", () => dense_set().period() == 999_998)
+  dense = dense_set()
+  timed("intersect two such patterns", () => {
+    dense.intersection(dense.shifted(2)).count(0, 999_997) == 499_997
+  })
+
+  timed("a million counts and next members", () => {
+    (1_000_000).all_below(n => {
+      start = n * 999_998_000_000
+      dense.count(start, start + 999_998 * 1000 - 1) == 499_998_000
+        and dense.next_after(start) == start + 2
+    })
+  })
+
+  holes = List.filled_by(1_000_000, n => n * 999_998_000 + 2)
+  timed(
+    "a million exceptions",
+    () => dense.excluding(holes).count(0, far) == dense.count(0, far) - holes.size,
+  )
+  holed = dense.excluding(holes)
+  timed("compare sets with a million exceptions", () => {
+    holed.is_subset_of(dense) and holed != dense and holed.including(holes) == dense
+  })
+
+  timed("list a million meetings", () => {
+    bounded = repeating.progression(0, 1_000_003, end: far)
+    bounded.intersection(repeating.congruent(0, 1_000_033)).count(0, far)
+      == far / (1_000_003 * 1_000_033) + 1
+  })
+
+  timed("refuse to list more", () => {
+    bounded = repeating.progression(0, 100_003, end: far)
+    _ = bounded.intersection(repeating.congruent(0, 100_019)) catch e {
+      return e.period == 100_003 * 100_019
+    }
+
+    false
+  })
+
+  timed("compare patterns that can't be combined", () => {
+    odd = repeating.congruent(1, 2).difference(repeating.congruent(0, 499_979))
+    bounded = odd.intersection(repeating.between(-far, far))
+    bounded.is_disjoint_from(dense) and not bounded.shifted(1).is_disjoint_from(dense)
+  })
+}
