@@ -118,7 +118,7 @@ fn Draft.plan(edit self, left: Pattern, right: Pattern, length: i128, limit: Per
 fn runs_per_run(outer: Pattern, inner: Pattern) -> i128 {
   if outer.is_constant() { return 0 }
 
-  mean_length = outer.count(Span { start: 0, end: outer.period }) / outer.run_count()
+  mean_length = outer.members_per_period() / outer.run_count()
   mean_length * inner.run_count() / inner.period
 }
 

@@ -172,6 +172,8 @@ pub fn Pattern.count(self, span: Span) -> i128 {
   if @has_minus_one { span.length() - enclosed } else { enclosed }
 }
 
+pub fn Pattern.members_per_period(self) -> i128 { @count(Span { start: 0, end: @period }) }
+
 // How many numbers in 0..n a pair of edges encloses, or for a negative n, minus how many in n..0.
 fn Pattern.enclosed_before(self, n: i128) -> i128 {
   remainder = Int(n.floor_mod(@period))

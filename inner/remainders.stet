@@ -60,3 +60,13 @@ fn first_multiple_in(step: Int, modulus: Int, low: Int, high: Int) -> Int? {
   laps = try first_multiple_in(modulus % step, step, step - high % step, step - low % step)
   Int((i128(laps) * modulus + high) / step)
 }
+
+// How many different remainders by the right modulus a number reaches, as left is added to it.
+pub fn Moduli.orbit_size(self) -> Int { @right / @gcd }
+
+// Which orbit n is in, and its place there. Adding the left modulus moves it on by one place, and
+// adding the right one doesn't move it.
+pub fn Moduli.place_in_orbit(self, n: i128) -> (Int, Int) {
+  place = (n.floor_div(@gcd).floor_mod(@orbit_size()) * @multiplier).floor_mod(@orbit_size())
+  (Int(n.floor_mod(@gcd)), Int(place))
+}

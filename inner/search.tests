@@ -36,9 +36,13 @@ fn expect_found(pattern: Pattern, other: Pattern, span: Span) {
   jumped = runs_by_jumps(pattern, other, span, expected.size) else panic("there's room for them")
   expect meetings(jumped, other) == expected
   expect expected.is_empty() or runs_by_jumps(pattern, other, span, expected.size - 1) is none
+
+  orbited = runs_by_orbits(pattern, other, span, expected.size) else panic("there's room for them")
+  expect meetings(orbited, other) == expected
+  expect expected.is_empty() or runs_by_orbits(pattern, other, span, expected.size - 1) is none
 }
 
-test "walks and jumps both find every meeting of small patterns" {
+test "walks, jumps and orbits all find every meeting of small patterns" {
   patterns = all_samples(5).map(sample => sample.pattern())
   for pattern in patterns {
     for other in patterns {
@@ -50,9 +54,14 @@ test "walks and jumps both find every meeting of small patterns" {
 }
 
 type Medium = Int where 20 <= it <= 60
-type Short = Int where 1 <= it <= 4
+type Short = Int where 1 <= it <= 9
 
-test "a walk that turns to jumps loses nothing" (a: Medium, b: Medium, length: Short, start: i8) {
+test "a walk that turns to another method loses nothing" (
+  a: Medium,
+  b: Medium,
+  length: Short,
+  start: i8,
+) {
   pattern = Pattern.repeating([Span { start: 0, end: length }], a)
   other = Pattern.repeating([Span { start: 7, end: 9 }], b)
   expect_found(pattern, other, Span { start, end: 4000 })
@@ -66,4 +75,17 @@ test "a meeting that's a billion periods away is found at once" {
   expect runs_meeting(pattern, other, Span { start: 0, end: meeting }, 9) == []
   expect runs_meeting(pattern, other, Span { start: 0, end: meeting + 1 }, 9)
     == [Span { start: meeting, end: meeting + 1 }]
+}
+
+// Every other number in half of the period.
+fn comb(first: Int, period: Int) -> Pattern {
+  teeth = List.filled_by(period / 4, at => Span { start: first + 2 * at, end: first + 2 * at + 1 })
+  Pattern.repeating(teeth, period)
+}
+
+// The teeth interleave, and drift by 2 in each period, so they first touch after 10,000 periods.
+test "patterns with many runs that keep missing each other aren't walked" {
+  (evens, odds) = (comb(0, 40_001), comb(1, 40_003))
+  expect runs_meeting(evens, odds, Span { start: 0, end: 10_000 * 40_001 }, 0) == []
+  expect runs_meeting(evens, odds, Span { start: 0, end: 10_003 * 40_001 }, 0) is none
 }

@@ -61,4 +61,18 @@ fn main() {
     bounded = odd.intersection(repeating.between(-far, far))
     bounded.is_disjoint_from(dense) and not bounded.shifted(1).is_disjoint_from(dense)
   })
+
+  // The combs interleave, and drift by 2 in each period until one's end reaches the other's start.
+  timed("compare patterns that keep missing each other", () => {
+    (evens, odds) = (comb(0, 999_001), comb(1, 999_003))
+    evens.intersection(repeating.between(0, 237_000 * 999_001)).is_disjoint_from(odds)
+      and not evens.intersection(repeating.between(0, 238_000 * 999_001)).is_disjoint_from(odds)
+  })
+}
+
+// Every other number, for 2^18 teeth in each period.
+fn comb(first: Int, period: Int) -> RepeatingSet {
+  var teeth = repeating.congruent(first, period)
+  for doubling in 0..18 { teeth = teeth.union(teeth.shifted(2 << doubling)) }
+  teeth
 }

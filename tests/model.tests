@@ -57,7 +57,7 @@ test "a limit refuses the long periods, and changes no result" (seed: u64) {
         expect common_period % refusal.period == 0
 
         // If its own period is short enough, it has to be too long to list between its ends.
-        expect period > limit or changes(formula) > limit
+        expect period > limit or changes(formula) > 2 * limit
         continue
       }
 
