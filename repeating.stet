@@ -167,7 +167,7 @@ pub fn RepeatingSet.count(self, first: Int, last: Int) -> i128 {
 
 // Every integer that isn't a member.
 pub fn RepeatingSet.complement(self) -> RepeatingSet {
-  RepeatingSet { ..self, patterns: @patterns.map(pattern => pattern.complement()) }
+  RepeatingSet { ..copy self, patterns: @patterns.map(pattern => pattern.complement()) }
 }
 
 // The set with the distance added to each member.

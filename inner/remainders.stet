@@ -1,5 +1,6 @@
 // Arithmetic on remainders.
 
+import ./multiples { combination_is_multiple, multiple_of_multiple, product_is_multiple }
 import ./pattern { Period }
 
 // The least common multiple, which may not fit in an Int.
@@ -7,33 +8,88 @@ pub fn lcm(a: Period, b: Period) -> i128 { i128(a / a.gcd(b)) * b }
 
 // Two moduli, which may share factors, prepared for the Chinese remainder theorem.
 pub type Moduli {
-  left: Period,
-  right: Period,
+  pub readonly left: Period,
+  pub readonly right: Period,
   pub readonly gcd: Period,
   // Adding this multiple of left to a number adds gcd to its remainder by right.
   multiplier: Int,
 }
+  claim @left % @gcd == 0 and @right % @gcd == 0
+  claim (@multiplier * @left - @gcd) % @right == 0
 
-// This is the extended Euclidean algorithm.
 pub fn Moduli.new(left: Period, right: Period) -> Moduli {
-  var larger: Int = left, smaller: Int = right
-  var multiplier: i128 = 1, next_multiplier: i128 = 0
-  while smaller > 0 {
-    quotient = larger / smaller
-    (larger, smaller) = (smaller, larger % smaller)
-    (multiplier, next_multiplier) = (next_multiplier, multiplier - next_multiplier * quotient)
-  }
+  claim result.left == left and result.right == right
 
-  Moduli { left, right, gcd: larger, multiplier: Int(multiplier) }
+  (gcd, x, y) = extended_gcd(left, right)
+  proof product_is_multiple(-y, right)
+  Moduli { left, right, gcd, multiplier: Int(x) }
+}
+
+// Euclid's algorithm, which also says how to make the gcd from multiples of the two numbers.
+fn extended_gcd(a: Period, b: Int) -> (Period, i128, i128) {
+  require b >= 0
+  claim a % result.0 == 0 and b % result.0 == 0
+  claim result.0 == result.1 * a + result.2 * b
+  decreases b
+
+  if b == 0 { return (a, 1, 0) }
+
+  // allow(deep-input): Euclid's algorithm takes at most 92 calls on Ints.
+  (gcd, x, y) = extended_gcd(b, a % b)
+  proof combination_is_multiple(a / b, b, 1, a % b, gcd)
+  (gcd, y, x - y * (a / b))
 }
 
 // A number that's congruent to a by the left modulus and to b by the right one, if there is one.
 pub fn Moduli.solve(self, a: i128, b: i128) -> i128? {
-  if (b - a) % @gcd != 0 { return none }
+  claim if result is some(n) { (n - a) % @left == 0 and (n - b) % @right == 0 }
+  claim if result is none {
+    every n: i128 { (n - a) % @left != 0 or (n - b) % @right != 0 }
+  }
 
-  cycles = @right / @gcd
-  steps = (((b - a) / @gcd).floor_mod(cycles) * @multiplier).floor_mod(cycles)
+  if (b - a) % @gcd != 0 {
+    prove every n: i128 { (n - a) % @left != 0 or (n - b) % @right != 0 } by {
+      agree_by_gcd(self, n, a, b)
+    }
+
+    return none
+  }
+
+  gaps = (b - a) / @gcd
+  size = @orbit_size()
+  reduced = gaps.floor_mod(size)
+  steps = (reduced * @multiplier).floor_mod(size)
+  proof product_is_multiple(steps, @left)
+  proof steps_close_gaps(self, gaps, reduced, steps)
   a + steps * @left
+}
+
+proof fn agree_by_gcd(moduli: Moduli, n: Int, a: Int, b: Int) {
+  claim if (n - a) % moduli.left == 0 and (n - b) % moduli.right == 0 { (b - a) % moduli.gcd == 0 }
+
+  if (n - a) % moduli.left == 0 and (n - b) % moduli.right == 0 {
+    multiple_of_multiple(n - a, moduli.left, moduli.gcd)
+    multiple_of_multiple(n - b, moduli.right, moduli.gcd)
+    combination_is_multiple(1, n - a, -1, n - b, moduli.gcd)
+  }
+}
+
+proof fn steps_close_gaps(moduli: Moduli, gaps: Int, reduced: Int, steps: Int) {
+  require moduli.right / moduli.gcd > 0
+  require reduced == gaps.floor_mod(moduli.right / moduli.gcd)
+  require steps == (reduced * moduli.multiplier).floor_mod(moduli.right / moduli.gcd)
+  claim (steps * moduli.left - gaps * moduli.gcd) % moduli.right == 0
+
+  (left, right, gcd, multiplier) = (moduli.left, moduli.right, moduli.gcd, moduli.multiplier)
+  size = right / gcd
+  i = gaps.floor_div(size)
+  j = (reduced * multiplier).floor_div(size)
+  prove right == size * gcd and left == left / gcd * gcd
+  prove gaps == i * size + reduced and steps == reduced * multiplier - j * size
+  prove size * left == left / gcd * right
+  prove steps * left - gaps * gcd
+    == reduced * (multiplier * left - gcd) + (-j * (left / gcd) - i) * right
+  combination_is_multiple(reduced, multiplier * left - gcd, -j * (left / gcd) - i, right, right)
 }
 
 // The least k >= 0 such that start + k * step has a remainder below `width`, if there is one.
@@ -57,6 +113,7 @@ fn first_multiple_in(step: Int, modulus: Int, low: Int, high: Int) -> Int? {
   if low.ceil_div(step) <= high / step { return low.ceil_div(step) }
 
   // The first lap steps over the range. Find the first lap that doesn't.
+  // allow(deep-input): Euclid's algorithm takes at most 92 calls on Ints.
   laps = try first_multiple_in(modulus % step, step, step - high % step, step - low % step)
   Int((i128(laps) * modulus + high) / step)
 }
