@@ -5,6 +5,12 @@
 // complement is as small as it is. It's always reduced to its shortest period, so two patterns
 // have the same members exactly when they're ==.
 
+part proofs/pattern
+
+import ./multiples {
+  modulo, multiple_of_multiple, product_is_multiple, remainder_is, same_remainder,
+  remainder_of_difference, wrapped,
+}
 import ./span { Span }
 
 pub type Period = Int where it >= 1
@@ -18,10 +24,26 @@ pub type Pattern {
   // many numbers the first k pairs enclose, which lets a count skip the runs.
   enclosed: List<Int>,
 }
+  claim are_edges(@edges, @period)
+
+// The meaning of a pattern. Membership flips at each edge on the way from -1 to n's remainder.
+pub spec fn Pattern.holds(self, n: Int) -> Bool {
+  @has_minus_one != (passed(@edges, modulo(n, @period)) % 2 == 1)
+}
+
+// Whether every number in the span is a member.
+pub spec fn Pattern.fills(self, span: Span) -> Bool {
+  every n in span.start..span.end { @holds(n) }
+}
 
 Pattern is Equal
 
 fn Pattern.of_edges(period: Period, has_minus_one: Bool, take edges: List<Int>) -> Pattern {
+  proved require are_edges(edges, period)
+  claim result.period == period
+    and result.has_minus_one == has_minus_one
+    and result.edges == old edges
+
   var enclosed: List<Int> = [0]
   for pair in 0..edges.size / 2 {
     enclosed.push(enclosed[pair] + (edges[2 * pair + 1] - edges[2 * pair]))
@@ -31,36 +53,114 @@ fn Pattern.of_edges(period: Period, has_minus_one: Bool, take edges: List<Int>) 
 }
 
 // Every integer, or none.
-pub fn Pattern.constant(is_full: Bool) -> Pattern { Pattern.of_edges(1, is_full, []) }
+pub fn Pattern.constant(is_full: Bool) -> Pattern {
+  claim result.period == 1 and every n: i128 { result.holds(n) == is_full }
+
+  Pattern.of_edges(1, is_full, [])
+}
 
 // The members of the spans, repeated at every multiple of the period. The spans may lie anywhere,
 // be empty or overlap.
 pub fn Pattern.repeating(spans: [Span], period: Period) -> Pattern {
-  var edges = List<Int>()
-  for (start, end) in fold_into_period(spans, period) {
-    if edges.last() is some(reached) and start <= reached {
-      edges[edges.size - 1] = max(reached, end)
+  claim every n: i128 {
+    result.holds(n) == any span in spans { span.repeats_at(n, period) }
+  }
+
+  claim period % result.period == 0
+
+  folded = fold_into_period(spans, period)
+  merged = merge(folded, period)
+  whole = Pattern.of_bounds(merged, period)
+  prove every n: i128 {
+    whole.holds(n) == any span in spans { span.repeats_at(n, period) }
+  } by {
+    prove covers(folded, modulo(n, period)) == any span in spans { span.repeats_at(n, period) }
+  }
+
+  whole.reduced()
+}
+
+// The starts and ends of the runs that the sorted ranges make.
+fn merge(ranges: [(Int, Int)], period: Period) -> List<Int> {
+  proved require every range in ranges { 0 <= range.0 < range.1 <= period }
+  proved require every j in 0..ranges.size {
+    every i in 0..j { ranges[i].0 <= ranges[j].0 }
+  }
+
+  claim are_edges(result, period + 1)
+  claim every n: Int { (passed(result, n) % 2 == 1) == covers(ranges, n) }
+
+  var bounds = List<Int>()
+  for at, (start, end) in ranges {
+    invariant are_edges(bounds, period + 1)
+    invariant bounds.is_empty() or (at > 0 and bounds[bounds.size - 2] <= ranges[at - 1].0)
+    invariant every n: Int { (passed(bounds, n) % 2 == 1) == covers(ranges[..at], n) }
+
+    spec before = bounds
+    if bounds.last() is some(reached) and start <= reached {
+      bounds[bounds.size - 1] = max(reached, end)
+      prove every n: Int {
+        (passed(bounds, n) % 2 == 1) == (passed(before, n) % 2 == 1 or start <= n < end)
+      } by {
+        passed_splits(before, n)
+        passed_splits(bounds, n)
+      }
     } else {
-      edges.extend([start, end])
+      bounds.extend([start, end])
+      prove every n: Int {
+        (passed(bounds, n) % 2 == 1) == (passed(before, n) % 2 == 1 or start <= n < end)
+      } by {
+        passed_splits(before, n)
+        passed_splits(bounds, n)
+      }
     }
   }
 
-  // A run that reaches the end of the period either ends at 0 or joins the one that starts there.
-  has_minus_one = edges.last() == period
-  if has_minus_one {
-    _ = edges.pop()
-    if edges[0] == 0 { _ = edges.remove(0) } else { edges.insert(0, 0) }
+  bounds
+}
+
+// A run that reaches the end of the period either ends at 0 or joins the one that starts there.
+fn Pattern.of_bounds(take bounds: List<Int>, period: Period) -> Pattern {
+  proved require are_edges(bounds, period + 1)
+  claim result.period == period
+  claim every n: i128 {
+    result.holds(n) == (passed(old bounds, modulo(n, period)) % 2 == 1)
   }
 
-  shortest = shortest_period(edges, period)
-  edges.retain(edge => edge < shortest)
-  Pattern.of_edges(shortest, has_minus_one, edges)
+  has_minus_one = bounds.last() == period
+  if has_minus_one {
+    _ = bounds.pop()
+    if bounds[0] == 0 { _ = bounds.remove(0) } else { bounds.insert(0, 0) }
+  }
+
+  Pattern.of_edges(period, has_minus_one, bounds)
 }
 
 // Moves the spans into 0..period, splits those that cross its end, and sorts them.
 fn fold_into_period(spans: [Span], period: Period) -> List<(Int, Int)> {
+  claim every range in result { 0 <= range.0 < range.1 <= period }
+  claim every j in 0..result.size {
+    every i in 0..j { result[i].0 <= result[j].0 }
+  }
+
+  claim every n: i128 {
+    covers(result, modulo(n, period)) == any span in spans { span.repeats_at(n, period) }
+  }
+
   var folded = List<(Int, Int)>()
-  for span in spans {
+  for at, span in spans {
+    invariant every range in folded { 0 <= range.0 < range.1 <= period }
+    invariant every n: i128 {
+      covers(folded, modulo(n, period)) == any done in spans[..at] { done.repeats_at(n, period) }
+    }
+
+    prove every n: i128 {
+      modulo(n - span.start, period)
+        == wrapped(modulo(n, period) - modulo(span.start, period), period)
+    } by {
+      remainder_of_difference(n, span.start, period)
+    }
+
     if span.is_empty() { continue }
     if span.length() >= period { return [(0, period)] }
 
@@ -77,49 +177,103 @@ fn fold_into_period(spans: [Span], period: Period) -> List<(Int, Int)> {
   folded
 }
 
-// A shorter period cuts both the period and the runs into equal parts, so only the factors of the
-// number of runs have to be tried, however long the period is.
-fn shortest_period(edges: [Int], period: Period) -> Period {
-  if edges.is_empty() { return 1 }
+// The same members at their shortest period. A shorter period cuts both the period and the runs
+// into equal parts, so only the factors of the number of runs have to be tried.
+fn Pattern.reduced(take self) -> Pattern {
+  claim every n: i128 { result.holds(n) == (old self).holds(n) }
+  claim (old @period) % result.period == 0
 
-  var shortest = period, runs = edges.size / 2, parts = 2
-  while parts <= runs {
-    divides_both = runs % parts == 0 and shortest % parts == 0
-    if divides_both and repeats(edges[..2 * runs], 2 * runs / parts, shortest / parts) {
-      shortest /= parts
-      runs /= parts
+  if @is_constant() { return Pattern.constant(@has_minus_one) }
+
+  spec original = self
+  var pattern = take self, parts = 2
+  while parts <= pattern.run_count() {
+    invariant parts >= 2 and original.period % pattern.period == 0
+    invariant every n: i128 { pattern.holds(n) == original.holds(n) }
+
+    if pattern.first_part(parts) is some(shorter) {
+      proof multiple_of_multiple(original.period, pattern.period, shorter.period)
+      pattern = shorter
     } else {
       parts += 1
     }
   }
 
-  shortest
+  pattern
+}
+
+// The first of this many equal parts of the period, if they're all alike.
+fn Pattern.first_part(self, parts: Int) -> Pattern? {
+  require 2 <= parts <= @edges.size / 2
+  claim if result is some(shorter) {
+    @period % shorter.period == 0 and every n: i128 { shorter.holds(n) == @holds(n) }
+  }
+
+  if @run_count() % parts != 0 or @period % parts != 0 { return none }
+
+  stride = 2 * (@run_count() / parts)
+  period = @period / parts
+  prove @edges.size == stride * parts and @period == period * parts
+  if not repeats(@edges, stride, period) { return none }
+
+  proof product_is_multiple(parts, period)
+  proof repeats_apart(@edges, stride, period, stride - 1, parts - 1)
+  prove @edges[stride - 1] < period
+  shorter = Pattern.of_edges(period, @has_minus_one, copy @edges[..stride])
+  prove every n: i128 { shorter.holds(n) == @holds(n) } by {
+    part_holds(@edges, stride, period, parts, n)
+  }
+
+  shorter
 }
 
 // Whether each edge is the given distance from the one that's `stride` places before it.
 fn repeats(edges: [Int], stride: Int, distance: Int) -> Bool {
+  require stride >= 0
+  claim result == is_repeating(edges, stride, distance)
+
   every at in stride..edges.size { edges[at] - edges[at - stride] == distance }
 }
 
 pub fn Pattern.has(self, n: i128) -> Bool {
+  claim result == @holds(n)
+
   @has_minus_one != (@edges_through(Int(n.floor_mod(@period))) % 2 == 1)
 }
 
 // The number of edges in 0..=remainder.
 fn Pattern.edges_through(self, remainder: Int) -> Int {
-  @edges.partition_point(edge => edge <= remainder)
+  claim result == passed(@edges, remainder) and 0 <= result <= @edges.size
+  claim every i in 0..@edges.size { (@edges[i] <= remainder) == (i < result) }
+
+  through = @edges.partition_point(edge => edge <= remainder)
+  proof passed_is(@edges, remainder, through)
+  through
 }
 
-pub fn Pattern.complement(self) -> Pattern { Pattern { ..self, has_minus_one: not @has_minus_one } }
+pub fn Pattern.complement(self) -> Pattern {
+  claim every n: i128 { result.holds(n) != @holds(n) }
+
+  Pattern { ..self, has_minus_one: not @has_minus_one }
+}
 
 pub fn Pattern.shifted(self, distance: Int) -> Pattern {
+  claim every n: i128 { result.holds(n) == @holds(n - distance) }
+
   offset = distance.floor_mod(@period)
 
   // The edges from this one on move past the end of the period, and so come first.
-  wrapped = @edges_through(@period - offset - 1)
-  edges = @edges[wrapped..].map(edge => edge - (@period - offset))
-    + @edges[..wrapped].map(edge => edge + offset)
-  Pattern.of_edges(@period, @has_minus_one != (wrapped % 2 == 1), edges)
+  staying = @edges_through(@period - offset - 1)
+  edges = @edges[staying..].map(edge => edge - (@period - offset))
+    + @edges[..staying].map(edge => edge + offset)
+  moved = Pattern.of_edges(@period, @has_minus_one != (staying % 2 == 1), edges)
+  prove every n: i128 { moved.holds(n) == @holds(n - distance) } by {
+    remainder_of_difference(n, distance, @period)
+    passed_splits(moved.edges, modulo(n, @period))
+    passed_splits(@edges, modulo(n - distance, @period))
+  }
+
+  moved
 }
 
 pub fn Pattern.is_constant(self) -> Bool { @edges.is_empty() }
@@ -131,6 +285,11 @@ pub fn Pattern.run_count(self) -> Int { @edges.size / 2 }
 
 // The least edge that's greater than n. Only a constant pattern has none.
 pub fn Pattern.edge_after(self, n: i128) -> i128? {
+  claim (result is none) == @edges.is_empty()
+  claim if result is some(edge) {
+    edge > n and @holds(edge) != @holds(n) and every m in n..edge { @holds(m) == @holds(n) }
+  }
+
   first = try @edges.first()
   remainder = Int(n.floor_mod(@period))
   base = n - remainder
@@ -148,6 +307,10 @@ pub fn Pattern.first_from(self, n: i128) -> i128? {
 
 // The first run of members in the span, cut to fit it.
 pub fn Pattern.first_run_in(self, span: Span) -> Span? {
+  claim every n in span.start..(result?.start else span.end) { not @holds(n) }
+  claim if result is some(run) { run.start < run.end and run.is_inside(span) and @fills(run) }
+  claim if result is some(run) { run.end == span.end or not @holds(run.end) }
+
   start = try @first_from(span.start)
   if start >= span.end { return none }
   Span { start, end: min(@edge_after(start) else span.end, span.end) }
@@ -156,12 +319,34 @@ pub fn Pattern.first_run_in(self, span: Span) -> Span? {
 // The runs that start in 0..period, in order. The last may end beyond the period. A constant
 // pattern has none, even if it's full.
 pub fn Pattern.runs(self) -> List<Span> {
-  first_start = if @has_minus_one { 1 } else { 0 }
-  List.filled_by(@run_count(), run => {
-    at = first_start + 2 * run
-    end: i128 = if at + 1 < @edges.size { @edges[at + 1] } else { i128(@period) + @edges[0] }
-    Span { start: @edges[at], end }
-  })
+  claim result.is_empty() == @is_constant()
+  claim every run in result {
+    0 <= run.start < @period and run.start < run.end <= run.start + @period and @fills(run)
+  }
+
+  claim every n: i128 {
+    if @holds(n) and not @is_constant() {
+      any run in result { run.repeats_at(n, @period) }
+    }
+  }
+
+  runs = List.filled_by(@run_count(), index => @run(index))
+  prove every index in 0..runs.size { @fills(runs[index]) } by { run_is_filled(self, index) }
+  prove every n: i128 {
+    if @holds(n) and not @is_constant() { runs[run_of(self, n)].repeats_at(n, @period) }
+  } by {
+    member_is_in_run(self, n)
+  }
+
+  runs
+}
+
+fn Pattern.run(self, index: Int) -> Span {
+  require 0 <= index < @run_count()
+
+  at = 2 * index + if @has_minus_one { 1 } else { 0 }
+  end: i128 = if at + 1 < @edges.size { @edges[at + 1] } else { i128(@period) + @edges[0] }
+  Span { start: @edges[at], end }
 }
 
 // The number of members in the span.
@@ -177,24 +362,34 @@ pub fn Pattern.members_per_period(self) -> i128 { @count(Span { start: 0, end: @
 // How many numbers in 0..n a pair of edges encloses, or for a negative n, minus how many in n..0.
 fn Pattern.enclosed_before(self, n: i128) -> i128 {
   remainder = Int(n.floor_mod(@period))
-  passed = @edges_through(remainder)
-  in_open_pair = if passed % 2 == 1 { remainder - @edges[passed - 1] } else { 0 }
-  n.floor_div(@period) * @enclosed[@run_count()] + @enclosed[passed / 2] + in_open_pair
+  through = @edges_through(remainder)
+  in_open_pair = if through % 2 == 1 { remainder - @edges[through - 1] } else { 0 }
+  n.floor_div(@period) * @enclosed[@run_count()] + @enclosed[through / 2] + in_open_pair
 }
 
 // Whether two patterns have the same members in the span. Patterns that differ at all do so within
-// about a period's edges of each (Fine and Wilf's theorem), so a long span takes no longer.
+// a period's edges of each (Fine and Wilf's theorem), so a long span takes no longer. But equal
+// patterns would be walked to its end, so rule that out first.
 pub fn Pattern.agrees_with(self, other: Pattern, span: Span) -> Bool {
-  if span.is_empty() { return true }
-  if @has(span.start) != other.has(span.start) { return false }
+  claim result == every n in span.start..span.end { @holds(n) == other.holds(n) }
 
   var at = span.start
-  for _ in 0..@edges.size + other.edges.size + 1 {
-    next = min(@edge_after(at) else span.end, span.end)
-    if next != min(other.edge_after(at) else span.end, span.end) { return false }
-    if next == span.end { return true }
-    at = next
+  while at < span.end {
+    invariant at >= span.start
+      and every n in span.start..min(at, span.end) { @holds(n) == other.holds(n) }
+    decreases span.end - at
+
+    if @has(at) != other.has(at) { return false }
+    at = min(@edge_after(at) else span.end, other.edge_after(at) else span.end)
   }
 
   true
+}
+
+// Numbers that are whole periods apart are both members or both not.
+pub proof fn repeats_itself(pattern: Pattern, a: Int, b: Int) {
+  require (a - b) % pattern.period == 0
+  claim pattern.holds(a) == pattern.holds(b)
+
+  same_remainder(a, b, pattern.period)
 }

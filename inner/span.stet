@@ -1,3 +1,5 @@
+import ./multiples { modulo }
+
 // The integers from start up to end, without end itself. It's empty unless start < end.
 //
 // Positions are i128s, since shifting a set can move its ends beyond the range of an Int. It would
@@ -14,4 +16,13 @@ pub fn Span.within(self, other: Span) -> Span {
 
 pub fn Span.shifted(self, distance: i128) -> Span {
   Span { start: @start + distance, end: @end + distance }
+}
+
+// Whether n is in the span, once that's moved by some multiple of the period.
+pub spec fn Span.repeats_at(self, n: Int, period: Int) -> Bool {
+  period > 0 and modulo(n - @start, period) < @end - @start
+}
+
+pub spec fn Span.is_inside(self, other: Span) -> Bool {
+  other.start <= @start and @end <= other.end
 }

@@ -1,0 +1,121 @@
+// Definitions and lemmas for the proofs about patterns.
+
+part of pattern
+
+spec fn are_edges(edges: [Int], period: Int) -> Bool {
+  edges.size % 2 == 0 and is_rising(edges) and every edge in edges { 0 <= edge < period }
+}
+
+spec fn is_rising(edges: [Int]) -> Bool {
+  every j in 0..edges.size {
+    every i in 0..j { edges[i] < edges[j] }
+  }
+}
+
+spec fn passed(edges: [Int], remainder: Int) -> Int { edges.count(edge => edge <= remainder) }
+
+spec fn covers(ranges: [(Int, Int)], n: Int) -> Bool {
+  any range in ranges { range.0 <= n < range.1 }
+}
+
+spec fn is_repeating(edges: [Int], stride: Int, distance: Int) -> Bool {
+  stride >= 0 and every at in stride..edges.size { edges[at] - edges[at - stride] == distance }
+}
+
+// The edges that have been passed are the first ones.
+proof fn passed_splits(edges: [Int], remainder: Int) {
+  require is_rising(edges)
+  claim 0 <= passed(edges, remainder) <= edges.size
+  claim every i in 0..edges.size { (edges[i] <= remainder) == (i < passed(edges, remainder)) }
+  claim passed(edges, remainder) == 0 or edges[passed(edges, remainder) - 1] <= remainder
+  claim passed(edges, remainder) == edges.size or edges[passed(edges, remainder)] > remainder
+
+  if edges.size > 0 { passed_splits(edges[..edges.size - 1], remainder) }
+}
+
+proof fn passed_is(edges: [Int], remainder: Int, count: Int) {
+  require is_rising(edges), 0 <= count <= edges.size
+  require count == 0 or edges[count - 1] <= remainder
+  require count == edges.size or edges[count] > remainder
+  claim passed(edges, remainder) == count
+
+  passed_splits(edges, remainder)
+}
+
+proof fn repeats_apart(edges: [Int], stride: Int, distance: Int, at: Int, times: Int) {
+  require is_repeating(edges, stride, distance),
+    at >= 0,
+    times >= 0,
+    at + times * stride < edges.size
+  claim edges[at + times * stride] == edges[at] + times * distance
+  decreases times
+
+  if times > 0 { repeats_apart(edges, stride, distance, at, times - 1) }
+}
+
+// Each earlier part adds an even number of edges, so the first part decides membership.
+proof fn part_holds(edges: [Int], stride: Int, period: Int, parts: Int, n: Int) {
+  require period > 0,
+    parts > 0,
+    stride > 0,
+    stride % 2 == 0,
+    edges.size == stride * parts,
+    stride <= edges.size
+  require are_edges(edges, period * parts),
+    is_repeating(edges, stride, period),
+    edges[stride - 1] < period
+  claim passed(edges, n.floor_mod(period * parts)) % 2
+    == passed(edges[..stride], n.floor_mod(period)) % 2
+
+  place = n.floor_mod(period * parts)
+  earlier = place / period
+  remainder = place % period
+  remainder_is(n, period, n.floor_div(period * parts) * parts + earlier, remainder)
+  prove 0 <= earlier < parts
+  prove earlier * stride + stride <= edges.size
+  within = passed(edges[..stride], remainder)
+  passed_splits(edges[..stride], remainder)
+  if within > 0 {
+    repeats_apart(edges, stride, period, within - 1, earlier)
+  } else if earlier > 0 {
+    repeats_apart(edges, stride, period, stride - 1, earlier - 1)
+  }
+
+  if within < stride {
+    repeats_apart(edges, stride, period, within, earlier)
+  } else if earlier + 1 < parts {
+    repeats_apart(edges, stride, period, 0, earlier + 1)
+  }
+
+  passed_is(edges, place, within + earlier * stride)
+  prove earlier * stride == 2 * (earlier * (stride / 2))
+}
+
+proof fn run_is_filled(pattern: Pattern, index: Int) {
+  require 0 <= index < pattern.edges.size / 2
+  claim pattern.fills(pattern.run(index))
+
+  run = pattern.run(index)
+  prove every n in run.start..run.end { pattern.holds(n) } by {
+    laps = if n < pattern.period { 0 } else { 1 }
+    remainder_is(n, pattern.period, laps, n - laps * pattern.period)
+    passed_splits(pattern.edges, modulo(n, pattern.period))
+  }
+}
+
+// The index of the run that a member is in.
+spec fn run_of(pattern: Pattern, n: Int) -> Int {
+  through = passed(pattern.edges, modulo(n, pattern.period))
+  if through == 0 { pattern.edges.size / 2 - 1 } else { (through - 1) / 2 }
+}
+
+proof fn member_is_in_run(pattern: Pattern, n: Int) {
+  require pattern.holds(n), pattern.edges.size > 0
+  claim 0 <= run_of(pattern, n) < pattern.edges.size / 2
+  claim pattern.run(run_of(pattern, n)).repeats_at(n, pattern.period)
+
+  passed_splits(pattern.edges, modulo(n, pattern.period))
+  start = pattern.run(run_of(pattern, n)).start
+  remainder_is(start, pattern.period, 0, start)
+  remainder_of_difference(n, start, pattern.period)
+}
