@@ -24,9 +24,9 @@ pub proof fn multiple_of_multiple(n: Int, middle: Int, divisor: Int) {
   combination_is_multiple(n / middle, middle, 0, 0, divisor)
 }
 
-pub proof fn remainder_is(n: Int, divisor: Int, quotient: Int, remainder: Int) {
-  require 0 <= remainder < divisor, n == quotient * divisor + remainder
-  claim n.floor_mod(divisor) == remainder and n.floor_div(divisor) == quotient
+pub proof fn remainder_is(n: Int, divisor: Int, laps: Int, remainder: Int) {
+  require 0 <= remainder < divisor, n == laps * divisor + remainder
+  claim n.floor_mod(divisor) == remainder and n.floor_div(divisor) == laps
 }
 
 // The remainder of a number that's within one divisor of 0.
@@ -39,8 +39,8 @@ pub proof fn remainder_of_difference(a: Int, b: Int, divisor: Int) {
   claim (a - b).floor_mod(divisor) == wrapped(a.floor_mod(divisor) - b.floor_mod(divisor), divisor)
 
   difference = a.floor_mod(divisor) - b.floor_mod(divisor)
-  quotient = a.floor_div(divisor) - b.floor_div(divisor) - if difference < 0 { 1 } else { 0 }
-  remainder_is(a - b, divisor, quotient, wrapped(difference, divisor))
+  laps = a.floor_div(divisor) - b.floor_div(divisor) - if difference < 0 { 1 } else { 0 }
+  remainder_is(a - b, divisor, laps, wrapped(difference, divisor))
 }
 
 // The remainder of a number of any size, which is never negative.
@@ -53,4 +53,18 @@ pub proof fn same_remainder(a: Int, b: Int, divisor: Int) {
   claim ((a - b) % divisor == 0) == (modulo(a, divisor) == modulo(b, divisor))
 
   remainder_of_difference(a, b, divisor)
+}
+
+pub spec fn quotient(n: Int, divisor: Int) -> Int {
+  claim if divisor > 0 { n == result * divisor + modulo(n, divisor) }
+
+  if divisor > 0 { n.floor_div(divisor) } else { 0 }
+}
+
+pub proof fn sum_is_multiple(a: Int, b: Int, divisor: Int) {
+  require divisor > 0, a % divisor == 0, b % divisor == 0
+  claim (a + b) % divisor == 0 and (a - b) % divisor == 0
+
+  combination_is_multiple(1, a, 1, b, divisor)
+  combination_is_multiple(1, a, -1, b, divisor)
 }

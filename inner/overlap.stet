@@ -6,17 +6,30 @@
 // forgotten what it does on the other remainders, all three are decided by the intersection, and so
 // repeat whenever it does. Its shortest period is then the least common multiple of theirs.
 
-import ./pattern { Pattern, Period }
-import ./remainders { Moduli, lcm }
-import ./span { Span }
+part proofs/overlap
+
+import ./multiples {
+  modulo, multiple_of_multiple, product_is_multiple, remainder_is, same_remainder, sum_is_multiple,
+}
+import ./pattern { Pattern, Period, repeats_itself }
+import ./remainders { Moduli, agree_by_gcd, lcm, multiple_of_both }
+import ./span { Span, place_is_congruent, place_is_first }
 
 // The intersection is of all three patterns.
 pub type Overlap { shared_remainders: Pattern, left: Pattern, right: Pattern }
 
+pub spec fn Overlap.holds(self, n: Int) -> Bool {
+  @shared_remainders.holds(n) and @left.holds(n) and @right.holds(n)
+}
+
 // Takes time in proportion to the patterns' runs, whatever their periods are.
 pub fn Overlap.of(left: Pattern, right: Pattern) -> Overlap {
+  claim every n: i128 { result.holds(n) == (left.holds(n) and right.holds(n)) }
+
   gcd = left.period.gcd(right.period)
   shared_remainders = intersect(remainders_by(left, gcd), remainders_by(right, gcd))
+  proof multiple_of_multiple(left.period, gcd, shared_remainders.period)
+  proof multiple_of_multiple(right.period, gcd, shared_remainders.period)
   Overlap {
     left: sampled_at(left, shared_remainders),
     right: sampled_at(right, shared_remainders),
@@ -24,7 +37,13 @@ pub fn Overlap.of(left: Pattern, right: Pattern) -> Overlap {
   }
 }
 
-pub fn Overlap.is_empty(self) -> Bool { @shared_remainders.is_empty() }
+pub fn Overlap.is_empty(self) -> Bool {
+  claim if result {
+    every n: i128 { not @holds(n) }
+  }
+
+  @shared_remainders.is_empty()
+}
 
 // The shortest period of the intersection.
 pub fn Overlap.period(self) -> i128 {
@@ -35,30 +54,77 @@ pub fn Overlap.period(self) -> i128 {
 // Builds the intersection, in time that goes by its runs.
 pub fn Overlap.pattern(self) -> Pattern {
   require @period() <= Int.max_value()
+  claim every n: i128 { result.holds(n) == @holds(n) }
 
   intersect(intersect(@shared_remainders, @left), @right)
 }
 
-// The numbers that have the same remainder as some member. The divisor divides the period.
+// The numbers that have the same remainder as some member.
 fn remainders_by(pattern: Pattern, divisor: Period) -> Pattern {
-  if pattern.is_constant() { pattern } else { Pattern.repeating(pattern.runs(), divisor) }
+  proved require pattern.period % divisor == 0
+  claim divisor % result.period == 0
+  claim every n: i128 {
+    if pattern.holds(n) { result.holds(n) }
+  }
+
+  if pattern.is_constant() { return Pattern.constant(not pattern.is_empty()) }
+
+  runs = pattern.runs()
+  prove every n: i128 {
+    every run in runs {
+      if run.repeats_at(n, pattern.period) { run.repeats_at(n, divisor) }
+    }
+  } by {
+    repeats_by_divisor(run, n, pattern.period, divisor)
+  }
+
+  Pattern.repeating(runs, divisor)
 }
 
 // The pattern that agrees with this one on the members of `samples`, and only changes at those.
 fn sampled_at(pattern: Pattern, samples: Pattern) -> Pattern {
+  proved require pattern.period % samples.period == 0
+  claim every n: i128 {
+    if samples.holds(n) { result.holds(n) == pattern.holds(n) }
+  }
+
   if samples.is_empty() { return samples }
   if pattern.is_constant() or samples.is_constant() { return pattern }
 
-  moved = pattern.runs().map(run => Span {
+  runs = pattern.runs()
+  moved = runs.map(run => Span {
     start: samples.first_from(run.start) else panic("samples has members"),
     end: samples.first_from(run.end) else panic("samples has members"),
   })
+
+  prove every n: i128 {
+    every at in 0..runs.size {
+      if samples.holds(n) {
+        moved[at].repeats_at(n, pattern.period) == runs[at].repeats_at(n, pattern.period)
+      }
+    }
+  } by {
+    moving_keeps_samples(samples, runs[at], moved[at], n, pattern.period)
+  }
+
+  prove every n: i128 {
+    every run in runs {
+      if run.repeats_at(n, pattern.period) { pattern.holds(n) }
+    }
+  } by {
+    repeat_is_member(pattern, run, n, pattern.period)
+  }
 
   Pattern.repeating(moved, pattern.period)
 }
 
 // The lcm of the periods has to fit in an Int.
 fn intersect(left: Pattern, right: Pattern) -> Pattern {
+  claim every n: i128 { result.holds(n) == (left.holds(n) and right.holds(n)) }
+  claim every common: Period {
+    if common % left.period == 0 and common % right.period == 0 { common % result.period == 0 }
+  }
+
   if left.is_constant() {
     return if left.is_empty() { left } else { right }
   }
@@ -69,33 +135,199 @@ fn intersect(left: Pattern, right: Pattern) -> Pattern {
 
   // Where two runs overlap, one of them starts inside the other.
   spans = overlaps_from_starts(left, right) + overlaps_from_starts(right, left)
-  Pattern.repeating(spans, Int(lcm(left.period, right.period)))
+  moduli = Moduli.new(left.period, right.period)
+  period = Int(moduli.lcm())
+  both = Pattern.repeating(spans, period)
+
+  prove every n: i128 {
+    every span in spans {
+      if span.repeats_at(n, period) { left.holds(n) and right.holds(n) }
+    }
+  } by {
+    repeat_is_member(left, span, n, period)
+    repeat_is_member(right, span, n, period)
+  }
+
+  prove every n: i128 {
+    every span in spans {
+      if has_twin(span, n, left.period, right.period)
+          or has_twin(span, n, right.period, left.period) {
+        span.repeats_at(n, period)
+      }
+    }
+  } by {
+    twin_repeats(span, n, moduli)
+  }
+
+  prove every common: Period {
+    if common % left.period == 0 and common % right.period == 0 { common % both.period == 0 }
+  } by {
+    multiple_of_both(moduli, common)
+    multiple_of_multiple(common, period, both.period)
+  }
+
+  both
 }
 
 // The overlaps, over one common period, that begin where a run of `inner` starts inside a run of
 // `outer`. It never looks at a pair of runs that doesn't give one.
 fn overlaps_from_starts(outer: Pattern, inner: Pattern) -> List<Span> {
+  proved require not inner.is_constant()
+  claim every span in result { outer.fills(span) and inner.fills(span) }
+  claim every n: i128 {
+    every outer_run in outer.runs() {
+      every inner_run in inner.runs() {
+        if starts_inside(outer_run, inner_run, n, outer.period, inner.period) {
+          any span in result { has_twin(span, n, outer.period, inner.period) }
+        }
+      }
+    }
+  }
+
   moduli = Moduli.new(outer.period, inner.period)
-  gcd = moduli.gcd
-  var inner_runs = inner.runs()
-  inner_runs.sort_by_int(run => Int(run.start) % gcd)
+  outer_runs = outer.runs()
+  inner_runs = inner.runs().sorted_by(run => Int(run.start) % moduli.gcd)
+  remainders = inner_runs.map(run => Int(run.start) % moduli.gcd)
 
   var overlaps = List<Span>()
-  for outer_run in outer.runs() {
-    // Visit each place in the outer run that has the same remainder as an inner run's start.
-    var base = outer_run.start - outer_run.start % gcd
-    var at = inner_runs.partition_point(run => base + run.start % gcd < outer_run.start)
-    loop {
-      if at == inner_runs.size { (base, at) = (base + gcd, 0) }
-      inner_run = inner_runs[at]
-      place = base + inner_run.start % gcd
-      if place >= outer_run.end { break }
+  for done, outer_run in outer_runs {
+    invariant every span in overlaps { outer.fills(span) and inner.fills(span) }
+    invariant every n: i128 {
+      every earlier in outer_runs[..done] {
+        every inner_run in inner_runs {
+          if starts_inside(earlier, inner_run, n, outer.period, inner.period) {
+            any span in overlaps { has_twin(span, n, outer.period, inner.period) }
+          }
+        }
+      }
+    }
 
-      start = moduli.solve(place, inner_run.start) else panic("the remainders by gcd are equal")
-      overlaps.push(Span { start, end: start + min(outer_run.end - place, inner_run.length()) })
-      at += 1
+    overlaps.append(
+      overlaps_in_run(
+        moduli,
+        outer_run,
+        inner_runs,
+        remainders,
+        proof_only(outer),
+        proof_only(inner),
+      )
+    )
+  }
+
+  overlaps
+}
+
+fn overlaps_in_run(
+  moduli: Moduli,
+  outer_run: Span,
+  inner_runs: [Span],
+  remainders: [Int],
+  outer: ProofOnly<Pattern>,
+  inner: ProofOnly<Pattern>,
+) -> List<Span> {
+  proved require moduli.left == outer.period and moduli.right == inner.period
+  proved require outer.fills(outer_run) and every run in inner_runs { inner.fills(run) }
+  proved require remainders.size == inner_runs.size
+    and are_sorted_remainders(remainders, moduli.gcd)
+  proved require every at in 0..remainders.size {
+    remainders[at] == modulo(inner_runs[at].start, moduli.gcd)
+  }
+
+  claim every span in result { outer.fills(span) and inner.fills(span) }
+  claim every n: i128 {
+    every inner_run in inner_runs {
+      if starts_inside(outer_run, inner_run, n, moduli.left, moduli.right) {
+        any span in result { has_twin(span, n, moduli.left, moduli.right) }
+      }
+    }
+  }
+
+  places = places_in(outer_run, remainders, moduli.gcd)
+  overlaps = places.map(((place, at)) => overlap_at(moduli, outer_run, inner_runs[at], place))
+  prove every i in 0..places.size { outer.fills(overlaps[i]) and inner.fills(overlaps[i]) } by {
+    copy_is_filled(outer, outer_run, places[i].0, overlaps[i])
+    copy_is_filled(inner, inner_runs[places[i].1], inner_runs[places[i].1].start, overlaps[i])
+  }
+
+  prove every n: i128 {
+    every at in 0..inner_runs.size {
+      if starts_inside(outer_run, inner_runs[at], n, moduli.left, moduli.right) {
+        any span in overlaps { has_twin(span, n, moduli.left, moduli.right) }
+      }
+    }
+  } by {
+    place = meeting_place(outer_run, inner_runs[at], n, moduli.left, moduli.right)
+    place_has_remainder(moduli, outer_run, inner_runs[at], n)
+    prove is_listed(places, place, at)
+    prove every i in 0..places.size {
+      if places[i].0 == place and places[i].1 == at {
+        has_twin(overlaps[i], n, moduli.left, moduli.right)
+      }
+    } by {
+      overlap_has_twin(moduli, outer_run, inner_runs[at], n, overlaps[i])
     }
   }
 
   overlaps
+}
+
+// The overlap where the inner run starts at this place in some repeat of the outer one.
+fn overlap_at(moduli: Moduli, outer_run: Span, inner_run: Span, place: i128) -> Span {
+  claim (result.start - place) % moduli.left == 0
+    and (result.start - inner_run.start) % moduli.right == 0
+  claim result.end - result.start == min(outer_run.end - place, inner_run.end - inner_run.start)
+
+  start = moduli.solve(place, inner_run.start) else panic("the remainders by the gcd are equal")
+  Span { start, end: start + min(outer_run.end - place, inner_run.end - inner_run.start) }
+}
+
+// Each number in the span that has one of the sorted remainders, with that remainder's index.
+fn places_in(span: Span, remainders: [Int], divisor: Period) -> List<(i128, Size)> {
+  proved require are_sorted_remainders(remainders, divisor)
+  claim every found in result {
+    span.start <= found.0 < span.end and found.1 < remainders.size
+  }
+
+  claim every place in span.start..span.end {
+    every at in 0..remainders.size {
+      if modulo(place, divisor) == remainders[at] { is_listed(result, place, at) }
+    }
+  }
+
+  var places = List<(i128, Size)>()
+  var base = span.start.floor_div(divisor) * divisor
+  var next = remainders.partition_point(remainder => base + remainder < span.start)
+  proof product_is_multiple(span.start.floor_div(divisor), divisor)
+  loop {
+    invariant base % divisor == 0 and 0 <= next <= remainders.size and base + divisor > span.start
+    invariant every at in next..remainders.size { base + remainders[at] >= span.start }
+    invariant every found in places {
+      span.start <= found.0 < span.end and found.1 < remainders.size
+    }
+
+    invariant every place in span.start..span.end {
+      every at in 0..remainders.size {
+        if modulo(place, divisor) == remainders[at]
+            and (place < base or (place < base + divisor and at < next)) {
+          is_listed(places, place, at)
+        }
+      }
+    }
+
+    prove every place in span.start..span.end {
+      if base <= place < base + divisor { modulo(place, divisor) == place - base }
+    } by {
+      remainder_is(place, divisor, base / divisor, place - base)
+    }
+
+    if next == remainders.size {
+      proof sum_is_multiple(base, divisor, divisor)
+      (base, next) = (base + divisor, 0)
+    } else if base + remainders[next] < span.end {
+      places.push((base + remainders[next], next))
+      next += 1
+    } else {
+      return places
+    }
+  }
 }

@@ -4,7 +4,11 @@ import ./multiples { combination_is_multiple, multiple_of_multiple, product_is_m
 import ./pattern { Period }
 
 // The least common multiple, which may not fit in an Int.
-pub fn lcm(a: Period, b: Period) -> i128 { i128(a / a.gcd(b)) * b }
+pub fn lcm(a: Period, b: Period) -> i128 {
+  claim result >= max(a, b)
+
+  Moduli.new(a, b).lcm()
+}
 
 // Two moduli, which may share factors, prepared for the Chinese remainder theorem.
 pub type Moduli {
@@ -40,6 +44,47 @@ fn extended_gcd(a: Period, b: Int) -> (Period, i128, i128) {
   (gcd, y, x - y * (a / b))
 }
 
+pub fn Moduli.lcm(self) -> i128 {
+  claim result == @right / @gcd * @left and result >= max(@left, @right)
+  claim result % @left == 0 and result % @right == 0
+
+  proof lcm_is_common(self)
+  i128(@orbit_size()) * @left
+}
+
+proof fn lcm_is_common(moduli: Moduli) {
+  claim moduli.right / moduli.gcd >= 1 and moduli.left / moduli.gcd >= 1
+  claim moduli.right / moduli.gcd * moduli.left == moduli.left / moduli.gcd * moduli.right
+  claim moduli.right / moduli.gcd * moduli.left % moduli.left == 0
+  claim moduli.right / moduli.gcd * moduli.left % moduli.right == 0
+
+  (left, right, gcd) = (moduli.left, moduli.right, moduli.gcd)
+  prove left == left / gcd * gcd and right == right / gcd * gcd
+  product_is_multiple(right / gcd, left)
+  product_is_multiple(left / gcd, right)
+}
+
+// The common multiples of the moduli are the multiples of their lcm.
+pub proof fn multiple_of_both(moduli: Moduli, n: Int) {
+  claim (n % moduli.left == 0 and n % moduli.right == 0) == (n % moduli.lcm() == 0)
+
+  (left, right, gcd, x) = (moduli.left, moduli.right, moduli.gcd, moduli.multiplier)
+  lcm_is_common(moduli)
+  size = right / gcd
+  if n % left == 0 and n % right == 0 {
+    y = (x * left - gcd) / right
+    prove x * left - gcd == y * right and right == size * gcd
+    prove n == n / left * left and n == n / right * right
+    prove n * gcd == x * left * (n / right * right) - y * right * (n / left * left)
+    prove n * gcd == (x * (n / right) - y * (n / left)) * (size * left) * gcd
+    prove n == (x * (n / right) - y * (n / left)) * (size * left)
+    product_is_multiple(x * (n / right) - y * (n / left), size * left)
+  } else if n % (size * left) == 0 {
+    multiple_of_multiple(n, size * left, left)
+    multiple_of_multiple(n, size * left, right)
+  }
+}
+
 // A number that's congruent to a by the left modulus and to b by the right one, if there is one.
 pub fn Moduli.solve(self, a: i128, b: i128) -> i128? {
   claim if result is some(n) { (n - a) % @left == 0 and (n - b) % @right == 0 }
@@ -64,7 +109,7 @@ pub fn Moduli.solve(self, a: i128, b: i128) -> i128? {
   a + steps * @left
 }
 
-proof fn agree_by_gcd(moduli: Moduli, n: Int, a: Int, b: Int) {
+pub proof fn agree_by_gcd(moduli: Moduli, n: Int, a: Int, b: Int) {
   claim if (n - a) % moduli.left == 0 and (n - b) % moduli.right == 0 { (b - a) % moduli.gcd == 0 }
 
   if (n - a) % moduli.left == 0 and (n - b) % moduli.right == 0 {
