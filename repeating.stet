@@ -5,8 +5,9 @@
 
 pub module
 
-part inner/combining, inner/comparing, inner/draft, inner/showing
+part inner/combining, inner/comparing, inner/draft, inner/showing, inner/proofs/sets
 
+import ./inner/multiples { modulo, same_remainder }
 import ./inner/overlap { Overlap }
 import ./inner/pattern { Pattern }
 import ./inner/remainders { lcm }
@@ -28,6 +29,13 @@ pub type RepeatingSet {
   // These are in order of their starts.
   pieces: List<Piece>,
 }
+  claim @lowest < @patterns.size and every piece in @pieces { piece.pattern < @patterns.size }
+  claim are_in_order(@pieces)
+
+// Whether an integer of any size is a member. The claims are written in terms of this.
+pub spec fn RepeatingSet.holds(self, n: Int) -> Bool {
+  @patterns.get(pattern_at(@lowest, @pieces, n)) is some(pattern) and pattern.holds(n)
+}
 
 data Piece { start: i128, pattern: Size }
 
@@ -36,17 +44,41 @@ fn RepeatingSet.of_pattern(take pattern: Pattern) -> RepeatingSet {
 }
 
 // The set with no members.
-pub fn empty() -> RepeatingSet { RepeatingSet.of_pattern(Pattern.constant(false)) }
+pub fn empty() -> RepeatingSet {
+  claim every n: i128 { not result.holds(n) }
+
+  RepeatingSet.of_pattern(Pattern.constant(false))
+}
 
 // Every integer.
-pub fn integers() -> RepeatingSet { RepeatingSet.of_pattern(Pattern.constant(true)) }
+pub fn integers() -> RepeatingSet {
+  claim every n: i128 { result.holds(n) }
+
+  RepeatingSet.of_pattern(Pattern.constant(true))
+}
 
 // Just these members, which may be in any order and may repeat.
 pub fn of(members: [Int]) -> RepeatingSet {
+  claim every n: i128 {
+    result.holds(n) == any member in members { member == n }
+  }
+
   var draft = Draft.new(Pattern.constant(false))
   var in_order = members.sorted()
   in_order.dedup()
-  for member in in_order {
+  prove every n: i128 {
+    (any member in in_order { member == n }) == any member in members { member == n }
+  }
+
+  for at, member in in_order {
+    invariant every done in in_order[..at] {
+      every later in in_order[at..] { done < later }
+    }
+
+    invariant every n: i128 {
+      draft.set.holds(n) == any done in in_order[..at] { done == n }
+    }
+
     draft.switch_at(member, all_members)
     draft.switch_at(i128(member) + 1, no_members)
   }
@@ -57,30 +89,54 @@ pub fn of(members: [Int]) -> RepeatingSet {
 // The numbers start, start + step, start + 2 * step and so on. They go on forever, or else as far
 // as `end`, which is a member if a step lands on it. An end that's behind the start leaves none.
 pub fn progression(start: Int, step: Step, end: Int? = none) -> RepeatingSet {
+  claim every n: i128 {
+    result.holds(n)
+      == ((n - start) % step.abs() == 0
+        and if step > 0 { is_between(start, n, end) } else { is_between(end, n, start) })
+  }
+
   pattern = blocks(start, 1, step.abs())
+  prove every n: i128 { pattern.holds(n) == ((n - start) % step.abs() == 0) }
   if step > 0 { cut(pattern, start, end) } else { cut(pattern, end, start) }
 }
 
 // The numbers from first to last, including both.
-pub fn between(first: Int, last: Int) -> RepeatingSet { progression(first, 1, last) }
+pub fn between(first: Int, last: Int) -> RepeatingSet {
+  claim every n: i128 { result.holds(n) == (first <= n <= last) }
+
+  progression(first, 1, last)
+}
 
 // Every integer that differs from `member` by a multiple of the period, in both directions.
-pub fn congruent(member: Int, period: Period) -> RepeatingSet { cycle(member, 1, period) }
+pub fn congruent(member: Int, period: Period) -> RepeatingSet {
+  claim every n: i128 { result.holds(n) == ((n - member) % period == 0) }
+
+  cycle(member, 1, period)
+}
 
 // The `length` numbers that begin at `start`, repeated every period in both directions. Four days
 // on and three off is `cycle(first_day, 4, 7)`.
 pub fn cycle(start: Int, length: Int, period: Period) -> RepeatingSet {
   require length >= 0
+  claim every n: i128 { result.holds(n) == (modulo(n - start, period) < length) }
 
   RepeatingSet.of_pattern(blocks(start, length, period))
 }
 
 fn blocks(start: Int, length: Int, period: Period) -> Pattern {
+  claim every n: i128 { result.holds(n) == (modulo(n - start, period) < length) }
+
   Pattern.repeating([Span { start, end: i128(start) + length }], period)
 }
 
+spec fn is_between(first: Int?, n: Int, last: Int?) -> Bool { (first else n) <= n <= (last else n) }
+
 // The pattern's members from first to last, where none means that there's no such end.
 fn cut(pattern: Pattern, first: Int?, last: Int?) -> RepeatingSet {
+  claim every n: i128 {
+    result.holds(n) == (pattern.holds(n) and is_between(first, n, last))
+  }
+
   if first is some(low) and last is some(high) and high < low { return empty() }
 
   var draft = Draft.new(if first is none { pattern } else { Pattern.constant(false) })
@@ -89,13 +145,25 @@ fn cut(pattern: Pattern, first: Int?, last: Int?) -> RepeatingSet {
   draft.finish()
 }
 
-pub fn RepeatingSet.has(self, n: Int) -> Bool { @patterns[@index_at(n)].has(n) }
+pub fn RepeatingSet.has(self, n: Int) -> Bool {
+  claim result == @holds(n)
+
+  @patterns[@index_at(n)].has(n)
+}
 
 // The index of the pattern that holds at n.
-fn RepeatingSet.index_at(self, n: i128) -> Size { @index_after(@pieces_through(n)) }
+fn RepeatingSet.index_at(self, n: i128) -> Size {
+  claim result == pattern_at(@lowest, @pieces, n)
+
+  started = @pieces_through(n)
+  proof follows_piece(self, started, n)
+  @index_after(started)
+}
 
 // The number of pieces that start at or before n.
 fn RepeatingSet.pieces_through(self, n: i128) -> Int {
+  claim is_in_piece(@pieces, result, n)
+
   @pieces.partition_point(piece => piece.start <= n)
 }
 
@@ -115,6 +183,16 @@ fn RepeatingSet.above(self) -> read Pattern { @pattern_after(@pieces.size) }
 
 // Whether no integer at all is a member, even beyond the range of an Int.
 pub fn RepeatingSet.is_empty(self) -> Bool {
+  claim if result {
+    every n: i128 { not @holds(n) }
+  }
+
+  prove every n: i128 {
+    if is_in_piece(@pieces, 0, n) { @holds(n) == @below().holds(n) }
+  } by {
+    follows_piece(self, 0, n)
+  }
+
   @below().is_empty() and (@pieces.is_empty() or @first_from(@pieces[0].start) is none)
 }
 
@@ -135,18 +213,42 @@ BeyondInt is Shown {
 
 // The least member that's greater than n, or none if there isn't one.
 pub fn RepeatingSet.next_after(self, n: Int) -> Int? fails BeyondInt {
+  claim if succeeds and result is some(next) {
+    next > n and @holds(next) and every m in n + 1..next { not @holds(m) }
+  }
+
+  claim if succeeds and result is none {
+    every m: i128 { m <= n or not @holds(m) }
+  }
+
+  claim if fails {
+    every m: Int { m <= n or not @holds(m) }
+  }
+
   member = try @first_from(i128(n) + 1)
   Int.of(member) else fail BeyondInt { member }
 }
 
 fn RepeatingSet.first_from(self, n: i128) -> i128? {
+  claim if result is some(member) { member >= n and @holds(member) }
+  claim every m: i128 {
+    if m >= n and @holds(m) { result is some(member) and member <= m }
+  }
+
   var from = n
   for at in @pieces_through(n)..@pieces.size {
+    invariant from >= n
+      and (at == 0 or @pieces[at - 1].start <= from)
+      and (at == @pieces.size or from <= @pieces[at].start)
+    invariant every m in n..from { not @holds(m) }
+
+    proof follows_throughout(self, at)
     end = @pieces[at].start
     if @pattern_after(at).first_from(from) is some(member) and member < end { return member }
     from = end
   }
 
+  proof follows_throughout(self, @pieces.size)
   @above().first_from(from)
 }
 
@@ -167,15 +269,26 @@ pub fn RepeatingSet.count(self, first: Int, last: Int) -> i128 {
 
 // Every integer that isn't a member.
 pub fn RepeatingSet.complement(self) -> RepeatingSet {
+  claim every n: i128 { result.holds(n) != @holds(n) }
+
   RepeatingSet { ..copy self, patterns: @patterns.map(pattern => pattern.complement()) }
 }
 
 // The set with the distance added to each member.
 pub fn RepeatingSet.shifted(self, distance: Int) -> RepeatingSet {
+  claim every n: i128 { result.holds(n) == @holds(n - distance) }
+
+  pieces = @pieces.map(piece => Piece { ..piece, start: piece.start + distance })
+  prove every n: i128 {
+    pattern_at(@lowest, pieces, n) == pattern_at(@lowest, @pieces, n - distance)
+  } by {
+    pieces_move(@lowest, @pieces, pieces, distance, n)
+  }
+
   RepeatingSet {
     patterns: @patterns.map(pattern => pattern.shifted(distance)),
     lowest: @lowest,
-    pieces: @pieces.map(piece => Piece { ..piece, start: piece.start + distance }),
+    pieces,
   }
 }
 

@@ -8,17 +8,34 @@ const no_members: Size = 0
 const all_members: Size = 1
 
 type Draft { set: RepeatingSet, indexes: Map<Pattern, Size> }
+  claim every pattern, index in @indexes {
+    index < @set.patterns.size and @set.patterns[index] == pattern
+  }
+  claim @set.patterns.size >= 2
+  claim every n: i128 {
+    not @set.patterns[no_members].holds(n) and @set.patterns[all_members].holds(n)
+  }
 
 fn Draft.new(lowest: Pattern) -> Draft {
-  var draft = Draft { set: RepeatingSet { patterns: [], lowest: 0, pieces: [] }, indexes: Map() }
-  _ = draft.index_of(Pattern.constant(false))
-  _ = draft.index_of(Pattern.constant(true))
+  claim result.set.pieces.is_empty() and result.set.patterns[result.set.lowest] == lowest
+
+  (nothing, everything) = (Pattern.constant(false), Pattern.constant(true))
+  var draft = Draft {
+    set: RepeatingSet { patterns: [nothing, everything], lowest: no_members, pieces: [] },
+    indexes: Map.of_pairs([(nothing, no_members), (everything, all_members)]),
+  }
+
   draft.set.lowest = draft.index_of(lowest)
   draft
 }
 
 // Adds the pattern if it's new.
 fn Draft.index_of(edit self, pattern: Pattern) -> Size {
+  claim result < @set.patterns.size and @set.patterns[result] == pattern
+  claim (old @set.patterns).is_prefix_of(@set.patterns)
+  claim @set.lowest == old @set.lowest and @set.pieces == old @set.pieces
+  claim every n: i128 { @set.holds(n) == (old @set).holds(n) }
+
   if @indexes.get(pattern) is some(index) { return index }
 
   @indexes[pattern] = @set.patterns.size
@@ -26,11 +43,27 @@ fn Draft.index_of(edit self, pattern: Pattern) -> Size {
   @set.patterns.size - 1
 }
 
-// Has the set follow this pattern from `start` on, which can't be before an earlier switch.
+// Has the set follow this pattern from `start` on.
 fn Draft.switch_at(edit self, start: i128, pattern: Size) {
+  require pattern < @set.patterns.size and (@set.pieces.last()?.start else start) <= start
+  claim every n: i128 {
+    @set.holds(n) == if n < start { (old @set).holds(n) } else { @set.patterns[pattern].holds(n) }
+  }
+
+  claim @set.patterns == old @set.patterns and @set.lowest == old @set.lowest
+  claim @set.index_after(@set.pieces.size) == pattern
+
   // The last piece now has an end. It goes if either of its neighbors can take its place.
   var from = start
   while @set.pieces.last() is some(last) {
+    invariant from <= start and (@set.pieces.last()?.start else from) <= from
+    invariant @set.patterns == old @set.patterns and @set.lowest == old @set.lowest
+    invariant every n: i128 {
+      if n < from { @set.holds(n) == (old @set).holds(n) }
+    }
+
+    invariant every n in from..start { @set.patterns[pattern].holds(n) == (old @set).holds(n) }
+
     span = Span { start: last.start, end: from }
     if @agree(last.pattern, @set.index_after(@set.pieces.size - 1), span) {
       _ = @set.pieces.pop()
@@ -49,23 +82,58 @@ fn Draft.switch_at(edit self, start: i128, pattern: Size) {
 }
 
 fn Draft.agree(self, a: Size, b: Size, span: Span) -> Bool {
+  require a < @set.patterns.size and b < @set.patterns.size
+  claim if result {
+    every n in span.start..span.end { @set.patterns[a].holds(n) == @set.patterns[b].holds(n) }
+  }
+
   a == b or @set.patterns[a].agrees_with(@set.patterns[b], span)
 }
 
 // A constant pattern if one will do for the span, and otherwise the given one.
 fn Draft.simplest(self, pattern: Size, span: Span) -> Size {
+  require pattern < @set.patterns.size
+  claim result < @set.patterns.size
+  claim every n in span.start..span.end {
+    @set.patterns[result].holds(n) == @set.patterns[pattern].holds(n)
+  }
+
   if @agree(pattern, no_members, span) { return no_members }
   if @agree(pattern, all_members, span) { all_members } else { pattern }
 }
 
 // Returns the set, without the patterns that no piece uses.
-fn Draft.finish(take self) -> RepeatingSet {
-  var set = take @set
-  var renumbered = Map<Size, Size>.of_pairs([(set.lowest, 0)])
-  for edit piece in set.pieces {
-    piece.pattern = renumbered.get_or_insert(piece.pattern, renumbered.size)
+fn Draft.finish(self) -> RepeatingSet {
+  claim every n: i128 { result.holds(n) == @set.holds(n) }
+  claim result.below() == @set.below() and result.above() == @set.above()
+
+  var patterns: List<Pattern> = [@set.below()], pieces = List<Piece>()
+  var renumbered = Map<Size, Size>.of_pairs([(@set.lowest, 0)])
+  for at, piece in @set.pieces {
+    invariant patterns.size > 0 and patterns[0] == @set.below() and pieces.size == at
+    invariant every index, new in renumbered {
+      index < @set.patterns.size and new < patterns.size and patterns[new] == @set.patterns[index]
+    }
+
+    invariant every i in 0..at {
+      pieces[i].start == @set.pieces[i].start
+        and pieces[i].pattern < patterns.size
+        and patterns[pieces[i].pattern] == @set.patterns[@set.pieces[i].pattern]
+    }
+
+    if not renumbered.has(piece.pattern) {
+      renumbered[piece.pattern] = patterns.size
+      patterns.push(@set.patterns[piece.pattern])
+    }
+
+    pieces.push(Piece { start: piece.start, pattern: renumbered[piece.pattern] })
   }
 
-  patterns = renumbered.keys().map(index => set.patterns[index])
-  RepeatingSet { patterns, lowest: 0, pieces: take set.pieces }
+  set = RepeatingSet { patterns, lowest: 0, pieces }
+  prove every n: i128 { set.holds(n) == @set.holds(n) } by {
+    follows_piece(@set, started_by(@set.pieces, n), n)
+    follows_piece(set, started_by(@set.pieces, n), n)
+  }
+
+  set
 }
