@@ -68,3 +68,21 @@ pub proof fn sum_is_multiple(a: Int, b: Int, divisor: Int) {
   combination_is_multiple(1, a, 1, b, divisor)
   combination_is_multiple(1, a, -1, b, divisor)
 }
+
+pub proof fn remainder_of_product(a: Int, b: Int, divisor: Int) {
+  require divisor > 0
+  claim modulo(modulo(a, divisor) * b, divisor) == modulo(a * b, divisor)
+
+  reduced = modulo(a, divisor) * b
+  remainder_is(
+    a * b,
+    divisor,
+    quotient(a, divisor) * b + quotient(reduced, divisor),
+    modulo(reduced, divisor),
+  )
+}
+
+pub proof fn quotient_rises(a: Int, b: Int, divisor: Int) {
+  require divisor > 0, a <= b
+  claim quotient(a, divisor) <= quotient(b, divisor)
+}

@@ -12,7 +12,9 @@ import ./multiples {
   modulo, multiple_of_multiple, product_is_multiple, remainder_is, same_remainder, sum_is_multiple,
 }
 import ./pattern { Pattern, Period, repeats_itself }
-import ./remainders { Moduli, agree_by_gcd, lcm, multiple_of_both }
+import ./remainders {
+  Moduli, agree_by_gcd, are_sorted_remainders, is_listed, lcm, places_in, multiple_of_both,
+}
 import ./span { Span, place_is_congruent, place_is_first }
 
 // The intersection is of all three patterns.
@@ -279,55 +281,4 @@ fn overlap_at(moduli: Moduli, outer_run: Span, inner_run: Span, place: i128) -> 
 
   start = moduli.solve(place, inner_run.start) else panic("the remainders by the gcd are equal")
   Span { start, end: start + min(outer_run.end - place, inner_run.end - inner_run.start) }
-}
-
-// Each number in the span that has one of the sorted remainders, with that remainder's index.
-fn places_in(span: Span, remainders: [Int], divisor: Period) -> List<(i128, Size)> {
-  proved require are_sorted_remainders(remainders, divisor)
-  claim every found in result {
-    span.start <= found.0 < span.end and found.1 < remainders.size
-  }
-
-  claim every place in span.start..span.end {
-    every at in 0..remainders.size {
-      if modulo(place, divisor) == remainders[at] { is_listed(result, place, at) }
-    }
-  }
-
-  var places = List<(i128, Size)>()
-  var base = span.start.floor_div(divisor) * divisor
-  var next = remainders.partition_point(remainder => base + remainder < span.start)
-  proof product_is_multiple(span.start.floor_div(divisor), divisor)
-  loop {
-    invariant base % divisor == 0 and 0 <= next <= remainders.size and base + divisor > span.start
-    invariant every at in next..remainders.size { base + remainders[at] >= span.start }
-    invariant every found in places {
-      span.start <= found.0 < span.end and found.1 < remainders.size
-    }
-
-    invariant every place in span.start..span.end {
-      every at in 0..remainders.size {
-        if modulo(place, divisor) == remainders[at]
-            and (place < base or (place < base + divisor and at < next)) {
-          is_listed(places, place, at)
-        }
-      }
-    }
-
-    prove every place in span.start..span.end {
-      if base <= place < base + divisor { modulo(place, divisor) == place - base }
-    } by {
-      remainder_is(place, divisor, base / divisor, place - base)
-    }
-
-    if next == remainders.size {
-      proof sum_is_multiple(base, divisor, divisor)
-      (base, next) = (base + divisor, 0)
-    } else if base + remainders[next] < span.end {
-      places.push((base + remainders[next], next))
-      next += 1
-    } else {
-      return places
-    }
-  }
 }

@@ -1,7 +1,13 @@
 // Arithmetic on remainders.
 
-import ./multiples { combination_is_multiple, multiple_of_multiple, product_is_multiple }
+part proofs/remainders
+
+import ./multiples {
+  modulo, quotient, remainder_is, remainder_of_product, sum_is_multiple, same_remainder,
+  combination_is_multiple, multiple_of_multiple, product_is_multiple,
+}
 import ./pattern { Period }
+import ./span { Span }
 
 // The least common multiple, which may not fit in an Int.
 pub fn lcm(a: Period, b: Period) -> i128 {
@@ -52,39 +58,6 @@ pub fn Moduli.lcm(self) -> i128 {
   i128(@orbit_size()) * @left
 }
 
-proof fn lcm_is_common(moduli: Moduli) {
-  claim moduli.right / moduli.gcd >= 1 and moduli.left / moduli.gcd >= 1
-  claim moduli.right / moduli.gcd * moduli.left == moduli.left / moduli.gcd * moduli.right
-  claim moduli.right / moduli.gcd * moduli.left % moduli.left == 0
-  claim moduli.right / moduli.gcd * moduli.left % moduli.right == 0
-
-  (left, right, gcd) = (moduli.left, moduli.right, moduli.gcd)
-  prove left == left / gcd * gcd and right == right / gcd * gcd
-  product_is_multiple(right / gcd, left)
-  product_is_multiple(left / gcd, right)
-}
-
-// The common multiples of the moduli are the multiples of their lcm.
-pub proof fn multiple_of_both(moduli: Moduli, n: Int) {
-  claim (n % moduli.left == 0 and n % moduli.right == 0) == (n % moduli.lcm() == 0)
-
-  (left, right, gcd, x) = (moduli.left, moduli.right, moduli.gcd, moduli.multiplier)
-  lcm_is_common(moduli)
-  size = right / gcd
-  if n % left == 0 and n % right == 0 {
-    y = (x * left - gcd) / right
-    prove x * left - gcd == y * right and right == size * gcd
-    prove n == n / left * left and n == n / right * right
-    prove n * gcd == x * left * (n / right * right) - y * right * (n / left * left)
-    prove n * gcd == (x * (n / right) - y * (n / left)) * (size * left) * gcd
-    prove n == (x * (n / right) - y * (n / left)) * (size * left)
-    product_is_multiple(x * (n / right) - y * (n / left), size * left)
-  } else if n % (size * left) == 0 {
-    multiple_of_multiple(n, size * left, left)
-    multiple_of_multiple(n, size * left, right)
-  }
-}
-
 // A number that's congruent to a by the left modulus and to b by the right one, if there is one.
 pub fn Moduli.solve(self, a: i128, b: i128) -> i128? {
   claim if result is some(n) { (n - a) % @left == 0 and (n - b) % @right == 0 }
@@ -109,42 +82,28 @@ pub fn Moduli.solve(self, a: i128, b: i128) -> i128? {
   a + steps * @left
 }
 
-pub proof fn agree_by_gcd(moduli: Moduli, n: Int, a: Int, b: Int) {
-  claim if (n - a) % moduli.left == 0 and (n - b) % moduli.right == 0 { (b - a) % moduli.gcd == 0 }
-
-  if (n - a) % moduli.left == 0 and (n - b) % moduli.right == 0 {
-    multiple_of_multiple(n - a, moduli.left, moduli.gcd)
-    multiple_of_multiple(n - b, moduli.right, moduli.gcd)
-    combination_is_multiple(1, n - a, -1, n - b, moduli.gcd)
-  }
-}
-
-proof fn steps_close_gaps(moduli: Moduli, gaps: Int, reduced: Int, steps: Int) {
-  require moduli.right / moduli.gcd > 0
-  require reduced == gaps.floor_mod(moduli.right / moduli.gcd)
-  require steps == (reduced * moduli.multiplier).floor_mod(moduli.right / moduli.gcd)
-  claim (steps * moduli.left - gaps * moduli.gcd) % moduli.right == 0
-
-  (left, right, gcd, multiplier) = (moduli.left, moduli.right, moduli.gcd, moduli.multiplier)
-  size = right / gcd
-  i = gaps.floor_div(size)
-  j = (reduced * multiplier).floor_div(size)
-  prove right == size * gcd and left == left / gcd * gcd
-  prove gaps == i * size + reduced and steps == reduced * multiplier - j * size
-  prove size * left == left / gcd * right
-  prove steps * left - gaps * gcd
-    == reduced * (multiplier * left - gcd) + (-j * (left / gcd) - i) * right
-  combination_is_multiple(reduced, multiplier * left - gcd, -j * (left / gcd) - i, right, right)
-}
-
 // The least k >= 0 such that start + k * step has a remainder below `width`, if there is one.
 pub fn steps_to_land(start: i128, step: Period, modulus: Period, width: Int) -> Int? {
   require width >= 1
+  claim if result is some(steps) { steps >= 0 }
+  claim every k: Count {
+    if k.value >= 0 and modulo(start + k.value * step, modulus) < width {
+      result is some(steps) and steps <= k.value
+    }
+  }
 
   remainder = Int(start.floor_mod(modulus))
   if remainder < width { return 0 }
 
   low = modulus - remainder
+  prove every k: Count {
+    if k.value >= 0 and modulo(start + k.value * step, modulus) < width {
+      is_multiple_in(k, step % modulus, modulus, low, low + (width - 1))
+    }
+  } by {
+    landing_is_multiple_in(start, k, step, modulus, width)
+  }
+
   first_multiple_in(step % modulus, modulus, low, low + (width - 1))
 }
 
@@ -152,14 +111,45 @@ pub fn steps_to_land(start: i128, step: Period, modulus: Period, width: Int) -> 
 // step and the modulus each time, so it takes a logarithmic number of calls.
 fn first_multiple_in(step: Int, modulus: Int, low: Int, high: Int) -> Int? {
   require 0 <= step < modulus and 0 < low <= high < modulus
+  claim if result is some(least) { least >= 0 }
+  claim every k: Count {
+    if is_multiple_in(k, step, modulus, low, high) { result is some(least) and least <= k.value }
+  }
+
   decreases step
 
   if step == 0 { return none }
+  prove every k: Count {
+    if is_multiple_in(k, step, modulus, low, high) { low.ceil_div(step) <= k.value }
+  } by {
+    first_lap_is_least(k, step, modulus, low, high)
+  }
+
   if low.ceil_div(step) <= high / step { return low.ceil_div(step) }
 
   // The first lap steps over the range. Find the first lap that doesn't.
+  prove every k: Count {
+    if is_multiple_in(k, step, modulus, low, high) {
+      is_multiple_in(
+        laps_of(k, step, modulus),
+        modulus % step,
+        step,
+        step - high % step,
+        step - low % step,
+      )
+    }
+  } by {
+    laps_are_multiple_in(k, step, modulus, low, high)
+  }
+
   // allow(deep-input): Euclid's algorithm takes at most 92 calls on Ints.
   laps = try first_multiple_in(modulus % step, step, step - high % step, step - low % step)
+  prove every k: Count {
+    if is_multiple_in(k, step, modulus, low, high) { (laps * modulus + high) / step <= k.value }
+  } by {
+    fewer_laps_are_fewer_steps(k, laps, step, modulus, low, high)
+  }
+
   Int((i128(laps) * modulus + high) / step)
 }
 
@@ -169,6 +159,62 @@ pub fn Moduli.orbit_size(self) -> Int { @right / @gcd }
 // Which orbit n is in, and its place there. Adding the left modulus moves it on by one place, and
 // adding the right one doesn't move it.
 pub fn Moduli.place_in_orbit(self, n: i128) -> (Int, Int) {
-  place = (n.floor_div(@gcd).floor_mod(@orbit_size()) * @multiplier).floor_mod(@orbit_size())
+  claim result.0 == modulo(n, @gcd) and result.1 == @place_of(n)
+
+  size = @orbit_size()
+  reduced = n.floor_div(@gcd).floor_mod(size)
+  place = (reduced * @multiplier).floor_mod(size)
+  proof remainder_of_product(quotient(n, @gcd), @multiplier, size)
   (Int(n.floor_mod(@gcd)), Int(place))
+}
+
+// Each number in the span that has one of the sorted remainders, with that remainder's index.
+pub fn places_in(span: Span, remainders: [Int], divisor: Period) -> List<(i128, Size)> {
+  proved require are_sorted_remainders(remainders, divisor)
+  claim every found in result {
+    span.start <= found.0 < span.end and found.1 < remainders.size
+  }
+
+  claim every place in span.start..span.end {
+    every at in 0..remainders.size {
+      if modulo(place, divisor) == remainders[at] { is_listed(result, place, at) }
+    }
+  }
+
+  var places = List<(i128, Size)>()
+  var base = span.start.floor_div(divisor) * divisor
+  var next = remainders.partition_point(remainder => base + remainder < span.start)
+  proof product_is_multiple(span.start.floor_div(divisor), divisor)
+  loop {
+    invariant base % divisor == 0 and 0 <= next <= remainders.size and base + divisor > span.start
+    invariant every at in next..remainders.size { base + remainders[at] >= span.start }
+    invariant every found in places {
+      span.start <= found.0 < span.end and found.1 < remainders.size
+    }
+
+    invariant every place in span.start..span.end {
+      every at in 0..remainders.size {
+        if modulo(place, divisor) == remainders[at]
+            and (place < base or (place < base + divisor and at < next)) {
+          is_listed(places, place, at)
+        }
+      }
+    }
+
+    prove every place in span.start..span.end {
+      if base <= place < base + divisor { modulo(place, divisor) == place - base }
+    } by {
+      remainder_is(place, divisor, base / divisor, place - base)
+    }
+
+    if next == remainders.size {
+      proof sum_is_multiple(base, divisor, divisor)
+      (base, next) = (base + divisor, 0)
+    } else if base + remainders[next] < span.end {
+      places.push((base + remainders[next], next))
+      next += 1
+    } else {
+      return places
+    }
+  }
 }

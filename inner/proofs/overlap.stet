@@ -2,18 +2,6 @@
 
 part of overlap
 
-spec fn are_sorted_remainders(remainders: [Int], divisor: Int) -> Bool {
-  remainders.size > 0
-    and (every remainder in remainders { 0 <= remainder < divisor })
-    and every j in 0..remainders.size {
-      every i in 0..j { remainders[i] <= remainders[j] }
-    }
-}
-
-spec fn is_listed(places: [(i128, Size)], place: Int, at: Int) -> Bool {
-  any found in places { found.0 == place and found.1 == at }
-}
-
 // Whether n is in a repeat of both runs, and the inner one's starts no earlier.
 spec fn starts_inside(
   outer: Span,
