@@ -11,7 +11,7 @@ import ./inner/multiples { modulo, same_remainder }
 import ./inner/overlap { Overlap }
 import ./inner/pattern { Pattern }
 import ./inner/remainders { lcm }
-import ./inner/search { runs_meeting }
+import ./inner/search { are_runs_in, is_in_any, runs_meeting }
 import ./inner/span { Span }
 
 pub type Period = pattern.Period
@@ -270,6 +270,7 @@ pub fn RepeatingSet.count(self, first: Int, last: Int) -> i128 {
 // Every integer that isn't a member.
 pub fn RepeatingSet.complement(self) -> RepeatingSet {
   claim every n: i128 { result.holds(n) != @holds(n) }
+  claim result.below().period == @below().period and result.above().period == @above().period
 
   RepeatingSet { ..copy self, patterns: @patterns.map(pattern => pattern.complement()) }
 }
@@ -294,16 +295,30 @@ pub fn RepeatingSet.shifted(self, distance: Int) -> RepeatingSet {
 
 // Sets are == exactly when they have the same members, however they were built.
 RepeatingSet is Equal {
-  fn equals(self, other: RepeatingSet) -> Bool { have_same_members(self, other) }
+  fn equals(self, other: RepeatingSet) -> Bool {
+    claim if result {
+      every n: i128 { @holds(n) == other.holds(n) }
+    }
+
+    have_same_members(self, other)
+  }
 }
 
 // Whether no integer is in both sets. This has an answer even if their intersection is refused.
 pub fn RepeatingSet.is_disjoint_from(self, other: RepeatingSet) -> Bool {
+  claim if result {
+    every n: i128 { not (@holds(n) and other.holds(n)) }
+  }
+
   not have_common_member(self, other)
 }
 
 // Whether every member of this set is in the other.
 pub fn RepeatingSet.is_subset_of(self, other: RepeatingSet) -> Bool {
+  claim if result {
+    every n: i128 { not @holds(n) or other.holds(n) }
+  }
+
   @is_disjoint_from(other.complement())
 }
 
@@ -329,12 +344,24 @@ pub fn RepeatingSet.intersection(
   other: RepeatingSet,
   limit: Period = default_limit,
 ) -> RepeatingSet fails PeriodTooLong {
+  claim if succeeds {
+    every n: i128 { result.holds(n) == (@holds(n) and other.holds(n)) }
+  }
+
+  claim if succeeds { result.period() <= limit }
+
   intersect(self, other, limit)
 }
 
 // The integers that are in either set. The limit is as for `intersection`.
 pub fn RepeatingSet.union(self, other: RepeatingSet, limit: Period = default_limit) -> RepeatingSet
     fails PeriodTooLong {
+  claim if succeeds {
+    every n: i128 { result.holds(n) == (@holds(n) or other.holds(n)) }
+  }
+
+  claim if succeeds { result.period() <= limit }
+
   intersect(@complement(), other.complement(), limit).complement()
 }
 
@@ -344,17 +371,31 @@ pub fn RepeatingSet.difference(
   other: RepeatingSet,
   limit: Period = default_limit,
 ) -> RepeatingSet fails PeriodTooLong {
+  claim if succeeds {
+    every n: i128 { result.holds(n) == (@holds(n) and not other.holds(n)) }
+  }
+
+  claim if succeeds { result.period() <= limit }
+
   intersect(self, other.complement(), limit)
 }
 
 // The set with these members too. An exception doesn't change the period, so there's no limit.
 // Each call copies the set, so pass many exceptions at once.
 pub fn RepeatingSet.including(self, members: [Int]) -> RepeatingSet {
+  claim every n: i128 {
+    result.holds(n) == (@holds(n) or any member in members { member == n })
+  }
+
   @complement().excluding(members).complement()
 }
 
 // The set without these numbers, which needn't be members.
 pub fn RepeatingSet.excluding(self, numbers: [Int]) -> RepeatingSet {
+  claim every n: i128 {
+    result.holds(n) == (@holds(n) and every number in numbers { number != n })
+  }
+
   @difference(of(numbers), limit: Int.max_value()) catch _ {
     panic("an exception can't lengthen a period")
   }

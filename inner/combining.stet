@@ -19,34 +19,83 @@ data Listing { period: i128, lists_left: Bool, filling: Size? }
 
 fn intersect(left: RepeatingSet, right: RepeatingSet, limit: Period) -> RepeatingSet
     fails PeriodTooLong {
-  below = Overlap.of(left.below(), right.below())
-  above = Overlap.of(left.above(), right.above())
-  check_period(below.period(), above.period(), limit)
-
-  // The endless parts' patterns are built in any case, so the stretches between may use them too.
-  var draft = Draft.new(below.pattern()), plans = Map<Pair, Plan>()
-  lowest = (left.lowest, right.lowest)
-  highest = (left.index_after(left.pieces.size), right.index_after(right.pieces.size))
-  highest_pattern = if highest == lowest {
-    draft.set.lowest
-  } else {
-    draft.index_of(above.pattern())
+  claim if succeeds {
+    every n: i128 { result.holds(n) == (left.holds(n) and right.holds(n)) }
   }
 
+  claim if succeeds { lcm(result.below().period, result.above().period) <= limit }
+
+  lowest = (left.lowest, right.lowest)
+  highest = (left.index_after(left.pieces.size), right.index_after(right.pieces.size))
+  below = intersect_endless(left.below(), right.below(), limit)
+  above = if highest == lowest {
+    copy below
+  } else {
+    intersect_endless(left.above(), right.above(), limit)
+  }
+
+  period = lcm(below.period, above.period)
+  if period > limit { fail PeriodTooLong { period, limit } }
+
+  // Those two patterns had to be built, so the stretches between them may as well use them too.
+  var draft = Draft.new(below), plans = Map<Pair, Plan>()
+  highest_pattern = draft.index_of(above)
   plans[lowest] = :follow(draft.set.lowest)
   plans[highest] = :follow(highest_pattern)
 
-  between_cuts = stretches(left, right)
+  cuts = cuts_of_both(left, right)
+  proof follows_beyond_cuts(left, cuts)
+  proof follows_beyond_cuts(right, cuts)
+  last_cut = cuts.last() else return draft.finish()
+  draft.add_stretches(left, right, cuts, plans, limit)
+  draft.switch_at(last_cut, highest_pattern)
+  draft.finish()
+}
+
+fn intersect_endless(left: Pattern, right: Pattern, limit: Period) -> Pattern fails PeriodTooLong {
+  claim if succeeds {
+    every n: i128 { result.holds(n) == (left.holds(n) and right.holds(n)) }
+  }
+
+  overlap = Overlap.of(left, right)
+  if overlap.period() > limit { fail PeriodTooLong { period: overlap.period(), limit } }
+  overlap.pattern()
+}
+
+// Adds the intersection from the first cut to the last.
+fn Draft.add_stretches(
+  edit self,
+  left: RepeatingSet,
+  right: RepeatingSet,
+  cuts: [i128],
+  take plans: Map<Pair, Plan>,
+  limit: Period,
+) fails PeriodTooLong {
+  proved require cuts.size > 0 and are_cuts_of(cuts, left) and are_cuts_of(cuts, right)
+  proved require are_plans_for(plans, @set.patterns, left, right)
+    and is_intersection_before(@set, left, right, cuts[0])
+  claim if succeeds {
+    is_intersection_before(@set, left, right, cuts[cuts.size - 1]) and @set.grew_from(old @set)
+  }
+
+  between_cuts = stretches(left, right, cuts)
   lengths = total_lengths(between_cuts)
   var spare_runs = min(limit, most_listed_runs)
-  for stretch in between_cuts {
+  for at, stretch in between_cuts {
+    invariant @set.grew_from(old @set) and are_plans_for(plans, @set.patterns, left, right)
+    invariant is_intersection_before(@set, left, right, cuts[at])
+
     pair = stretch.pair
     a = left.patterns[pair.0]
     b = right.patterns[pair.1]
-    if not plans.has(pair) { plans[pair] = draft.plan(a, b, lengths[pair], limit) }
+    spec (earlier_plans, earlier_patterns) = (plans, @set.patterns)
+    if not plans.has(pair) { plans[pair] = @plan(a, b, lengths[pair], limit) }
+    proof plans_last(earlier_plans, earlier_patterns, @set.patterns, left, right)
+    prove are_plans_for(plans, @set.patterns, left, right)
+    prove is_plan_for(plans[pair], @set.patterns, a, b)
 
     match plans[pair] {
-      :follow(pattern) => draft.switch_at(stretch.span.start, pattern)
+      :follow(pattern) => @switch_at(stretch.span.start, pattern)
       :list(listing) => {
         // Within the limit, a list is only chosen where it's smaller than the pattern would be.
         is_over_limit = listing.period > limit
@@ -54,20 +103,10 @@ fn intersect(left: RepeatingSet, right: RepeatingSet, limit: Period) -> Repeatin
         runs = listing.runs(a, b, stretch.span, most)
           else fail PeriodTooLong { period: listing.period, limit }
         if is_over_limit and runs.size > 1 { spare_runs -= runs.size - 1 }
-        draft.add_runs(runs, listing.filling else all_members, stretch.span)
+        @add_runs(runs, listing.filling else all_members, stretch.span)
       }
     }
   }
-
-  if last_cut(left, right) is some(cut) { draft.switch_at(cut, highest_pattern) }
-  draft.finish()
-}
-
-// A set's period is the least that suits both of its endless parts.
-fn check_period(below: i128, above: i128, limit: Period) fails PeriodTooLong {
-  longer = max(below, above)
-  period = if longer > limit { longer } else { lcm(Int(below), Int(above)) }
-  if period > limit { fail PeriodTooLong { period, limit } }
 }
 
 fn total_lengths(between_cuts: [Stretch]) -> Map<Pair, i128> {
@@ -79,15 +118,12 @@ fn total_lengths(between_cuts: [Stretch]) -> Map<Pair, i128> {
   lengths
 }
 
-fn last_cut(left: RepeatingSet, right: RepeatingSet) -> i128? {
-  a = left.pieces.last()?.start
-  b = right.pieces.last()?.start
-  if a is some(one) and b is some(other) { max(one, other) } else { a else b }
-}
-
 // Two patterns' intersection is built if it's within the limit, and if the stretches where they
 // meet, whose total length is given, repeat it often enough for that to be smaller than a list.
 fn Draft.plan(edit self, left: Pattern, right: Pattern, length: i128, limit: Period) -> Plan {
+  claim is_plan_for(result, @set.patterns, left, right) and @set.grew_from(old @set)
+  claim every n: i128 { @set.holds(n) == (old @set).holds(n) }
+
   // A list would be of a pattern that's too long to keep, or else of the one with fewer runs.
   lists_left = if (left.period > limit) != (right.period > limit) {
     left.period > limit
@@ -124,13 +160,30 @@ fn runs_per_run(outer: Pattern, inner: Pattern) -> i128 {
 
 // The runs to fill in the span, or none if there are more than `most`.
 fn Listing.runs(self, left: Pattern, right: Pattern, span: Span, most: Int) -> List<Span>? {
+  claim if result is some(runs) {
+    every n in span.start..span.end {
+      (left.holds(n) and right.holds(n))
+        == (is_in_any(runs, n)
+          and (@filling is none or if @lists_left { right.holds(n) } else { left.holds(n) }))
+    }
+  }
+
+  claim if result is some(runs) {
+    every run in runs { run.start < run.end and run.is_inside(span) }
+  }
+
   listed = if @lists_left { left } else { right }
   other = if @lists_left { right } else { left }
   outer_runs = try runs_meeting(listed, other, span, most)
   if @filling is not none { return outer_runs }
 
   var runs = List<Span>()
-  for outer in outer_runs {
+  for done, outer in outer_runs {
+    invariant are_runs_in(runs, listed, span) and are_runs_in(runs, other, span)
+    invariant every n in span.start..span.end {
+      if is_in_any(outer_runs[..done], n) and other.holds(n) { is_in_any(runs, n) }
+    }
+
     runs.append(try runs_meeting(other, Pattern.constant(true), outer, most - runs.size))
   }
 
@@ -139,8 +192,32 @@ fn Listing.runs(self, left: Pattern, right: Pattern, span: Span, most: Int) -> L
 
 // Has the span follow the pattern in these runs, and be empty between them.
 fn Draft.add_runs(edit self, runs: [Span], pattern: Size, span: Span) {
+  require every at in 1..runs.size { runs[at - 1].end <= runs[at].start }
+  proved require pattern < @set.patterns.size
+    and every run in runs { run.start < run.end and run.is_inside(span) }
+  claim @set.patterns == old @set.patterns and @set.lowest == old @set.lowest
+  claim every n: i128 {
+    @set.holds(n)
+      == if n < span.start {
+        (old @set).holds(n)
+      } else {
+        is_in_any(runs, n) and @set.patterns[pattern].holds(n)
+      }
+  }
+
   @switch_at(span.start, no_members)
-  for run in runs {
+  for done, run in runs {
+    invariant @set.patterns == old @set.patterns and @set.lowest == old @set.lowest
+    invariant every earlier in runs[..done] { earlier.end <= runs[done - 1].end }
+    invariant every n: i128 {
+      @set.holds(n)
+        == if n < span.start {
+          (old @set).holds(n)
+        } else {
+          is_in_any(runs[..done], n) and @set.patterns[pattern].holds(n)
+        }
+    }
+
     @switch_at(run.start, pattern)
     @switch_at(run.end, no_members)
   }

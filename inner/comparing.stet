@@ -8,29 +8,65 @@ type Pair = (Size, Size)
 // A span in which neither set has a cut, with the patterns that they follow there.
 data Stretch { span: Span, pair: Pair }
 
-// The stretches from the first cut of either set to the last, in order. Beyond those, each set
-// follows its `below` or its `above`.
-fn stretches(left: RepeatingSet, right: RepeatingSet) -> List<Stretch> {
-  cuts = cuts_of_both(left, right)
-  List.filled_by(max(cuts.size - 1, 0), at => Stretch {
-    span: Span { start: cuts[at], end: cuts[at + 1] },
-    pair: (left.index_at(cuts[at]), right.index_at(cuts[at])),
-  })
-}
-
+// The starts of both sets' pieces, in order. Before the first, each set follows its `below`, and
+// from the last on, its `above`.
 fn cuts_of_both(left: RepeatingSet, right: RepeatingSet) -> List<i128> {
+  claim are_cuts_of(result, left) and are_cuts_of(result, right)
+
   var cuts = left.pieces.map(piece => piece.start) + right.pieces.map(piece => piece.start)
   cuts.sort()
   cuts.dedup()
   cuts
 }
 
+// The stretch from each cut to the next.
+fn stretches(left: RepeatingSet, right: RepeatingSet, cuts: [i128]) -> List<Stretch> {
+  proved require are_cuts_of(cuts, left) and are_cuts_of(cuts, right)
+  claim result.size == max(cuts.size - 1, 0)
+  claim every at, stretch in result {
+    stretch.span.start == cuts[at] and stretch.span.end == cuts[at + 1]
+  }
+
+  claim every stretch in result {
+    left.follows(stretch.pair.0, stretch.span) and right.follows(stretch.pair.1, stretch.span)
+  }
+
+  between_cuts = List.filled_by(max(cuts.size - 1, 0), at => Stretch {
+    span: Span { start: cuts[at], end: cuts[at + 1] },
+    pair: (left.index_at(cuts[at]), right.index_at(cuts[at])),
+  })
+
+  prove every at, stretch in between_cuts {
+    left.follows(stretch.pair.0, stretch.span) and right.follows(stretch.pair.1, stretch.span)
+  } by {
+    follows_between_cuts(left, cuts, at)
+    follows_between_cuts(right, cuts, at)
+  }
+
+  between_cuts
+}
+
 // The same members can be cut into pieces in several ways, so the fields can't just be compared.
 fn have_same_members(left: RepeatingSet, right: RepeatingSet) -> Bool {
+  claim if result {
+    every n: i128 { left.holds(n) == right.holds(n) }
+  }
+
   if left.below() != right.below() or left.above() != right.above() { return false }
 
+  cuts = cuts_of_both(left, right)
+  proof follows_beyond_cuts(left, cuts)
+  proof follows_beyond_cuts(right, cuts)
   var are_identical = Map<Pair, Bool>()
-  for stretch in stretches(left, right) {
+  for at, stretch in stretches(left, right, cuts) {
+    invariant every n: i128 {
+      if at < cuts.size and n < cuts[at] { left.holds(n) == right.holds(n) }
+    }
+
+    invariant every pair, is_identical in are_identical {
+      if is_identical { left.patterns.get(pair.0) == right.patterns.get(pair.1) }
+    }
+
     a = left.patterns[stretch.pair.0]
     b = right.patterns[stretch.pair.1]
     if are_identical.get_or_insert_by(stretch.pair, () => a == b) { continue }
@@ -41,20 +77,40 @@ fn have_same_members(left: RepeatingSet, right: RepeatingSet) -> Bool {
 }
 
 fn have_common_member(left: RepeatingSet, right: RepeatingSet) -> Bool {
+  claim result or every n: i128 { not (left.holds(n) and right.holds(n)) }
+
   if ever_meet(left.below(), right.below()) or ever_meet(left.above(), right.above()) {
     return true
   }
 
+  cuts = cuts_of_both(left, right)
+  proof follows_beyond_cuts(left, cuts)
+  proof follows_beyond_cuts(right, cuts)
   var can_meet = Map<Pair, Bool>()
-  for stretch in stretches(left, right) {
+  for at, stretch in stretches(left, right, cuts) {
+    invariant every n: i128 {
+      if at < cuts.size and n < cuts[at] { not (left.holds(n) and right.holds(n)) }
+    }
+
+    invariant every pair, does_meet in can_meet {
+      does_meet or every n: i128 { not both_hold(left, right, pair, n) }
+    }
+
     a = left.patterns[stretch.pair.0]
     b = right.patterns[stretch.pair.1]
-    if not can_meet.get_or_insert_by(stretch.pair, () => ever_meet(a, b)) { continue }
+    prove every n in stretch.span.start..stretch.span.end {
+      both_hold(left, right, stretch.pair, n) == (left.holds(n) and right.holds(n))
+    }
 
-    if runs_meeting(a, b, stretch.span, most: 0) is none { return true }
+    if not can_meet.get_or_insert_by(stretch.pair, () => ever_meet(a, b)) { continue }
+    if runs_meeting(a, b, stretch.span, most: 0) is not some([]) { return true }
   }
 
   false
 }
 
-fn ever_meet(left: Pattern, right: Pattern) -> Bool { not Overlap.of(left, right).is_empty() }
+fn ever_meet(left: Pattern, right: Pattern) -> Bool {
+  claim result or every n: i128 { not (left.holds(n) and right.holds(n)) }
+
+  not Overlap.of(left, right).is_empty()
+}

@@ -71,3 +71,108 @@ proof fn pieces_move(lowest: Int, pieces: [Piece], moved: [Piece], distance: Int
     pieces_move(lowest, pieces[..pieces.size - 1], moved[..pieces.size - 1], distance, n)
   }
 }
+
+// Whether the set has the members of this one of its patterns, throughout the span.
+spec fn RepeatingSet.follows(self, index: Int, span: Span) -> Bool {
+  0 <= index < @patterns.size
+    and every n in span.start..span.end { @holds(n) == @patterns[index].holds(n) }
+}
+
+spec fn both_hold(left: RepeatingSet, right: RepeatingSet, pair: Pair, n: Int) -> Bool {
+  pair.0 < left.patterns.size
+    and pair.1 < right.patterns.size
+    and left.patterns[pair.0].holds(n)
+    and right.patterns[pair.1].holds(n)
+}
+
+spec fn are_cuts_of(cuts: [i128], set: RepeatingSet) -> Bool {
+  (every piece in set.pieces { cuts.has(piece.start) }) and every j in 0..cuts.size {
+    every i in 0..j { cuts[i] < cuts[j] }
+  }
+}
+
+proof fn follows_between_cuts(set: RepeatingSet, cuts: [i128], at: Int) {
+  require are_cuts_of(cuts, set), 0 <= at < cuts.size - 1
+  claim set.follows(pattern_at(set.lowest, set.pieces, cuts[at]), Span {
+    start: cuts[at],
+    end: cuts[at + 1],
+  })
+
+  started = started_by(set.pieces, cuts[at])
+  follows_piece(set, started, cuts[at])
+  follows_throughout(set, started)
+  prove started == set.pieces.size or set.pieces[started].start >= cuts[at + 1]
+}
+
+proof fn follows_beyond_cuts(set: RepeatingSet, cuts: [i128]) {
+  require are_cuts_of(cuts, set)
+  claim every n: i128 {
+    if cuts.is_empty() or n < cuts[0] { set.holds(n) == set.below().holds(n) }
+  }
+
+  claim every n: i128 {
+    if cuts.is_empty() or n >= cuts[cuts.size - 1] { set.holds(n) == set.above().holds(n) }
+  }
+
+  claim if cuts.is_empty() { set.pieces.is_empty() }
+
+  follows_throughout(set, 0)
+  follows_throughout(set, set.pieces.size)
+  prove set.pieces.is_empty()
+    or (cuts.size > 0
+      and cuts[0] <= set.pieces[0].start
+      and set.pieces[set.pieces.size - 1].start <= cuts[cuts.size - 1])
+}
+
+// A draft only gains patterns, so their indexes stay good.
+spec fn RepeatingSet.grew_from(self, earlier: RepeatingSet) -> Bool {
+  @lowest == earlier.lowest and earlier.patterns.is_prefix_of(@patterns)
+}
+
+spec fn is_intersection_before(
+  set: RepeatingSet,
+  left: RepeatingSet,
+  right: RepeatingSet,
+  end: Int,
+) -> Bool {
+  every n: i128 {
+    if n < end { set.holds(n) == (left.holds(n) and right.holds(n)) }
+  }
+}
+
+spec fn is_plan_for(plan: Plan, patterns: [Pattern], left: Pattern, right: Pattern) -> Bool {
+  match plan {
+    :follow(index) => index < patterns.size and every n: i128 {
+      patterns[index].holds(n) == (left.holds(n) and right.holds(n))
+    }
+    :list(listing) => if listing.filling is some(index) {
+      index < patterns.size and patterns[index] == if listing.lists_left { right } else { left }
+    } else {
+      true
+    }
+  }
+}
+
+spec fn are_plans_for(
+  plans: Map<Pair, Plan>,
+  patterns: [Pattern],
+  left: RepeatingSet,
+  right: RepeatingSet,
+) -> Bool {
+  every pair, plan in plans {
+    pair.0 < left.patterns.size
+      and pair.1 < right.patterns.size
+      and is_plan_for(plan, patterns, left.patterns[pair.0], right.patterns[pair.1])
+  }
+}
+
+proof fn plans_last(
+  plans: Map<Pair, Plan>,
+  earlier: [Pattern],
+  later: [Pattern],
+  left: RepeatingSet,
+  right: RepeatingSet,
+) {
+  require are_plans_for(plans, earlier, left, right), earlier.is_prefix_of(later)
+  claim are_plans_for(plans, later, left, right)
+}
