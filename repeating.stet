@@ -254,16 +254,25 @@ fn RepeatingSet.first_from(self, n: i128) -> i128? {
 
 // The number of members from first to last, including both. That can be too many for an Int.
 pub fn RepeatingSet.count(self, first: Int, last: Int) -> i128 {
+  claim result == range_list(first, last + 1).count(n => @holds(n))
+
   if last < first { return 0 }
 
   var total: i128 = 0, start: i128 = first
   last_piece = @pieces_through(last)
   for at in @pieces_through(first)..last_piece {
+    invariant first <= start <= last
+      and (at == 0 or @pieces[at - 1].start <= start)
+      and (at == @pieces.size or start <= @pieces[at].start)
+    invariant total == range_list(first, start).count(n => @holds(n))
+
     end = @pieces[at].start
+    proof count_in_piece(self, at, first, start, end)
     total += @pattern_after(at).count(Span { start, end })
     start = end
   }
 
+  proof count_in_piece(self, last_piece, first, start, last + 1)
   total + @pattern_after(last_piece).count(Span { start, end: i128(last) + 1 })
 }
 

@@ -8,7 +8,7 @@
 part proofs/pattern
 
 import ./multiples {
-  modulo, multiple_of_multiple, product_is_multiple, remainder_is, same_remainder,
+  modulo, multiple_of_multiple, product_is_multiple, quotient, remainder_is, same_remainder,
   remainder_of_difference, wrapped,
 }
 import ./span { Span }
@@ -25,6 +25,7 @@ pub type Pattern {
   enclosed: List<Int>,
 }
   claim are_edges(@edges, @period)
+  claim @enclosed.size == @edges.size / 2 + 1 and are_totals(@enclosed, @edges)
 
 // The meaning of a pattern. Membership flips at each edge on the way from -1 to n's remainder.
 pub spec fn Pattern.holds(self, n: Int) -> Bool {
@@ -46,6 +47,8 @@ fn Pattern.of_edges(period: Period, has_minus_one: Bool, take edges: List<Int>) 
 
   var enclosed: List<Int> = [0]
   for pair in 0..edges.size / 2 {
+    invariant enclosed.size == pair + 1 and are_totals(enclosed, edges)
+
     enclosed.push(enclosed[pair] + (edges[2 * pair + 1] - edges[2 * pair]))
   }
 
@@ -351,8 +354,11 @@ fn Pattern.run(self, index: Int) -> Span {
 
 // The number of members in the span.
 pub fn Pattern.count(self, span: Span) -> i128 {
+  claim result == range_list(span.start, span.end).count(n => @holds(n))
+
   if span.is_empty() { return 0 }
 
+  proof count_is_difference(self, span.start, span.end)
   enclosed = @enclosed_before(span.end) - @enclosed_before(span.start)
   if @has_minus_one { span.length() - enclosed } else { enclosed }
 }
@@ -361,6 +367,8 @@ pub fn Pattern.members_per_period(self) -> i128 { @count(Span { start: 0, end: @
 
 // How many numbers in 0..n a pair of edges encloses, or for a negative n, minus how many in n..0.
 fn Pattern.enclosed_before(self, n: i128) -> i128 {
+  claim result == enclosed_total(self, n)
+
   remainder = Int(n.floor_mod(@period))
   through = @edges_through(remainder)
   in_open_pair = if through % 2 == 1 { remainder - @edges[through - 1] } else { 0 }

@@ -119,3 +119,62 @@ proof fn member_is_in_run(pattern: Pattern, n: Int) {
   remainder_is(start, pattern.period, 0, start)
   remainder_of_difference(n, start, pattern.period)
 }
+
+spec fn are_totals(totals: [Int], edges: [Int]) -> Bool {
+  0 < totals.size <= edges.size / 2 + 1 and totals[0] == 0 and every pair in 1..totals.size {
+    totals[pair] == totals[pair - 1] + edges[2 * pair - 1] - edges[2 * pair - 2]
+  }
+}
+
+spec fn enclosed_within(pattern: Pattern, remainder: Int) -> Int {
+  through = passed(pattern.edges, remainder)
+  pattern.enclosed[through / 2]
+    + if through % 2 == 1 { remainder - pattern.edges[through - 1] } else { 0 }
+}
+
+spec fn enclosed_total(pattern: Pattern, n: Int) -> Int {
+  quotient(n, pattern.period) * pattern.enclosed[pattern.edges.size / 2]
+    + enclosed_within(pattern, modulo(n, pattern.period))
+}
+
+proof fn enclosed_steps(pattern: Pattern, remainder: Int) {
+  claim enclosed_within(pattern, remainder + 1) - enclosed_within(pattern, remainder)
+    == passed(pattern.edges, remainder) % 2
+
+  passed_splits(pattern.edges, remainder)
+  passed_splits(pattern.edges, remainder + 1)
+  prove 0 <= passed(pattern.edges, remainder + 1) - passed(pattern.edges, remainder) <= 1
+}
+
+proof fn total_steps(pattern: Pattern, n: Int) {
+  claim enclosed_total(pattern, n + 1) - enclosed_total(pattern, n)
+    == passed(pattern.edges, modulo(n, pattern.period)) % 2
+
+  (period, remainder) = (pattern.period, modulo(n, pattern.period))
+  enclosed_steps(pattern, remainder)
+  if remainder + 1 < period {
+    remainder_is(n + 1, period, quotient(n, period), remainder + 1)
+  } else {
+    remainder_is(n + 1, period, quotient(n, period) + 1, 0)
+    passed_is(pattern.edges, period, pattern.edges.size)
+    passed_is(pattern.edges, -1, 0)
+    enclosed_steps(pattern, -1)
+  }
+}
+
+proof fn count_is_difference(pattern: Pattern, start: Int, end: Int) {
+  require start <= end
+  claim range_list(start, end).count(n => pattern.holds(n))
+    == if pattern.has_minus_one {
+      end - start - (enclosed_total(pattern, end) - enclosed_total(pattern, start))
+    } else {
+      enclosed_total(pattern, end) - enclosed_total(pattern, start)
+    }
+
+  decreases end - start
+
+  if start < end {
+    count_is_difference(pattern, start, end - 1)
+    total_steps(pattern, end - 1)
+  }
+}

@@ -176,3 +176,18 @@ proof fn plans_last(
   require are_plans_for(plans, earlier, left, right), earlier.is_prefix_of(later)
   claim are_plans_for(plans, later, left, right)
 }
+
+proof fn count_in_piece(set: RepeatingSet, started: Int, first: Int, start: Int, end: Int) {
+  require first <= start <= end, 0 <= started <= set.pieces.size
+  require started == 0 or set.pieces[started - 1].start <= start
+  require started == set.pieces.size or end <= set.pieces[started].start
+  claim range_list(first, end).count(n => set.holds(n))
+    == range_list(first, start).count(n => set.holds(n))
+      + range_list(start, end).count(n => set.patterns[set.index_after(started)].holds(n))
+  decreases end - start
+
+  if start < end {
+    count_in_piece(set, started, first, start, end - 1)
+    follows_piece(set, started, end - 1)
+  }
+}
