@@ -7,11 +7,11 @@ pub module
 
 part inner/combining, inner/comparing, inner/draft, inner/showing, inner/proofs/sets
 
-import ./inner/multiples { modulo, same_remainder }
+import ./inner/multiples { modulo }
 import ./inner/overlap { Overlap }
 import ./inner/pattern { Pattern }
 import ./inner/remainders { lcm }
-import ./inner/search { are_runs_in, is_in_any, runs_meeting }
+import ./inner/search { is_in_any, runs_meeting }
 import ./inner/span { Span }
 
 pub type Period = pattern.Period
@@ -145,6 +145,7 @@ fn cut(pattern: Pattern, first: Int?, last: Int?) -> RepeatingSet {
   draft.finish()
 }
 
+// Whether n is a member.
 pub fn RepeatingSet.has(self, n: Int) -> Bool {
   claim result == @holds(n)
 
@@ -155,9 +156,7 @@ pub fn RepeatingSet.has(self, n: Int) -> Bool {
 fn RepeatingSet.index_at(self, n: i128) -> Size {
   claim result == pattern_at(@lowest, @pieces, n)
 
-  started = @pieces_through(n)
-  proof follows_piece(self, started, n)
-  @index_after(started)
+  @index_after(@pieces_through(n))
 }
 
 // The number of pieces that start at or before n.
@@ -187,15 +186,10 @@ pub fn RepeatingSet.is_empty(self) -> Bool {
     every n: i128 { not @holds(n) }
   }
 
-  prove every n: i128 {
-    if is_in_piece(@pieces, 0, n) { @holds(n) == @below().holds(n) }
-  } by {
-    follows_piece(self, 0, n)
-  }
-
   @below().is_empty() and (@pieces.is_empty() or @first_from(@pieces[0].start) is none)
 }
 
+// Whether the members come to an end in both directions.
 pub fn RepeatingSet.is_finite(self) -> Bool { @below().is_empty() and @above().is_empty() }
 
 // The least p > 0 such that n and n + p are both members or both not, for every n that's far enough
@@ -248,7 +242,6 @@ fn RepeatingSet.first_from(self, n: i128) -> i128? {
     from = end
   }
 
-  proof follows_throughout(self, @pieces.size)
   @above().first_from(from)
 }
 

@@ -88,10 +88,7 @@ fn Draft.add_stretches(
     pair = stretch.pair
     a = left.patterns[pair.0]
     b = right.patterns[pair.1]
-    spec (earlier_plans, earlier_patterns) = (plans, @set.patterns)
     if not plans.has(pair) { plans[pair] = @plan(a, b, lengths[pair], limit) }
-    proof plans_last(earlier_plans, earlier_patterns, @set.patterns, left, right)
-    prove are_plans_for(plans, @set.patterns, left, right)
     prove is_plan_for(plans[pair], @set.patterns, a, b)
 
     match plans[pair] {
@@ -179,7 +176,6 @@ fn Listing.runs(self, left: Pattern, right: Pattern, span: Span, most: Int) -> L
 
   var runs = List<Span>()
   for done, outer in outer_runs {
-    invariant are_runs_in(runs, listed, span) and are_runs_in(runs, other, span)
     invariant every n in span.start..span.end {
       if is_in_any(outer_runs[..done], n) and other.holds(n) { is_in_any(runs, n) }
     }
@@ -207,7 +203,6 @@ fn Draft.add_runs(edit self, runs: [Span], pattern: Size, span: Span) {
 
   @switch_at(span.start, no_members)
   for done, run in runs {
-    invariant @set.patterns == old @set.patterns and @set.lowest == old @set.lowest
     invariant every earlier in runs[..done] { earlier.end <= runs[done - 1].end }
     invariant every n: i128 {
       @set.holds(n)

@@ -40,7 +40,6 @@ fn stretches(left: RepeatingSet, right: RepeatingSet, cuts: [i128]) -> List<Stre
     left.follows(stretch.pair.0, stretch.span) and right.follows(stretch.pair.1, stretch.span)
   } by {
     follows_between_cuts(left, cuts, at)
-    follows_between_cuts(right, cuts, at)
   }
 
   between_cuts

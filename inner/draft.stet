@@ -57,7 +57,6 @@ fn Draft.switch_at(edit self, start: i128, pattern: Size) {
   var from = start
   while @set.pieces.last() is some(last) {
     invariant from <= start and (@set.pieces.last()?.start else from) <= from
-    invariant @set.patterns == old @set.patterns and @set.lowest == old @set.lowest
     invariant every n: i128 {
       if n < from { @set.holds(n) == (old @set).holds(n) }
     }

@@ -5,23 +5,9 @@ pub proof fn product_is_multiple(factor: Int, divisor: Int) {
   claim (factor * divisor) % divisor == 0
 }
 
-pub proof fn combination_is_multiple(x: Int, a: Int, y: Int, b: Int, divisor: Int) {
-  require divisor > 0, a % divisor == 0, b % divisor == 0
-  claim (x * a + y * b) % divisor == 0
-
-  prove a == a / divisor * divisor and b == b / divisor * divisor
-  prove x * a + y * b == (x * (a / divisor) + y * (b / divisor)) * divisor
-
-  product_is_multiple(x * (a / divisor) + y * (b / divisor), divisor)
-}
-
 pub proof fn multiple_of_multiple(n: Int, middle: Int, divisor: Int) {
   require divisor > 0, middle > 0, n % middle == 0, middle % divisor == 0
   claim n % divisor == 0
-
-  prove n == n / middle * middle
-
-  combination_is_multiple(n / middle, middle, 0, 0, divisor)
 }
 
 pub proof fn remainder_is(n: Int, divisor: Int, laps: Int, remainder: Int) {
@@ -37,10 +23,6 @@ pub spec fn wrapped(n: Int, divisor: Int) -> Int {
 pub proof fn remainder_of_difference(a: Int, b: Int, divisor: Int) {
   require divisor > 0
   claim (a - b).floor_mod(divisor) == wrapped(a.floor_mod(divisor) - b.floor_mod(divisor), divisor)
-
-  difference = a.floor_mod(divisor) - b.floor_mod(divisor)
-  laps = a.floor_div(divisor) - b.floor_div(divisor) - if difference < 0 { 1 } else { 0 }
-  remainder_is(a - b, divisor, laps, wrapped(difference, divisor))
 }
 
 // The remainder of a number of any size, which is never negative.
@@ -64,25 +46,4 @@ pub spec fn quotient(n: Int, divisor: Int) -> Int {
 pub proof fn sum_is_multiple(a: Int, b: Int, divisor: Int) {
   require divisor > 0, a % divisor == 0, b % divisor == 0
   claim (a + b) % divisor == 0 and (a - b) % divisor == 0
-
-  combination_is_multiple(1, a, 1, b, divisor)
-  combination_is_multiple(1, a, -1, b, divisor)
-}
-
-pub proof fn remainder_of_product(a: Int, b: Int, divisor: Int) {
-  require divisor > 0
-  claim modulo(modulo(a, divisor) * b, divisor) == modulo(a * b, divisor)
-
-  reduced = modulo(a, divisor) * b
-  remainder_is(
-    a * b,
-    divisor,
-    quotient(a, divisor) * b + quotient(reduced, divisor),
-    modulo(reduced, divisor),
-  )
-}
-
-pub proof fn quotient_rises(a: Int, b: Int, divisor: Int) {
-  require divisor > 0, a <= b
-  claim quotient(a, divisor) <= quotient(b, divisor)
 }

@@ -8,14 +8,12 @@
 
 part proofs/overlap
 
-import ./multiples {
-  modulo, multiple_of_multiple, product_is_multiple, remainder_is, same_remainder, sum_is_multiple,
-}
+import ./multiples { modulo, multiple_of_multiple, same_remainder }
 import ./pattern { Pattern, Period, repeats_itself }
 import ./remainders {
-  Moduli, agree_by_gcd, are_sorted_remainders, is_listed, lcm, places_in, multiple_of_both,
+  Moduli, agree_by_gcd, are_sorted_remainders, is_listed, lcm, multiple_of_both, places_in,
 }
-import ./span { Span, place_is_congruent, place_is_first }
+import ./span { Span, place_is_congruent }
 
 // The intersection is of all three patterns.
 pub type Overlap { shared_remainders: Pattern, left: Pattern, right: Pattern }
@@ -30,8 +28,6 @@ pub fn Overlap.of(left: Pattern, right: Pattern) -> Overlap {
 
   gcd = left.period.gcd(right.period)
   shared_remainders = intersect(remainders_by(left, gcd), remainders_by(right, gcd))
-  proof multiple_of_multiple(left.period, gcd, shared_remainders.period)
-  proof multiple_of_multiple(right.period, gcd, shared_remainders.period)
   Overlap {
     left: sampled_at(left, shared_remainders),
     right: sampled_at(right, shared_remainders),
@@ -193,7 +189,6 @@ fn overlaps_from_starts(outer: Pattern, inner: Pattern) -> List<Span> {
 
   var overlaps = List<Span>()
   for done, outer_run in outer_runs {
-    invariant every span in overlaps { outer.fills(span) and inner.fills(span) }
     invariant every n: i128 {
       every earlier in outer_runs[..done] {
         every inner_run in inner_runs {
@@ -219,6 +214,8 @@ fn overlaps_from_starts(outer: Pattern, inner: Pattern) -> List<Span> {
   overlaps
 }
 
+// Those that begin in the repeats of one outer run. The inner runs are sorted by the remainders of
+// their starts, which are given too.
 fn overlaps_in_run(
   moduli: Moduli,
   outer_run: Span,

@@ -8,8 +8,7 @@
 part proofs/pattern
 
 import ./multiples {
-  modulo, multiple_of_multiple, product_is_multiple, quotient, remainder_is, same_remainder,
-  remainder_of_difference, wrapped,
+  modulo, quotient, remainder_is, remainder_of_difference, same_remainder, wrapped,
 }
 import ./span { Span }
 
@@ -47,8 +46,6 @@ fn Pattern.of_edges(period: Period, has_minus_one: Bool, take edges: List<Int>) 
 
   var enclosed: List<Int> = [0]
   for pair in 0..edges.size / 2 {
-    invariant enclosed.size == pair + 1 and are_totals(enclosed, edges)
-
     enclosed.push(enclosed[pair] + (edges[2 * pair + 1] - edges[2 * pair]))
   }
 
@@ -71,16 +68,7 @@ pub fn Pattern.repeating(spans: [Span], period: Period) -> Pattern {
 
   claim period % result.period == 0
 
-  folded = fold_into_period(spans, period)
-  merged = merge(folded, period)
-  whole = Pattern.of_bounds(merged, period)
-  prove every n: i128 {
-    whole.holds(n) == any span in spans { span.repeats_at(n, period) }
-  } by {
-    prove covers(folded, modulo(n, period)) == any span in spans { span.repeats_at(n, period) }
-  }
-
-  whole.reduced()
+  Pattern.of_bounds(merge(fold_into_period(spans, period), period), period).reduced()
 }
 
 // The starts and ends of the runs that the sorted ranges make.
@@ -106,16 +94,9 @@ fn merge(ranges: [(Int, Int)], period: Period) -> List<Int> {
         (passed(bounds, n) % 2 == 1) == (passed(before, n) % 2 == 1 or start <= n < end)
       } by {
         passed_splits(before, n)
-        passed_splits(bounds, n)
       }
     } else {
       bounds.extend([start, end])
-      prove every n: Int {
-        (passed(bounds, n) % 2 == 1) == (passed(before, n) % 2 == 1 or start <= n < end)
-      } by {
-        passed_splits(before, n)
-        passed_splits(bounds, n)
-      }
     }
   }
 
@@ -152,7 +133,6 @@ fn fold_into_period(spans: [Span], period: Period) -> List<(Int, Int)> {
 
   var folded = List<(Int, Int)>()
   for at, span in spans {
-    invariant every range in folded { 0 <= range.0 < range.1 <= period }
     invariant every n: i128 {
       covers(folded, modulo(n, period)) == any done in spans[..at] { done.repeats_at(n, period) }
     }
@@ -188,18 +168,9 @@ fn Pattern.reduced(take self) -> Pattern {
 
   if @is_constant() { return Pattern.constant(@has_minus_one) }
 
-  spec original = self
   var pattern = take self, parts = 2
   while parts <= pattern.run_count() {
-    invariant parts >= 2 and original.period % pattern.period == 0
-    invariant every n: i128 { pattern.holds(n) == original.holds(n) }
-
-    if pattern.first_part(parts) is some(shorter) {
-      proof multiple_of_multiple(original.period, pattern.period, shorter.period)
-      pattern = shorter
-    } else {
-      parts += 1
-    }
+    if pattern.first_part(parts) is some(shorter) { pattern = shorter } else { parts += 1 }
   }
 
   pattern
@@ -216,12 +187,9 @@ fn Pattern.first_part(self, parts: Int) -> Pattern? {
 
   stride = 2 * (@run_count() / parts)
   period = @period / parts
-  prove @edges.size == stride * parts and @period == period * parts
   if not repeats(@edges, stride, period) { return none }
 
-  proof product_is_multiple(parts, period)
   proof repeats_apart(@edges, stride, period, stride - 1, parts - 1)
-  prove @edges[stride - 1] < period
   shorter = Pattern.of_edges(period, @has_minus_one, copy @edges[..stride])
   prove every n: i128 { shorter.holds(n) == @holds(n) } by {
     part_holds(@edges, stride, period, parts, n)
@@ -249,9 +217,7 @@ fn Pattern.edges_through(self, remainder: Int) -> Int {
   claim result == passed(@edges, remainder) and 0 <= result <= @edges.size
   claim every i in 0..@edges.size { (@edges[i] <= remainder) == (i < result) }
 
-  through = @edges.partition_point(edge => edge <= remainder)
-  proof passed_is(@edges, remainder, through)
-  through
+  @edges.partition_point(edge => edge <= remainder)
 }
 
 pub fn Pattern.complement(self) -> Pattern {
@@ -383,8 +349,6 @@ pub fn Pattern.agrees_with(self, other: Pattern, span: Span) -> Bool {
 
   var at = span.start
   while at < span.end {
-    invariant at >= span.start
-      and every n in span.start..min(at, span.end) { @holds(n) == other.holds(n) }
     decreases span.end - at
 
     if @has(at) != other.has(at) { return false }

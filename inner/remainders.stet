@@ -2,10 +2,7 @@
 
 part proofs/remainders
 
-import ./multiples {
-  modulo, quotient, remainder_is, remainder_of_product, sum_is_multiple, same_remainder,
-  combination_is_multiple, multiple_of_multiple, product_is_multiple,
-}
+import ./multiples { modulo, multiple_of_multiple, product_is_multiple, quotient, remainder_is }
 import ./pattern { Period }
 import ./span { Span }
 
@@ -46,7 +43,6 @@ fn extended_gcd(a: Period, b: Int) -> (Period, i128, i128) {
 
   // allow(deep-input): Euclid's algorithm takes at most 92 calls on Ints.
   (gcd, x, y) = extended_gcd(b, a % b)
-  proof combination_is_multiple(a / b, b, 1, a % b, gcd)
   (gcd, y, x - y * (a / b))
 }
 
@@ -54,7 +50,6 @@ pub fn Moduli.lcm(self) -> i128 {
   claim result == @right / @gcd * @left and result >= max(@left, @right)
   claim result % @left == 0 and result % @right == 0
 
-  proof lcm_is_common(self)
   i128(@orbit_size()) * @left
 }
 
@@ -65,20 +60,12 @@ pub fn Moduli.solve(self, a: i128, b: i128) -> i128? {
     every n: i128 { (n - a) % @left != 0 or (n - b) % @right != 0 }
   }
 
-  if (b - a) % @gcd != 0 {
-    prove every n: i128 { (n - a) % @left != 0 or (n - b) % @right != 0 } by {
-      agree_by_gcd(self, n, a, b)
-    }
+  if (b - a) % @gcd != 0 { return none }
 
-    return none
-  }
-
-  gaps = (b - a) / @gcd
+  // Reducing the gap first keeps the product within an i128.
   size = @orbit_size()
-  reduced = gaps.floor_mod(size)
-  steps = (reduced * @multiplier).floor_mod(size)
-  proof product_is_multiple(steps, @left)
-  proof steps_close_gaps(self, gaps, reduced, steps)
+  gap = ((b - a) / @gcd).floor_mod(size)
+  steps = (gap * @multiplier).floor_mod(size)
   a + steps * @left
 }
 
@@ -119,12 +106,6 @@ fn first_multiple_in(step: Int, modulus: Int, low: Int, high: Int) -> Int? {
   decreases step
 
   if step == 0 { return none }
-  prove every k: Count {
-    if is_multiple_in(k, step, modulus, low, high) { low.ceil_div(step) <= k.value }
-  } by {
-    first_lap_is_least(k, step, modulus, low, high)
-  }
-
   if low.ceil_div(step) <= high / step { return low.ceil_div(step) }
 
   // The first lap steps over the range. Find the first lap that doesn't.
@@ -144,12 +125,6 @@ fn first_multiple_in(step: Int, modulus: Int, low: Int, high: Int) -> Int? {
 
   // allow(deep-input): Euclid's algorithm takes at most 92 calls on Ints.
   laps = try first_multiple_in(modulus % step, step, step - high % step, step - low % step)
-  prove every k: Count {
-    if is_multiple_in(k, step, modulus, low, high) { (laps * modulus + high) / step <= k.value }
-  } by {
-    fewer_laps_are_fewer_steps(k, laps, step, modulus, low, high)
-  }
-
   Int((i128(laps) * modulus + high) / step)
 }
 
@@ -164,7 +139,6 @@ pub fn Moduli.place_in_orbit(self, n: i128) -> (Int, Int) {
   size = @orbit_size()
   reduced = n.floor_div(@gcd).floor_mod(size)
   place = (reduced * @multiplier).floor_mod(size)
-  proof remainder_of_product(quotient(n, @gcd), @multiplier, size)
   (Int(n.floor_mod(@gcd)), Int(place))
 }
 
@@ -188,9 +162,6 @@ pub fn places_in(span: Span, remainders: [Int], divisor: Period) -> List<(i128, 
   loop {
     invariant base % divisor == 0 and 0 <= next <= remainders.size and base + divisor > span.start
     invariant every at in next..remainders.size { base + remainders[at] >= span.start }
-    invariant every found in places {
-      span.start <= found.0 < span.end and found.1 < remainders.size
-    }
 
     invariant every place in span.start..span.end {
       every at in 0..remainders.size {
@@ -201,14 +172,7 @@ pub fn places_in(span: Span, remainders: [Int], divisor: Period) -> List<(i128, 
       }
     }
 
-    prove every place in span.start..span.end {
-      if base <= place < base + divisor { modulo(place, divisor) == place - base }
-    } by {
-      remainder_is(place, divisor, base / divisor, place - base)
-    }
-
     if next == remainders.size {
-      proof sum_is_multiple(base, divisor, divisor)
       (base, next) = (base + divisor, 0)
     } else if base + remainders[next] < span.end {
       places.push((base + remainders[next], next))

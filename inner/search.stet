@@ -4,12 +4,11 @@
 part proofs/search
 
 import ./multiples {
-  modulo, multiple_of_multiple, same_remainder, quotient, quotient_rises, remainder_is,
-  product_is_multiple, sum_is_multiple,
+  modulo, multiple_of_multiple, quotient, remainder_is, same_remainder, sum_is_multiple,
 }
 import ./pattern { Pattern, Period, repeats_itself }
 import ./remainders {
-  Count, Moduli, are_sorted_remainders, is_listed, moves_round_orbit, places_in, steps_to_land,
+  Count, Moduli, are_sorted_remainders, moves_round_orbit, places_in, steps_to_land,
 }
 import ./span { Span, place_is_congruent, place_is_first }
 
@@ -139,7 +138,6 @@ fn repeats_meeting(
 
   var found = List<Span>()
   for done, target in targets {
-    invariant are_runs_in(found, pattern, span)
     invariant every n in span.start..span.end {
       every earlier in targets[..done] {
         if is_aimed_at(run, pattern.period, earlier, starts.period, n) and other.holds(n) {
@@ -315,9 +313,7 @@ fn Meetings.add_repeats(
   }
 
   end = place + (span.end - member).floor_div(pattern.period) + 1
-  prove every n in span.start..span.end { place + quotient(n - member, pattern.period) < end } by {
-    quotient_rises(n - member, span.end - member, pattern.period)
-  }
+  prove every n in span.start..span.end { place + quotient(n - member, pattern.period) < end }
 
   // Each lap of the orbit finds something, so they're taken one at a time.
   var start: i128 = place

@@ -1,4 +1,4 @@
-import ./multiples { modulo, product_is_multiple, quotient, same_remainder }
+import ./multiples { modulo }
 
 // The integers from start up to end, without end itself. It's empty unless start < end.
 //
@@ -33,13 +33,9 @@ pub spec fn Span.place_of(self, n: Int, period: Int) -> Int { @start + modulo(n 
 pub proof fn place_is_congruent(span: Span, n: Int, period: Int) {
   require period > 0
   claim (n - span.place_of(n, period)) % period == 0
-
-  product_is_multiple(quotient(n - span.start, period), period)
 }
 
 pub proof fn place_is_first(span: Span, n: Int, other: Int, period: Int) {
   require period > 0, (n - other) % period == 0, other >= span.start
   claim span.place_of(n, period) <= other
-
-  same_remainder(n - span.start, other - span.start, period)
 }

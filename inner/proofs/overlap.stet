@@ -40,16 +40,12 @@ proof fn repeats_by_divisor(span: Span, n: Int, period: Int, divisor: Int) {
   claim span.repeats_at(n, divisor)
 
   place_is_congruent(span, n, period)
-  multiple_of_multiple(n - span.place_of(n, period), period, divisor)
-  place_is_first(span, n, span.place_of(n, period), divisor)
 }
 
 proof fn repeat_is_member(pattern: Pattern, span: Span, n: Int, period: Int) {
   require pattern.fills(span), span.repeats_at(n, period), period % pattern.period == 0
   claim pattern.holds(n)
 
-  place_is_congruent(span, n, period)
-  multiple_of_multiple(n - span.place_of(n, period), period, pattern.period)
   repeats_itself(pattern, n, span.place_of(n, period))
 }
 
@@ -61,12 +57,7 @@ proof fn moving_keeps_samples(samples: Pattern, run: Span, moved: Span, n: Int, 
   claim moved.repeats_at(n, period) == run.repeats_at(n, period)
 
   place = run.place_of(n, period)
-  place_is_congruent(run, n, period)
-  place_is_congruent(moved, n, period)
-  multiple_of_multiple(n - place, period, samples.period)
   repeats_itself(samples, n, place)
-  place_is_first(moved, n, place, period)
-  place_is_first(run, n, moved.place_of(n, period), period)
 }
 
 proof fn twin_repeats(span: Span, n: Int, moduli: Moduli) {
@@ -79,9 +70,6 @@ proof fn twin_repeats(span: Span, n: Int, moduli: Moduli) {
         or are_twins(n, twin, moduli.right, moduli.left) {
       span.repeats_at(n, moduli.lcm())
     }
-  } by {
-    multiple_of_both(moduli, n - twin)
-    place_is_first(span, n, twin, moduli.lcm())
   }
 }
 
@@ -102,7 +90,6 @@ proof fn place_has_remainder(moduli: Moduli, outer: Span, inner: Span, n: Int) {
 
   place = meeting_place(outer, inner, n, moduli.left, moduli.right)
   place_is_congruent(outer, n, moduli.left)
-  place_is_congruent(inner, n, moduli.right)
   agree_by_gcd(moduli, n - modulo(n - inner.start, moduli.right), place, inner.start)
   same_remainder(inner.start, place, moduli.gcd)
 }
@@ -118,11 +105,6 @@ proof fn overlap_has_twin(moduli: Moduli, outer: Span, inner: Span, n: Int, over
   )
   claim has_twin(overlap, n, moduli.left, moduli.right)
 
-  place = meeting_place(outer, inner, n, moduli.left, moduli.right)
-  place_is_congruent(outer, n, moduli.left)
-  place_is_congruent(inner, n, moduli.right)
-  sum_is_multiple(n - outer.place_of(n, moduli.left), overlap.start - place, moduli.left)
-  sum_is_multiple(n - inner.place_of(n, moduli.right), overlap.start - inner.start, moduli.right)
   prove are_twins(
     n,
     overlap.start + modulo(n - inner.start, moduli.right),

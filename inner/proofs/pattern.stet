@@ -38,8 +38,6 @@ proof fn passed_is(edges: [Int], remainder: Int, count: Int) {
   require count == 0 or edges[count - 1] <= remainder
   require count == edges.size or edges[count] > remainder
   claim passed(edges, remainder) == count
-
-  passed_splits(edges, remainder)
 }
 
 proof fn repeats_apart(edges: [Int], stride: Int, distance: Int, at: Int, times: Int) {
@@ -72,7 +70,6 @@ proof fn part_holds(edges: [Int], stride: Int, period: Int, parts: Int, n: Int) 
   remainder = place % period
   remainder_is(n, period, n.floor_div(period * parts) * parts + earlier, remainder)
   prove 0 <= earlier < parts
-  prove earlier * stride + stride <= edges.size
   within = passed(edges[..stride], remainder)
   passed_splits(edges[..stride], remainder)
   if within > 0 {
@@ -88,7 +85,6 @@ proof fn part_holds(edges: [Int], stride: Int, period: Int, parts: Int, n: Int) 
   }
 
   passed_is(edges, place, within + earlier * stride)
-  prove earlier * stride == 2 * (earlier * (stride / 2))
 }
 
 proof fn run_is_filled(pattern: Pattern, index: Int) {
@@ -97,8 +93,6 @@ proof fn run_is_filled(pattern: Pattern, index: Int) {
 
   run = pattern.run(index)
   prove every n in run.start..run.end { pattern.holds(n) } by {
-    laps = if n < pattern.period { 0 } else { 1 }
-    remainder_is(n, pattern.period, laps, n - laps * pattern.period)
     passed_splits(pattern.edges, modulo(n, pattern.period))
   }
 }
@@ -116,7 +110,6 @@ proof fn member_is_in_run(pattern: Pattern, n: Int) {
 
   passed_splits(pattern.edges, modulo(n, pattern.period))
   start = pattern.run(run_of(pattern, n)).start
-  remainder_is(start, pattern.period, 0, start)
   remainder_of_difference(n, start, pattern.period)
 }
 
@@ -142,8 +135,6 @@ proof fn enclosed_steps(pattern: Pattern, remainder: Int) {
     == passed(pattern.edges, remainder) % 2
 
   passed_splits(pattern.edges, remainder)
-  passed_splits(pattern.edges, remainder + 1)
-  prove 0 <= passed(pattern.edges, remainder + 1) - passed(pattern.edges, remainder) <= 1
 }
 
 proof fn total_steps(pattern: Pattern, n: Int) {
@@ -151,10 +142,7 @@ proof fn total_steps(pattern: Pattern, n: Int) {
     == passed(pattern.edges, modulo(n, pattern.period)) % 2
 
   (period, remainder) = (pattern.period, modulo(n, pattern.period))
-  enclosed_steps(pattern, remainder)
-  if remainder + 1 < period {
-    remainder_is(n + 1, period, quotient(n, period), remainder + 1)
-  } else {
+  if remainder + 1 < period {} else {
     remainder_is(n + 1, period, quotient(n, period) + 1, 0)
     passed_is(pattern.edges, period, pattern.edges.size)
     passed_is(pattern.edges, -1, 0)

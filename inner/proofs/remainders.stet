@@ -19,11 +19,6 @@ proof fn lcm_is_common(moduli: Moduli) {
   claim moduli.right / moduli.gcd * moduli.left == moduli.left / moduli.gcd * moduli.right
   claim moduli.right / moduli.gcd * moduli.left % moduli.left == 0
   claim moduli.right / moduli.gcd * moduli.left % moduli.right == 0
-
-  (left, right, gcd) = (moduli.left, moduli.right, moduli.gcd)
-  prove left == left / gcd * gcd and right == right / gcd * gcd
-  product_is_multiple(right / gcd, left)
-  product_is_multiple(left / gcd, right)
 }
 
 // The common multiples of the moduli are the multiples of their lcm.
@@ -49,30 +44,6 @@ pub proof fn multiple_of_both(moduli: Moduli, n: Int) {
 
 pub proof fn agree_by_gcd(moduli: Moduli, n: Int, a: Int, b: Int) {
   claim if (n - a) % moduli.left == 0 and (n - b) % moduli.right == 0 { (b - a) % moduli.gcd == 0 }
-
-  if (n - a) % moduli.left == 0 and (n - b) % moduli.right == 0 {
-    multiple_of_multiple(n - a, moduli.left, moduli.gcd)
-    multiple_of_multiple(n - b, moduli.right, moduli.gcd)
-    combination_is_multiple(1, n - a, -1, n - b, moduli.gcd)
-  }
-}
-
-proof fn steps_close_gaps(moduli: Moduli, gaps: Int, reduced: Int, steps: Int) {
-  require moduli.right / moduli.gcd > 0
-  require reduced == gaps.floor_mod(moduli.right / moduli.gcd)
-  require steps == (reduced * moduli.multiplier).floor_mod(moduli.right / moduli.gcd)
-  claim (steps * moduli.left - gaps * moduli.gcd) % moduli.right == 0
-
-  (left, right, gcd, multiplier) = (moduli.left, moduli.right, moduli.gcd, moduli.multiplier)
-  size = right / gcd
-  i = gaps.floor_div(size)
-  j = (reduced * multiplier).floor_div(size)
-  prove right == size * gcd and left == left / gcd * gcd
-  prove gaps == i * size + reduced and steps == reduced * multiplier - j * size
-  prove size * left == left / gcd * right
-  prove steps * left - gaps * gcd
-    == reduced * (multiplier * left - gcd) + (-j * (left / gcd) - i) * right
-  combination_is_multiple(reduced, multiplier * left - gcd, -j * (left / gcd) - i, right, right)
 }
 
 // A number with no limit on its size.
@@ -105,16 +76,7 @@ proof fn landing_is_multiple_in(start: Int, k: Count, step: Int, modulus: Int, w
     - quotient(start, modulus)
     - 1
     - k.value * (step / modulus)
-  prove step == step / modulus * modulus + step % modulus
   remainder_is(k.value * (step % modulus), modulus, laps, moved)
-}
-
-proof fn first_lap_is_least(k: Count, step: Int, modulus: Int, low: Int, high: Int) {
-  require 0 < step < modulus, 0 < low, is_multiple_in(k, step, modulus, low, high)
-  claim low.ceil_div(step) <= k.value
-
-  prove quotient(k.value * step, modulus) >= 0
-  prove k.value * step >= low
 }
 
 // If no multiple of the step is in the range, the laps that land in it solve a smaller problem.
@@ -132,32 +94,12 @@ proof fn laps_are_multiple_in(k: Count, step: Int, modulus: Int, low: Int, high:
   laps = quotient(k.value * step, modulus)
   landing = modulo(k.value * step, modulus)
   whole = high / step
-  prove laps >= 0 and whole * step < low
-  remainder_is(low, step, whole, low - whole * step)
-  prove modulus == modulus / step * step + modulus % step
   remainder_is(
     laps * (modulus % step),
     step,
     k.value - laps * (modulus / step) - whole - 1,
     step - (landing - whole * step),
   )
-}
-
-proof fn fewer_laps_are_fewer_steps(
-  k: Count,
-  laps: Int,
-  step: Int,
-  modulus: Int,
-  low: Int,
-  high: Int,
-) {
-  require 0 < step < modulus, 0 < low <= high, low.ceil_div(step) > high / step
-  require is_multiple_in(k, step, modulus, low, high), 0 <= laps <= laps_of(k, step, modulus).value
-  claim (laps * modulus + high) / step <= k.value
-
-  prove high - low < step
-  prove laps * modulus <= quotient(k.value * step, modulus) * modulus
-  prove laps * modulus + high < (k.value + 1) * step
 }
 
 pub spec fn Moduli.place_of(self, n: Int) -> Int {
@@ -171,15 +113,10 @@ pub proof fn moves_round_orbit(moduli: Moduli, from: Int, steps: Int, to: Int) {
   claim moduli.place_of(to) == modulo(moduli.place_of(from) + steps, moduli.right / moduli.gcd)
 
   (left, right, gcd, x) = (moduli.left, moduli.right, moduli.gcd, moduli.multiplier)
-  lcm_is_common(moduli)
   (part, size) = (left / gcd, right / gcd)
   (back, y) = ((from + steps * left - to) / right, (x * left - gcd) / right)
-  prove left == part * gcd and right == size * gcd
-  prove to == from + steps * left - back * right and x * left - gcd == y * right
-  prove (x * part - 1 - y * size) * gcd == 0
   prove x * part == 1 + y * size
   remainder_is(to, gcd, quotient(from, gcd) + steps * part - back * size, modulo(from, gcd))
-  prove quotient(to, gcd) * x == quotient(from, gcd) * x + steps + (steps * y - back * x) * size
   laps = quotient(quotient(from, gcd) * x, size)
     + steps * y
     - back * x

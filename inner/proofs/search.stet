@@ -33,10 +33,7 @@ proof fn widened_has_start(run: Span, widened: Span, n: Int, start: Int, period:
   claim widened.repeats_at(modulo(start, period), period)
 
   place = run.place_of(n, period) - (n - start)
-  place_is_congruent(run, n, period)
-  product_is_multiple(quotient(start, period), period)
   sum_is_multiple(start - place, start - modulo(start, period), period)
-  place_is_first(widened, modulo(start, period), place, period)
 }
 
 proof fn target_has_start(starts: Pattern, targets: [Span], start: Int, period: Period) {
@@ -44,7 +41,6 @@ proof fn target_has_start(starts: Pattern, targets: [Span], start: Int, period: 
   require any target in targets { target.repeats_at(modulo(start, period), starts.period) }
   claim any target in targets { target.repeats_at(start, starts.period) }
 
-  product_is_multiple(quotient(start, period), period)
   multiple_of_multiple(start - modulo(start, period), period, starts.period)
   prove every target in targets {
     target.repeats_at(start, starts.period)
@@ -57,8 +53,6 @@ proof fn target_has_start(starts: Pattern, targets: [Span], start: Int, period: 
 proof fn first_repeat_is_early(run: Span, from: Int, n: Int, period: Int) {
   require run.repeats_at(n, period), from <= n
   claim quotient(from - run.end, period) < quotient(n - run.start, period)
-
-  prove quotient(from - run.end, period) * period < quotient(n - run.start, period) * period
 }
 
 proof fn later_repeats_are_later(run: Span, laps: Int, n: Int, period: Int) {
@@ -73,7 +67,6 @@ proof fn repeat_is_filled(pattern: Pattern, run: Span, laps: Int, part: Span) {
     part.end <= run.end + laps * pattern.period
   claim pattern.fills(part)
 
-  product_is_multiple(laps, pattern.period)
   prove every n in part.start..part.end { pattern.holds(n) } by {
     repeats_itself(pattern, n, n - laps * pattern.period)
   }
@@ -125,7 +118,6 @@ proof fn meeting_is_in_orbit(moduli: Moduli, other: Pattern, span: Span, n: Int)
   member = span.place_of(n, moduli.left)
   steps = quotient(n - span.start, moduli.left)
   remainder_is(n - member, moduli.left, steps, 0)
-  product_is_multiple(quotient(n, other.period), other.period)
   repeats_itself(other, n, modulo(n, other.period))
   moves_round_orbit(moduli, member, steps, modulo(n, other.period))
 }

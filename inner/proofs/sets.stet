@@ -30,22 +30,10 @@ spec fn started_by(pieces: [Piece], n: Int) -> Int {
   if last.start <= n { pieces.size } else { started_by(pieces[..pieces.size - 1], n) }
 }
 
-proof fn pattern_of_piece(lowest: Int, pieces: [Piece], started: Int, n: Int) {
-  require are_in_order(pieces), is_in_piece(pieces, started, n)
-  claim pattern_at(lowest, pieces, n)
-    == if started == 0 { lowest } else { pieces[started - 1].pattern }
-
-  if started < pieces.size {
-    pattern_of_piece(lowest, pieces[..pieces.size - 1], started, n)
-  }
-}
-
 proof fn follows_piece(set: RepeatingSet, started: Int, n: Int) {
   require is_in_piece(set.pieces, started, n)
   claim pattern_at(set.lowest, set.pieces, n) == set.index_after(started)
   claim set.holds(n) == set.patterns[set.index_after(started)].holds(n)
-
-  pattern_of_piece(set.lowest, set.pieces, started, n)
 }
 
 proof fn follows_throughout(set: RepeatingSet, started: Int) {
@@ -101,7 +89,6 @@ proof fn follows_between_cuts(set: RepeatingSet, cuts: [i128], at: Int) {
   started = started_by(set.pieces, cuts[at])
   follows_piece(set, started, cuts[at])
   follows_throughout(set, started)
-  prove started == set.pieces.size or set.pieces[started].start >= cuts[at + 1]
 }
 
 proof fn follows_beyond_cuts(set: RepeatingSet, cuts: [i128]) {
@@ -117,11 +104,6 @@ proof fn follows_beyond_cuts(set: RepeatingSet, cuts: [i128]) {
   claim if cuts.is_empty() { set.pieces.is_empty() }
 
   follows_throughout(set, 0)
-  follows_throughout(set, set.pieces.size)
-  prove set.pieces.is_empty()
-    or (cuts.size > 0
-      and cuts[0] <= set.pieces[0].start
-      and set.pieces[set.pieces.size - 1].start <= cuts[cuts.size - 1])
 }
 
 // A draft only gains patterns, so their indexes stay good.
@@ -164,17 +146,6 @@ spec fn are_plans_for(
       and pair.1 < right.patterns.size
       and is_plan_for(plan, patterns, left.patterns[pair.0], right.patterns[pair.1])
   }
-}
-
-proof fn plans_last(
-  plans: Map<Pair, Plan>,
-  earlier: [Pattern],
-  later: [Pattern],
-  left: RepeatingSet,
-  right: RepeatingSet,
-) {
-  require are_plans_for(plans, earlier, left, right), earlier.is_prefix_of(later)
-  claim are_plans_for(plans, later, left, right)
 }
 
 proof fn count_in_piece(set: RepeatingSet, started: Int, first: Int, start: Int, end: Int) {
