@@ -119,6 +119,20 @@ test "the limit is on the result's shortest period" {
   }
 }
 
+test "the limit is 1,000,000 unless the caller gives another" {
+  (longest, too_long) = (congruent(0, 1_000_000), congruent(0, 1_000_001))
+  expect longest.intersection(integers()) == longest
+  expect longest.union(empty()) == longest and longest.difference(empty()) == longest
+
+  expect too_long.intersection(integers()) fails PeriodTooLong {
+    period: 1_000_001,
+    limit: 1_000_000,
+  }
+
+  expect too_long.union(empty()) fails PeriodTooLong { period: 1_000_001, limit: 1_000_000 }
+  expect too_long.difference(empty()) fails PeriodTooLong { period: 1_000_001, limit: 1_000_000 }
+}
+
 test "the period has to suit both directions" {
   expect progression(0, -3).union(progression(0, 5)).period() == 15
   expect progression(0, -3).union(progression(0, 5), limit: 14) fails PeriodTooLong {
@@ -144,6 +158,22 @@ test "a long period between two ends is refused, unless it's short enough to lis
   expect sevens.intersection(congruent(0, 11), limit: 77)
     == progression(0, 77, end: 1_000_000_000_000_000_000)
   expect progression(0, 7, end: 200).intersection(congruent(0, 11), limit: 3) == of([0, 77, 154])
+}
+
+// Each stretch has `runs` common multiples of 7 and 11, and an exception parts it from the next.
+// A limit below 7 keeps neither pattern, and one from 11 up keeps both.
+test "all the stretches share one allowance of listed runs" {
+  (stretch_count, runs) = each((1, 4), (2, 3), (3, 3), (1, 30), (2, 11), (5, 9))
+  holes = List.filled_by(stretch_count - 1, at => 77 * runs * (at + 1) - 35)
+  sevens = progression(0, 7, end: 77 * runs * stretch_count - 1).excluding(holes)
+
+  needed = stretch_count * (runs - 1)
+  expect sevens.intersection(congruent(0, 11), limit: needed)
+    == progression(0, 77, end: 77 * runs * stretch_count - 1)
+  expect sevens.intersection(congruent(0, 11), limit: needed - 1) fails PeriodTooLong {
+    period: 77,
+    ..,
+  }
 }
 
 test "a rare hole in a long progression doesn't list its members" {

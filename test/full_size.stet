@@ -56,6 +56,17 @@ fn main() {
     false
   })
 
+  timed("list no more than a million runs after the first, under any limit", () => {
+    (step, others) = (100_003, repeating.congruent(0, 100_019))
+    period = step * 100_019
+    most = repeating.progression(0, step, end: 1_000_000 * period)
+    if most.intersection(others, limit: period - 1).count(0, far) != 1_000_001 { return false }
+
+    one_more = repeating.progression(0, step, end: 1_000_001 * period)
+    _ = one_more.intersection(others, limit: period - 1) catch e { return e.period == period }
+    false
+  })
+
   timed("compare patterns that can't be combined", () => {
     odd = repeating.congruent(1, 2).difference(repeating.congruent(0, 499_979))
     bounded = odd.intersection(repeating.between(-far, far))
