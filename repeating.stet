@@ -5,7 +5,7 @@
 
 pub module
 
-part inner/combining, inner/comparing, inner/draft, inner/showing, inner/proofs/sets
+part inner/combining, inner/comparing, inner/draft, inner/layout, inner/showing, inner/proofs/sets
 
 import ./inner/multiples { modulo }
 import ./inner/overlap { Overlap }
@@ -19,28 +19,15 @@ pub type Period = pattern.Period
 // The distance from one member of a progression to the next. A negative step counts down.
 pub type Step = Int where it != 0 and it > Int.min_value()
 
-// The integers are cut into pieces, and each piece follows one pattern until the next one starts.
-// An end is a cut, and an exception is a piece of length 1.
-pub type RepeatingSet {
-  // Pieces refer to these by index, so that many can share one.
-  patterns: List<Pattern>,
-  // The pattern that holds below the first piece.
-  lowest: Size,
-  // These are in order of their starts.
-  pieces: List<Piece>,
-}
-  claim @lowest < @patterns.size and every piece in @pieces { piece.pattern < @patterns.size }
-  claim are_in_order(@pieces)
+pub type RepeatingSet { layout: Layout }
 
 // Whether an integer of any size is a member. The claims are written in terms of this.
-pub spec fn RepeatingSet.holds(self, n: Int) -> Bool {
-  @patterns.get(pattern_at(@lowest, @pieces, n)) is some(pattern) and pattern.holds(n)
-}
+pub spec fn RepeatingSet.holds(self, n: Int) -> Bool { @layout.holds(n) }
 
-data Piece { start: i128, pattern: Size }
+fn RepeatingSet.new(take layout: Layout) -> RepeatingSet { RepeatingSet { layout } }
 
 fn RepeatingSet.of_pattern(take pattern: Pattern) -> RepeatingSet {
-  RepeatingSet { patterns: [pattern], lowest: 0, pieces: [] }
+  RepeatingSet.new(Layout { patterns: [pattern], lowest: 0, pieces: [] })
 }
 
 // The set with no members.
@@ -63,27 +50,7 @@ pub fn of(members: [Int]) -> RepeatingSet {
     result.holds(n) == any member in members { member == n }
   }
 
-  var draft = Draft.new(Pattern.constant(false))
-  var in_order = members.sorted()
-  in_order.dedup()
-  prove every n: i128 {
-    (any member in in_order { member == n }) == any member in members { member == n }
-  }
-
-  for at, member in in_order {
-    invariant every done in in_order[..at] {
-      every later in in_order[at..] { done < later }
-    }
-
-    invariant every n: i128 {
-      draft.set.holds(n) == any done in in_order[..at] { done == n }
-    }
-
-    draft.switch_at(member, all_members)
-    draft.switch_at(i128(member) + 1, no_members)
-  }
-
-  draft.finish()
+  RepeatingSet.new(Layout.of(members))
 }
 
 // The numbers start, start + step, start + 2 * step and so on. They go on forever, or else as far
@@ -142,43 +109,15 @@ fn cut(pattern: Pattern, first: Int?, last: Int?) -> RepeatingSet {
   var draft = Draft.new(if first is none { pattern } else { Pattern.constant(false) })
   if first is some(low) { draft.switch_at(low, draft.index_of(pattern)) }
   if last is some(high) { draft.switch_at(i128(high) + 1, no_members) }
-  draft.finish()
+  RepeatingSet.new(draft.finish())
 }
 
 // Whether n is a member.
 pub fn RepeatingSet.has(self, n: Int) -> Bool {
   claim result == @holds(n)
 
-  @patterns[@index_at(n)].has(n)
+  @layout.patterns[@layout.index_at(n)].has(n)
 }
-
-// The index of the pattern that holds at n.
-fn RepeatingSet.index_at(self, n: i128) -> Size {
-  claim result == pattern_at(@lowest, @pieces, n)
-
-  @index_after(@pieces_through(n))
-}
-
-// The number of pieces that start at or before n.
-fn RepeatingSet.pieces_through(self, n: i128) -> Int {
-  claim is_in_piece(@pieces, result, n)
-
-  @pieces.partition_point(piece => piece.start <= n)
-}
-
-// The index of the pattern that holds once this many pieces have started.
-fn RepeatingSet.index_after(self, started: Int) -> Size {
-  if started == 0 { @lowest } else { @pieces[started - 1].pattern }
-}
-
-fn RepeatingSet.pattern_after(self, started: Int) -> read Pattern {
-  @patterns[@index_after(started)]
-}
-
-// The patterns that hold forever, below and above every cut.
-fn RepeatingSet.below(self) -> read Pattern { @pattern_after(0) }
-
-fn RepeatingSet.above(self) -> read Pattern { @pattern_after(@pieces.size) }
 
 // Whether no integer at all is a member, even beyond the range of an Int.
 pub fn RepeatingSet.is_empty(self) -> Bool {
@@ -186,15 +125,20 @@ pub fn RepeatingSet.is_empty(self) -> Bool {
     every n: i128 { not @holds(n) }
   }
 
-  @below().is_empty() and (@pieces.is_empty() or @first_from(@pieces[0].start) is none)
+  @layout.below().is_empty()
+    and (@layout.pieces.is_empty() or @layout.first_from(@layout.pieces[0].start) is none)
 }
 
 // Whether the members come to an end in both directions.
-pub fn RepeatingSet.is_finite(self) -> Bool { @below().is_empty() and @above().is_empty() }
+pub fn RepeatingSet.is_finite(self) -> Bool {
+  @layout.below().is_empty() and @layout.above().is_empty()
+}
 
 // The least p > 0 such that n and n + p are both members or both not, for every n that's far enough
 // from 0. So ends and exceptions don't count, and a finite set's period is 1.
-pub fn RepeatingSet.period(self) -> Period { Int(lcm(@below().period, @above().period)) }
+pub fn RepeatingSet.period(self) -> Period {
+  Int(lcm(@layout.below().period, @layout.above().period))
+}
 
 // The next member exists, but is too large for an Int.
 pub data BeyondInt { member: i128 }
@@ -219,30 +163,8 @@ pub fn RepeatingSet.next_after(self, n: Int) -> Int? fails BeyondInt {
     every m: Int { m <= n or not @holds(m) }
   }
 
-  member = try @first_from(i128(n) + 1)
+  member = try @layout.first_from(i128(n) + 1)
   Int.of(member) else fail BeyondInt { member }
-}
-
-fn RepeatingSet.first_from(self, n: i128) -> i128? {
-  claim if result is some(member) { member >= n and @holds(member) }
-  claim every m: i128 {
-    if m >= n and @holds(m) { result is some(member) and member <= m }
-  }
-
-  var from = n
-  for at in @pieces_through(n)..@pieces.size {
-    invariant from >= n
-      and (at == 0 or @pieces[at - 1].start <= from)
-      and (at == @pieces.size or from <= @pieces[at].start)
-    invariant every m in n..from { not @holds(m) }
-
-    proof follows_throughout(self, at)
-    end = @pieces[at].start
-    if @pattern_after(at).first_from(from) is some(member) and member < end { return member }
-    from = end
-  }
-
-  @above().first_from(from)
 }
 
 // The number of members from first to last, including both. That can be too many for an Int.
@@ -252,47 +174,35 @@ pub fn RepeatingSet.count(self, first: Int, last: Int) -> i128 {
   if last < first { return 0 }
 
   var total: i128 = 0, start: i128 = first
-  last_piece = @pieces_through(last)
-  for at in @pieces_through(first)..last_piece {
+  last_piece = @layout.pieces_through(last)
+  for at in @layout.pieces_through(first)..last_piece {
     invariant first <= start <= last
-      and (at == 0 or @pieces[at - 1].start <= start)
-      and (at == @pieces.size or start <= @pieces[at].start)
+      and (at == 0 or @layout.pieces[at - 1].start <= start)
+      and (at == @layout.pieces.size or start <= @layout.pieces[at].start)
     invariant total == range_list(first, start).count(n => @holds(n))
 
-    end = @pieces[at].start
-    proof count_in_piece(self, at, first, start, end)
-    total += @pattern_after(at).count(Span { start, end })
+    end = @layout.pieces[at].start
+    proof count_in_piece(@layout, at, first, start, end)
+    total += @layout.pattern_after(at).count(Span { start, end })
     start = end
   }
 
-  proof count_in_piece(self, last_piece, first, start, last + 1)
-  total + @pattern_after(last_piece).count(Span { start, end: i128(last) + 1 })
+  proof count_in_piece(@layout, last_piece, first, start, last + 1)
+  total + @layout.pattern_after(last_piece).count(Span { start, end: i128(last) + 1 })
 }
 
 // Every integer that isn't a member.
 pub fn RepeatingSet.complement(self) -> RepeatingSet {
   claim every n: i128 { result.holds(n) != @holds(n) }
-  claim result.below().period == @below().period and result.above().period == @above().period
 
-  RepeatingSet { ..copy self, patterns: @patterns.map(pattern => pattern.complement()) }
+  RepeatingSet.new(@layout.complement())
 }
 
 // The set with the distance added to each member.
 pub fn RepeatingSet.shifted(self, distance: Int) -> RepeatingSet {
   claim every n: i128 { result.holds(n) == @holds(n - distance) }
 
-  pieces = @pieces.map(piece => Piece { ..piece, start: piece.start + distance })
-  prove every n: i128 {
-    pattern_at(@lowest, pieces, n) == pattern_at(@lowest, @pieces, n - distance)
-  } by {
-    pieces_move(@lowest, @pieces, pieces, distance, n)
-  }
-
-  RepeatingSet {
-    patterns: @patterns.map(pattern => pattern.shifted(distance)),
-    lowest: @lowest,
-    pieces,
-  }
+  RepeatingSet.new(@layout.shifted(distance))
 }
 
 // Sets are == exactly when they have the same members, however they were built.
@@ -302,7 +212,7 @@ RepeatingSet is Equal {
       every n: i128 { @holds(n) == other.holds(n) }
     }
 
-    have_same_members(self, other)
+    have_same_members(@layout, other.layout)
   }
 }
 
@@ -312,7 +222,7 @@ pub fn RepeatingSet.is_disjoint_from(self, other: RepeatingSet) -> Bool {
     every n: i128 { not (@holds(n) and other.holds(n)) }
   }
 
-  not have_common_member(self, other)
+  not have_common_member(@layout, other.layout)
 }
 
 // Whether every member of this set is in the other.
@@ -321,7 +231,7 @@ pub fn RepeatingSet.is_subset_of(self, other: RepeatingSet) -> Bool {
     every n: i128 { not @holds(n) or other.holds(n) }
   }
 
-  @is_disjoint_from(other.complement())
+  not have_common_member(@layout, other.layout.complement())
 }
 
 // The longest period that a union, an intersection or a difference may have, unless its caller
@@ -352,7 +262,7 @@ pub fn RepeatingSet.intersection(
 
   claim if succeeds { result.period() <= limit }
 
-  intersect(self, other, limit)
+  RepeatingSet.new(intersect(@layout, other.layout, limit))
 }
 
 // The integers that are in either set. The limit is as for `intersection`.
@@ -364,7 +274,7 @@ pub fn RepeatingSet.union(self, other: RepeatingSet, limit: Period = default_lim
 
   claim if succeeds { result.period() <= limit }
 
-  intersect(@complement(), other.complement(), limit).complement()
+  RepeatingSet.new(intersect(@layout.complement(), other.layout.complement(), limit).complement())
 }
 
 // The members that aren't in the other set. The limit is as for `intersection`.
@@ -379,7 +289,7 @@ pub fn RepeatingSet.difference(
 
   claim if succeeds { result.period() <= limit }
 
-  intersect(self, other.complement(), limit)
+  RepeatingSet.new(intersect(@layout, other.layout.complement(), limit))
 }
 
 // The set with these members too. An exception doesn't change the period, so there's no limit.
@@ -389,7 +299,7 @@ pub fn RepeatingSet.including(self, members: [Int]) -> RepeatingSet {
     result.holds(n) == (@holds(n) or any member in members { member == n })
   }
 
-  @complement().excluding(members).complement()
+  RepeatingSet.new(@layout.complement().without(members).complement())
 }
 
 // The set without these numbers, which needn't be members.
@@ -398,12 +308,10 @@ pub fn RepeatingSet.excluding(self, numbers: [Int]) -> RepeatingSet {
     result.holds(n) == (@holds(n) and every number in numbers { number != n })
   }
 
-  @difference(of(numbers), limit: Int.max_value()) catch _ {
-    panic("an exception can't lengthen a period")
-  }
+  RepeatingSet.new(@layout.without(numbers))
 }
 
 // A set prints as its pieces, as in {5; 1 mod 3 in 10..}.
 RepeatingSet is Shown {
-  fn text(self) -> Text { describe(self) }
+  fn text(self) -> Text { describe(@layout) }
 }

@@ -35,7 +35,7 @@ test "a set can reach both ends of Int" {
   expect of([most, least]).has(most) and between(least, most).has(least)
 }
 
-test "neighboring members share a piece" { expect of([3, 1, 2, 2]).pieces.size == 2 }
+test "neighboring members share a piece" { expect of([3, 1, 2, 2]).layout.pieces.size == 2 }
 
 test "counts and next members don't walk an enormous range" {
   thirds = progression(10, 3)
@@ -208,7 +208,7 @@ test "exceptions add and remove single numbers, at any period" {
 test "an exception that's undone leaves no cut behind" {
   var set = congruent(0, 3)
   for n in 0..50 { set = set.excluding([3 * n]).including([3 * n]) }
-  expect set.pieces.is_empty() and set.patterns.size == 1
+  expect set.layout.pieces.is_empty() and set.layout.patterns.size == 1
 }
 
 test "a set prints as its pieces" {

@@ -17,8 +17,7 @@ type Plan = follow(Size) | list(Listing)
 // and so has an index in the draft, and otherwise with a list of the other's runs.
 data Listing { period: i128, lists_left: Bool, filling: Size? }
 
-fn intersect(left: RepeatingSet, right: RepeatingSet, limit: Period) -> RepeatingSet
-    fails PeriodTooLong {
+fn intersect(left: Layout, right: Layout, limit: Period) -> Layout fails PeriodTooLong {
   claim if succeeds {
     every n: i128 { result.holds(n) == (left.holds(n) and right.holds(n)) }
   }
@@ -65,8 +64,8 @@ fn intersect_endless(left: Pattern, right: Pattern, limit: Period) -> Pattern fa
 // Adds the intersection from the first cut to the last.
 fn Draft.add_stretches(
   edit self,
-  left: RepeatingSet,
-  right: RepeatingSet,
+  left: Layout,
+  right: Layout,
   cuts: [i128],
   take plans: Map<Pair, Plan>,
   limit: Period,

@@ -10,7 +10,7 @@ data Stretch { span: Span, pair: Pair }
 
 // The starts of both sets' pieces, in order. Before the first, each set follows its `below`, and
 // from the last on, its `above`.
-fn cuts_of_both(left: RepeatingSet, right: RepeatingSet) -> List<i128> {
+fn cuts_of_both(left: Layout, right: Layout) -> List<i128> {
   claim are_cuts_of(result, left) and are_cuts_of(result, right)
 
   var cuts = left.pieces.map(piece => piece.start) + right.pieces.map(piece => piece.start)
@@ -20,7 +20,7 @@ fn cuts_of_both(left: RepeatingSet, right: RepeatingSet) -> List<i128> {
 }
 
 // The stretch from each cut to the next.
-fn stretches(left: RepeatingSet, right: RepeatingSet, cuts: [i128]) -> List<Stretch> {
+fn stretches(left: Layout, right: Layout, cuts: [i128]) -> List<Stretch> {
   proved require are_cuts_of(cuts, left) and are_cuts_of(cuts, right)
   claim result.size == max(cuts.size - 1, 0)
   claim every at, stretch in result {
@@ -46,7 +46,7 @@ fn stretches(left: RepeatingSet, right: RepeatingSet, cuts: [i128]) -> List<Stre
 }
 
 // The same members can be cut into pieces in several ways, so the fields can't just be compared.
-fn have_same_members(left: RepeatingSet, right: RepeatingSet) -> Bool {
+fn have_same_members(left: Layout, right: Layout) -> Bool {
   claim if result {
     every n: i128 { left.holds(n) == right.holds(n) }
   }
@@ -75,7 +75,7 @@ fn have_same_members(left: RepeatingSet, right: RepeatingSet) -> Bool {
   true
 }
 
-fn have_common_member(left: RepeatingSet, right: RepeatingSet) -> Bool {
+fn have_common_member(left: Layout, right: Layout) -> Bool {
   claim result or every n: i128 { not (left.holds(n) and right.holds(n)) }
 
   if ever_meet(left.below(), right.below()) or ever_meet(left.above(), right.above()) {

@@ -7,7 +7,7 @@ part of repeating
 const no_members: Size = 0
 const all_members: Size = 1
 
-type Draft { set: RepeatingSet, indexes: Map<Pattern, Size> }
+type Draft { set: Layout, indexes: Map<Pattern, Size> }
   claim every pattern, index in @indexes {
     index < @set.patterns.size and @set.patterns[index] == pattern
   }
@@ -21,7 +21,7 @@ fn Draft.new(lowest: Pattern) -> Draft {
 
   (nothing, everything) = (Pattern.constant(false), Pattern.constant(true))
   var draft = Draft {
-    set: RepeatingSet { patterns: [nothing, everything], lowest: no_members, pieces: [] },
+    set: Layout { patterns: [nothing, everything], lowest: no_members, pieces: [] },
     indexes: Map.of_pairs([(nothing, no_members), (everything, all_members)]),
   }
 
@@ -102,7 +102,7 @@ fn Draft.simplest(self, pattern: Size, span: Span) -> Size {
 }
 
 // Returns the set, without the patterns that no piece uses.
-fn Draft.finish(self) -> RepeatingSet {
+fn Draft.finish(self) -> Layout {
   claim every n: i128 { result.holds(n) == @set.holds(n) }
   claim result.below() == @set.below() and result.above() == @set.above()
 
@@ -128,7 +128,7 @@ fn Draft.finish(self) -> RepeatingSet {
     pieces.push(Piece { start: piece.start, pattern: renumbered[piece.pattern] })
   }
 
-  set = RepeatingSet { patterns, lowest: 0, pieces }
+  set = Layout { patterns, lowest: 0, pieces }
   prove every n: i128 { set.holds(n) == @set.holds(n) } by {
     follows_piece(@set, started_by(@set.pieces, n), n)
     follows_piece(set, started_by(@set.pieces, n), n)

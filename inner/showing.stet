@@ -2,7 +2,7 @@
 
 part of repeating
 
-fn describe(set: RepeatingSet) -> Text {
+fn describe(set: Layout) -> Text {
   var parts = List<Text>()
   for at in 0..=set.pieces.size {
     pattern = set.pattern_after(at)

@@ -30,13 +30,13 @@ spec fn started_by(pieces: [Piece], n: Int) -> Int {
   if last.start <= n { pieces.size } else { started_by(pieces[..pieces.size - 1], n) }
 }
 
-proof fn follows_piece(set: RepeatingSet, started: Int, n: Int) {
+proof fn follows_piece(set: Layout, started: Int, n: Int) {
   require is_in_piece(set.pieces, started, n)
   claim pattern_at(set.lowest, set.pieces, n) == set.index_after(started)
   claim set.holds(n) == set.patterns[set.index_after(started)].holds(n)
 }
 
-proof fn follows_throughout(set: RepeatingSet, started: Int) {
+proof fn follows_throughout(set: Layout, started: Int) {
   require 0 <= started <= set.pieces.size
   claim every n: i128 {
     if is_in_piece(set.pieces, started, n) {
@@ -61,25 +61,25 @@ proof fn pieces_move(lowest: Int, pieces: [Piece], moved: [Piece], distance: Int
 }
 
 // Whether the set has the members of this one of its patterns, throughout the span.
-spec fn RepeatingSet.follows(self, index: Int, span: Span) -> Bool {
+spec fn Layout.follows(self, index: Int, span: Span) -> Bool {
   0 <= index < @patterns.size
     and every n in span.start..span.end { @holds(n) == @patterns[index].holds(n) }
 }
 
-spec fn both_hold(left: RepeatingSet, right: RepeatingSet, pair: Pair, n: Int) -> Bool {
+spec fn both_hold(left: Layout, right: Layout, pair: Pair, n: Int) -> Bool {
   pair.0 < left.patterns.size
     and pair.1 < right.patterns.size
     and left.patterns[pair.0].holds(n)
     and right.patterns[pair.1].holds(n)
 }
 
-spec fn are_cuts_of(cuts: [i128], set: RepeatingSet) -> Bool {
+spec fn are_cuts_of(cuts: [i128], set: Layout) -> Bool {
   (every piece in set.pieces { cuts.has(piece.start) }) and every j in 0..cuts.size {
     every i in 0..j { cuts[i] < cuts[j] }
   }
 }
 
-proof fn follows_between_cuts(set: RepeatingSet, cuts: [i128], at: Int) {
+proof fn follows_between_cuts(set: Layout, cuts: [i128], at: Int) {
   require are_cuts_of(cuts, set), 0 <= at < cuts.size - 1
   claim set.follows(pattern_at(set.lowest, set.pieces, cuts[at]), Span {
     start: cuts[at],
@@ -91,7 +91,7 @@ proof fn follows_between_cuts(set: RepeatingSet, cuts: [i128], at: Int) {
   follows_throughout(set, started)
 }
 
-proof fn follows_beyond_cuts(set: RepeatingSet, cuts: [i128]) {
+proof fn follows_beyond_cuts(set: Layout, cuts: [i128]) {
   require are_cuts_of(cuts, set)
   claim every n: i128 {
     if cuts.is_empty() or n < cuts[0] { set.holds(n) == set.below().holds(n) }
@@ -107,16 +107,11 @@ proof fn follows_beyond_cuts(set: RepeatingSet, cuts: [i128]) {
 }
 
 // A draft only gains patterns, so their indexes stay good.
-spec fn RepeatingSet.grew_from(self, earlier: RepeatingSet) -> Bool {
+spec fn Layout.grew_from(self, earlier: Layout) -> Bool {
   @lowest == earlier.lowest and earlier.patterns.is_prefix_of(@patterns)
 }
 
-spec fn is_intersection_before(
-  set: RepeatingSet,
-  left: RepeatingSet,
-  right: RepeatingSet,
-  end: Int,
-) -> Bool {
+spec fn is_intersection_before(set: Layout, left: Layout, right: Layout, end: Int) -> Bool {
   every n: i128 {
     if n < end { set.holds(n) == (left.holds(n) and right.holds(n)) }
   }
@@ -138,8 +133,8 @@ spec fn is_plan_for(plan: Plan, patterns: [Pattern], left: Pattern, right: Patte
 spec fn are_plans_for(
   plans: Map<Pair, Plan>,
   patterns: [Pattern],
-  left: RepeatingSet,
-  right: RepeatingSet,
+  left: Layout,
+  right: Layout,
 ) -> Bool {
   every pair, plan in plans {
     pair.0 < left.patterns.size
@@ -148,7 +143,7 @@ spec fn are_plans_for(
   }
 }
 
-proof fn count_in_piece(set: RepeatingSet, started: Int, first: Int, start: Int, end: Int) {
+proof fn count_in_piece(set: Layout, started: Int, first: Int, start: Int, end: Int) {
   require first <= start <= end, 0 <= started <= set.pieces.size
   require started == 0 or set.pieces[started - 1].start <= start
   require started == set.pieces.size or end <= set.pieces[started].start
