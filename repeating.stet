@@ -7,6 +7,7 @@ pub module
 
 part inner/combining, inner/comparing, inner/draft, inner/layout, inner/showing, inner/proofs/sets
 
+import cost
 import ./inner/multiples { modulo }
 import ./inner/overlap { Overlap }
 import ./inner/pattern { Pattern }
@@ -19,12 +20,22 @@ pub type Period = pattern.Period
 // The distance from one member of a progression to the next. A negative step counts down.
 pub type Step = Int where it != 0 and it > Int.min_value()
 
-pub type RepeatingSet { layout: Layout }
+pub type RepeatingSet {
+  layout: Layout,
+  // Item k is the number of members from the first piece's start up to piece k's, which lets a
+  // count skip the pieces in its range.
+  totals: List<i128>,
+}
+  claim @totals.size == @layout.pieces.size and are_totals_of(@totals, @layout)
 
 // Whether an integer of any size is a member. The claims are written in terms of this.
 pub spec fn RepeatingSet.holds(self, n: Int) -> Bool { @layout.holds(n) }
 
-fn RepeatingSet.new(take layout: Layout) -> RepeatingSet { RepeatingSet { layout } }
+fn RepeatingSet.new(take layout: Layout) -> RepeatingSet {
+  claim identical(result.layout, old layout)
+
+  RepeatingSet { totals: layout.totals(), layout }
+}
 
 fn RepeatingSet.of_pattern(take pattern: Pattern) -> RepeatingSet {
   RepeatingSet.new(Layout { patterns: [pattern], lowest: 0, pieces: [] })
@@ -115,6 +126,7 @@ fn cut(pattern: Pattern, first: Int?, last: Int?) -> RepeatingSet {
 // Whether n is a member.
 pub fn RepeatingSet.has(self, n: Int) -> Bool {
   claim result == @holds(n)
+  claim cost.steps() <= 200
 
   @layout.patterns[@layout.index_at(n)].has(n)
 }
@@ -168,27 +180,24 @@ pub fn RepeatingSet.next_after(self, n: Int) -> Int? fails BeyondInt {
 }
 
 // The number of members from first to last, including both. That can be too many for an Int.
+// It takes a few binary searches, however many members, ends and exceptions are in the range.
 pub fn RepeatingSet.count(self, first: Int, last: Int) -> i128 {
   claim result == range_list(first, last + 1).count(n => @holds(n))
+  claim cost.steps() <= 500
 
   if last < first { return 0 }
 
-  var total: i128 = 0, start: i128 = first
-  last_piece = @layout.pieces_through(last)
-  for at in @layout.pieces_through(first)..last_piece {
-    invariant first <= start <= last
-      and (at == 0 or @layout.pieces[at - 1].start <= start)
-      and (at == @layout.pieces.size or start <= @layout.pieces[at].start)
-    invariant total == range_list(first, start).count(n => @holds(n))
+  end = i128(last) + 1
+  (first_piece, last_piece) = (@layout.pieces_through(first), @layout.pieces_through(last))
+  if first_piece == last_piece { return @layout.count_in_piece(first_piece, first, end) }
 
-    end = @layout.pieces[at].start
-    proof count_in_piece(@layout, at, first, start, end)
-    total += @layout.pattern_after(at).count(Span { start, end })
-    start = end
-  }
-
-  proof count_in_piece(@layout, last_piece, first, start, last + 1)
-  total + @layout.pattern_after(last_piece).count(Span { start, end: i128(last) + 1 })
+  (first_cut, last_cut) = (@layout.pieces[first_piece].start, @layout.pieces[last_piece - 1].start)
+  proof counts_add_up(@layout, @layout.pieces[0].start, first_cut, last_cut)
+  proof counts_add_up(@layout, first, first_cut, last_cut)
+  proof counts_add_up(@layout, first, last_cut, end)
+  @layout.count_in_piece(first_piece, first, first_cut)
+    + (@totals[last_piece - 1] - @totals[first_piece])
+    + @layout.count_in_piece(last_piece, last_cut, end)
 }
 
 // Every integer that isn't a member.

@@ -46,6 +46,19 @@ test "counts and next members don't walk an enormous range" {
   expect thirds.count(20, 10) == 0
 }
 
+// Walking the 40,000 pieces on each call would take far longer than a test is allowed.
+test "counts and next members don't walk the pieces of a listed stretch" {
+  period = 1_000_003 * 1_000_033
+  listed = progression(0, 1_000_003, end: 20_000 * period).intersection(congruent(0, 1_000_033))
+  gaps = listed.complement()
+  for skipped in 0..10_000 {
+    (first, last) = (skipped * period + 1, (20_000 - skipped) * period)
+    expect listed.count(first, last) == 20_000 - 2 * skipped
+    expect gaps.count(first, last) == (20_000 - 2 * skipped) * (period - 1)
+    expect listed.next_after(first) == (skipped + 1) * period
+  }
+}
+
 test "a member beyond Int isn't mistaken for no member" {
   most = Int.max_value()
   expect between(0, most).next_after(most) is none

@@ -69,6 +69,37 @@ fn Layout.first_from(self, n: i128) -> i128? {
   @above().first_from(from)
 }
 
+// The number of members from start up to end, which are both in the same piece or at its edges.
+fn Layout.count_in_piece(self, started: Int, start: i128, end: i128) -> i128 {
+  proved require start <= end and 0 <= started <= @pieces.size
+  proved require started == 0 or @pieces[started - 1].start <= start
+  proved require started == @pieces.size or end <= @pieces[started].start
+  claim result == @members_between(start, end)
+
+  proof count_follows_piece(self, started, start, end)
+  @pattern_after(started).count(Span { start, end })
+}
+
+// For each piece, the number of members from the first piece's start up to its own.
+fn Layout.totals(self) -> List<i128> {
+  claim result.size == @pieces.size and are_totals_of(result, self)
+
+  var totals = List<i128>(), total: i128 = 0
+  for at, piece in @pieces {
+    invariant totals.size == at and are_totals_of(totals, self)
+    invariant total == if at == 0 { 0 } else { totals[at - 1] }
+
+    if at > 0 {
+      proof counts_add_up(self, @pieces[0].start, @pieces[at - 1].start, piece.start)
+      total += @count_in_piece(at, @pieces[at - 1].start, piece.start)
+    }
+
+    totals.push(total)
+  }
+
+  totals
+}
+
 fn Layout.complement(self) -> Layout {
   claim every n: i128 { result.holds(n) != @holds(n) }
   claim result.below().period == @below().period and result.above().period == @above().period

@@ -47,6 +47,20 @@ fn main() {
       == far / (1_000_003 * 1_000_033) + 1
   })
 
+  listed =
+    repeating.progression(0, 1_000_003, end: far).intersection(repeating.congruent(0, 1_000_033))
+  timed("a million counts and next members, across a million pieces", () => {
+    period = 1_000_003 * 1_000_033
+    (1_000_000).all_below(n => {
+      listed.count(n + 1, far - n) == far / period and listed.next_after(n) == period
+    })
+  })
+
+  timed("a million counts across a million exceptions", () => {
+    expected = dense.count(0, far) - holes.size
+    (1_000_000).all_below(n => holed.count(-n, far) == expected + dense.count(-n, -1))
+  })
+
   timed("refuse to list more", () => {
     bounded = repeating.progression(0, 100_003, end: far)
     _ = bounded.intersection(repeating.congruent(0, 100_019)) catch e {

@@ -143,17 +143,32 @@ spec fn are_plans_for(
   }
 }
 
-proof fn count_in_piece(set: Layout, started: Int, first: Int, start: Int, end: Int) {
-  require first <= start <= end, 0 <= started <= set.pieces.size
+spec fn Layout.members_between(self, start: Int, end: Int) -> Int {
+  range_list(start, end).count(n => @holds(n))
+}
+
+spec fn are_totals_of(totals: [i128], set: Layout) -> Bool {
+  totals.size <= set.pieces.size and every at in 0..totals.size {
+    totals[at] == set.members_between(set.pieces[0].start, set.pieces[at].start)
+  }
+}
+
+proof fn counts_add_up(set: Layout, start: Int, middle: Int, end: Int) {
+  require start <= middle <= end
+  claim set.members_between(start, end)
+    == set.members_between(start, middle) + set.members_between(middle, end)
+}
+
+proof fn count_follows_piece(set: Layout, started: Int, start: Int, end: Int) {
+  require start <= end, 0 <= started <= set.pieces.size
   require started == 0 or set.pieces[started - 1].start <= start
   require started == set.pieces.size or end <= set.pieces[started].start
-  claim range_list(first, end).count(n => set.holds(n))
-    == range_list(first, start).count(n => set.holds(n))
-      + range_list(start, end).count(n => set.patterns[set.index_after(started)].holds(n))
+  claim set.members_between(start, end)
+    == range_list(start, end).count(n => set.patterns[set.index_after(started)].holds(n))
   decreases end - start
 
   if start < end {
-    count_in_piece(set, started, first, start, end - 1)
+    count_follows_piece(set, started, start, end - 1)
     follows_piece(set, started, end - 1)
   }
 }
