@@ -12,7 +12,7 @@ import ./inner/multiples { modulo }
 import ./inner/overlap { Overlap }
 import ./inner/pattern { Pattern }
 import ./inner/remainders { lcm }
-import ./inner/search { is_in_any, runs_meeting }
+import ./inner/search { Search }
 import ./inner/span { Span }
 
 pub type Period = pattern.Period

@@ -13,9 +13,9 @@ const cost_of_listed_run = 16
 // What to do in the stretches where one pair of patterns meets.
 type Plan = follow(Size) | list(Listing)
 
-// Lists the runs of one pattern. Each is filled with the other pattern, if that's within the limit
-// and so has an index in the draft, and otherwise with a list of the other's runs.
-data Listing { period: i128, lists_left: Bool, filling: Size? }
+// Lists the runs of the search's pattern. Each is filled with the other pattern, if that's within
+// the limit and so has an index in the draft, and otherwise with a list of the other's runs.
+data Listing { period: i128, search: Search, filling: Size? }
 
 fn intersect(left: Layout, right: Layout, limit: Period) -> Layout fails PeriodTooLong {
   claim if succeeds {
@@ -87,16 +87,20 @@ fn Draft.add_stretches(
     pair = stretch.pair
     a = left.patterns[pair.0]
     b = right.patterns[pair.1]
-    if not plans.has(pair) { plans[pair] = @plan(a, b, lengths[pair], limit) }
+    if not plans.has(pair) {
+      rest = Span { start: stretch.span.start, end: cuts[cuts.size - 1] }
+      plans[pair] = @plan(a, b, rest, lengths[pair], limit)
+    }
+
     prove is_plan_for(plans[pair], @set.patterns, a, b)
 
-    match plans[pair] {
+    match edit plans[pair] {
       :follow(pattern) => @switch_at(stretch.span.start, pattern)
       :list(listing) => {
         // Within the limit, a list is only chosen where it's smaller than the pattern would be.
         is_over_limit = listing.period > limit
         most = if is_over_limit { spare_runs + 1 } else { Int.max_value() }
-        runs = listing.runs(a, b, stretch.span, most)
+        runs = listing.runs(stretch.span, most)
           else fail PeriodTooLong { period: listing.period, limit }
         if is_over_limit and runs.size > 1 { spare_runs -= runs.size - 1 }
         @add_runs(runs, listing.filling else all_members, stretch.span)
@@ -116,7 +120,16 @@ fn total_lengths(between_cuts: [Stretch]) -> Map<Pair, i128> {
 
 // Two patterns' intersection is built if it's within the limit, and if the stretches where they
 // meet, whose total length is given, repeat it often enough for that to be smaller than a list.
-fn Draft.plan(edit self, left: Pattern, right: Pattern, length: i128, limit: Period) -> Plan {
+// Those stretches are all in the span.
+fn Draft.plan(
+  edit self,
+  left: Pattern,
+  right: Pattern,
+  span: Span,
+  length: i128,
+  limit: Period,
+) -> Plan {
+  from left, right
   claim is_plan_for(result, @set.patterns, left, right) and @set.grew_from(old @set)
   claim every n: i128 { @set.holds(n) == (old @set).holds(n) }
 
@@ -143,7 +156,11 @@ fn Draft.plan(edit self, left: Pattern, right: Pattern, length: i128, limit: Per
     return :follow(@index_of(overlap.pattern()))
   }
 
-  :list(Listing { period, lists_left, filling: if can_fill { @index_of(other) } else { none } })
+  :list(Listing {
+    period,
+    search: Search.new(listed, other, span),
+    filling: if can_fill { @index_of(other) } else { none },
+  })
 }
 
 // About how many of the inner pattern's runs fit in one of the outer's.
@@ -155,31 +172,14 @@ fn runs_per_run(outer: Pattern, inner: Pattern) -> i128 {
 }
 
 // The runs to fill in the span, or none if there are more than `most`.
-fn Listing.runs(self, left: Pattern, right: Pattern, span: Span, most: Int) -> List<Span>? {
-  claim if result is some(runs) {
-    every n in span.start..span.end {
-      (left.holds(n) and right.holds(n))
-        == (is_in_any(runs, n)
-          and (@filling is none or if @lists_left { right.holds(n) } else { left.holds(n) }))
-    }
-  }
+fn Listing.runs(edit self, span: Span, most: Int) -> List<Span>? {
+  var runs = List<Span>(), rest = span
+  while @search.first_run_in(rest) is some(found) {
+    if runs.size >= most { return none }
 
-  claim if result is some(runs) {
-    every run in runs { run.start < run.end and run.is_inside(span) }
-  }
-
-  listed = if @lists_left { left } else { right }
-  other = if @lists_left { right } else { left }
-  outer_runs = try runs_meeting(listed, other, span, most)
-  if @filling is not none { return outer_runs }
-
-  var runs = List<Span>()
-  for done, outer in outer_runs {
-    invariant every n in span.start..span.end {
-      if is_in_any(outer_runs[..done], n) and other.holds(n) { is_in_any(runs, n) }
-    }
-
-    runs.append(try runs_meeting(other, Pattern.constant(true), outer, most - runs.size))
+    end = if @filling is none { @search.other.edge_after(found.start) } else { none }
+    rest.start = min(found.end, end else found.end)
+    runs.push(Span { start: found.start, end: rest.start })
   }
 
   runs

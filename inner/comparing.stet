@@ -85,14 +85,12 @@ fn have_common_member(left: Layout, right: Layout) -> Bool {
   cuts = cuts_of_both(left, right)
   proof follows_beyond_cuts(left, cuts)
   proof follows_beyond_cuts(right, cuts)
-  var can_meet = Map<Pair, Bool>()
+
+  // A pair of patterns that never meet has no search.
+  var searches = Map<Pair, Search?>()
   for at, stretch in stretches(left, right, cuts) {
     invariant every n: i128 {
       if at < cuts.size and n < cuts[at] { not (left.holds(n) and right.holds(n)) }
-    }
-
-    invariant every pair, does_meet in can_meet {
-      does_meet or every n: i128 { not both_hold(left, right, pair, n) }
     }
 
     a = left.patterns[stretch.pair.0]
@@ -101,8 +99,13 @@ fn have_common_member(left: Layout, right: Layout) -> Bool {
       both_hold(left, right, stretch.pair, n) == (left.holds(n) and right.holds(n))
     }
 
-    if not can_meet.get_or_insert_by(stretch.pair, () => ever_meet(a, b)) { continue }
-    if runs_meeting(a, b, stretch.span, most: 0) is not some([]) { return true }
+    if not searches.has(stretch.pair) {
+      rest = Span { start: stretch.span.start, end: cuts[cuts.size - 1] }
+      searches[stretch.pair] = if ever_meet(a, b) { Search.new(a, b, rest) } else { none }
+    }
+
+    edit search = searches[stretch.pair] else continue
+    if search.first_run_in(stretch.span) is not none { return true }
   }
 
   false

@@ -318,6 +318,25 @@ fn Pattern.run(self, index: Int) -> Span {
   Span { start: @edges[at], end }
 }
 
+// The members in 0..period, in order.
+pub fn Pattern.members(self) -> List<Int> {
+  claim every n in 0..@period {
+    if @holds(n) { result.has(n) }
+  }
+
+  var members = List<Int>(), from = 0
+  while @first_from(from) is some(member) and member < @period {
+    invariant from >= 0 and every n in 0..from {
+      if @holds(n) { members.has(n) }
+    }
+
+    members.push(Int(member))
+    from = Int(member) + 1
+  }
+
+  members
+}
+
 // The number of members in the span.
 pub fn Pattern.count(self, span: Span) -> i128 {
   claim result == range_list(span.start, span.end).count(n => @holds(n))

@@ -26,20 +26,42 @@ fn plain_meetings(pattern: Pattern, other: Pattern, span: Span) -> List<List<i12
   groups.filter(group => not group.is_empty())
 }
 
+// The runs that the search finds in the span, or none if there are more than `most`.
+fn Search.runs(edit self, span: Span, most: Int) -> List<Span>? {
+  var runs = List<Span>(), rest = span
+  while @first_run_in(rest) is some(run) {
+    if runs.size >= most { return none }
+    runs.push(run)
+    rest.start = run.end
+  }
+
+  runs
+}
+
+fn runs_meeting(pattern: Pattern, other: Pattern, span: Span, most: Int) -> List<Span>? {
+  var search = Search.new(pattern, other, span)
+  search.runs(span, most)
+}
+
+// A search that begins by walking, and one that begins with each kind of forecast.
+fn searches(pattern: Pattern, other: Pattern, span: Span) -> List<Search> {
+  walk = Search.new(pattern, other, span)
+  if pattern.is_constant() or other.is_constant() { return [walk] }
+
+  [
+    walk,
+    Search { ..walk, forecast: Forecast.by_jumps(pattern, other, span) },
+    Search { ..walk, forecast: Forecast.by_orbits(pattern, other, span) },
+  ]
+}
+
 fn expect_found(pattern: Pattern, other: Pattern, span: Span) {
   expected = plain_meetings(pattern, other, span)
-  found = runs_meeting(pattern, other, span, expected.size) else panic("there's room for them")
-  expect meetings(found, other) == expected
-  expect expected.is_empty() or runs_meeting(pattern, other, span, expected.size - 1) is none
-  if pattern.is_constant() or other.is_constant() { return }
-
-  jumped = runs_by_jumps(pattern, other, span, expected.size) else panic("there's room for them")
-  expect meetings(jumped, other) == expected
-  expect expected.is_empty() or runs_by_jumps(pattern, other, span, expected.size - 1) is none
-
-  orbited = runs_by_orbits(pattern, other, span, expected.size) else panic("there's room for them")
-  expect meetings(orbited, other) == expected
-  expect expected.is_empty() or runs_by_orbits(pattern, other, span, expected.size - 1) is none
+  var all = searches(pattern, other, span)
+  for edit search in all {
+    found = search.runs(span, expected.size) else panic("there's room for them")
+    expect meetings(found, other) == expected
+  }
 }
 
 test "walks, jumps and orbits all find every meeting of small patterns" {
@@ -65,6 +87,27 @@ test "a walk that turns to another method loses nothing" (
   pattern = Pattern.repeating([Span { start: 0, end: length }], a)
   other = Pattern.repeating([Span { start: 7, end: 9 }], b)
   expect_found(pattern, other, Span { start, end: 4000 })
+}
+
+test "a search that passes over gaps finds each stretch's meetings" (
+  a: Medium,
+  b: Medium,
+  length: Short,
+  parts: List<(u8, u8)>,
+) {
+  pattern = Pattern.repeating([Span { start: 0, end: length }, Span { start: 12, end: 14 }], a)
+  other = Pattern.repeating([Span { start: 7, end: 9 }, Span { start: 15, end: 16 }], b)
+  whole = Span { start: -300, end: -300 + parts.sum(((gap, size)) => Int(gap) + size) }
+  var all = searches(pattern, other, whole)
+  for edit search in all {
+    var end = whole.start
+    for (gap, size) in parts {
+      span = Span { start: end + gap, end: end + gap + size }
+      found = search.runs(span, size) else panic("there's room for them")
+      expect meetings(found, other) == plain_meetings(pattern, other, span)
+      end = span.end
+    }
+  }
 }
 
 test "a meeting that's a billion periods away is found at once" {

@@ -93,6 +93,22 @@ fn main() {
     evens.intersection(repeating.between(0, 237_000 * 999_001)).is_disjoint_from(odds)
       and not evens.intersection(repeating.between(0, 238_000 * 999_001)).is_disjoint_from(odds)
   })
+
+  (evens, odds) = (comb(0, 999_001), comb(1, 999_003))
+  bounded = evens.intersection(repeating.between(0, 237_000 * 999_001))
+  timed("the same, with a thousand exceptions", () => {
+    cut = bounded.excluding(List.filled_by(1000, n => n * 237 * 999_001 + 2))
+    cut.is_disjoint_from(odds) and cut.intersection(odds).is_empty()
+  })
+
+  // One more tooth meets one of the other comb's in each period.
+  timed("the same, when the exceptions are the only meetings", () => {
+    toothed = odds.union(repeating.congruent(2, 999_003))
+    meetings = List.filled_by(237_000, n => n * 999_003 + 2)
+    bounded.intersection(toothed) == repeating.of(meetings)
+      and bounded.excluding(meetings).is_disjoint_from(toothed)
+      and bounded.excluding(meetings[1..]).intersection(toothed) == repeating.of([2])
+  })
 }
 
 // Every other number, for 2^18 teeth in each period.

@@ -117,13 +117,17 @@ spec fn is_intersection_before(set: Layout, left: Layout, right: Layout, end: In
   }
 }
 
+spec fn is_in_any(runs: [Span], n: Int) -> Bool {
+  any run in runs { run.start <= n < run.end }
+}
+
 spec fn is_plan_for(plan: Plan, patterns: [Pattern], left: Pattern, right: Pattern) -> Bool {
   match plan {
     :follow(index) => index < patterns.size and every n: i128 {
       patterns[index].holds(n) == (left.holds(n) and right.holds(n))
     }
     :list(listing) => if listing.filling is some(index) {
-      index < patterns.size and patterns[index] == if listing.lists_left { right } else { left }
+      index < patterns.size and patterns[index] == listing.search.other
     } else {
       true
     }
