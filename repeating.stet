@@ -240,7 +240,7 @@ pub fn RepeatingSet.is_subset_of(self, other: RepeatingSet) -> Bool {
     every n: i128 { not @holds(n) or other.holds(n) }
   }
 
-  not have_common_member(@layout, other.layout.complement())
+  is_subset(@layout, other.layout)
 }
 
 // The longest period that a union, an intersection or a difference may have, unless its caller

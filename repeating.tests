@@ -89,6 +89,17 @@ test "sets with the same members are equal, however they were built" {
   expect progression(0, 3, end: huge) != progression(0, 3, end: huge - 1)
 }
 
+test "patterns whose only differences are many exceptions are equal" {
+  range = between(0, 5999)
+  (evens, extras) = (progression(0, 2, end: 5999), List.filled_by(100, at => 60 * at + 31))
+  larger = congruent(0, 2).union(congruent(31, 60)).intersection(range)
+  expect larger.excluding(extras) == evens and evens == larger.excluding(extras)
+
+  kept = each(0, 50, 99)
+  nearly = larger.excluding(extras[..kept] + extras[kept + 1..])
+  expect nearly != evens and evens != nearly
+}
+
 test "steps that share a factor may never coincide" {
   expect congruent(0, 6).is_disjoint_from(congruent(1, 4))
   expect not congruent(0, 6).is_disjoint_from(congruent(2, 4))

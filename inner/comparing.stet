@@ -57,6 +57,7 @@ fn have_same_members(left: Layout, right: Layout) -> Bool {
   proof follows_beyond_cuts(left, cuts)
   proof follows_beyond_cuts(right, cuts)
   var are_identical = Map<Pair, Bool>()
+  var patience = i128(left.run_count() + right.run_count())
   for at, stretch in stretches(left, right, cuts) {
     invariant every n: i128 {
       if at < cuts.size and n < cuts[at] { left.holds(n) == right.holds(n) }
@@ -70,9 +71,22 @@ fn have_same_members(left: Layout, right: Layout) -> Bool {
     b = right.patterns[stretch.pair.1]
     if are_identical.get_or_insert_by(stretch.pair, () => a == b) { continue }
     if not a.agrees_with(b, stretch.span) { return false }
+
+    // Patterns that differ only at many exceptions would each time be walked for a period or so.
+    // So once every run could have been passed, searches take over, which can skip.
+    patience -= a.run_count() * stretch.span.length() / a.period
+    if patience < 0 { return is_subset(left, right) and is_subset(right, left) }
   }
 
   true
+}
+
+fn is_subset(part: Layout, whole: Layout) -> Bool {
+  claim if result {
+    every n: i128 { not part.holds(n) or whole.holds(n) }
+  }
+
+  not have_common_member(part, whole.complement())
 }
 
 fn have_common_member(left: Layout, right: Layout) -> Bool {

@@ -47,6 +47,8 @@ fn Layout.below(self) -> read Pattern { @pattern_after(0) }
 
 fn Layout.above(self) -> read Pattern { @pattern_after(@pieces.size) }
 
+fn Layout.run_count(self) -> Int { @patterns.sum(pattern => pattern.run_count()) }
+
 fn Layout.first_from(self, n: i128) -> i128? {
   claim if result is some(member) { member >= n and @holds(member) }
   claim every m: i128 {

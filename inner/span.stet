@@ -10,14 +10,6 @@ pub fn Span.length(self) -> i128 { max(@end - @start, 0) }
 
 pub fn Span.is_empty(self) -> Bool { @end <= @start }
 
-pub fn Span.within(self, other: Span) -> Span {
-  Span { start: max(@start, other.start), end: min(@end, other.end) }
-}
-
-pub fn Span.shifted(self, distance: i128) -> Span {
-  Span { start: @start + distance, end: @end + distance }
-}
-
 // Whether n is in the span, once that's moved by some multiple of the period.
 pub spec fn Span.repeats_at(self, n: Int, period: Int) -> Bool {
   period > 0 and modulo(n - @start, period) < @end - @start

@@ -41,6 +41,15 @@ fn main() {
     holed.is_subset_of(dense) and holed != dense and holed.including(holes) == dense
   })
 
+  timed("compare patterns whose only differences are a thousand exceptions", () => {
+    range = repeating.between(0, 1000 * 999_998 - 1)
+    extras = List.filled_by(1000, n => n * 999_998 + 1)
+    larger = dense.union(repeating.congruent(1, 999_998)).intersection(range)
+    larger.excluding(extras) == dense.intersection(range)
+      and larger.excluding(extras[..999]) != dense.intersection(range)
+      and dense.intersection(range) != larger.excluding(extras[..999])
+  })
+
   timed("list a million meetings", () => {
     bounded = repeating.progression(0, 1_000_003, end: far)
     bounded.intersection(repeating.congruent(0, 1_000_033)).count(0, far)
