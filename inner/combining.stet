@@ -173,8 +173,33 @@ fn runs_per_run(outer: Pattern, inner: Pattern) -> i128 {
 
 // The runs to fill in the span, or none if there are more than `most`.
 fn Listing.runs(edit self, span: Span, most: Int) -> List<Span>? {
+  claim @period == old @period and @filling == old @filling
+  claim @search.pattern == old @search.pattern and @search.other == old @search.other
+  claim if result is some(runs) {
+    every n in span.start..span.end {
+      (@search.pattern.holds(n) and @search.other.holds(n))
+        == (is_in_any(runs, n) and (@filling is none or @search.other.holds(n)))
+    }
+  }
+
+  claim if result is some(runs) {
+    every run in runs { run.start < run.end and run.is_inside(span) }
+  }
+
   var runs = List<Span>(), rest = span
   while @search.first_run_in(rest) is some(found) {
+    invariant @period == old @period and @filling == old @filling
+    invariant @search.pattern == old @search.pattern and @search.other == old @search.other
+    invariant rest.start >= span.start and rest.end == span.end
+    invariant every run in runs {
+      span.start <= run.start < run.end <= rest.start and run.end <= span.end
+    }
+
+    invariant every n in span.start..rest.start {
+      (@search.pattern.holds(n) and @search.other.holds(n))
+        == (is_in_any(runs, n) and (@filling is none or @search.other.holds(n)))
+    }
+
     if runs.size >= most { return none }
 
     end = if @filling is none { @search.other.edge_after(found.start) } else { none }

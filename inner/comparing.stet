@@ -107,6 +107,8 @@ fn have_common_member(left: Layout, right: Layout) -> Bool {
       if at < cuts.size and n < cuts[at] { not (left.holds(n) and right.holds(n)) }
     }
 
+    invariant every pair, search in searches { is_search_for(search, left, right, pair) }
+
     a = left.patterns[stretch.pair.0]
     b = right.patterns[stretch.pair.1]
     prove every n in stretch.span.start..stretch.span.end {

@@ -4,10 +4,13 @@
 // A queue has the tracks in order of their next meetings, so passing an end or an exception only
 // disturbs the tracks that had a meeting there.
 
+part proofs/forecast
+
+import ./multiples { modulo, quotient, remainder_is, same_remainder }
 import ./orbits { Orbits }
-import ./pattern { Pattern, Period }
-import ./remainders { steps_to_land }
-import ./span { Span }
+import ./pattern { Pattern, Period, repeats_itself }
+import ./remainders { Count, steps_to_land }
+import ./span { Span, place_is_congruent, place_is_first }
 
 // About how many steps of a walk cost as much as one call of steps_to_land.
 const steps_per_jump = 8
@@ -32,6 +35,18 @@ pub type Forecast {
   // This leaves out the tracks that have no more meetings ahead.
   queue: Heap<Entry>,
 }
+  claim is_heap(@queue.items(), is_earlier)
+
+// Whether n is on a track that's queued for n or earlier, so that it won't be skipped.
+pub spec fn Forecast.foresees(self, n: Int) -> Bool {
+  any entry in @queue.items() { entry.next <= n and @method.is_on(entry.track, n) }
+}
+
+pub spec fn Forecast.foresees_meetings(self, pattern: Pattern, other: Pattern) -> Bool {
+  every n in @ahead.start..@ahead.end {
+    if pattern.holds(n) and other.holds(n) { @foresees(n) }
+  }
+}
 
 // About how many steps of a walk it takes to make a forecast.
 pub fn cost_of_forecast(pattern: Pattern, other: Pattern) -> i128 {
@@ -47,6 +62,8 @@ fn cost_of_orbits(pattern: Pattern, other: Pattern) -> i128 {
 }
 
 pub fn Forecast.new(pattern: Pattern, other: Pattern, ahead: Span) -> Forecast {
+  claim result.ahead == ahead and result.foresees_meetings(pattern, other)
+
   if cost_of_orbits(pattern, other) < cost_of_jumps(pattern, other) {
     Forecast.by_orbits(pattern, other, ahead)
   } else {
@@ -56,26 +73,68 @@ pub fn Forecast.new(pattern: Pattern, other: Pattern, ahead: Span) -> Forecast {
 
 pub fn Forecast.by_jumps(pattern: Pattern, other: Pattern, ahead: Span) -> Forecast {
   require not pattern.is_constant() and not other.is_constant()
+  claim result.ahead == ahead and result.foresees_meetings(pattern, other)
 
-  var forecast = Forecast.empty(
-    :jumps(Jumps {
-      runs: pattern.runs(),
-      period: pattern.period,
-      other_runs: other.runs(),
-      other_period: other.period,
-    }),
-    ahead,
-  )
-  for run in 0..pattern.run_count() {
-    for other_run in 0..other.run_count() { forecast.add((run, other_run)) }
+  (runs, other_runs) = (pattern.runs(), other.runs())
+  jumps = Jumps { runs, period: pattern.period, other_runs, other_period: other.period }
+  var forecast = Forecast.empty(:jumps(jumps), ahead)
+  spec method = forecast.method
+  for run in 0..runs.size {
+    invariant forecast.ahead == ahead and identical(forecast.method, method)
+    invariant every n in ahead.start..ahead.end {
+      every done in 0..run {
+        if runs[done].repeats_at(n, pattern.period) and other.holds(n) { forecast.foresees(n) }
+      }
+    }
+
+    spec before = forecast
+    for other_run in 0..other_runs.size {
+      invariant forecast.ahead == ahead and identical(forecast.method, method)
+      invariant every n in ahead.start..ahead.end {
+        if before.foresees(n) { forecast.foresees(n) }
+      }
+
+      invariant every n in ahead.start..ahead.end {
+        every done in 0..other_run {
+          if runs[run].repeats_at(n, pattern.period)
+              and other_runs[done].repeats_at(n, other.period) {
+            forecast.foresees(n)
+          }
+        }
+      }
+
+      forecast.add((run, other_run))
+    }
   }
 
   forecast
 }
 
 pub fn Forecast.by_orbits(pattern: Pattern, other: Pattern, ahead: Span) -> Forecast {
+  claim result.ahead == ahead and result.foresees_meetings(pattern, other)
+
   var forecast = Forecast.empty(:orbits(Orbits.new(pattern.period, other)), ahead)
-  for member in pattern.members() { forecast.add((member, 0)) }
+  spec method = forecast.method
+  members = pattern.members()
+  for done, member in members {
+    invariant forecast.ahead == ahead and identical(forecast.method, method)
+    invariant every n in ahead.start..ahead.end {
+      if members[..done].has(modulo(n, pattern.period)) and other.holds(n) { forecast.foresees(n) }
+    }
+
+    prove every n in ahead.start..ahead.end {
+      if modulo(n, pattern.period) == member and other.holds(n) { method.is_on((member, 0), n) }
+    }
+
+    forecast.add((member, 0))
+  }
+
+  prove every n in ahead.start..ahead.end {
+    if pattern.holds(n) { members.has(modulo(n, pattern.period)) }
+  } by {
+    repeats_itself(pattern, n, modulo(n, pattern.period))
+  }
+
   forecast
 }
 
@@ -84,6 +143,11 @@ fn Forecast.empty(take method: Method, ahead: Span) -> Forecast {
 }
 
 fn Forecast.add(edit self, track: Track) {
+  claim @ahead == old @ahead and identical(@method, old @method)
+  claim every n in @ahead.start..@ahead.end {
+    if (old self).foresees(n) or @method.is_on(track, n) { @foresees(n) }
+  }
+
   if @method.next_on(track, @ahead.start) is some(next) and next < @ahead.end {
     @queue.push(Entry { next: max(next, @ahead.start), track }, is_earlier)
   }
@@ -94,6 +158,10 @@ fn Forecast.add(edit self, track: Track) {
 // the walk, which can finish a short stretch without waiting for thousands of tracks to catch up.
 pub fn Forecast.skip_from(edit self, from: i128) -> i128 {
   require @ahead.start <= from <= @ahead.end
+  claim @ahead == Span { start: from, end: old @ahead.end } and from <= result
+  claim every n in from..@ahead.end {
+    if (old self).foresees(n) { @foresees(n) and result <= n }
+  }
 
   @ahead.start = from
   if @queue.peek() is some(first) and first.next < from {
@@ -102,11 +170,16 @@ pub fn Forecast.skip_from(edit self, from: i128) -> i128 {
     @add(track)
   }
 
+  proof heap_root_is_minimum(@queue.items(), is_earlier)
   max(from, @queue.peek()?.next else @ahead.end)
 }
 
 // A number that's no later than the track's first meeting from `from` on, or none if it has none.
 fn Method.next_on(self, track: Track, from: i128) -> i128? {
+  claim every n: i128 {
+    if n >= from and @is_on(track, n) { result is some(next) and next <= n }
+  }
+
   match self {
     :jumps(jumps) => next_overlap(
       jumps.runs[track.0],
@@ -122,10 +195,30 @@ fn Method.next_on(self, track: Track, from: i128) -> i128? {
 // The start of the first repeat of the run that ends after `from`, and overlaps a repeat of the
 // other.
 fn next_overlap(run: Span, period: Period, other: Span, other_period: Period, from: i128) -> i128? {
-  start = run.start + ((from - run.end).floor_div(period) + 1) * period
+  claim every n: i128 {
+    if n >= from and run.repeats_at(n, period) and other.repeats_at(n, other_period) {
+      result is some(next) and next <= n
+    }
+  }
+
+  laps = (from - run.end).floor_div(period) + 1
+  start = run.start + laps * period
 
   // These are the places where a run of this length can start, to hold a member of the other.
   target = Span { start: other.start - (run.length() - 1), end: other.end }
   width = Int(min(target.length(), other_period))
-  start + i128(try steps_to_land(start - target.start, period, other_period, width)) * period
+  jump = steps_to_land(start - target.start, period, other_period, width)
+  prove every n: i128 {
+    if n >= from and run.repeats_at(n, period) and other.repeats_at(n, other_period) {
+      jump is some(steps) and start + steps * period <= n
+    }
+  } by {
+    first_repeat_is_early(run, from, n, period)
+    k = Count { value: quotient(n - run.start, period) - laps }
+    prove start + k.value * period == n - modulo(n - run.start, period)
+    widened_has_start(other, target, n, start + k.value * period, other_period)
+    prove modulo(start - target.start + k.value * period, other_period) < width
+  }
+
+  start + i128(try jump) * period
 }

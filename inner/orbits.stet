@@ -3,9 +3,9 @@
 // Its repeats go round an orbit of remainders by the pattern's period. With the pattern's members
 // sorted by their places in the orbits, those that it will meet come one after another.
 
-import ./multiples { modulo }
-import ./pattern { Pattern, Period }
-import ./remainders { Moduli, are_sorted_remainders }
+import ./multiples { modulo, quotient, same_remainder }
+import ./pattern { Pattern, Period, repeats_itself }
+import ./remainders { Count, Moduli, are_sorted_remainders, moves_round_orbit }
 
 pub type Orbits {
   // The left modulus is the number's period, and the right one is the pattern's.
@@ -13,24 +13,77 @@ pub type Orbits {
   // The sorted places of the pattern's members in each orbit.
   places: Map<Int, List<Int>>,
 }
+  claim every _, places in @places { are_sorted_remainders(places, @moduli.right / @moduli.gcd) }
+
+// Whether n is a repeat of the number, and is at one of the pattern's places.
+pub spec fn Orbits.is_meeting(self, number: Int, n: Int) -> Bool {
+  (n - number) % @moduli.left == 0
+    and @places.get(modulo(n, @moduli.gcd)) is some(places)
+    and places.has(@moduli.place_of(n))
+}
 
 pub fn Orbits.new(period: Period, pattern: Pattern) -> Orbits {
+  claim every n: i128 {
+    if pattern.holds(n) { result.is_meeting(modulo(n, period), n) }
+  }
+
   moduli = Moduli.new(period, pattern.period)
-  Orbits { places: places_by_orbit(moduli, pattern.members()), moduli }
+  members = pattern.members()
+  orbits = Orbits { moduli, places: places_by_orbit(moduli, members) }
+  prove every n: i128 {
+    if pattern.holds(n) { orbits.is_meeting(modulo(n, period), n) }
+  } by {
+    repeats_itself(pattern, n, modulo(n, pattern.period))
+    prove members.has(modulo(n, pattern.period))
+    moves_round_orbit(moduli, n, 0, modulo(n, pattern.period))
+  }
+
+  orbits
 }
 
 // The first repeat of the number, from `from` on, that's a member of the pattern.
 pub fn Orbits.next_meeting(self, number: Int, from: i128) -> i128? {
+  claim every n: i128 {
+    if n >= from and @is_meeting(number, n) { result is some(next) and next <= n }
+  }
+
   start = from + (number - from).floor_mod(@moduli.left)
   (orbit, place) = @moduli.place_in_orbit(start)
+  prove every n: i128 {
+    if n >= from and (n - number) % @moduli.left == 0 {
+      quotient(n - from, @moduli.left) >= 0
+        and n == start + quotient(n - from, @moduli.left) * @moduli.left
+        and modulo(n, @moduli.gcd) == orbit
+        and @moduli.place_of(n)
+          == modulo(place + quotient(n - from, @moduli.left), @moduli.right / @moduli.gcd)
+    }
+  } by {
+    same_remainder(n - from, number - from, @moduli.left)
+    moves_round_orbit(@moduli, start, quotient(n - from, @moduli.left), n)
+  }
+
   places = try @places.get(orbit)
-  steps = if places.get(places.partition_point(each => each < place)) is some(later) {
-    later - place
-  } else {
-    @moduli.orbit_size() - place + places[0]
+  steps = steps_to_place(place, places, @moduli.orbit_size())
+  prove every n: i128 {
+    if n >= from and @is_meeting(number, n) { start + steps * @moduli.left <= n }
+  } by {
+    k = Count { value: quotient(n - from, @moduli.left) }
+    prove places.has(modulo(place + k.value, @moduli.right / @moduli.gcd))
+    prove steps <= k.value
   }
 
   start + i128(steps) * @moduli.left
+}
+
+// The fewest steps round an orbit of this size, from a place to one of the sorted places.
+fn steps_to_place(place: Int, places: [Int], size: Period) -> Int {
+  proved require 0 <= place < size and are_sorted_remainders(places, size)
+  claim every k: Count {
+    if k.value >= 0 and places.has(modulo(place + k.value, size)) { result <= k.value }
+  }
+
+  later = places.get(places.partition_point(each => each < place))
+  if later is some(next) { next - place } else { size - place + places[0] }
 }
 
 // The sorted places that the numbers have in each orbit.

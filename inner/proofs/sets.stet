@@ -73,6 +73,16 @@ spec fn both_hold(left: Layout, right: Layout, pair: Pair, n: Int) -> Bool {
     and right.patterns[pair.1].holds(n)
 }
 
+spec fn is_search_for(search: Search?, left: Layout, right: Layout, pair: Pair) -> Bool {
+  pair.0 < left.patterns.size
+    and pair.1 < right.patterns.size
+    and if search is some(each) {
+      each.pattern == left.patterns[pair.0] and each.other == right.patterns[pair.1]
+    } else {
+      every n: i128 { not both_hold(left, right, pair, n) }
+    }
+}
+
 spec fn are_cuts_of(cuts: [i128], set: Layout) -> Bool {
   (every piece in set.pieces { cuts.has(piece.start) }) and every j in 0..cuts.size {
     every i in 0..j { cuts[i] < cuts[j] }
@@ -126,12 +136,18 @@ spec fn is_plan_for(plan: Plan, patterns: [Pattern], left: Pattern, right: Patte
     :follow(index) => index < patterns.size and every n: i128 {
       patterns[index].holds(n) == (left.holds(n) and right.holds(n))
     }
-    :list(listing) => if listing.filling is some(index) {
-      index < patterns.size and patterns[index] == listing.search.other
+    :list(listing) => listing.is_for(patterns, left, right)
+  }
+}
+
+spec fn Listing.is_for(self, patterns: [Pattern], left: Pattern, right: Pattern) -> Bool {
+  ((@search.pattern == left and @search.other == right)
+      or (@search.pattern == right and @search.other == left))
+    and if @filling is some(index) {
+      index < patterns.size and patterns[index] == @search.other
     } else {
       true
     }
-  }
 }
 
 spec fn are_plans_for(
