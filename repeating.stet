@@ -17,6 +17,9 @@ import ./inner/span { Span }
 
 pub type Period = pattern.Period
 
+// The claims range over this, so that they cover integers of any size.
+pub type Integer = multiples.Integer
+
 // The distance from one member of a progression to the next. A negative step counts down.
 pub type Step = Int where it != 0 and it > Int.min_value()
 
@@ -43,22 +46,22 @@ fn RepeatingSet.of_pattern(take pattern: Pattern) -> RepeatingSet {
 
 // The set with no members.
 pub fn empty() -> RepeatingSet {
-  claim every n: i128 { not result.holds(n) }
+  claim every n: Integer { not result.holds(n.value) }
 
   RepeatingSet.of_pattern(Pattern.constant(false))
 }
 
 // Every integer.
 pub fn integers() -> RepeatingSet {
-  claim every n: i128 { result.holds(n) }
+  claim every n: Integer { result.holds(n.value) }
 
   RepeatingSet.of_pattern(Pattern.constant(true))
 }
 
 // Just these members, which may be in any order and may repeat.
 pub fn of(members: [Int]) -> RepeatingSet {
-  claim every n: i128 {
-    result.holds(n) == any member in members { member == n }
+  claim every n: Integer {
+    result.holds(n.value) == any member in members { member == n.value }
   }
 
   RepeatingSet.new(Layout.of(members))
@@ -67,27 +70,34 @@ pub fn of(members: [Int]) -> RepeatingSet {
 // The numbers start, start + step, start + 2 * step and so on. They go on forever, or else as far
 // as `end`, which is a member if a step lands on it. An end that's behind the start leaves none.
 pub fn progression(start: Int, step: Step, end: Int? = none) -> RepeatingSet {
-  claim every n: i128 {
-    result.holds(n)
-      == ((n - start) % step.abs() == 0
-        and if step > 0 { is_between(start, n, end) } else { is_between(end, n, start) })
+  claim every n: Integer {
+    result.holds(n.value)
+      == ((n.value - start) % step.abs() == 0
+        and if step > 0 {
+          is_between(start, n.value, end)
+        } else {
+          is_between(end, n.value, start)
+        })
   }
 
   pattern = blocks(start, 1, step.abs())
-  prove every n: i128 { pattern.holds(n) == ((n - start) % step.abs() == 0) }
+  prove every n: Integer {
+    pattern.holds(n.value) == ((n.value - start) % step.abs() == 0)
+  }
+
   if step > 0 { cut(pattern, start, end) } else { cut(pattern, end, start) }
 }
 
 // The numbers from first to last, including both.
 pub fn between(first: Int, last: Int) -> RepeatingSet {
-  claim every n: i128 { result.holds(n) == (first <= n <= last) }
+  claim every n: Integer { result.holds(n.value) == (first <= n.value <= last) }
 
   progression(first, 1, last)
 }
 
 // Every integer that differs from `member` by a multiple of the period, in both directions.
 pub fn congruent(member: Int, period: Period) -> RepeatingSet {
-  claim every n: i128 { result.holds(n) == ((n - member) % period == 0) }
+  claim every n: Integer { result.holds(n.value) == ((n.value - member) % period == 0) }
 
   cycle(member, 1, period)
 }
@@ -96,13 +106,17 @@ pub fn congruent(member: Int, period: Period) -> RepeatingSet {
 // on and three off is `cycle(first_day, 4, 7)`.
 pub fn cycle(start: Int, length: Int, period: Period) -> RepeatingSet {
   require length >= 0
-  claim every n: i128 { result.holds(n) == (modulo(n - start, period) < length) }
+  claim every n: Integer {
+    result.holds(n.value) == (modulo(n.value - start, period) < length)
+  }
 
   RepeatingSet.of_pattern(blocks(start, length, period))
 }
 
 fn blocks(start: Int, length: Int, period: Period) -> Pattern {
-  claim every n: i128 { result.holds(n) == (modulo(n - start, period) < length) }
+  claim every n: Integer {
+    result.holds(n.value) == (modulo(n.value - start, period) < length)
+  }
 
   Pattern.repeating([Span { start, end: i128(start) + length }], period)
 }
@@ -111,8 +125,8 @@ spec fn is_between(first: Int?, n: Int, last: Int?) -> Bool { (first else n) <= 
 
 // The pattern's members from first to last, where none means that there's no such end.
 fn cut(pattern: Pattern, first: Int?, last: Int?) -> RepeatingSet {
-  claim every n: i128 {
-    result.holds(n) == (pattern.holds(n) and is_between(first, n, last))
+  claim every n: Integer {
+    result.holds(n.value) == (pattern.holds(n.value) and is_between(first, n.value, last))
   }
 
   if first is some(low) and last is some(high) and high < low { return empty() }
@@ -134,7 +148,7 @@ pub fn RepeatingSet.has(self, n: Int) -> Bool {
 // Whether no integer at all is a member, even beyond the range of an Int.
 pub fn RepeatingSet.is_empty(self) -> Bool {
   claim if result {
-    every n: i128 { not @holds(n) }
+    every n: Integer { not @holds(n.value) }
   }
 
   @layout.below().is_empty()
@@ -168,7 +182,7 @@ pub fn RepeatingSet.next_after(self, n: Int) -> Int? fails BeyondInt {
   }
 
   claim if succeeds and result is none {
-    every m: i128 { m <= n or not @holds(m) }
+    every m: Integer { m.value <= n or not @holds(m.value) }
   }
 
   claim if fails {
@@ -202,14 +216,14 @@ pub fn RepeatingSet.count(self, first: Int, last: Int) -> i128 {
 
 // Every integer that isn't a member.
 pub fn RepeatingSet.complement(self) -> RepeatingSet {
-  claim every n: i128 { result.holds(n) != @holds(n) }
+  claim every n: Integer { result.holds(n.value) != @holds(n.value) }
 
   RepeatingSet.new(@layout.complement())
 }
 
 // The set with the distance added to each member.
 pub fn RepeatingSet.shifted(self, distance: Int) -> RepeatingSet {
-  claim every n: i128 { result.holds(n) == @holds(n - distance) }
+  claim every n: Integer { result.holds(n.value) == @holds(n.value - distance) }
 
   RepeatingSet.new(@layout.shifted(distance))
 }
@@ -218,7 +232,7 @@ pub fn RepeatingSet.shifted(self, distance: Int) -> RepeatingSet {
 RepeatingSet is Equal {
   fn equals(self, other: RepeatingSet) -> Bool {
     claim if result {
-      every n: i128 { @holds(n) == other.holds(n) }
+      every n: Integer { @holds(n.value) == other.holds(n.value) }
     }
 
     have_same_members(@layout, other.layout)
@@ -228,7 +242,7 @@ RepeatingSet is Equal {
 // Whether no integer is in both sets. This has an answer even if their intersection is refused.
 pub fn RepeatingSet.is_disjoint_from(self, other: RepeatingSet) -> Bool {
   claim if result {
-    every n: i128 { not (@holds(n) and other.holds(n)) }
+    every n: Integer { not (@holds(n.value) and other.holds(n.value)) }
   }
 
   not have_common_member(@layout, other.layout)
@@ -237,7 +251,7 @@ pub fn RepeatingSet.is_disjoint_from(self, other: RepeatingSet) -> Bool {
 // Whether every member of this set is in the other.
 pub fn RepeatingSet.is_subset_of(self, other: RepeatingSet) -> Bool {
   claim if result {
-    every n: i128 { not @holds(n) or other.holds(n) }
+    every n: Integer { not @holds(n.value) or other.holds(n.value) }
   }
 
   is_subset(@layout, other.layout)
@@ -266,7 +280,9 @@ pub fn RepeatingSet.intersection(
   limit: Period = default_limit,
 ) -> RepeatingSet fails PeriodTooLong {
   claim if succeeds {
-    every n: i128 { result.holds(n) == (@holds(n) and other.holds(n)) }
+    every n: Integer {
+      result.holds(n.value) == (@holds(n.value) and other.holds(n.value))
+    }
   }
 
   claim if succeeds { result.period() <= limit }
@@ -278,7 +294,9 @@ pub fn RepeatingSet.intersection(
 pub fn RepeatingSet.union(self, other: RepeatingSet, limit: Period = default_limit) -> RepeatingSet
     fails PeriodTooLong {
   claim if succeeds {
-    every n: i128 { result.holds(n) == (@holds(n) or other.holds(n)) }
+    every n: Integer {
+      result.holds(n.value) == (@holds(n.value) or other.holds(n.value))
+    }
   }
 
   claim if succeeds { result.period() <= limit }
@@ -293,7 +311,9 @@ pub fn RepeatingSet.difference(
   limit: Period = default_limit,
 ) -> RepeatingSet fails PeriodTooLong {
   claim if succeeds {
-    every n: i128 { result.holds(n) == (@holds(n) and not other.holds(n)) }
+    every n: Integer {
+      result.holds(n.value) == (@holds(n.value) and not other.holds(n.value))
+    }
   }
 
   claim if succeeds { result.period() <= limit }
@@ -304,8 +324,8 @@ pub fn RepeatingSet.difference(
 // The set with these members too. An exception doesn't change the period, so there's no limit.
 // Each call copies the set, so pass many exceptions at once.
 pub fn RepeatingSet.including(self, members: [Int]) -> RepeatingSet {
-  claim every n: i128 {
-    result.holds(n) == (@holds(n) or any member in members { member == n })
+  claim every n: Integer {
+    result.holds(n.value) == (@holds(n.value) or any member in members { member == n.value })
   }
 
   RepeatingSet.new(@layout.complement().without(members).complement())
@@ -313,8 +333,8 @@ pub fn RepeatingSet.including(self, members: [Int]) -> RepeatingSet {
 
 // The set without these numbers, which needn't be members.
 pub fn RepeatingSet.excluding(self, numbers: [Int]) -> RepeatingSet {
-  claim every n: i128 {
-    result.holds(n) == (@holds(n) and every number in numbers { number != n })
+  claim every n: Integer {
+    result.holds(n.value) == (@holds(n.value) and every number in numbers { number != n.value })
   }
 
   RepeatingSet.new(@layout.without(numbers))

@@ -19,7 +19,9 @@ data Listing { period: i128, search: Search, filling: Size? }
 
 fn intersect(left: Layout, right: Layout, limit: Period) -> Layout fails PeriodTooLong {
   claim if succeeds {
-    every n: i128 { result.holds(n) == (left.holds(n) and right.holds(n)) }
+    every n: Integer {
+      result.holds(n.value) == (left.holds(n.value) and right.holds(n.value))
+    }
   }
 
   claim if succeeds { lcm(result.below().period, result.above().period) <= limit }
@@ -53,7 +55,9 @@ fn intersect(left: Layout, right: Layout, limit: Period) -> Layout fails PeriodT
 
 fn intersect_endless(left: Pattern, right: Pattern, limit: Period) -> Pattern fails PeriodTooLong {
   claim if succeeds {
-    every n: i128 { result.holds(n) == (left.holds(n) and right.holds(n)) }
+    every n: Integer {
+      result.holds(n.value) == (left.holds(n.value) and right.holds(n.value))
+    }
   }
 
   overlap = Overlap.of(left, right)
@@ -131,7 +135,7 @@ fn Draft.plan(
 ) -> Plan {
   from left, right
   claim is_plan_for(result, @set.patterns, left, right) and @set.grew_from(old @set)
-  claim every n: i128 { @set.holds(n) == (old @set).holds(n) }
+  claim every n: Integer { @set.holds(n.value) == (old @set).holds(n.value) }
 
   // A list would be of a pattern that's too long to keep, or else of the one with fewer runs.
   lists_left = if (left.period > limit) != (right.period > limit) {
@@ -216,24 +220,24 @@ fn Draft.add_runs(edit self, runs: [Span], pattern: Size, span: Span) {
   proved require pattern < @set.patterns.size
     and every run in runs { run.start < run.end and run.is_inside(span) }
   claim @set.patterns == old @set.patterns and @set.lowest == old @set.lowest
-  claim every n: i128 {
-    @set.holds(n)
-      == if n < span.start {
-        (old @set).holds(n)
+  claim every n: Integer {
+    @set.holds(n.value)
+      == if n.value < span.start {
+        (old @set).holds(n.value)
       } else {
-        is_in_any(runs, n) and @set.patterns[pattern].holds(n)
+        is_in_any(runs, n.value) and @set.patterns[pattern].holds(n.value)
       }
   }
 
   @switch_at(span.start, no_members)
   for done, run in runs {
     invariant every earlier in runs[..done] { earlier.end <= runs[done - 1].end }
-    invariant every n: i128 {
-      @set.holds(n)
-        == if n < span.start {
-          (old @set).holds(n)
+    invariant every n: Integer {
+      @set.holds(n.value)
+        == if n.value < span.start {
+          (old @set).holds(n.value)
         } else {
-          is_in_any(runs[..done], n) and @set.patterns[pattern].holds(n)
+          is_in_any(runs[..done], n.value) and @set.patterns[pattern].holds(n.value)
         }
     }
 

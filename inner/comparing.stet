@@ -48,7 +48,7 @@ fn stretches(left: Layout, right: Layout, cuts: [i128]) -> List<Stretch> {
 // The same members can be cut into pieces in several ways, so the fields can't just be compared.
 fn have_same_members(left: Layout, right: Layout) -> Bool {
   claim if result {
-    every n: i128 { left.holds(n) == right.holds(n) }
+    every n: Integer { left.holds(n.value) == right.holds(n.value) }
   }
 
   if left.below() != right.below() or left.above() != right.above() { return false }
@@ -59,8 +59,8 @@ fn have_same_members(left: Layout, right: Layout) -> Bool {
   var are_identical = Map<Pair, Bool>()
   var patience = i128(left.run_count() + right.run_count())
   for at, stretch in stretches(left, right, cuts) {
-    invariant every n: i128 {
-      if at < cuts.size and n < cuts[at] { left.holds(n) == right.holds(n) }
+    invariant every n: Integer {
+      if at < cuts.size and n.value < cuts[at] { left.holds(n.value) == right.holds(n.value) }
     }
 
     invariant every pair, is_identical in are_identical {
@@ -83,14 +83,14 @@ fn have_same_members(left: Layout, right: Layout) -> Bool {
 
 fn is_subset(part: Layout, whole: Layout) -> Bool {
   claim if result {
-    every n: i128 { not part.holds(n) or whole.holds(n) }
+    every n: Integer { not part.holds(n.value) or whole.holds(n.value) }
   }
 
   not have_common_member(part, whole.complement())
 }
 
 fn have_common_member(left: Layout, right: Layout) -> Bool {
-  claim result or every n: i128 { not (left.holds(n) and right.holds(n)) }
+  claim result or every n: Integer { not (left.holds(n.value) and right.holds(n.value)) }
 
   if ever_meet(left.below(), right.below()) or ever_meet(left.above(), right.above()) {
     return true
@@ -103,8 +103,10 @@ fn have_common_member(left: Layout, right: Layout) -> Bool {
   // A pair of patterns that never meet has no search.
   var searches = Map<Pair, Search?>()
   for at, stretch in stretches(left, right, cuts) {
-    invariant every n: i128 {
-      if at < cuts.size and n < cuts[at] { not (left.holds(n) and right.holds(n)) }
+    invariant every n: Integer {
+      if at < cuts.size and n.value < cuts[at] {
+        not (left.holds(n.value) and right.holds(n.value))
+      }
     }
 
     invariant every pair, search in searches { is_search_for(search, left, right, pair) }
@@ -128,7 +130,7 @@ fn have_common_member(left: Layout, right: Layout) -> Bool {
 }
 
 fn ever_meet(left: Pattern, right: Pattern) -> Bool {
-  claim result or every n: i128 { not (left.holds(n) and right.holds(n)) }
+  claim result or every n: Integer { not (left.holds(n.value) and right.holds(n.value)) }
 
   not Overlap.of(left, right).is_empty()
 }

@@ -12,8 +12,8 @@ type Draft { set: Layout, indexes: Map<Pattern, Size> }
     index < @set.patterns.size and @set.patterns[index] == pattern
   }
   claim @set.patterns.size >= 2
-  claim every n: i128 {
-    not @set.patterns[no_members].holds(n) and @set.patterns[all_members].holds(n)
+  claim every n: Integer {
+    not @set.patterns[no_members].holds(n.value) and @set.patterns[all_members].holds(n.value)
   }
 
 fn Draft.new(lowest: Pattern) -> Draft {
@@ -34,7 +34,7 @@ fn Draft.index_of(edit self, pattern: Pattern) -> Size {
   claim result < @set.patterns.size and @set.patterns[result] == pattern
   claim (old @set.patterns).is_prefix_of(@set.patterns)
   claim @set.lowest == old @set.lowest and @set.pieces == old @set.pieces
-  claim every n: i128 { @set.holds(n) == (old @set).holds(n) }
+  claim every n: Integer { @set.holds(n.value) == (old @set).holds(n.value) }
 
   if @indexes.get(pattern) is some(index) { return index }
 
@@ -46,8 +46,13 @@ fn Draft.index_of(edit self, pattern: Pattern) -> Size {
 // Has the set follow this pattern from `start` on.
 fn Draft.switch_at(edit self, start: i128, pattern: Size) {
   require pattern < @set.patterns.size and (@set.pieces.last()?.start else start) <= start
-  claim every n: i128 {
-    @set.holds(n) == if n < start { (old @set).holds(n) } else { @set.patterns[pattern].holds(n) }
+  claim every n: Integer {
+    @set.holds(n.value)
+      == if n.value < start {
+        (old @set).holds(n.value)
+      } else {
+        @set.patterns[pattern].holds(n.value)
+      }
   }
 
   claim @set.patterns == old @set.patterns and @set.lowest == old @set.lowest
@@ -57,8 +62,8 @@ fn Draft.switch_at(edit self, start: i128, pattern: Size) {
   var from = start
   while @set.pieces.last() is some(last) {
     invariant from <= start and (@set.pieces.last()?.start else from) <= from
-    invariant every n: i128 {
-      if n < from { @set.holds(n) == (old @set).holds(n) }
+    invariant every n: Integer {
+      if n.value < from { @set.holds(n.value) == (old @set).holds(n.value) }
     }
 
     invariant every n in from..start { @set.patterns[pattern].holds(n) == (old @set).holds(n) }
@@ -103,7 +108,7 @@ fn Draft.simplest(self, pattern: Size, span: Span) -> Size {
 
 // Returns the set, without the patterns that no piece uses.
 fn Draft.finish(self) -> Layout {
-  claim every n: i128 { result.holds(n) == @set.holds(n) }
+  claim every n: Integer { result.holds(n.value) == @set.holds(n.value) }
   claim result.below() == @set.below() and result.above() == @set.above()
 
   var patterns: List<Pattern> = [@set.below()], pieces = List<Piece>()
@@ -129,9 +134,9 @@ fn Draft.finish(self) -> Layout {
   }
 
   set = Layout { patterns, lowest: 0, pieces }
-  prove every n: i128 { set.holds(n) == @set.holds(n) } by {
-    follows_piece(@set, started_by(@set.pieces, n), n)
-    follows_piece(set, started_by(@set.pieces, n), n)
+  prove every n: Integer { set.holds(n.value) == @set.holds(n.value) } by {
+    follows_piece(@set, started_by(@set.pieces, n.value), n.value)
+    follows_piece(set, started_by(@set.pieces, n.value), n.value)
   }
 
   set

@@ -6,10 +6,10 @@
 
 part proofs/forecast
 
-import ./multiples { modulo, quotient, remainder_is, same_remainder }
+import ./multiples { Integer, modulo, quotient, remainder_is, same_remainder }
 import ./orbits { Orbits }
 import ./pattern { Pattern, Period, repeats_itself }
-import ./remainders { Count, steps_to_land }
+import ./remainders { steps_to_land }
 import ./span { Span, place_is_congruent, place_is_first }
 
 // About how many steps of a walk cost as much as one call of steps_to_land.
@@ -214,7 +214,7 @@ fn next_overlap(run: Span, period: Period, other: Span, other_period: Period, fr
     }
   } by {
     first_repeat_is_early(run, from, n, period)
-    k = Count { value: quotient(n - run.start, period) - laps }
+    k = Integer { value: quotient(n - run.start, period) - laps }
     prove start + k.value * period == n - modulo(n - run.start, period)
     widened_has_start(other, target, n, start + k.value * period, other_period)
     prove modulo(start - target.start + k.value * period, other_period) < width

@@ -51,8 +51,8 @@ fn Layout.run_count(self) -> Int { @patterns.sum(pattern => pattern.run_count())
 
 fn Layout.first_from(self, n: i128) -> i128? {
   claim if result is some(member) { member >= n and @holds(member) }
-  claim every m: i128 {
-    if m >= n and @holds(m) { result is some(member) and member <= m }
+  claim every m: Integer {
+    if m.value >= n and @holds(m.value) { result is some(member) and member <= m.value }
   }
 
   var from = n
@@ -103,35 +103,35 @@ fn Layout.totals(self) -> List<i128> {
 }
 
 fn Layout.complement(self) -> Layout {
-  claim every n: i128 { result.holds(n) != @holds(n) }
+  claim every n: Integer { result.holds(n.value) != @holds(n.value) }
   claim result.below().period == @below().period and result.above().period == @above().period
 
   Layout { ..copy self, patterns: @patterns.map(pattern => pattern.complement()) }
 }
 
 fn Layout.shifted(self, distance: Int) -> Layout {
-  claim every n: i128 { result.holds(n) == @holds(n - distance) }
+  claim every n: Integer { result.holds(n.value) == @holds(n.value - distance) }
 
   pieces = @pieces.map(piece => Piece { ..piece, start: piece.start + distance })
-  prove every n: i128 {
-    pattern_at(@lowest, pieces, n) == pattern_at(@lowest, @pieces, n - distance)
+  prove every n: Integer {
+    pattern_at(@lowest, pieces, n.value) == pattern_at(@lowest, @pieces, n.value - distance)
   } by {
-    pieces_move(@lowest, @pieces, pieces, distance, n)
+    pieces_move(@lowest, @pieces, pieces, distance, n.value)
   }
 
   Layout { patterns: @patterns.map(pattern => pattern.shifted(distance)), lowest: @lowest, pieces }
 }
 
 fn Layout.of(members: [Int]) -> Layout {
-  claim every n: i128 {
-    result.holds(n) == any member in members { member == n }
+  claim every n: Integer {
+    result.holds(n.value) == any member in members { member == n.value }
   }
 
   var draft = Draft.new(Pattern.constant(false))
   var in_order = members.sorted()
   in_order.dedup()
-  prove every n: i128 {
-    (any member in in_order { member == n }) == any member in members { member == n }
+  prove every n: Integer {
+    (any member in in_order { member == n.value }) == any member in members { member == n.value }
   }
 
   for at, member in in_order {
@@ -139,8 +139,8 @@ fn Layout.of(members: [Int]) -> Layout {
       every later in in_order[at..] { done < later }
     }
 
-    invariant every n: i128 {
-      draft.set.holds(n) == any done in in_order[..at] { done == n }
+    invariant every n: Integer {
+      draft.set.holds(n.value) == any done in in_order[..at] { done == n.value }
     }
 
     draft.switch_at(member, all_members)
@@ -151,8 +151,8 @@ fn Layout.of(members: [Int]) -> Layout {
 }
 
 fn Layout.without(self, numbers: [Int]) -> Layout {
-  claim every n: i128 {
-    result.holds(n) == (@holds(n) and every number in numbers { number != n })
+  claim every n: Integer {
+    result.holds(n.value) == (@holds(n.value) and every number in numbers { number != n.value })
   }
 
   intersect(self, Layout.of(numbers).complement(), limit: Int.max_value()) catch _ {

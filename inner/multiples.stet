@@ -1,5 +1,8 @@
 // Facts about multiples, for the proofs.
 
+// A number with no limit on its size, for claims about every integer.
+pub spec data Integer { value: Int }
+
 pub proof fn product_is_multiple(factor: Int, divisor: Int) {
   require divisor > 0
   claim (factor * divisor) % divisor == 0

@@ -3,9 +3,9 @@
 // Its repeats go round an orbit of remainders by the pattern's period. With the pattern's members
 // sorted by their places in the orbits, those that it will meet come one after another.
 
-import ./multiples { modulo, quotient, same_remainder }
+import ./multiples { Integer, modulo, quotient, same_remainder }
 import ./pattern { Pattern, Period, repeats_itself }
-import ./remainders { Count, Moduli, are_sorted_remainders, moves_round_orbit }
+import ./remainders { Moduli, are_sorted_remainders, moves_round_orbit }
 
 pub type Orbits {
   // The left modulus is the number's period, and the right one is the pattern's.
@@ -67,7 +67,7 @@ pub fn Orbits.next_meeting(self, number: Int, from: i128) -> i128? {
   prove every n: i128 {
     if n >= from and @is_meeting(number, n) { start + steps * @moduli.left <= n }
   } by {
-    k = Count { value: quotient(n - from, @moduli.left) }
+    k = Integer { value: quotient(n - from, @moduli.left) }
     prove places.has(modulo(place + k.value, @moduli.right / @moduli.gcd))
     prove steps <= k.value
   }
@@ -78,7 +78,7 @@ pub fn Orbits.next_meeting(self, number: Int, from: i128) -> i128? {
 // The fewest steps round an orbit of this size, from a place to one of the sorted places.
 fn steps_to_place(place: Int, places: [Int], size: Period) -> Int {
   proved require 0 <= place < size and are_sorted_remainders(places, size)
-  claim every k: Count {
+  claim every k: Integer {
     if k.value >= 0 and places.has(modulo(place + k.value, size)) { result <= k.value }
   }
 

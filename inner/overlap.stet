@@ -8,7 +8,7 @@
 
 part proofs/overlap
 
-import ./multiples { modulo, multiple_of_multiple, same_remainder }
+import ./multiples { Integer, modulo, multiple_of_multiple, same_remainder }
 import ./pattern { Pattern, Period, repeats_itself }
 import ./remainders {
   Moduli, agree_by_gcd, are_sorted_remainders, is_listed, lcm, multiple_of_both, places_in,
@@ -24,7 +24,9 @@ pub spec fn Overlap.holds(self, n: Int) -> Bool {
 
 // Takes time in proportion to the patterns' runs, whatever their periods are.
 pub fn Overlap.of(left: Pattern, right: Pattern) -> Overlap {
-  claim every n: i128 { result.holds(n) == (left.holds(n) and right.holds(n)) }
+  claim every n: Integer {
+    result.holds(n.value) == (left.holds(n.value) and right.holds(n.value))
+  }
 
   gcd = left.period.gcd(right.period)
   shared_remainders = intersect(remainders_by(left, gcd), remainders_by(right, gcd))
@@ -37,7 +39,7 @@ pub fn Overlap.of(left: Pattern, right: Pattern) -> Overlap {
 
 pub fn Overlap.is_empty(self) -> Bool {
   claim if result {
-    every n: i128 { not @holds(n) }
+    every n: Integer { not @holds(n.value) }
   }
 
   @shared_remainders.is_empty()
@@ -52,7 +54,7 @@ pub fn Overlap.period(self) -> i128 {
 // Builds the intersection, in time that goes by its runs.
 pub fn Overlap.pattern(self) -> Pattern {
   require @period() <= Int.max_value()
-  claim every n: i128 { result.holds(n) == @holds(n) }
+  claim every n: Integer { result.holds(n.value) == @holds(n.value) }
 
   intersect(intersect(@shared_remainders, @left), @right)
 }
@@ -61,19 +63,19 @@ pub fn Overlap.pattern(self) -> Pattern {
 fn remainders_by(pattern: Pattern, divisor: Period) -> Pattern {
   proved require pattern.period % divisor == 0
   claim divisor % result.period == 0
-  claim every n: i128 {
-    if pattern.holds(n) { result.holds(n) }
+  claim every n: Integer {
+    if pattern.holds(n.value) { result.holds(n.value) }
   }
 
   if pattern.is_constant() { return Pattern.constant(not pattern.is_empty()) }
 
   runs = pattern.runs()
-  prove every n: i128 {
+  prove every n: Integer {
     every run in runs {
-      if run.repeats_at(n, pattern.period) { run.repeats_at(n, divisor) }
+      if run.repeats_at(n.value, pattern.period) { run.repeats_at(n.value, divisor) }
     }
   } by {
-    repeats_by_divisor(run, n, pattern.period, divisor)
+    repeats_by_divisor(run, n.value, pattern.period, divisor)
   }
 
   Pattern.repeating(runs, divisor)
@@ -82,8 +84,8 @@ fn remainders_by(pattern: Pattern, divisor: Period) -> Pattern {
 // The pattern that agrees with this one on the members of `samples`, and only changes at those.
 fn sampled_at(pattern: Pattern, samples: Pattern) -> Pattern {
   proved require pattern.period % samples.period == 0
-  claim every n: i128 {
-    if samples.holds(n) { result.holds(n) == pattern.holds(n) }
+  claim every n: Integer {
+    if samples.holds(n.value) { result.holds(n.value) == pattern.holds(n.value) }
   }
 
   if samples.is_empty() { return samples }
@@ -95,22 +97,23 @@ fn sampled_at(pattern: Pattern, samples: Pattern) -> Pattern {
     end: samples.first_from(run.end) else panic("samples has members"),
   })
 
-  prove every n: i128 {
+  prove every n: Integer {
     every at in 0..runs.size {
-      if samples.holds(n) {
-        moved[at].repeats_at(n, pattern.period) == runs[at].repeats_at(n, pattern.period)
+      if samples.holds(n.value) {
+        moved[at].repeats_at(n.value, pattern.period)
+          == runs[at].repeats_at(n.value, pattern.period)
       }
     }
   } by {
-    moving_keeps_samples(samples, runs[at], moved[at], n, pattern.period)
+    moving_keeps_samples(samples, runs[at], moved[at], n.value, pattern.period)
   }
 
-  prove every n: i128 {
+  prove every n: Integer {
     every run in runs {
-      if run.repeats_at(n, pattern.period) { pattern.holds(n) }
+      if run.repeats_at(n.value, pattern.period) { pattern.holds(n.value) }
     }
   } by {
-    repeat_is_member(pattern, run, n, pattern.period)
+    repeat_is_member(pattern, run, n.value, pattern.period)
   }
 
   Pattern.repeating(moved, pattern.period)
@@ -118,7 +121,10 @@ fn sampled_at(pattern: Pattern, samples: Pattern) -> Pattern {
 
 // The lcm of the periods has to fit in an Int.
 fn intersect(left: Pattern, right: Pattern) -> Pattern {
-  claim every n: i128 { result.holds(n) == (left.holds(n) and right.holds(n)) }
+  claim every n: Integer {
+    result.holds(n.value) == (left.holds(n.value) and right.holds(n.value))
+  }
+
   claim every common: Period {
     if common % left.period == 0 and common % right.period == 0 { common % result.period == 0 }
   }
@@ -137,24 +143,24 @@ fn intersect(left: Pattern, right: Pattern) -> Pattern {
   period = Int(moduli.lcm())
   both = Pattern.repeating(spans, period)
 
-  prove every n: i128 {
+  prove every n: Integer {
     every span in spans {
-      if span.repeats_at(n, period) { left.holds(n) and right.holds(n) }
+      if span.repeats_at(n.value, period) { left.holds(n.value) and right.holds(n.value) }
     }
   } by {
-    repeat_is_member(left, span, n, period)
-    repeat_is_member(right, span, n, period)
+    repeat_is_member(left, span, n.value, period)
+    repeat_is_member(right, span, n.value, period)
   }
 
-  prove every n: i128 {
+  prove every n: Integer {
     every span in spans {
-      if has_twin(span, n, left.period, right.period)
-          or has_twin(span, n, right.period, left.period) {
-        span.repeats_at(n, period)
+      if has_twin(span, n.value, left.period, right.period)
+          or has_twin(span, n.value, right.period, left.period) {
+        span.repeats_at(n.value, period)
       }
     }
   } by {
-    twin_repeats(span, n, moduli)
+    twin_repeats(span, n.value, moduli)
   }
 
   prove every common: Period {
@@ -172,11 +178,11 @@ fn intersect(left: Pattern, right: Pattern) -> Pattern {
 fn overlaps_from_starts(outer: Pattern, inner: Pattern) -> List<Span> {
   proved require not inner.is_constant()
   claim every span in result { outer.fills(span) and inner.fills(span) }
-  claim every n: i128 {
+  claim every n: Integer {
     every outer_run in outer.runs() {
       every inner_run in inner.runs() {
-        if starts_inside(outer_run, inner_run, n, outer.period, inner.period) {
-          any span in result { has_twin(span, n, outer.period, inner.period) }
+        if starts_inside(outer_run, inner_run, n.value, outer.period, inner.period) {
+          any span in result { has_twin(span, n.value, outer.period, inner.period) }
         }
       }
     }
@@ -189,11 +195,11 @@ fn overlaps_from_starts(outer: Pattern, inner: Pattern) -> List<Span> {
 
   var overlaps = List<Span>()
   for done, outer_run in outer_runs {
-    invariant every n: i128 {
+    invariant every n: Integer {
       every earlier in outer_runs[..done] {
         every inner_run in inner_runs {
-          if starts_inside(earlier, inner_run, n, outer.period, inner.period) {
-            any span in overlaps { has_twin(span, n, outer.period, inner.period) }
+          if starts_inside(earlier, inner_run, n.value, outer.period, inner.period) {
+            any span in overlaps { has_twin(span, n.value, outer.period, inner.period) }
           }
         }
       }
@@ -233,10 +239,10 @@ fn overlaps_in_run(
   }
 
   claim every span in result { outer.fills(span) and inner.fills(span) }
-  claim every n: i128 {
+  claim every n: Integer {
     every inner_run in inner_runs {
-      if starts_inside(outer_run, inner_run, n, moduli.left, moduli.right) {
-        any span in result { has_twin(span, n, moduli.left, moduli.right) }
+      if starts_inside(outer_run, inner_run, n.value, moduli.left, moduli.right) {
+        any span in result { has_twin(span, n.value, moduli.left, moduli.right) }
       }
     }
   }
@@ -248,22 +254,22 @@ fn overlaps_in_run(
     copy_is_filled(inner, inner_runs[places[i].1], inner_runs[places[i].1].start, overlaps[i])
   }
 
-  prove every n: i128 {
+  prove every n: Integer {
     every at in 0..inner_runs.size {
-      if starts_inside(outer_run, inner_runs[at], n, moduli.left, moduli.right) {
-        any span in overlaps { has_twin(span, n, moduli.left, moduli.right) }
+      if starts_inside(outer_run, inner_runs[at], n.value, moduli.left, moduli.right) {
+        any span in overlaps { has_twin(span, n.value, moduli.left, moduli.right) }
       }
     }
   } by {
-    place = meeting_place(outer_run, inner_runs[at], n, moduli.left, moduli.right)
-    place_has_remainder(moduli, outer_run, inner_runs[at], n)
+    place = meeting_place(outer_run, inner_runs[at], n.value, moduli.left, moduli.right)
+    place_has_remainder(moduli, outer_run, inner_runs[at], n.value)
     prove is_listed(places, place, at)
     prove every i in 0..places.size {
       if places[i].0 == place and places[i].1 == at {
-        has_twin(overlaps[i], n, moduli.left, moduli.right)
+        has_twin(overlaps[i], n.value, moduli.left, moduli.right)
       }
     } by {
-      overlap_has_twin(moduli, outer_run, inner_runs[at], n, overlaps[i])
+      overlap_has_twin(moduli, outer_run, inner_runs[at], n.value, overlaps[i])
     }
   }
 

@@ -8,7 +8,7 @@
 part proofs/pattern
 
 import ./multiples {
-  modulo, quotient, remainder_is, remainder_of_difference, same_remainder, wrapped,
+  Integer, modulo, quotient, remainder_is, remainder_of_difference, same_remainder, wrapped,
 }
 import ./span { Span }
 
@@ -54,7 +54,7 @@ fn Pattern.of_edges(period: Period, has_minus_one: Bool, take edges: List<Int>) 
 
 // Every integer, or none.
 pub fn Pattern.constant(is_full: Bool) -> Pattern {
-  claim result.period == 1 and every n: i128 { result.holds(n) == is_full }
+  claim result.period == 1 and every n: Integer { result.holds(n.value) == is_full }
 
   Pattern.of_edges(1, is_full, [])
 }
@@ -62,8 +62,8 @@ pub fn Pattern.constant(is_full: Bool) -> Pattern {
 // The members of the spans, repeated at every multiple of the period. The spans may lie anywhere,
 // be empty or overlap.
 pub fn Pattern.repeating(spans: [Span], period: Period) -> Pattern {
-  claim every n: i128 {
-    result.holds(n) == any span in spans { span.repeats_at(n, period) }
+  claim every n: Integer {
+    result.holds(n.value) == any span in spans { span.repeats_at(n.value, period) }
   }
 
   claim period % result.period == 0
@@ -107,8 +107,8 @@ fn merge(ranges: [(Int, Int)], period: Period) -> List<Int> {
 fn Pattern.of_bounds(take bounds: List<Int>, period: Period) -> Pattern {
   proved require are_edges(bounds, period + 1)
   claim result.period == period
-  claim every n: i128 {
-    result.holds(n) == (passed(old bounds, modulo(n, period)) % 2 == 1)
+  claim every n: Integer {
+    result.holds(n.value) == (passed(old bounds, modulo(n.value, period)) % 2 == 1)
   }
 
   has_minus_one = bounds.last() == period
@@ -127,21 +127,23 @@ fn fold_into_period(spans: [Span], period: Period) -> List<(Int, Int)> {
     every i in 0..j { result[i].0 <= result[j].0 }
   }
 
-  claim every n: i128 {
-    covers(result, modulo(n, period)) == any span in spans { span.repeats_at(n, period) }
+  claim every n: Integer {
+    covers(result, modulo(n.value, period))
+      == any span in spans { span.repeats_at(n.value, period) }
   }
 
   var folded = List<(Int, Int)>()
   for at, span in spans {
-    invariant every n: i128 {
-      covers(folded, modulo(n, period)) == any done in spans[..at] { done.repeats_at(n, period) }
+    invariant every n: Integer {
+      covers(folded, modulo(n.value, period))
+        == any done in spans[..at] { done.repeats_at(n.value, period) }
     }
 
-    prove every n: i128 {
-      modulo(n - span.start, period)
-        == wrapped(modulo(n, period) - modulo(span.start, period), period)
+    prove every n: Integer {
+      modulo(n.value - span.start, period)
+        == wrapped(modulo(n.value, period) - modulo(span.start, period), period)
     } by {
-      remainder_of_difference(n, span.start, period)
+      remainder_of_difference(n.value, span.start, period)
     }
 
     if span.is_empty() { continue }
@@ -163,7 +165,7 @@ fn fold_into_period(spans: [Span], period: Period) -> List<(Int, Int)> {
 // The same members at their shortest period. A shorter period cuts both the period and the runs
 // into equal parts, so only the factors of the number of runs have to be tried.
 fn Pattern.reduced(take self) -> Pattern {
-  claim every n: i128 { result.holds(n) == (old self).holds(n) }
+  claim every n: Integer { result.holds(n.value) == (old self).holds(n.value) }
   claim (old @period) % result.period == 0
 
   if @is_constant() { return Pattern.constant(@has_minus_one) }
@@ -180,7 +182,7 @@ fn Pattern.reduced(take self) -> Pattern {
 fn Pattern.first_part(self, parts: Int) -> Pattern? {
   require 2 <= parts <= @edges.size / 2
   claim if result is some(shorter) {
-    @period % shorter.period == 0 and every n: i128 { shorter.holds(n) == @holds(n) }
+    @period % shorter.period == 0 and every n: Integer { shorter.holds(n.value) == @holds(n.value) }
   }
 
   if @run_count() % parts != 0 or @period % parts != 0 { return none }
@@ -191,8 +193,8 @@ fn Pattern.first_part(self, parts: Int) -> Pattern? {
 
   proof repeats_apart(@edges, stride, period, stride - 1, parts - 1)
   shorter = Pattern.of_edges(period, @has_minus_one, copy @edges[..stride])
-  prove every n: i128 { shorter.holds(n) == @holds(n) } by {
-    part_holds(@edges, stride, period, parts, n)
+  prove every n: Integer { shorter.holds(n.value) == @holds(n.value) } by {
+    part_holds(@edges, stride, period, parts, n.value)
   }
 
   shorter
@@ -221,13 +223,13 @@ fn Pattern.edges_through(self, remainder: Int) -> Int {
 }
 
 pub fn Pattern.complement(self) -> Pattern {
-  claim every n: i128 { result.holds(n) != @holds(n) }
+  claim every n: Integer { result.holds(n.value) != @holds(n.value) }
 
   Pattern { ..self, has_minus_one: not @has_minus_one }
 }
 
 pub fn Pattern.shifted(self, distance: Int) -> Pattern {
-  claim every n: i128 { result.holds(n) == @holds(n - distance) }
+  claim every n: Integer { result.holds(n.value) == @holds(n.value - distance) }
 
   offset = distance.floor_mod(@period)
 
@@ -236,10 +238,10 @@ pub fn Pattern.shifted(self, distance: Int) -> Pattern {
   edges = @edges[staying..].map(edge => edge - (@period - offset))
     + @edges[..staying].map(edge => edge + offset)
   moved = Pattern.of_edges(@period, @has_minus_one != (staying % 2 == 1), edges)
-  prove every n: i128 { moved.holds(n) == @holds(n - distance) } by {
-    remainder_of_difference(n, distance, @period)
-    passed_splits(moved.edges, modulo(n, @period))
-    passed_splits(@edges, modulo(n - distance, @period))
+  prove every n: Integer { moved.holds(n.value) == @holds(n.value - distance) } by {
+    remainder_of_difference(n.value, distance, @period)
+    passed_splits(moved.edges, modulo(n.value, @period))
+    passed_splits(@edges, modulo(n.value - distance, @period))
   }
 
   moved
@@ -293,18 +295,20 @@ pub fn Pattern.runs(self) -> List<Span> {
     0 <= run.start < @period and run.start < run.end <= run.start + @period and @fills(run)
   }
 
-  claim every n: i128 {
-    if @holds(n) and not @is_constant() {
-      any run in result { run.repeats_at(n, @period) }
+  claim every n: Integer {
+    if @holds(n.value) and not @is_constant() {
+      any run in result { run.repeats_at(n.value, @period) }
     }
   }
 
   runs = List.filled_by(@run_count(), index => @run(index))
   prove every index in 0..runs.size { @fills(runs[index]) } by { run_is_filled(self, index) }
-  prove every n: i128 {
-    if @holds(n) and not @is_constant() { runs[run_of(self, n)].repeats_at(n, @period) }
+  prove every n: Integer {
+    if @holds(n.value) and not @is_constant() {
+      runs[run_of(self, n.value)].repeats_at(n.value, @period)
+    }
   } by {
-    member_is_in_run(self, n)
+    member_is_in_run(self, n.value)
   }
 
   runs

@@ -2,7 +2,9 @@
 
 part proofs/remainders
 
-import ./multiples { modulo, multiple_of_multiple, product_is_multiple, quotient, remainder_is }
+import ./multiples {
+  Integer, modulo, multiple_of_multiple, product_is_multiple, quotient, remainder_is,
+}
 import ./pattern { Period }
 import ./span { Span }
 
@@ -57,7 +59,7 @@ pub fn Moduli.lcm(self) -> i128 {
 pub fn Moduli.solve(self, a: i128, b: i128) -> i128? {
   claim if result is some(n) { (n - a) % @left == 0 and (n - b) % @right == 0 }
   claim if result is none {
-    every n: i128 { (n - a) % @left != 0 or (n - b) % @right != 0 }
+    every n: Integer { (n.value - a) % @left != 0 or (n.value - b) % @right != 0 }
   }
 
   if (b - a) % @gcd != 0 { return none }
@@ -73,7 +75,7 @@ pub fn Moduli.solve(self, a: i128, b: i128) -> i128? {
 pub fn steps_to_land(start: i128, step: Period, modulus: Period, width: Int) -> Int? {
   require width >= 1
   claim if result is some(steps) { steps >= 0 }
-  claim every k: Count {
+  claim every k: Integer {
     if k.value >= 0 and modulo(start + k.value * step, modulus) < width {
       result is some(steps) and steps <= k.value
     }
@@ -83,7 +85,7 @@ pub fn steps_to_land(start: i128, step: Period, modulus: Period, width: Int) -> 
   if remainder < width { return 0 }
 
   low = modulus - remainder
-  prove every k: Count {
+  prove every k: Integer {
     if k.value >= 0 and modulo(start + k.value * step, modulus) < width {
       is_multiple_in(k, step % modulus, modulus, low, low + (width - 1))
     }
@@ -99,7 +101,7 @@ pub fn steps_to_land(start: i128, step: Period, modulus: Period, width: Int) -> 
 fn first_multiple_in(step: Int, modulus: Int, low: Int, high: Int) -> Int? {
   require 0 <= step < modulus and 0 < low <= high < modulus
   claim if result is some(least) { least >= 0 }
-  claim every k: Count {
+  claim every k: Integer {
     if is_multiple_in(k, step, modulus, low, high) { result is some(least) and least <= k.value }
   }
 
@@ -109,7 +111,7 @@ fn first_multiple_in(step: Int, modulus: Int, low: Int, high: Int) -> Int? {
   if low.ceil_div(step) <= high / step { return low.ceil_div(step) }
 
   // The first lap steps over the range. Find the first lap that doesn't.
-  prove every k: Count {
+  prove every k: Integer {
     if is_multiple_in(k, step, modulus, low, high) {
       is_multiple_in(
         laps_of(k, step, modulus),

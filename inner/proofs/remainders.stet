@@ -46,18 +46,15 @@ pub proof fn agree_by_gcd(moduli: Moduli, n: Int, a: Int, b: Int) {
   claim if (n - a) % moduli.left == 0 and (n - b) % moduli.right == 0 { (b - a) % moduli.gcd == 0 }
 }
 
-// A number with no limit on its size.
-pub spec data Count { value: Int }
-
-spec fn is_multiple_in(k: Count, step: Int, modulus: Int, low: Int, high: Int) -> Bool {
+spec fn is_multiple_in(k: Integer, step: Int, modulus: Int, low: Int, high: Int) -> Bool {
   k.value >= 0 and low <= modulo(k.value * step, modulus) <= high
 }
 
-spec fn laps_of(k: Count, step: Int, modulus: Int) -> Count {
-  Count { value: quotient(k.value * step, modulus) }
+spec fn laps_of(k: Integer, step: Int, modulus: Int) -> Integer {
+  Integer { value: quotient(k.value * step, modulus) }
 }
 
-proof fn landing_is_multiple_in(start: Int, k: Count, step: Int, modulus: Int, width: Int) {
+proof fn landing_is_multiple_in(start: Int, k: Integer, step: Int, modulus: Int, width: Int) {
   require step > 0,
     modulus > 0,
     k.value >= 0,
@@ -80,7 +77,7 @@ proof fn landing_is_multiple_in(start: Int, k: Count, step: Int, modulus: Int, w
 }
 
 // If no multiple of the step is in the range, the laps that land in it solve a smaller problem.
-proof fn laps_are_multiple_in(k: Count, step: Int, modulus: Int, low: Int, high: Int) {
+proof fn laps_are_multiple_in(k: Integer, step: Int, modulus: Int, low: Int, high: Int) {
   require 0 < step < modulus, 0 < low <= high, low.ceil_div(step) > high / step
   require is_multiple_in(k, step, modulus, low, high)
   claim is_multiple_in(

@@ -38,12 +38,12 @@ proof fn follows_piece(set: Layout, started: Int, n: Int) {
 
 proof fn follows_throughout(set: Layout, started: Int) {
   require 0 <= started <= set.pieces.size
-  claim every n: i128 {
-    if is_in_piece(set.pieces, started, n) {
-      set.holds(n) == set.patterns[set.index_after(started)].holds(n)
+  claim every n: Integer {
+    if is_in_piece(set.pieces, started, n.value) {
+      set.holds(n.value) == set.patterns[set.index_after(started)].holds(n.value)
     }
   } by {
-    follows_piece(set, started, n)
+    follows_piece(set, started, n.value)
   }
 }
 
@@ -79,7 +79,7 @@ spec fn is_search_for(search: Search?, left: Layout, right: Layout, pair: Pair) 
     and if search is some(each) {
       each.pattern == left.patterns[pair.0] and each.other == right.patterns[pair.1]
     } else {
-      every n: i128 { not both_hold(left, right, pair, n) }
+      every n: Integer { not both_hold(left, right, pair, n.value) }
     }
 }
 
@@ -103,12 +103,14 @@ proof fn follows_between_cuts(set: Layout, cuts: [i128], at: Int) {
 
 proof fn follows_beyond_cuts(set: Layout, cuts: [i128]) {
   require are_cuts_of(cuts, set)
-  claim every n: i128 {
-    if cuts.is_empty() or n < cuts[0] { set.holds(n) == set.below().holds(n) }
+  claim every n: Integer {
+    if cuts.is_empty() or n.value < cuts[0] { set.holds(n.value) == set.below().holds(n.value) }
   }
 
-  claim every n: i128 {
-    if cuts.is_empty() or n >= cuts[cuts.size - 1] { set.holds(n) == set.above().holds(n) }
+  claim every n: Integer {
+    if cuts.is_empty() or n.value >= cuts[cuts.size - 1] {
+      set.holds(n.value) == set.above().holds(n.value)
+    }
   }
 
   claim if cuts.is_empty() { set.pieces.is_empty() }
@@ -122,8 +124,10 @@ spec fn Layout.grew_from(self, earlier: Layout) -> Bool {
 }
 
 spec fn is_intersection_before(set: Layout, left: Layout, right: Layout, end: Int) -> Bool {
-  every n: i128 {
-    if n < end { set.holds(n) == (left.holds(n) and right.holds(n)) }
+  every n: Integer {
+    if n.value < end {
+      set.holds(n.value) == (left.holds(n.value) and right.holds(n.value))
+    }
   }
 }
 
@@ -133,8 +137,8 @@ spec fn is_in_any(runs: [Span], n: Int) -> Bool {
 
 spec fn is_plan_for(plan: Plan, patterns: [Pattern], left: Pattern, right: Pattern) -> Bool {
   match plan {
-    :follow(index) => index < patterns.size and every n: i128 {
-      patterns[index].holds(n) == (left.holds(n) and right.holds(n))
+    :follow(index) => index < patterns.size and every n: Integer {
+      patterns[index].holds(n.value) == (left.holds(n.value) and right.holds(n.value))
     }
     :list(listing) => listing.is_for(patterns, left, right)
   }
