@@ -5,7 +5,7 @@
 // complement is as small as it is. It's always reduced to its shortest period, so two patterns
 // have the same members exactly when they're ==.
 
-part proofs/pattern
+part proofs/pattern, proofs/shortest
 
 import ./multiples {
   Integer, modulo, quotient, remainder_is, remainder_of_difference, same_remainder, wrapped,
@@ -25,6 +25,7 @@ pub type Pattern {
 }
   claim are_edges(@edges, @period)
   claim @enclosed.size == @edges.size / 2 + 1 and are_totals(@enclosed, @edges)
+  claim is_shortest(@edges, @period)
 
 // The meaning of a pattern. Membership flips at each edge on the way from -1 to n's remainder.
 pub spec fn Pattern.holds(self, n: Int) -> Bool {
@@ -36,10 +37,25 @@ pub spec fn Pattern.fills(self, span: Span) -> Bool {
   every n in span.start..span.end { @holds(n) }
 }
 
+// Whether moving by this distance keeps every integer's membership.
+pub spec fn Pattern.has_period(self, distance: Int) -> Bool {
+  opaque
+
+  every n: Integer { @holds(n.value + distance) == @holds(n.value) }
+}
+
 Pattern is Equal
 
+// A pattern's edges at a period that may not be the shortest.
+type Outline { period: Period, has_minus_one: Bool, edges: List<Int> }
+  claim are_edges(@edges, @period)
+
+spec fn Outline.holds(self, n: Int) -> Bool { @has_minus_one != (parity(@edges, @period, n) == 1) }
+
+fn Outline.run_count(self) -> Int { @edges.size / 2 }
+
 fn Pattern.of_edges(period: Period, has_minus_one: Bool, take edges: List<Int>) -> Pattern {
-  proved require are_edges(edges, period)
+  proved require are_edges(edges, period) and is_shortest(edges, period)
   claim result.period == period
     and result.has_minus_one == has_minus_one
     and result.edges == old edges
@@ -68,7 +84,7 @@ pub fn Pattern.repeating(spans: [Span], period: Period) -> Pattern {
 
   claim period % result.period == 0
 
-  Pattern.of_bounds(merge(fold_into_period(spans, period), period), period).reduced()
+  Outline.of_bounds(merge(fold_into_period(spans, period), period), period).reduced()
 }
 
 // The starts and ends of the runs that the sorted ranges make.
@@ -104,7 +120,7 @@ fn merge(ranges: [(Int, Int)], period: Period) -> List<Int> {
 }
 
 // A run that reaches the end of the period either ends at 0 or joins the one that starts there.
-fn Pattern.of_bounds(take bounds: List<Int>, period: Period) -> Pattern {
+fn Outline.of_bounds(take bounds: List<Int>, period: Period) -> Outline {
   proved require are_edges(bounds, period + 1)
   claim result.period == period
   claim every n: Integer {
@@ -117,7 +133,7 @@ fn Pattern.of_bounds(take bounds: List<Int>, period: Period) -> Pattern {
     if bounds[0] == 0 { _ = bounds.remove(0) } else { bounds.insert(0, 0) }
   }
 
-  Pattern.of_edges(period, has_minus_one, bounds)
+  Outline { period, has_minus_one, edges: bounds }
 }
 
 // Moves the spans into 0..period, splits those that cross its end, and sorts them.
@@ -164,27 +180,44 @@ fn fold_into_period(spans: [Span], period: Period) -> List<(Int, Int)> {
 
 // The same members at their shortest period. A shorter period cuts both the period and the runs
 // into equal parts, so only the factors of the number of runs have to be tried.
-fn Pattern.reduced(take self) -> Pattern {
+fn Outline.reduced(take self) -> Pattern {
   claim every n: Integer { result.holds(n.value) == (old self).holds(n.value) }
   claim (old @period) % result.period == 0
 
-  if @is_constant() { return Pattern.constant(@has_minus_one) }
+  if @edges.is_empty() { return Pattern.constant(@has_minus_one) }
 
-  var pattern = take self, parts = 2
-  while parts <= pattern.run_count() {
-    if pattern.first_part(parts) is some(shorter) { pattern = shorter } else { parts += 1 }
+  var outline = take self, parts = 2
+  while parts <= outline.run_count() {
+    invariant parts >= 2 and outline.edges.size > 0 and (old @period) % outline.period == 0
+    invariant every n: Integer { outline.holds(n.value) == (old self).holds(n.value) }
+    invariant every fewer in 2..parts { not splits(outline.edges, outline.period, fewer) }
+
+    if outline.first_part(parts) is some(shorter) {
+      prove every fewer in 2..parts { not splits(shorter.edges, shorter.period, fewer) } by {
+        part_splits_no_better(outline, shorter, parts, fewer)
+      }
+
+      outline = shorter
+    } else {
+      parts += 1
+    }
   }
 
-  pattern
+  proof unsplit_is_shortest(outline.edges, outline.period)
+  Pattern.of_edges(outline.period, outline.has_minus_one, take outline.edges)
 }
 
 // The first of this many equal parts of the period, if they're all alike.
-fn Pattern.first_part(self, parts: Int) -> Pattern? {
+fn Outline.first_part(self, parts: Int) -> Outline? {
   require 2 <= parts <= @edges.size / 2
   claim if result is some(shorter) {
     @period % shorter.period == 0 and every n: Integer { shorter.holds(n.value) == @holds(n.value) }
   }
 
+  claim if result is some(shorter) { shorter.period * parts == @period and shorter.edges.size > 0 }
+  claim if result is none { not splits(@edges, @period, parts) }
+
+  proof splits_edges(@edges, @period, parts)
   if @run_count() % parts != 0 or @period % parts != 0 { return none }
 
   stride = 2 * (@run_count() / parts)
@@ -192,7 +225,7 @@ fn Pattern.first_part(self, parts: Int) -> Pattern? {
   if not repeats(@edges, stride, period) { return none }
 
   proof repeats_apart(@edges, stride, period, stride - 1, parts - 1)
-  shorter = Pattern.of_edges(period, @has_minus_one, copy @edges[..stride])
+  shorter = Outline { period, has_minus_one: @has_minus_one, edges: copy @edges[..stride] }
   prove every n: Integer { shorter.holds(n.value) == @holds(n.value) } by {
     part_holds(@edges, stride, period, parts, n.value)
   }
@@ -237,14 +270,15 @@ pub fn Pattern.shifted(self, distance: Int) -> Pattern {
   staying = @edges_through(@period - offset - 1)
   edges = @edges[staying..].map(edge => edge - (@period - offset))
     + @edges[..staying].map(edge => edge + offset)
-  moved = Pattern.of_edges(@period, @has_minus_one != (staying % 2 == 1), edges)
+  moved = Outline { period: @period, has_minus_one: @has_minus_one != (staying % 2 == 1), edges }
   prove every n: Integer { moved.holds(n.value) == @holds(n.value - distance) } by {
     remainder_of_difference(n.value, distance, @period)
     passed_splits(moved.edges, modulo(n.value, @period))
     passed_splits(@edges, modulo(n.value - distance, @period))
   }
 
-  moved
+  proof shift_keeps_shortest(self, moved, distance)
+  Pattern.of_edges(@period, moved.has_minus_one, take moved.edges)
 }
 
 pub fn Pattern.is_constant(self) -> Bool { @edges.is_empty() }
@@ -387,4 +421,20 @@ pub proof fn repeats_itself(pattern: Pattern, a: Int, b: Int) {
   claim pattern.holds(a) == pattern.holds(b)
 
   same_remainder(a, b, pattern.period)
+}
+
+// A pattern's period is its shortest, and the others are the multiples of that.
+pub proof fn periods_are_multiples(pattern: Pattern, distance: Int) {
+  claim pattern.has_period(distance) == (distance % pattern.period == 0)
+
+  (edges, period) = (pattern.edges, pattern.period)
+  periods_match(pattern, distance)
+  if distance % period == 0 {
+    prove every n: Integer { pattern.holds(n.value + distance) == pattern.holds(n.value) } by {
+      repeats_itself(pattern, n.value + distance, n.value)
+    }
+  } else if recurs(edges, period, distance) {
+    recurs_each_period(edges, period)
+    recurs_by_remainder(edges, period, distance, period)
+  }
 }
