@@ -5,12 +5,20 @@
 
 pub module
 
-part inner/combining, inner/comparing, inner/draft, inner/layout, inner/showing, inner/proofs/sets
+part inner/combining
+part inner/comparing
+part inner/draft
+part inner/layout
+part inner/showing
+part inner/proofs/ends
+part inner/proofs/sets
 
 import cost
-import ./inner/multiples { modulo }
+import ./inner/multiples { modulo, product_is_multiple }
 import ./inner/overlap { Overlap }
-import ./inner/pattern { Pattern }
+import ./inner/pattern {
+  Pattern, have_joint_period, has_a_member, periods_are_multiples, repeats_itself,
+}
 import ./inner/remainders { lcm }
 import ./inner/search { Search }
 import ./inner/span { Span }
@@ -33,6 +41,19 @@ pub type RepeatingSet {
 
 // Whether an integer of any size is a member. The claims are written in terms of this.
 pub spec fn RepeatingSet.holds(self, n: Int) -> Bool { @layout.holds(n) }
+
+// Whether moving by this distance keeps the membership of every integer that's far enough from 0.
+pub spec fn RepeatingSet.has_period(self, distance: Int) -> Bool {
+  opaque
+
+  any bound: Integer {
+    every n: Integer {
+      if is_beyond(n.value, bound.value) { @holds(n.value + distance) == @holds(n.value) }
+    }
+  }
+}
+
+pub spec fn is_beyond(n: Int, bound: Int) -> Bool { n > bound or n < -bound }
 
 fn RepeatingSet.new(take layout: Layout) -> RepeatingSet {
   claim identical(result.layout, old layout)
@@ -157,13 +178,27 @@ pub fn RepeatingSet.is_empty(self) -> Bool {
 
 // Whether the members come to an end in both directions.
 pub fn RepeatingSet.is_finite(self) -> Bool {
+  claim result == any bound: Integer {
+    every n: Integer { not (is_beyond(n.value, bound.value) and @holds(n.value)) }
+  }
+
+  proof ends_decide_finiteness(@layout)
   @layout.below().is_empty() and @layout.above().is_empty()
 }
 
 // The least p > 0 such that n and n + p are both members or both not, for every n that's far enough
 // from 0. So ends and exceptions don't count, and a finite set's period is 1.
 pub fn RepeatingSet.period(self) -> Period {
-  Int(lcm(@layout.below().period, @layout.above().period))
+  claim @has_period(result) and every shorter in 1..result { not @has_period(shorter) }
+
+  period = Int(lcm(@layout.below().period, @layout.above().period))
+  prove every distance in 1..=period { @has_period(distance) == (distance == period) } by {
+    ends_decide_periods(self, distance)
+    prove (distance % period == 0) == (distance == period)
+    prove @has_period(distance) == (distance % period == 0)
+  }
+
+  period
 }
 
 // The next member exists, but is too large for an Int.

@@ -44,6 +44,16 @@ pub spec fn Pattern.has_period(self, distance: Int) -> Bool {
   every n: Integer { @holds(n.value + distance) == @holds(n.value) }
 }
 
+// The same, for membership of both patterns at once.
+pub spec fn have_joint_period(a: Pattern, b: Pattern, distance: Int) -> Bool {
+  opaque
+
+  every n: Integer {
+    (a.holds(n.value + distance) and b.holds(n.value + distance))
+      == (a.holds(n.value) and b.holds(n.value))
+  }
+}
+
 Pattern is Equal
 
 // A pattern's edges at a period that may not be the shortest.
@@ -437,4 +447,17 @@ pub proof fn periods_are_multiples(pattern: Pattern, distance: Int) {
     recurs_each_period(edges, period)
     recurs_by_remainder(edges, period, distance, period)
   }
+}
+
+// A member, unless the pattern is empty.
+pub spec fn Pattern.some_member(self) -> Int {
+  if @has_minus_one { -1 } else { @edges.first() else 0 }
+}
+
+pub proof fn has_a_member(pattern: Pattern) {
+  claim pattern.is_empty() or pattern.holds(pattern.some_member())
+  claim not pattern.is_empty() or every n: Integer { not pattern.holds(n.value) }
+
+  passed_at_ends(pattern.edges, pattern.period)
+  if pattern.edges.size > 0 { passed_at_edge(pattern.edges, 0) }
 }

@@ -11,8 +11,18 @@ import ./span { Span }
 // The least common multiple, which may not fit in an Int.
 pub fn lcm(a: Period, b: Period) -> i128 {
   claim result >= max(a, b)
+  claim every n: Integer {
+    (n.value % result == 0) == (n.value % a == 0 and n.value % b == 0)
+  }
 
-  Moduli.new(a, b).lcm()
+  moduli = Moduli.new(a, b)
+  prove every n: Integer {
+    (n.value % moduli.lcm() == 0) == (n.value % a == 0 and n.value % b == 0)
+  } by {
+    multiple_of_both(moduli, n.value)
+  }
+
+  moduli.lcm()
 }
 
 // Two moduli, which may share factors, prepared for the Chinese remainder theorem.
