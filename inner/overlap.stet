@@ -6,10 +6,15 @@
 // forgotten what it does on the other remainders, all three are decided by the intersection, and so
 // repeat whenever it does. Its shortest period is then the least common multiple of theirs.
 
-part proofs/overlap
+part proofs/joint_period, proofs/overlap
 
-import ./multiples { Integer, modulo, multiple_of_multiple, same_remainder }
-import ./pattern { Pattern, Period, repeats_itself }
+import ./multiples {
+  Integer, modulo, multiple_of_multiple, product_is_multiple, remainder_is, quotient,
+  same_remainder, sum_is_multiple,
+}
+import ./pattern {
+  Pattern, Period, has_a_member, have_joint_period, periods_are_multiples, repeats_itself,
+}
 import ./remainders {
   Moduli, agree_by_gcd, are_sorted_remainders, is_listed, lcm, multiple_of_both, places_in,
 }
@@ -17,9 +22,19 @@ import ./span { Span, place_is_congruent }
 
 // The intersection is of all three patterns.
 pub type Overlap { shared_remainders: Pattern, left: Pattern, right: Pattern }
+  claim @shared_remainders.is_empty() or any n: Integer {
+    @shared_remainders.holds(n.value) and @left.holds(n.value) and @right.holds(n.value)
+  }
 
 pub spec fn Overlap.holds(self, n: Int) -> Bool {
   @shared_remainders.holds(n) and @left.holds(n) and @right.holds(n)
+}
+
+// Whether the distance is a multiple of all three periods.
+pub spec fn Overlap.fits(self, distance: Int) -> Bool {
+  distance % @shared_remainders.period == 0
+    and distance % @left.period == 0
+    and distance % @right.period == 0
 }
 
 // Takes time in proportion to the patterns' runs, whatever their periods are.
@@ -28,25 +43,42 @@ pub fn Overlap.of(left: Pattern, right: Pattern) -> Overlap {
     result.holds(n.value) == (left.holds(n.value) and right.holds(n.value))
   }
 
-  gcd = left.period.gcd(right.period)
-  shared_remainders = intersect(remainders_by(left, gcd), remainders_by(right, gcd))
-  Overlap {
+  claim every distance: Integer {
+    result.fits(distance.value) == have_joint_period(left, right, distance.value)
+  }
+
+  moduli = Moduli.new(left.period, right.period)
+  shared_remainders = intersect(remainders_by(left, moduli.gcd), remainders_by(right, moduli.gcd))
+  spec gcd = Gcd { value: moduli.gcd, left: moduli.left_factor(), right: moduli.right_factor() }
+  prove are_shared_remainders(shared_remainders, left, right, gcd)
+
+  proof shared_remainders_meet(shared_remainders, left, right, gcd)
+  overlap = Overlap {
     left: sampled_at(left, shared_remainders),
     right: sampled_at(right, shared_remainders),
     shared_remainders,
   }
+
+  prove every distance: Integer {
+    overlap.fits(distance.value) == have_joint_period(left, right, distance.value)
+  } by {
+    periods_are_joint(overlap, left, right, gcd, distance.value)
+  }
+
+  overlap
 }
 
 pub fn Overlap.is_empty(self) -> Bool {
-  claim if result {
-    every n: Integer { not @holds(n.value) }
-  }
+  claim result == every n: Integer { not @holds(n.value) }
 
   @shared_remainders.is_empty()
 }
 
 // The shortest period of the intersection.
 pub fn Overlap.period(self) -> i128 {
+  claim result >= 1
+    and every distance: Integer { (distance.value % result == 0) == @fits(distance.value) }
+
   // The shared remainders' period divides that of the original left pattern, so this fits.
   lcm(Int(lcm(@shared_remainders.period, @left.period)), @right.period)
 }
@@ -64,18 +96,25 @@ fn remainders_by(pattern: Pattern, divisor: Period) -> Pattern {
   proved require pattern.period % divisor == 0
   claim divisor % result.period == 0
   claim every n: Integer {
-    if pattern.holds(n.value) { result.holds(n.value) }
+    result.holds(n.value) == has_remainder(pattern, n.value, divisor)
   }
 
-  if pattern.is_constant() { return Pattern.constant(not pattern.is_empty()) }
+  if pattern.is_constant() {
+    prove every n: Integer {
+      has_remainder(pattern, n.value, divisor) != pattern.is_empty()
+    } by {
+      member_has_remainder(pattern, n.value, n.value, divisor)
+    }
+
+    return Pattern.constant(not pattern.is_empty())
+  }
 
   runs = pattern.runs()
   prove every n: Integer {
-    every run in runs {
-      if run.repeats_at(n.value, pattern.period) { run.repeats_at(n.value, divisor) }
-    }
+    (any run in runs { run.repeats_at(n.value, divisor) })
+      == has_remainder(pattern, n.value, divisor)
   } by {
-    repeats_by_divisor(run, n.value, pattern.period, divisor)
+    runs_have_remainders(pattern, runs, n.value, divisor)
   }
 
   Pattern.repeating(runs, divisor)
@@ -84,9 +123,7 @@ fn remainders_by(pattern: Pattern, divisor: Period) -> Pattern {
 // The pattern that agrees with this one on the members of `samples`, and only changes at those.
 fn sampled_at(pattern: Pattern, samples: Pattern) -> Pattern {
   proved require pattern.period % samples.period == 0
-  claim every n: Integer {
-    if samples.holds(n.value) { result.holds(n.value) == pattern.holds(n.value) }
-  }
+  claim is_sampled_at(result, pattern, samples)
 
   if samples.is_empty() { return samples }
   if pattern.is_constant() or samples.is_constant() { return pattern }
@@ -116,7 +153,21 @@ fn sampled_at(pattern: Pattern, samples: Pattern) -> Pattern {
     repeat_is_member(pattern, run, n.value, pattern.period)
   }
 
-  Pattern.repeating(moved, pattern.period)
+  prove every n: Integer {
+    every span in moved {
+      samples.holds(n.value)
+        or span.repeats_at(n.value, pattern.period) == span.repeats_at(n.value - 1, pattern.period)
+    }
+  } by {
+    changes_at_samples(samples, span, n.value, pattern.period)
+  }
+
+  sampled = Pattern.repeating(moved, pattern.period)
+  prove every n: Integer {
+    samples.holds(n.value) or sampled.holds(n.value) == sampled.holds(n.value - 1)
+  }
+
+  sampled
 }
 
 // The lcm of the periods has to fit in an Int.

@@ -21,6 +21,15 @@ proof fn lcm_is_common(moduli: Moduli) {
   claim moduli.right / moduli.gcd * moduli.left % moduli.right == 0
 }
 
+// The multiples of the two moduli that add up to their gcd.
+pub spec fn Moduli.left_factor(self) -> Int { @multiplier }
+
+pub spec fn Moduli.right_factor(self) -> Int {
+  claim @left_factor() * @left + result * @right == @gcd
+
+  -((@multiplier * @left - @gcd) / @right)
+}
+
 // The common multiples of the moduli are the multiples of their lcm.
 pub proof fn multiple_of_both(moduli: Moduli, n: Int) {
   claim (n % moduli.left == 0 and n % moduli.right == 0) == (n % moduli.lcm() == 0)
