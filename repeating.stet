@@ -18,6 +18,7 @@ import ./inner/multiples { modulo, product_is_multiple }
 import ./inner/overlap { Overlap }
 import ./inner/pattern {
   Pattern, have_joint_period, has_a_member, periods_are_multiples, repeats_itself,
+  same_members_are_equal,
 }
 import ./inner/remainders { lcm }
 import ./inner/search { Search }
@@ -168,10 +169,9 @@ pub fn RepeatingSet.has(self, n: Int) -> Bool {
 
 // Whether no integer at all is a member, even beyond the range of an Int.
 pub fn RepeatingSet.is_empty(self) -> Bool {
-  claim if result {
-    every n: Integer { not @holds(n.value) }
-  }
+  claim result == every n: Integer { not @holds(n.value) }
 
+  proof side_is_endless(@layout, false)
   @layout.below().is_empty()
     and (@layout.pieces.is_empty() or @layout.first_from(@layout.pieces[0].start) is none)
 }
@@ -220,8 +220,8 @@ pub fn RepeatingSet.next_after(self, n: Int) -> Int? fails BeyondInt {
     every m: Integer { m.value <= n or not @holds(m.value) }
   }
 
-  claim if fails {
-    every m: Int { m <= n or not @holds(m) }
+  claim if fails BeyondInt { member } {
+    member > Int.max_value() and @holds(member) and every m in n + 1..member { not @holds(m) }
   }
 
   member = try @layout.first_from(i128(n) + 1)
@@ -266,9 +266,7 @@ pub fn RepeatingSet.shifted(self, distance: Int) -> RepeatingSet {
 // Sets are == exactly when they have the same members, however they were built.
 RepeatingSet is Equal {
   fn equals(self, other: RepeatingSet) -> Bool {
-    claim if result {
-      every n: Integer { @holds(n.value) == other.holds(n.value) }
-    }
+    claim result == every n: Integer { @holds(n.value) == other.holds(n.value) }
 
     have_same_members(@layout, other.layout)
   }
@@ -276,18 +274,14 @@ RepeatingSet is Equal {
 
 // Whether no integer is in both sets. This has an answer even if their intersection is refused.
 pub fn RepeatingSet.is_disjoint_from(self, other: RepeatingSet) -> Bool {
-  claim if result {
-    every n: Integer { not (@holds(n.value) and other.holds(n.value)) }
-  }
+  claim result == every n: Integer { not (@holds(n.value) and other.holds(n.value)) }
 
   not have_common_member(@layout, other.layout)
 }
 
 // Whether every member of this set is in the other.
 pub fn RepeatingSet.is_subset_of(self, other: RepeatingSet) -> Bool {
-  claim if result {
-    every n: Integer { not @holds(n.value) or other.holds(n.value) }
-  }
+  claim result == every n: Integer { not @holds(n.value) or other.holds(n.value) }
 
   is_subset(@layout, other.layout)
 }

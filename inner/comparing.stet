@@ -47,10 +47,10 @@ fn stretches(left: Layout, right: Layout, cuts: [i128]) -> List<Stretch> {
 
 // The same members can be cut into pieces in several ways, so the fields can't just be compared.
 fn have_same_members(left: Layout, right: Layout) -> Bool {
-  claim if result {
-    every n: Integer { left.holds(n.value) == right.holds(n.value) }
-  }
+  claim result == every n: Integer { left.holds(n.value) == right.holds(n.value) }
 
+  proof same_sets_have_same_side(left, right, false)
+  proof same_sets_have_same_side(left, right, true)
   if left.below() != right.below() or left.above() != right.above() { return false }
 
   cuts = cuts_of_both(left, right)
@@ -82,16 +82,16 @@ fn have_same_members(left: Layout, right: Layout) -> Bool {
 }
 
 fn is_subset(part: Layout, whole: Layout) -> Bool {
-  claim if result {
-    every n: Integer { not part.holds(n.value) or whole.holds(n.value) }
-  }
+  claim result == every n: Integer { not part.holds(n.value) or whole.holds(n.value) }
 
   not have_common_member(part, whole.complement())
 }
 
 fn have_common_member(left: Layout, right: Layout) -> Bool {
-  claim result or every n: Integer { not (left.holds(n.value) and right.holds(n.value)) }
+  claim result == any n: Integer { left.holds(n.value) and right.holds(n.value) }
 
+  proof sides_meet_in_sets(left, right, false)
+  proof sides_meet_in_sets(left, right, true)
   if ever_meet(left.below(), right.below()) or ever_meet(left.above(), right.above()) {
     return true
   }
@@ -130,7 +130,7 @@ fn have_common_member(left: Layout, right: Layout) -> Bool {
 }
 
 fn ever_meet(left: Pattern, right: Pattern) -> Bool {
-  claim result or every n: Integer { not (left.holds(n.value) and right.holds(n.value)) }
+  claim result == any n: Integer { left.holds(n.value) and right.holds(n.value) }
 
   not Overlap.of(left, right).is_empty()
 }

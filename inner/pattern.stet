@@ -449,6 +449,30 @@ pub proof fn periods_are_multiples(pattern: Pattern, distance: Int) {
   }
 }
 
+// There's only one way to store each pattern.
+pub proof fn same_members_are_equal(a: Pattern, b: Pattern) {
+  require every n: Integer { a.holds(n.value) == b.holds(n.value) }
+  claim a == b
+
+  same_members_same_period(a, b)
+  same_members_same_period(b, a)
+  passed_at_ends(a.edges, a.period)
+  passed_at_ends(b.edges, b.period)
+  prove a.holds(-1) == b.holds(-1)
+  same_members_pass_alike(a, b, a.period - 1)
+  prove every at in 0..a.edges.size { a.edges[at] == b.edges[at] } by {
+    passed_at_edge(a.edges, at)
+    same_members_pass_alike(a, b, a.edges[at])
+    same_members_pass_alike(a, b, a.edges[at] - 1)
+    edge_is(b.edges, at, a.edges[at])
+  }
+
+  prove a.edges == b.edges
+  prove every at in 0..a.enclosed.size { a.enclosed[at] == b.enclosed[at] } by {
+    same_edges_same_totals(a.enclosed, b.enclosed, a.edges, at)
+  }
+}
+
 // A member, unless the pattern is empty.
 pub spec fn Pattern.some_member(self) -> Int {
   if @has_minus_one { -1 } else { @edges.first() else 0 }

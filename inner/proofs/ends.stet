@@ -84,6 +84,32 @@ proof fn copy_is_far(
   follows_side(right, far + distance)
 }
 
+proof fn sides_meet_in_sets(left: Layout, right: Layout, is_above: Bool) {
+  claim every n: Integer {
+    if left.side(is_above).holds(n.value) and right.side(is_above).holds(n.value) {
+      any far: Integer { left.holds(far.value) and right.holds(far.value) }
+    }
+  } by {
+    copy_is_far(left, right, n.value, 0, is_above, 0)
+  }
+}
+
+proof fn same_sets_have_same_side(left: Layout, right: Layout, is_above: Bool) {
+  spec are_same = every n: Integer { left.holds(n.value) == right.holds(n.value) }
+
+  claim if are_same { left.side(is_above) == right.side(is_above) }
+
+  if are_same {
+    prove every n: Integer {
+      left.side(is_above).holds(n.value) == right.side(is_above).holds(n.value)
+    } by {
+      copy_is_far(left, right, n.value, 0, is_above, 0)
+    }
+
+    same_members_are_equal(left.side(is_above), right.side(is_above))
+  }
+}
+
 proof fn side_is_endless(set: Layout, is_above: Bool) {
   claim set.side(is_above).is_empty() or every bound: Integer {
     any n: Integer { is_beyond(n.value, bound.value) and set.holds(n.value) }

@@ -245,3 +245,40 @@ proof fn shift_keeps_shortest(pattern: Pattern, moved: Outline, shift: Int) {
     }
   }
 }
+
+proof fn same_members_same_period(a: Pattern, b: Pattern) {
+  require every n: Integer { a.holds(n.value) == b.holds(n.value) }
+  claim b.period <= a.period
+
+  prove every n: Integer { b.holds(n.value + a.period) == b.holds(n.value) } by {
+    repeats_itself(a, n.value + a.period, n.value)
+  }
+
+  periods_are_multiples(b, a.period)
+}
+
+proof fn same_members_pass_alike(a: Pattern, b: Pattern, remainder: Int) {
+  require every n: Integer { a.holds(n.value) == b.holds(n.value) }
+  require a.period == b.period, a.has_minus_one == b.has_minus_one, -1 <= remainder < a.period
+  claim passed(a.edges, remainder) == passed(b.edges, remainder)
+  decreases remainder + 1
+
+  if remainder < 0 {
+    passed_at_ends(a.edges, a.period)
+    passed_at_ends(b.edges, b.period)
+  } else {
+    same_members_pass_alike(a, b, remainder - 1)
+    remainder_is(remainder, a.period, 0, remainder)
+    passed_steps(a.edges, remainder)
+    passed_steps(b.edges, remainder)
+    prove a.holds(remainder) == b.holds(remainder)
+  }
+}
+
+proof fn same_edges_same_totals(a: [Int], b: [Int], edges: [Int], at: Int) {
+  require are_totals(a, edges), are_totals(b, edges), 0 <= at < a.size, a.size == b.size
+  claim a[at] == b[at]
+  decreases at
+
+  if at > 0 { same_edges_same_totals(a, b, edges, at - 1) }
+}
