@@ -11,6 +11,7 @@ part inner/draft
 part inner/layout
 part inner/showing
 part inner/proofs/ends
+part inner/proofs/refusals
 part inner/proofs/sets
 
 import cost
@@ -293,6 +294,18 @@ pub const default_limit: Period = 1_000_000
 // The result, or some part of it, has this shortest period.
 pub data PeriodTooLong { period: i128, limit: Period }
 
+// When an intersection may be refused. A union has the periods and the changes of the intersection
+// of the complements. Either no distance within the limit is a period of the result, or the
+// stretches that have no such period have too many runs, each of which changes membership twice.
+spec fn PeriodTooLong.is_justified(self, left: Layout, right: Layout, limit: Period) -> Bool {
+  @limit == limit
+    and @period > limit
+    and ((every distance in 1..=limit { not repeat_together(left, right, distance) })
+      or any span: Span {
+        changes_over_limit(left, right, limit, span.start, span.end) > 2 * min(limit, 1_000_000)
+      })
+}
+
 PeriodTooLong is Shown {
   fn text(self) -> Text {
     "the result needs a period of {@period}, but `limit` is {@limit}"
@@ -315,6 +328,7 @@ pub fn RepeatingSet.intersection(
   }
 
   claim if succeeds { result.period() <= limit }
+  claim if fails PeriodTooLong(refusal) { refusal.is_justified(@layout, other.layout, limit) }
 
   RepeatingSet.new(intersect(@layout, other.layout, limit))
 }
@@ -329,6 +343,9 @@ pub fn RepeatingSet.union(self, other: RepeatingSet, limit: Period = default_lim
   }
 
   claim if succeeds { result.period() <= limit }
+  claim if fails PeriodTooLong(refusal) {
+    refusal.is_justified(@layout.complement(), other.layout.complement(), limit)
+  }
 
   RepeatingSet.new(intersect(@layout.complement(), other.layout.complement(), limit).complement())
 }
@@ -346,6 +363,9 @@ pub fn RepeatingSet.difference(
   }
 
   claim if succeeds { result.period() <= limit }
+  claim if fails PeriodTooLong(refusal) {
+    refusal.is_justified(@layout, other.layout.complement(), limit)
+  }
 
   RepeatingSet.new(intersect(@layout, other.layout.complement(), limit))
 }

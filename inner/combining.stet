@@ -25,9 +25,18 @@ fn intersect(left: Layout, right: Layout, limit: Period) -> Layout fails PeriodT
   }
 
   claim if succeeds { lcm(result.below().period, result.above().period) <= limit }
+  claim if fails PeriodTooLong(refusal) { refusal.is_justified(left, right, limit) }
 
   lowest = (left.lowest, right.lowest)
   highest = (left.index_after(left.pieces.size), right.index_after(right.pieces.size))
+  prove every distance in 1..=limit {
+    repeat_together(left, right, distance)
+      == (have_joint_period(left.below(), right.below(), distance)
+        and have_joint_period(left.above(), right.above(), distance))
+  } by {
+    ends_decide_joint_periods(left, right, distance)
+  }
+
   below = intersect_endless(left.below(), right.below(), limit)
   above = if highest == lowest {
     copy below
@@ -36,6 +45,14 @@ fn intersect(left: Layout, right: Layout, limit: Period) -> Layout fails PeriodT
   }
 
   period = lcm(below.period, above.period)
+  prove every distance in 1..=limit {
+    if repeat_together(left, right, distance) { period <= distance }
+  } by {
+    joint_periods_are_multiples(below, left.below(), right.below(), distance)
+    joint_periods_are_multiples(above, left.above(), right.above(), distance)
+    prove distance % period == 0
+  }
+
   if period > limit { fail PeriodTooLong { period, limit } }
 
   // Those two patterns had to be built, so the stretches between them may as well use them too.
@@ -60,6 +77,10 @@ fn intersect_endless(left: Pattern, right: Pattern, limit: Period) -> Pattern fa
     }
   }
 
+  claim if fails PeriodTooLong(refusal) {
+    refusal.limit == limit and refusal.period > limit and needs_period(left, right, refusal.period)
+  }
+
   overlap = Overlap.of(left, right)
   if overlap.period() > limit { fail PeriodTooLong { period: overlap.period(), limit } }
   overlap.pattern()
@@ -81,12 +102,17 @@ fn Draft.add_stretches(
     is_intersection_before(@set, left, right, cuts[cuts.size - 1]) and @set.grew_from(old @set)
   }
 
+  claim if fails PeriodTooLong(refusal) { refusal.is_justified(left, right, limit) }
+
   between_cuts = stretches(left, right, cuts)
   lengths = total_lengths(between_cuts)
   var spare_runs = min(limit, most_listed_runs)
   for at, stretch in between_cuts {
     invariant @set.grew_from(old @set) and are_plans_for(plans, @set.patterns, left, right)
     invariant is_intersection_before(@set, left, right, cuts[at])
+    invariant spare_runs >= 0
+      and changes_over_limit(left, right, limit, cuts[0], cuts[at])
+        >= 2 * (min(limit, most_listed_runs) - spare_runs)
 
     pair = stretch.pair
     a = left.patterns[pair.0]
@@ -98,12 +124,25 @@ fn Draft.add_stretches(
 
     prove is_plan_for(plans[pair], @set.patterns, a, b)
 
+    proof part_adds_changes(left, right, limit, cuts[0], stretch, stretch.span.end - 1)
+    spec so_far = Span { start: cuts[0], end: stretch.span.end }
     match edit plans[pair] {
       :follow(pattern) => @switch_at(stretch.span.start, pattern)
       :list(listing) => {
         // Within the limit, a list is only chosen where it's smaller than the pattern would be.
         is_over_limit = listing.period > limit
         most = if is_over_limit { spare_runs + 1 } else { Int.max_value() }
+        prove not is_over_limit
+            or changes_over_limit(left, right, limit, so_far.start, so_far.end)
+              >= 2 * (min(limit, most_listed_runs) - spare_runs) + changes(
+                listing.search.pattern,
+                listing.search.other,
+                stretch.span.start,
+                stretch.span.end - 1,
+              ) by {
+          changes_commute(a, b, stretch.span.start, stretch.span.end - 1)
+        }
+
         runs = listing.runs(stretch.span, most)
           else fail PeriodTooLong { period: listing.period, limit }
         if is_over_limit and runs.size > 1 { spare_runs -= runs.size - 1 }
@@ -177,6 +216,7 @@ fn runs_per_run(outer: Pattern, inner: Pattern) -> i128 {
 
 // The runs to fill in the span, or none if there are more than `most`.
 fn Listing.runs(edit self, span: Span, most: Int) -> List<Span>? {
+  proved require most >= 0
   claim @period == old @period and @filling == old @filling
   claim @search.pattern == old @search.pattern and @search.other == old @search.other
   claim if result is some(runs) {
@@ -188,6 +228,13 @@ fn Listing.runs(edit self, span: Span, most: Int) -> List<Span>? {
 
   claim if result is some(runs) {
     every run in runs { run.start < run.end and run.is_inside(span) }
+  }
+
+  spec all_changes = changes(old @search.pattern, old @search.other, span.start, span.end - 1)
+  claim if result is some(runs) {
+    runs.size <= most and all_changes >= 2 * (runs.size - 1)
+  } else {
+    most < Int.max_value() and all_changes >= 2 * most
   }
 
   var runs = List<Span>(), rest = span
@@ -203,6 +250,25 @@ fn Listing.runs(edit self, span: Span, most: Int) -> List<Span>? {
       (@search.pattern.holds(n) and @search.other.holds(n))
         == (is_in_any(runs, n) and (@filling is none or @search.other.holds(n)))
     }
+
+    invariant runs.size <= most
+      and if runs.last() is some(last) {
+        meet_at(@search.pattern, @search.other, last.start)
+          and (rest.start == span.end or not meet_at(@search.pattern, @search.other, rest.start))
+          and changes(@search.pattern, @search.other, span.start, last.start) >= 2 * (runs.size - 1)
+          and all_changes >= 2 * (runs.size - 1)
+      } else {
+        true
+      }
+
+    prove changes(@search.pattern, @search.other, span.start, found.start) >= 2 * runs.size by {
+      if runs.last() is some(last) {
+        changes_grow(@search.pattern, @search.other, span.start, last.start, rest.start)
+        changes_grow(@search.pattern, @search.other, span.start, rest.start, found.start)
+      }
+    }
+
+    proof changes_grow(@search.pattern, @search.other, span.start, found.start, span.end - 1)
 
     if runs.size >= most { return none }
 

@@ -40,7 +40,8 @@ proof fn follows_throughout(set: Layout, started: Int) {
   require 0 <= started <= set.pieces.size
   claim every n: Integer {
     if is_in_piece(set.pieces, started, n.value) {
-      set.holds(n.value) == set.patterns[set.index_after(started)].holds(n.value)
+      pattern_at(set.lowest, set.pieces, n.value) == set.index_after(started)
+        and set.holds(n.value) == set.patterns[set.index_after(started)].holds(n.value)
     }
   } by {
     follows_piece(set, started, n.value)
@@ -62,8 +63,9 @@ proof fn pieces_move(lowest: Int, pieces: [Piece], moved: [Piece], distance: Int
 
 // Whether the set has the members of this one of its patterns, throughout the span.
 spec fn Layout.follows(self, index: Int, span: Span) -> Bool {
-  0 <= index < @patterns.size
-    and every n in span.start..span.end { @holds(n) == @patterns[index].holds(n) }
+  0 <= index < @patterns.size and every n in span.start..span.end {
+    pattern_at(@lowest, @pieces, n) == index and @holds(n) == @patterns[index].holds(n)
+  }
 }
 
 spec fn both_hold(left: Layout, right: Layout, pair: Pair, n: Int) -> Bool {
@@ -140,7 +142,8 @@ spec fn is_plan_for(plan: Plan, patterns: [Pattern], left: Pattern, right: Patte
     :follow(index) => index < patterns.size and every n: Integer {
       patterns[index].holds(n.value) == (left.holds(n.value) and right.holds(n.value))
     }
-    :list(listing) => listing.is_for(patterns, left, right)
+    :list(listing) =>
+      listing.is_for(patterns, left, right) and needs_period(left, right, listing.period)
   }
 }
 
