@@ -55,6 +55,10 @@ pub spec fn RepeatingSet.has_period(self, distance: Int) -> Bool {
   }
 }
 
+pub spec fn RepeatingSet.repeats_within(self, limit: Int) -> Bool {
+  any distance in 1..=limit { @has_period(distance) }
+}
+
 pub spec fn is_beyond(n: Int, bound: Int) -> Bool { n > bound or n < -bound }
 
 fn RepeatingSet.new(take layout: Layout) -> RepeatingSet {
@@ -306,6 +310,18 @@ spec fn PeriodTooLong.is_justified(self, left: Layout, right: Layout, limit: Per
       })
 }
 
+// Whether these are finitely many numbers, and no more than the limit or a million.
+pub spec fn is_small(holds: pure fn(Int) -> Bool, limit: Int) -> Bool {
+  (any bound: Integer {
+    every n: Integer { not (is_beyond(n.value, bound.value) and holds(n.value)) }
+  })
+    and every first: Integer {
+      every end: Integer {
+        range_list(first.value, end.value).count(holds) <= min(limit, 1_000_000)
+      }
+    }
+}
+
 PeriodTooLong is Shown {
   fn text(self) -> Text {
     "the result needs a period of {@period}, but `limit` is {@limit}"
@@ -327,9 +343,17 @@ pub fn RepeatingSet.intersection(
     }
   }
 
-  claim if succeeds { result.period() <= limit }
+  claim if succeeds { result.period() <= limit and result.repeats_within(limit) }
+  claim if is_small(n => @holds(n) and other.holds(n), limit) { succeeds }
   claim if fails PeriodTooLong(refusal) { refusal.is_justified(@layout, other.layout, limit) }
 
+  proof small_results_are_kept(
+    @layout,
+    other.layout,
+    limit,
+    n => @holds(n) and other.holds(n),
+    false,
+  )
   RepeatingSet.new(intersect(@layout, other.layout, limit))
 }
 
@@ -342,11 +366,19 @@ pub fn RepeatingSet.union(self, other: RepeatingSet, limit: Period = default_lim
     }
   }
 
-  claim if succeeds { result.period() <= limit }
+  claim if succeeds { result.period() <= limit and result.repeats_within(limit) }
+  claim if is_small(n => @holds(n) or other.holds(n), limit) { succeeds }
   claim if fails PeriodTooLong(refusal) {
     refusal.is_justified(@layout.complement(), other.layout.complement(), limit)
   }
 
+  proof small_results_are_kept(
+    @layout.complement(),
+    other.layout.complement(),
+    limit,
+    n => @holds(n) or other.holds(n),
+    true,
+  )
   RepeatingSet.new(intersect(@layout.complement(), other.layout.complement(), limit).complement())
 }
 
@@ -362,11 +394,19 @@ pub fn RepeatingSet.difference(
     }
   }
 
-  claim if succeeds { result.period() <= limit }
+  claim if succeeds { result.period() <= limit and result.repeats_within(limit) }
+  claim if is_small(n => @holds(n) and not other.holds(n), limit) { succeeds }
   claim if fails PeriodTooLong(refusal) {
     refusal.is_justified(@layout, other.layout.complement(), limit)
   }
 
+  proof small_results_are_kept(
+    @layout,
+    other.layout.complement(),
+    limit,
+    n => @holds(n) and not other.holds(n),
+    false,
+  )
   RepeatingSet.new(intersect(@layout, other.layout.complement(), limit))
 }
 

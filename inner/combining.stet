@@ -25,6 +25,10 @@ fn intersect(left: Layout, right: Layout, limit: Period) -> Layout fails PeriodT
   }
 
   claim if succeeds { lcm(result.below().period, result.above().period) <= limit }
+  claim if succeeds {
+    are_within(result.below().period, result.above().period, limit)
+  }
+
   claim if fails PeriodTooLong(refusal) { refusal.is_justified(left, right, limit) }
 
   lowest = (left.lowest, right.lowest)
@@ -54,6 +58,8 @@ fn intersect(left: Layout, right: Layout, limit: Period) -> Layout fails PeriodT
   }
 
   if period > limit { fail PeriodTooLong { period, limit } }
+
+  proof common_multiple_is_within(below.period, above.period, period, limit)
 
   // Those two patterns had to be built, so the stretches between them may as well use them too.
   var draft = Draft.new(below), plans = Map<Pair, Plan>()

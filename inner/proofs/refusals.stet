@@ -98,3 +98,69 @@ proof fn part_adds_changes(
     part_adds_changes(left, right, limit, start, stretch, last - 1)
   }
 }
+
+// Each change is next to a member of the result, which is the intersection or its complement.
+proof fn changes_need_members(
+  left: Layout,
+  right: Layout,
+  limit: Int,
+  holds: pure fn(Int) -> Bool,
+  is_union: Bool,
+  start: Int,
+  end: Int,
+) {
+  require every n: Integer {
+    holds(n.value) == ((left.holds(n.value) and right.holds(n.value)) != is_union)
+  }
+
+  require start <= end
+  claim changes_over_limit(left, right, limit, start, end) + Int(holds(end - 1))
+    <= 2 * range_list(start - 1, end).count(holds)
+  decreases end - start
+
+  if start < end {
+    changes_need_members(left, right, limit, holds, is_union, start, end - 1)
+    changes_over_limit_step(left, right, limit, start, end - 1)
+  }
+}
+
+proof fn small_results_are_kept(
+  left: Layout,
+  right: Layout,
+  limit: Period,
+  holds: pure fn(Int) -> Bool,
+  is_union: Bool,
+) {
+  require every n: Integer {
+    holds(n.value) == ((left.holds(n.value) and right.holds(n.value)) != is_union)
+  }
+
+  claim if is_small(holds, limit) {
+    every refusal: PeriodTooLong { not refusal.is_justified(left, right, limit) }
+  }
+
+  if is_small(holds, limit) {
+    prove every bound: Integer {
+      if every n: Integer { not (is_beyond(n.value, bound.value) and holds(n.value)) } {
+        repeat_together(left, right, 1)
+      }
+    } by {
+      further = Integer { value: bound.value + 1 }
+      prove every n: Integer {
+        if is_beyond(n.value, further.value) { not holds(n.value) and not holds(n.value + 1) }
+      }
+
+      prove repeat_beyond(left, right, 1, further.value)
+    }
+
+    prove every span: Span {
+      changes_over_limit(left, right, limit, span.start, span.end) <= 2 * min(limit, 1_000_000)
+    } by {
+      if span.start <= span.end {
+        changes_need_members(left, right, limit, holds, is_union, span.start, span.end)
+        (first, end) = (Integer { value: span.start - 1 }, Integer { value: span.end })
+        prove range_list(first.value, end.value).count(holds) <= min(limit, 1_000_000)
+      }
+    }
+  }
+}
