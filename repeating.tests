@@ -1,3 +1,6 @@
+import random
+import ./tests/formulas { small_formula }
+
 fn members(set: RepeatingSet, first: Int, last: Int) -> List<Int> {
   var found = List<Int>()
   for n in first..=last {
@@ -233,6 +236,18 @@ test "an exception that's undone leaves no cut behind" {
   var set = congruent(0, 3)
   for n in 0..50 { set = set.excluding([3 * n]).including([3 * n]) }
   expect set.layout.pieces.is_empty() and set.layout.patterns.size == 1
+}
+
+// `next_after` goes from piece to piece until it finds a member, so this is what keeps it quick.
+test "of any two neighboring pieces, one has a member and one has a gap" (seed: u64) {
+  var rng = random.new(seed)
+  for _ in 0..20 {
+    set = small_formula(edit rng, 4).build(limit: 180)
+    starts = set.layout.pieces.map(piece => Int(piece.start))
+    for at in 2..starts.size {
+      expect 0 < set.count(starts[at - 2], starts[at] - 1) < starts[at] - starts[at - 2]
+    }
+  }
 }
 
 test "a set prints as its pieces" {
