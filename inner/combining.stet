@@ -6,8 +6,8 @@ part of repeating
 // This keeps a generous limit from filling memory with a list that should have been a refusal.
 const most_listed_runs = 1_000_000
 
-// A listed run is larger than a run in a pattern, and slows counts down, so it's weighed as
-// several.
+// A listed run is larger than a run in a pattern, and slows later operations down, so it's weighed
+// as several.
 const cost_of_listed_run = 16
 
 // What to do in the stretches where one pair of patterns meets.

@@ -5,10 +5,15 @@ import repeating { RepeatingSet }
 
 const far = 1_000_000_000_000_000_000
 
+// Each part takes a few seconds at most. One that walked where it should skip would take minutes.
+const too_slow = 60s
+
 fn timed<E>(label: Str, work: fn() -> Bool fails E) fails E {
   started = Clock.monotonic()
   if not work() { panic("wrong answer: {label}") }
-  Console.print("{label}: {Clock.monotonic() - started}")
+  elapsed = Clock.monotonic() - started
+  Console.print("{label}: {elapsed}")
+  if elapsed > too_slow { panic("too slow: {label}") }
 }
 
 // It has period 999,998, and about as many runs as any set can.

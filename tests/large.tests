@@ -102,6 +102,33 @@ fn expect_combined(edit rng: random.Rng, left: Formula, right: Formula) {
   expect only_a.is_disjoint_from(b)
 }
 
+// Every other number, for 2^13 teeth in each period.
+fn comb(first: Int, period: Int) -> RepeatingSet {
+  var teeth = repeating.congruent(first, period)
+  for doubling in 0..13 { teeth = teeth.union(teeth.shifted(2 << doubling)) }
+  teeth
+}
+
+// The combs interleave for 30,000 periods, apart from one tooth that meets the other comb in each.
+// A walk from each exception to the next would take far longer than a test is allowed.
+test "exceptions don't each pay for a walk of two dense patterns" {
+  evens = comb(0, 100_001).intersection(repeating.between(0, 8000 * 100_001))
+  odds = comb(1, 100_003).union(repeating.congruent(2, 100_003))
+  meetings = List.filled_by(8000, lap => lap * 100_003 + 2)
+
+  expect evens.excluding(meetings).is_disjoint_from(odds)
+  expect not evens.excluding(meetings[..7999]).is_disjoint_from(odds)
+  expect evens.excluding(meetings[1..]).intersection(odds) == repeating.of([2])
+}
+
+test "nor do they when equal sets follow different patterns" {
+  range = repeating.between(0, 8000 * 100_001 - 1)
+  evens = comb(0, 100_001)
+  larger = evens.union(repeating.congruent(50_001, 100_001)).intersection(range)
+  extras = List.filled_by(8000, lap => lap * 100_001 + 50_001)
+  expect larger.excluding(extras) == evens.intersection(range)
+}
+
 type Unit = Int where 1 <= it <= 1 << 50
 
 // If each number is replaced by a block of numbers, the model still says what's right.
