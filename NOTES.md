@@ -9,8 +9,8 @@
 2. Sets with the same members are equal, however I built them, and no others are.
 3. An intersection is called empty only when no integer belongs to both sets, even one too large for an Int.
 4. A set's period is the shortest that it has.
-5. A result whose period is over my limit is refused, and never approximated.
-6. Counts and next members are exact, and take no longer for an enormous range.
+5. A result whose period is over my limit is refused, and never approximated. Nothing else is refused, but for a stretch between two ends that has such a period and too many runs to list.
+6. Counts and next members are exact, and take no longer for an enormous range, however many ends and exceptions it has.
 
 ## Other rules
 - The sets are of all the integers. Shifting a member past the end of Int doesn't lose it or wrap it around.

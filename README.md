@@ -53,22 +53,36 @@ A set prints as its pieces, as in `{5; 1 mod 3 in 10..}`. That's for debugging, 
 
 `limit` is 1,000,000 unless you give another. A result is refused if its own shortest period is over that, whatever the periods of the sets that made it.
 
-A stretch between two ends can need a long period too, as the common multiples of 7 and 11 up to 10^18 do. If that's over the limit, the stretch is listed run by run. It's refused if the result would take more than `limit` such runs, or more than a million, not counting the first in each stretch. So a finite result with no more members than both of those numbers is never refused.
+A stretch between two ends can need a long period too, as the common multiples of 7 and 11 up to 10^18 do. If that's over the limit, the stretch is listed run by run. It's refused if all such stretches together would list more than `limit` runs, or more than a million, not counting the first in each stretch. So a finite result with no more members than both of those numbers is never refused.
 
-A set's memory goes by its exceptions and by the runs of consecutive members in one period. So a huge limit is cheap for sparse results, such as the intersection of two progressions, but lets a dense one fill memory. At the default limit, the densest sets take about a second to combine or compare, and a count or a next member takes under a microsecond. A count also visits each end and exception in its range.
+## Time and memory
+
+A set's memory goes by its exceptions and by the runs of consecutive members in one period. So a huge limit is cheap for sparse results, such as the intersection of two progressions, but lets a dense one fill memory.
+
+`has`, `count` and `next_after` take a few binary searches, whatever the range. That was under a microsecond on sets with a million pieces.
+
+At the default limit, combining or comparing two of the densest patterns takes a second or two, and so do a million exceptions. Those costs add up and don't multiply, apart from two cases:
+- Each different pair of patterns that lie side by side in the two sets is paid for separately.
+- Two dense patterns can miss each other throughout many long stretches, and meet all the time in the gaps that were cut out between them. Each such stretch then takes up to about 0.15 s.
 
 ## What's proved
 
-These hold for every integer that fits in 128 bits, whenever the call returns.
+These hold for integers of any size, whenever the call returns or fails. That it doesn't panic or run forever is only tested.
 - Each way of starting a set gives exactly the members that are listed above.
 - A union, intersection, difference, complement, shift or exception has exactly the right members. Nothing is approximated.
-- `has` and `count` are exact. `next_after` returns the least member above `n`, returns none only if there's none, and fails only if no Int is one.
-- If `is_empty`, `is_disjoint_from`, `is_subset_of` or `==` says yes, that's true. So an intersection is called empty only when no such integer belongs to both sets.
-- The `period()` of a union, an intersection or a difference is within the limit.
+- `has` and `count` are exact. `next_after` returns the least member above `n`, and none only if there's none. If it fails, the `BeyondInt` holds that member, which is too large for an Int.
+- `==`, `is_empty`, `is_finite`, `is_disjoint_from` and `is_subset_of` say yes exactly when that's true of the members. So sets with the same members are equal, and an intersection is called empty only when no integer belongs to both sets.
+- `period()` is a period of the members beyond all ends and exceptions, and no shorter one is.
+- A union, intersection or difference that's returned has a period within the limit.
+- One is only refused if its shortest period is over the limit, or if it has more runs than the limit or a million in the stretches whose patterns need such a period. Which stretches those are depends on how the two sets were built.
+- A finite result with no more members than the limit and a million is never refused, however the sets were built.
+- `has` and `count` take at most 200 and 500 steps, for any set and any range. That's in Stet's model of steps, where a step is about one pass of a loop.
 
 ## What's only tested
 
-The tests compare the package with a plain model, on small sets and on ones as large as an Int allows.
-- That `is_empty`, `is_disjoint_from`, `is_subset_of` and `==` say yes whenever they should, so that sets with the same members are equal.
-- That `period()` is the shortest period, that `is_finite` is right, and that nothing is refused except as described above.
-- That calls don't panic, and are quick. Overflow and the order of a set's pieces are checked as it runs.
+The tests compare the package with a plain model, on small sets and on ones as large as an Int allows. test/full_size.stet runs it at full size.
+- That calls end and don't panic. Overflow, the order of a set's pieces and the order of a search's stretches are checked as it runs.
+- That the default limit is 1,000,000, and that a result with too many runs to list is in fact refused.
+- That a `PeriodTooLong` names the right period. It's only proved to be over the limit.
+- That `next_after`, the comparisons and the operations are quick.
+- How a set prints.
