@@ -108,10 +108,6 @@ pub fn progression(start: Int, step: Step, end: Int? = none) -> RepeatingSet {
   }
 
   pattern = blocks(start, 1, step.abs())
-  prove every n: Integer {
-    pattern.holds(n.value) == ((n.value - start) % step.abs() == 0)
-  }
-
   if step > 0 { cut(pattern, start, end) } else { cut(pattern, end, start) }
 }
 

@@ -245,8 +245,6 @@ fn Listing.runs(edit self, span: Span, most: Int) -> List<Span>? {
 
   var runs = List<Span>(), rest = span
   while @search.first_run_in(rest) is some(found) {
-    invariant @period == old @period and @filling == old @filling
-    invariant @search.pattern == old @search.pattern and @search.other == old @search.other
     invariant rest.start >= span.start and rest.end == span.end
     invariant every run in runs {
       span.start <= run.start < run.end <= rest.start and run.end <= span.end
@@ -269,12 +267,9 @@ fn Listing.runs(edit self, span: Span, most: Int) -> List<Span>? {
 
     prove changes(@search.pattern, @search.other, span.start, found.start) >= 2 * runs.size by {
       if runs.last() is some(last) {
-        changes_grow(@search.pattern, @search.other, span.start, last.start, rest.start)
         changes_grow(@search.pattern, @search.other, span.start, rest.start, found.start)
       }
     }
-
-    proof changes_grow(@search.pattern, @search.other, span.start, found.start, span.end - 1)
 
     if runs.size >= most { return none }
 

@@ -78,9 +78,7 @@ pub fn Forecast.by_jumps(pattern: Pattern, other: Pattern, ahead: Span) -> Forec
   (runs, other_runs) = (pattern.runs(), other.runs())
   jumps = Jumps { runs, period: pattern.period, other_runs, other_period: other.period }
   var forecast = Forecast.empty(:jumps(jumps), ahead)
-  spec method = forecast.method
   for run in 0..runs.size {
-    invariant forecast.ahead == ahead and identical(forecast.method, method)
     invariant every n in ahead.start..ahead.end {
       every done in 0..run {
         if runs[done].repeats_at(n, pattern.period) and other.holds(n) { forecast.foresees(n) }
@@ -89,7 +87,6 @@ pub fn Forecast.by_jumps(pattern: Pattern, other: Pattern, ahead: Span) -> Forec
 
     spec before = forecast
     for other_run in 0..other_runs.size {
-      invariant forecast.ahead == ahead and identical(forecast.method, method)
       invariant every n in ahead.start..ahead.end {
         if before.foresees(n) { forecast.foresees(n) }
       }
@@ -114,16 +111,10 @@ pub fn Forecast.by_orbits(pattern: Pattern, other: Pattern, ahead: Span) -> Fore
   claim result.ahead == ahead and result.foresees_meetings(pattern, other)
 
   var forecast = Forecast.empty(:orbits(Orbits.new(pattern.period, other)), ahead)
-  spec method = forecast.method
   members = pattern.members()
   for done, member in members {
-    invariant forecast.ahead == ahead and identical(forecast.method, method)
     invariant every n in ahead.start..ahead.end {
       if members[..done].has(modulo(n, pattern.period)) and other.holds(n) { forecast.foresees(n) }
-    }
-
-    prove every n in ahead.start..ahead.end {
-      if modulo(n, pattern.period) == member and other.holds(n) { method.is_on((member, 0), n) }
     }
 
     forecast.add((member, 0))
@@ -131,8 +122,6 @@ pub fn Forecast.by_orbits(pattern: Pattern, other: Pattern, ahead: Span) -> Fore
 
   prove every n in ahead.start..ahead.end {
     if pattern.holds(n) { members.has(modulo(n, pattern.period)) }
-  } by {
-    repeats_itself(pattern, n, modulo(n, pattern.period))
   }
 
   forecast
@@ -170,6 +159,7 @@ pub fn Forecast.skip_from(edit self, from: i128) -> i128 {
     @add(track)
   }
 
+  // No other track meets before the one at the head of the queue.
   proof heap_root_is_minimum(@queue.items(), is_earlier)
   max(from, @queue.peek()?.next else @ahead.end)
 }
@@ -213,11 +203,8 @@ fn next_overlap(run: Span, period: Period, other: Span, other_period: Period, fr
       jump is some(steps) and start + steps * period <= n
     }
   } by {
-    first_repeat_is_early(run, from, n, period)
     k = Integer { value: quotient(n - run.start, period) - laps }
-    prove start + k.value * period == n - modulo(n - run.start, period)
     widened_has_start(other, target, n, start + k.value * period, other_period)
-    prove modulo(start - target.start + k.value * period, other_period) < width
   }
 
   start + i128(try jump) * period

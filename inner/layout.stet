@@ -88,11 +88,9 @@ fn Layout.totals(self) -> List<i128> {
 
   var totals = List<i128>(), total: i128 = 0
   for at, piece in @pieces {
-    invariant totals.size == at and are_totals_of(totals, self)
     invariant total == if at == 0 { 0 } else { totals[at - 1] }
 
     if at > 0 {
-      proof counts_add_up(self, @pieces[0].start, @pieces[at - 1].start, piece.start)
       total += @count_in_piece(at, @pieces[at - 1].start, piece.start)
     }
 
@@ -135,10 +133,6 @@ fn Layout.of(members: [Int]) -> Layout {
   }
 
   for at, member in in_order {
-    invariant every done in in_order[..at] {
-      every later in in_order[at..] { done < later }
-    }
-
     invariant every n: Integer {
       draft.set.holds(n.value) == any done in in_order[..at] { done == n.value }
     }

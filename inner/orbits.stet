@@ -64,6 +64,8 @@ pub fn Orbits.next_meeting(self, number: Int, from: i128) -> i128? {
 
   places = try @places.get(orbit)
   steps = steps_to_place(place, places, @moduli.orbit_size())
+
+  // Any meeting is k periods on, at one of these places, and `steps` reaches the first of them.
   prove every n: i128 {
     if n >= from and @is_meeting(number, n) { start + steps * @moduli.left <= n }
   } by {

@@ -50,7 +50,6 @@ pub fn Overlap.of(left: Pattern, right: Pattern) -> Overlap {
   moduli = Moduli.new(left.period, right.period)
   shared_remainders = intersect(remainders_by(left, moduli.gcd), remainders_by(right, moduli.gcd))
   spec gcd = Gcd { value: moduli.gcd, left: moduli.left_factor(), right: moduli.right_factor() }
-  prove are_shared_remainders(shared_remainders, left, right, gcd)
 
   proof shared_remainders_meet(shared_remainders, left, right, gcd)
   overlap = Overlap {
@@ -99,15 +98,7 @@ fn remainders_by(pattern: Pattern, divisor: Period) -> Pattern {
     result.holds(n.value) == has_remainder(pattern, n.value, divisor)
   }
 
-  if pattern.is_constant() {
-    prove every n: Integer {
-      has_remainder(pattern, n.value, divisor) != pattern.is_empty()
-    } by {
-      member_has_remainder(pattern, n.value, n.value, divisor)
-    }
-
-    return Pattern.constant(not pattern.is_empty())
-  }
+  if pattern.is_constant() { return Pattern.constant(not pattern.is_empty()) }
 
   runs = pattern.runs()
   prove every n: Integer {

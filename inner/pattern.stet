@@ -113,14 +113,8 @@ fn merge(ranges: [(Int, Int)], period: Period) -> List<Int> {
     invariant bounds.is_empty() or (at > 0 and bounds[bounds.size - 2] <= ranges[at - 1].0)
     invariant every n: Int { (passed(bounds, n) % 2 == 1) == covers(ranges[..at], n) }
 
-    spec before = bounds
     if bounds.last() is some(reached) and start <= reached {
       bounds[bounds.size - 1] = max(reached, end)
-      prove every n: Int {
-        (passed(bounds, n) % 2 == 1) == (passed(before, n) % 2 == 1 or start <= n < end)
-      } by {
-        passed_splits(before, n)
-      }
     } else {
       bounds.extend([start, end])
     }
@@ -198,9 +192,7 @@ fn Outline.reduced(take self) -> Pattern {
 
   var outline = take self, parts = 2
   while parts <= outline.run_count() {
-    invariant parts >= 2 and outline.edges.size > 0 and (old @period) % outline.period == 0
     invariant every n: Integer { outline.holds(n.value) == (old self).holds(n.value) }
-    invariant every fewer in 2..parts { not splits(outline.edges, outline.period, fewer) }
 
     if outline.first_part(parts) is some(shorter) {
       prove every fewer in 2..parts { not splits(shorter.edges, shorter.period, fewer) } by {
@@ -438,13 +430,8 @@ pub proof fn periods_are_multiples(pattern: Pattern, distance: Int) {
   claim pattern.has_period(distance) == (distance % pattern.period == 0)
 
   (edges, period) = (pattern.edges, pattern.period)
-  periods_match(pattern, distance)
-  if distance % period == 0 {
-    prove every n: Integer { pattern.holds(n.value + distance) == pattern.holds(n.value) } by {
-      repeats_itself(pattern, n.value + distance, n.value)
-    }
-  } else if recurs(edges, period, distance) {
-    recurs_each_period(edges, period)
+  if distance % period != 0 and recurs(edges, period, distance) {
+    // The remainder would be a shorter period.
     recurs_by_remainder(edges, period, distance, period)
   }
 }
@@ -457,8 +444,6 @@ pub proof fn same_members_are_equal(a: Pattern, b: Pattern) {
   same_members_same_period(a, b)
   same_members_same_period(b, a)
   passed_at_ends(a.edges, a.period)
-  passed_at_ends(b.edges, b.period)
-  prove a.holds(-1) == b.holds(-1)
   same_members_pass_alike(a, b, a.period - 1)
   prove every at in 0..a.edges.size { a.edges[at] == b.edges[at] } by {
     passed_at_edge(a.edges, at)
@@ -467,10 +452,7 @@ pub proof fn same_members_are_equal(a: Pattern, b: Pattern) {
     edge_is(b.edges, at, a.edges[at])
   }
 
-  prove a.edges == b.edges
-  prove every at in 0..a.enclosed.size { a.enclosed[at] == b.enclosed[at] } by {
-    same_edges_same_totals(a.enclosed, b.enclosed, a.edges, at)
-  }
+  prove every at in 0..a.enclosed.size { a.enclosed[at] == b.enclosed[at] }
 }
 
 // A member, unless the pattern is empty.
@@ -482,6 +464,5 @@ pub proof fn has_a_member(pattern: Pattern) {
   claim pattern.is_empty() or pattern.holds(pattern.some_member())
   claim not pattern.is_empty() or every n: Integer { not pattern.holds(n.value) }
 
-  passed_at_ends(pattern.edges, pattern.period)
   if pattern.edges.size > 0 { passed_at_edge(pattern.edges, 0) }
 }

@@ -170,7 +170,6 @@ pub fn places_in(span: Span, remainders: [Int], divisor: Period) -> List<(i128, 
   var places = List<(i128, Size)>()
   var base = span.start.floor_div(divisor) * divisor
   var next = remainders.partition_point(remainder => base + remainder < span.start)
-  proof product_is_multiple(span.start.floor_div(divisor), divisor)
   loop {
     invariant base % divisor == 0 and 0 <= next <= remainders.size and base + divisor > span.start
     invariant every at in next..remainders.size { base + remainders[at] >= span.start }

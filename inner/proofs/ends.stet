@@ -38,7 +38,6 @@ proof fn twin_is_far(n: Int, a: Pattern, b: Pattern, bound: Int, is_above: Bool,
     and b.holds(twin + distance) == b.holds(n + distance)
 
   laps = (max(n, -n) + max(bound, 0) + 1) * if is_above { 1 } else { -1 }
-  prove twin == n + laps * a.period * b.period
   product_is_multiple(laps * b.period, a.period)
   product_is_multiple(laps * a.period, b.period)
   repeats_itself(a, twin + distance, n + distance)
@@ -121,11 +120,6 @@ proof fn side_is_endless(set: Layout, is_above: Bool) {
       any n: Integer { is_beyond(n.value, bound.value) and set.holds(n.value) }
     } by {
       copy_is_far(set, set, set.side(is_above).some_member(), max(bound.value, 0), is_above, 0)
-      far = Integer {
-        value: far_copy(set, set, set.side(is_above).some_member(), max(bound.value, 0), is_above),
-      }
-
-      prove is_beyond(far.value, bound.value) and set.holds(far.value)
     }
   }
 }
@@ -137,9 +131,7 @@ proof fn ends_decide_finiteness(set: Layout) {
 
   if set.below().is_empty() and set.above().is_empty() {
     reach = Integer { value: set.reach() }
-    prove every n: Integer { not (is_beyond(n.value, reach.value) and set.holds(n.value)) } by {
-      if is_beyond(n.value, reach.value) { follows_side(set, n.value) }
-    }
+    prove every n: Integer { not (is_beyond(n.value, reach.value) and set.holds(n.value)) }
   } else {
     side_is_endless(set, false)
     side_is_endless(set, true)
@@ -174,8 +166,6 @@ proof fn side_has_period(left: Layout, right: Layout, distance: Int, bound: Int,
   } by {
     copy_is_far(left, right, n.value, max(bound, distance), is_above, 0)
     copy_is_far(left, right, n.value, max(bound, distance), is_above, distance)
-    far = Integer { value: far_copy(left, right, n.value, max(bound, distance), is_above) }
-    prove is_beyond(far.value, bound)
   }
 }
 
@@ -197,11 +187,7 @@ proof fn ends_decide_joint_periods(left: Layout, right: Layout, distance: Int) {
     } by {
       follows_side(left, n.value)
       follows_side(right, n.value)
-      follows_side(left, n.value + distance)
-      follows_side(right, n.value + distance)
     }
-
-    prove repeat_beyond(left, right, distance, reach.value)
   } else {
     prove every bound: Integer { not repeat_beyond(left, right, distance, bound.value) } by {
       if repeat_beyond(left, right, distance, bound.value) {
@@ -212,29 +198,12 @@ proof fn ends_decide_joint_periods(left: Layout, right: Layout, distance: Int) {
   }
 }
 
-proof fn joint_period_of_one(pattern: Pattern, distance: Int) {
-  claim have_joint_period(pattern, pattern, distance) == pattern.has_period(distance)
-}
-
-proof fn period_of_one(set: RepeatingSet, distance: Int) {
-  claim set.has_period(distance) == repeat_together(set.layout, set.layout, distance)
-
-  prove every bound: Integer {
-    repeat_beyond(set.layout, set.layout, distance, bound.value) == every n: Integer {
-      if is_beyond(n.value, bound.value) { set.holds(n.value + distance) == set.holds(n.value) }
-    }
-  }
-}
-
 proof fn ends_decide_periods(set: RepeatingSet, distance: Int) {
   require distance > 0
   claim set.has_period(distance)
     == (distance % set.layout.below().period == 0 and distance % set.layout.above().period == 0)
 
-  period_of_one(set, distance)
   ends_decide_joint_periods(set.layout, set.layout, distance)
-  joint_period_of_one(set.layout.below(), distance)
-  joint_period_of_one(set.layout.above(), distance)
   periods_are_multiples(set.layout.below(), distance)
   periods_are_multiples(set.layout.above(), distance)
 }

@@ -12,18 +12,9 @@ spec fn Method.is_on(self, track: Track, n: Int) -> Bool {
   }
 }
 
-proof fn first_repeat_is_early(run: Span, from: Int, n: Int, period: Int) {
-  require run.repeats_at(n, period), from <= n
-  claim quotient(from - run.end, period) < quotient(n - run.start, period)
-}
-
 proof fn widened_has_start(run: Span, widened: Span, n: Int, start: Int, period: Int) {
   require run.repeats_at(n, period),
     widened.end == run.end,
     0 <= n - start <= run.start - widened.start
   claim widened.repeats_at(start, period)
-
-  place = run.place_of(n, period) - (n - start)
-  place_is_congruent(run, n, period)
-  place_is_first(widened, start, place, period)
 }

@@ -63,7 +63,6 @@ proof fn runs_have_remainders(pattern: Pattern, runs: [Span], n: Int, divisor: I
   prove every run in runs {
     if run.repeats_at(n, divisor) { has_remainder(pattern, n, divisor) }
   } by {
-    place_is_congruent(run, n, divisor)
     member_has_remainder(pattern, run.place_of(n, divisor), n, divisor)
   }
 
@@ -86,8 +85,6 @@ proof fn changes_at_samples(samples: Pattern, span: Span, n: Int, period: Int) {
     samples.holds(span.end)
   claim samples.holds(n) or span.repeats_at(n, period) == span.repeats_at(n - 1, period)
 
-  place_is_congruent(span, n, period)
-  multiple_of_multiple(n - span.place_of(n, period), period, samples.period)
   repeats_itself(samples, n, span.place_of(n, period))
   offset = modulo(n - span.start, period)
   if offset > 0 {
@@ -113,12 +110,8 @@ proof fn meeting_is_twin(left: Pattern, right: Pattern, gcd: Gcd, a: Int, b: Int
 
   gaps = quotient(b - a, gcd.value)
   prove b - a == gaps * gcd.value
-  prove meeting - a == gaps * gcd.left * left.period
-  prove meeting - b == -gaps * gcd.right * right.period
-  product_is_multiple(gaps * gcd.left, left.period)
   product_is_multiple(-gaps * gcd.right, right.period)
   repeats_itself(left, meeting + distance, a + distance)
-  repeats_itself(right, meeting + distance, b + distance)
 }
 
 proof fn shared_remainders_meet(shared: Pattern, left: Pattern, right: Pattern, gcd: Gcd) {
@@ -127,7 +120,6 @@ proof fn shared_remainders_meet(shared: Pattern, left: Pattern, right: Pattern, 
   claim every n: Integer {
     if left.holds(n.value) and right.holds(n.value) { shared.holds(n.value) }
   } by {
-    member_has_remainder(left, n.value, n.value, gcd.value)
     member_has_remainder(right, n.value, n.value, gcd.value)
   }
 
@@ -143,29 +135,7 @@ proof fn shared_remainders_meet(shared: Pattern, left: Pattern, right: Pattern, 
       }
     }
   } by {
-    sum_is_multiple(b.value - remainder, a.value - remainder, gcd.value)
     meeting_is_twin(left, right, gcd, a.value, b.value, 0)
-  }
-
-  prove shared.is_empty()
-    or (has_remainder(left, remainder, gcd.value) and has_remainder(right, remainder, gcd.value))
-}
-
-proof fn joint_period_moves(left: Pattern, right: Pattern, distance: Int, n: Int) {
-  require have_joint_period(left, right, distance)
-  claim (left.holds(n + distance) and right.holds(n + distance))
-    == (left.holds(n) and right.holds(n))
-}
-
-proof fn joint_period_turns(left: Pattern, right: Pattern, distance: Int) {
-  require have_joint_period(left, right, distance)
-  claim have_joint_period(left, right, -distance) and have_joint_period(right, left, distance)
-
-  prove every n: Integer {
-    (left.holds(n.value - distance) and right.holds(n.value - distance))
-      == (left.holds(n.value) and right.holds(n.value))
-  } by {
-    joint_period_moves(left, right, distance, n.value - distance)
   }
 }
 
@@ -191,12 +161,7 @@ proof fn member_moves(
   } by {
     meeting_is_twin(left, right, gcd, n, b.value, 0)
     meeting_is_twin(left, right, gcd, n, b.value, distance)
-    joint_period_moves(left, right, distance, meeting_of(left, gcd, n, b.value))
-    member_has_remainder(right, b.value + distance, n + distance, gcd.value)
   }
-
-  member_has_remainder(left, n + distance, n + distance, gcd.value)
-  prove not shared.holds(n) or has_remainder(right, n, gcd.value)
 }
 
 proof fn shared_remainder_moves(
@@ -215,13 +180,9 @@ proof fn shared_remainder_moves(
       shared.holds(n + distance)
     }
   } by {
-    multiple_of_multiple(a.value - n, gcd.value, shared.period)
     repeats_itself(shared, a.value, n)
     member_moves(shared, left, right, gcd, distance, a.value)
-    repeats_itself(shared, a.value + distance, n + distance)
   }
-
-  prove not shared.holds(n) or has_remainder(left, n, gcd.value)
 }
 
 proof fn shared_remainders_repeat(
@@ -234,7 +195,6 @@ proof fn shared_remainders_repeat(
   require are_shared_remainders(shared, left, right, gcd), have_joint_period(left, right, distance)
   claim shared.has_period(distance) and have_joint_period(shared, left, distance)
 
-  joint_period_turns(left, right, distance)
   prove every n: Integer { shared.holds(n.value + distance) == shared.holds(n.value) } by {
     shared_remainder_moves(shared, left, right, gcd, distance, n.value)
     shared_remainder_moves(shared, left, right, gcd, -distance, n.value + distance)
@@ -264,11 +224,8 @@ proof fn sampled_moves(
   decreases back
 
   repeats_itself(samples, n + distance, n)
-  if samples.holds(n) {
-    joint_period_moves(samples, pattern, distance, n)
-  } else {
+  if not samples.holds(n) {
     sampled_moves(sampled, pattern, samples, distance, n - 1, back - 1)
-    prove changes_only_at(sampled, samples, n) and changes_only_at(sampled, samples, n + distance)
   }
 }
 
@@ -312,7 +269,6 @@ proof fn periods_are_joint(
 
   shared = overlap.shared_remainders
   if have_joint_period(left, right, distance) {
-    joint_period_turns(left, right, distance)
     sampled_repeats(overlap.left, left, right, shared, gcd, distance)
     sampled_repeats(overlap.right, right, left, shared, gcd.swapped(), distance)
   } else if overlap.fits(distance) {

@@ -43,8 +43,6 @@ proof fn joint_periods_are_multiples(both: Pattern, a: Pattern, b: Pattern, dist
   require have_joint_period(a, b, distance)
   claim distance % both.period == 0
 
-  prove both.has_period(distance)
-
   periods_are_multiples(both, distance)
 }
 
@@ -146,10 +144,6 @@ proof fn small_results_are_kept(
       }
     } by {
       further = Integer { value: bound.value + 1 }
-      prove every n: Integer {
-        if is_beyond(n.value, further.value) { not holds(n.value) and not holds(n.value + 1) }
-      }
-
       prove repeat_beyond(left, right, 1, further.value)
     }
 
@@ -158,8 +152,6 @@ proof fn small_results_are_kept(
     } by {
       if span.start <= span.end {
         changes_need_members(left, right, limit, holds, is_union, span.start, span.end)
-        (first, end) = (Integer { value: span.start - 1 }, Integer { value: span.end })
-        prove range_list(first.value, end.value).count(holds) <= min(limit, 1_000_000)
       }
     }
   }

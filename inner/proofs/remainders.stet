@@ -121,7 +121,6 @@ pub proof fn moves_round_orbit(moduli: Moduli, from: Int, steps: Int, to: Int) {
   (left, right, gcd, x) = (moduli.left, moduli.right, moduli.gcd, moduli.multiplier)
   (part, size) = (left / gcd, right / gcd)
   (back, y) = ((from + steps * left - to) / right, (x * left - gcd) / right)
-  prove x * part == 1 + y * size
   remainder_is(to, gcd, quotient(from, gcd) + steps * part - back * size, modulo(from, gcd))
   laps = quotient(quotient(from, gcd) * x, size)
     + steps * y

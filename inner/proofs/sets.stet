@@ -43,8 +43,6 @@ proof fn follows_throughout(set: Layout, started: Int) {
       pattern_at(set.lowest, set.pieces, n.value) == set.index_after(started)
         and set.holds(n.value) == set.patterns[set.index_after(started)].holds(n.value)
     }
-  } by {
-    follows_piece(set, started, n.value)
   }
 }
 
@@ -99,7 +97,6 @@ proof fn follows_between_cuts(set: Layout, cuts: [i128], at: Int) {
   })
 
   started = started_by(set.pieces, cuts[at])
-  follows_piece(set, started, cuts[at])
   follows_throughout(set, started)
 }
 

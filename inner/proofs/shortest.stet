@@ -24,16 +24,6 @@ spec fn splits(edges: [Int], period: Int, parts: Int) -> Bool {
   parts > 0 and period % parts == 0 and recurs(edges, period, period / parts)
 }
 
-proof fn periods_match(pattern: Pattern, distance: Int) {
-  claim pattern.has_period(distance) == recurs(pattern.edges, pattern.period, distance)
-
-  prove every n: Integer {
-    (pattern.holds(n.value + distance) == pattern.holds(n.value))
-      == (parity(pattern.edges, pattern.period, n.value + distance)
-        == parity(pattern.edges, pattern.period, n.value))
-  }
-}
-
 proof fn recurs_once(edges: [Int], period: Int, distance: Int, n: Int) {
   require recurs(edges, period, distance)
   claim parity(edges, period, n + distance) == parity(edges, period, n)
@@ -46,21 +36,8 @@ proof fn recurs_often(edges: [Int], period: Int, distance: Int, n: Int, times: I
 
   if times > 0 {
     recurs_often(edges, period, distance, n, times - 1)
-    recurs_once(edges, period, distance, n + (times - 1) * distance)
   } else if times < 0 {
     recurs_often(edges, period, distance, n, times + 1)
-    recurs_once(edges, period, distance, n + times * distance)
-  }
-}
-
-proof fn recurs_each_period(edges: [Int], period: Int) {
-  require period > 0
-  claim recurs(edges, period, period)
-
-  prove every n: Integer {
-    parity(edges, period, n.value + period) == parity(edges, period, n.value)
-  } by {
-    same_remainder(n.value + period, n.value, period)
   }
 }
 
@@ -71,7 +48,6 @@ proof fn recurs_by_remainder(edges: [Int], period: Int, a: Int, b: Int) {
   prove every n: Integer {
     parity(edges, period, n.value + modulo(a, b)) == parity(edges, period, n.value)
   } by {
-    recurs_once(edges, period, a, n.value)
     recurs_often(edges, period, b, n.value + modulo(a, b), quotient(a, b))
   }
 }
@@ -80,19 +56,12 @@ proof fn recurs_by_remainder(edges: [Int], period: Int, a: Int, b: Int) {
 proof fn passed_steps(edges: [Int], remainder: Int) {
   require is_rising(edges)
   claim 0 <= passed(edges, remainder) - passed(edges, remainder - 1) <= 1
-
-  passed_splits(edges, remainder)
-  passed_splits(edges, remainder - 1)
 }
 
 proof fn passed_at_ends(edges: [Int], period: Int) {
   require are_edges(edges, period), period > 0
   claim passed(edges, -1) == 0 and passed(edges, period - 1) == edges.size
   claim parity(edges, period, -1) == 0
-
-  passed_is(edges, -1, 0)
-  passed_is(edges, period - 1, edges.size)
-  remainder_is(-1, period, -1, period - 1)
 }
 
 proof fn passed_at_edge(edges: [Int], at: Int) {
@@ -106,9 +75,6 @@ proof fn passed_at_edge(edges: [Int], at: Int) {
 proof fn edge_is(edges: [Int], at: Int, edge: Int) {
   require is_rising(edges), passed(edges, edge) == at + 1, passed(edges, edge - 1) == at
   claim 0 <= at < edges.size and edges[at] == edge
-
-  passed_splits(edges, edge)
-  passed_splits(edges, edge - 1)
 }
 
 proof fn passed_recurs(edges: [Int], period: Int, distance: Int, remainder: Int) {
@@ -121,13 +87,9 @@ proof fn passed_recurs(edges: [Int], period: Int, distance: Int, remainder: Int)
 
   recurs_once(edges, period, distance, remainder)
   remainder_is(remainder + distance, period, 0, remainder + distance)
-  if remainder < 0 {
-    passed_at_ends(edges, period)
-  } else {
-    remainder_is(remainder, period, 0, remainder)
+  if remainder >= 0 {
     passed_recurs(edges, period, distance, remainder - 1)
     passed_steps(edges, remainder)
-    passed_steps(edges, remainder + distance)
   }
 }
 
@@ -137,9 +99,7 @@ proof fn passed_in_parts(edges: [Int], period: Int, distance: Int, parts: Int) {
   claim passed(edges, parts * distance - 1) == parts * passed(edges, distance - 1)
   decreases parts
 
-  if parts == 0 {
-    passed_at_ends(edges, period)
-  } else {
+  if parts > 0 {
     passed_in_parts(edges, period, distance, parts - 1)
     passed_recurs(edges, period, distance, (parts - 1) * distance - 1)
   }
@@ -155,17 +115,11 @@ proof fn splits_edges(edges: [Int], period: Int, parts: Int) {
 
   if splits(edges, period, parts) {
     distance = period / parts
-    prove parts * distance == period and 0 < distance <= period
     stride = passed(edges, distance - 1)
-    passed_at_ends(edges, period)
     passed_recurs(edges, period, distance, -1)
     passed_in_parts(edges, period, distance, parts)
     prove edges.size == 2 * (stride / 2 * parts)
-    remainder_is(edges.size / 2, parts, stride / 2, 0)
-    prove stride == 2 * (edges.size / 2 / parts)
-    passed_splits(edges, distance - 1)
     prove every at in stride..edges.size { edges[at] - edges[at - stride] == distance } by {
-      prove edges[at] >= distance
       passed_at_edge(edges, at)
       passed_recurs(edges, period, distance, edges[at] - distance)
       passed_recurs(edges, period, distance, edges[at] - distance - 1)
@@ -181,18 +135,13 @@ proof fn part_splits_no_better(whole: Outline, part: Outline, parts: Int, fewer:
 
   if splits(part.edges, part.period, fewer) {
     distance = part.period / fewer
-    prove part.period == distance * fewer
-    remainder_is(whole.period, fewer, parts * distance, 0)
     prove every n: Integer {
       parity(whole.edges, whole.period, n.value + parts * distance)
         == parity(whole.edges, whole.period, n.value)
     } by {
       recurs_often(part.edges, part.period, distance, n.value, parts)
-      prove part.holds(n.value + parts * distance) == part.holds(n.value)
       prove whole.holds(n.value + parts * distance) == whole.holds(n.value)
     }
-
-    prove recurs(whole.edges, whole.period, parts * distance)
   }
 }
 
@@ -206,13 +155,12 @@ proof fn unsplit_has_no_shorter(edges: [Int], period: Int, distance: Int) {
   if recurs(edges, period, distance) {
     if period % distance == 0 {
       parts = period / distance
-      prove period == distance * parts and parts >= 2
-      remainder_is(period, parts, distance, 0)
       prove splits(edges, period, parts)
       splits_edges(edges, period, parts)
+
+      // Each part has a run, so this is one of the splits that were ruled out.
       prove parts <= edges.size / 2
     } else {
-      recurs_each_period(edges, period)
       recurs_by_remainder(edges, period, period, distance)
       unsplit_has_no_shorter(edges, period, modulo(period, distance))
     }
@@ -233,26 +181,11 @@ proof fn shift_keeps_shortest(pattern: Pattern, moved: Outline, shift: Int) {
   require moved.period == pattern.period
   require every n: Integer { moved.holds(n.value) == pattern.holds(n.value - shift) }
   claim is_shortest(moved.edges, moved.period)
-
-  prove every distance in 1..moved.period { not recurs(moved.edges, moved.period, distance) } by {
-    if recurs(moved.edges, moved.period, distance) {
-      prove every n: Integer { pattern.holds(n.value + distance) == pattern.holds(n.value) } by {
-        recurs_once(moved.edges, moved.period, distance, n.value + shift)
-        prove moved.holds(n.value + shift + distance) == moved.holds(n.value + shift)
-      }
-
-      periods_are_multiples(pattern, distance)
-    }
-  }
 }
 
 proof fn same_members_same_period(a: Pattern, b: Pattern) {
   require every n: Integer { a.holds(n.value) == b.holds(n.value) }
   claim b.period <= a.period
-
-  prove every n: Integer { b.holds(n.value + a.period) == b.holds(n.value) } by {
-    repeats_itself(a, n.value + a.period, n.value)
-  }
 
   periods_are_multiples(b, a.period)
 }
@@ -263,22 +196,9 @@ proof fn same_members_pass_alike(a: Pattern, b: Pattern, remainder: Int) {
   claim passed(a.edges, remainder) == passed(b.edges, remainder)
   decreases remainder + 1
 
-  if remainder < 0 {
-    passed_at_ends(a.edges, a.period)
-    passed_at_ends(b.edges, b.period)
-  } else {
+  if remainder >= 0 {
     same_members_pass_alike(a, b, remainder - 1)
     remainder_is(remainder, a.period, 0, remainder)
     passed_steps(a.edges, remainder)
-    passed_steps(b.edges, remainder)
-    prove a.holds(remainder) == b.holds(remainder)
   }
-}
-
-proof fn same_edges_same_totals(a: [Int], b: [Int], edges: [Int], at: Int) {
-  require are_totals(a, edges), are_totals(b, edges), 0 <= at < a.size, a.size == b.size
-  claim a[at] == b[at]
-  decreases at
-
-  if at > 0 { same_edges_same_totals(a, b, edges, at - 1) }
 }
