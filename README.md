@@ -76,7 +76,6 @@ These hold for integers of any size, whenever the call returns or fails. That it
 - A union, intersection or difference that's returned has a period within the limit.
 - One is only refused if its shortest period is over the limit, or if it has more runs than the limit or a million in the stretches whose patterns need such a period. Which stretches those are depends on how the two sets were built.
 - A finite result with no more members than the limit and a million is never refused, however the sets were built.
-- `has` and `count` take at most 200 and 500 steps, for any set and any range. That's in Stet's model of steps, where a step is about one pass of a loop.
 
 ## What's only tested
 
@@ -84,5 +83,5 @@ The tests compare the package with a plain model, on small sets and on ones as l
 - That calls end and don't panic. Overflow, the order of a set's pieces and the order of a search's stretches are checked as it runs.
 - That the default limit is 1,000,000, and that a result with too many runs to list is in fact refused.
 - That a `PeriodTooLong` names the right period. It's only proved to be over the limit.
-- That `next_after`, the comparisons and the operations are quick.
+- That `has`, `count`, `next_after`, the comparisons and the operations are quick.
 - How a set prints.

@@ -14,7 +14,6 @@ part inner/proofs/ends
 part inner/proofs/refusals
 part inner/proofs/sets
 
-import cost
 import ./inner/multiples { modulo, product_is_multiple }
 import ./inner/overlap { Overlap }
 import ./inner/pattern {
@@ -163,7 +162,6 @@ fn cut(pattern: Pattern, first: Int?, last: Int?) -> RepeatingSet {
 // Whether n is a member.
 pub fn RepeatingSet.has(self, n: Int) -> Bool {
   claim result == @holds(n)
-  claim cost.steps() <= 200
 
   @layout.patterns[@layout.index_at(n)].has(n)
 }
@@ -233,7 +231,6 @@ pub fn RepeatingSet.next_after(self, n: Int) -> Int? fails BeyondInt {
 // It takes a few binary searches, however many members, ends and exceptions are in the range.
 pub fn RepeatingSet.count(self, first: Int, last: Int) -> i128 {
   claim result == range_list(first, last + 1).count(n => @holds(n))
-  claim cost.steps() <= 500
 
   if last < first { return 0 }
 

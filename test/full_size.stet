@@ -75,6 +75,10 @@ fn main() {
     (1_000_000).all_below(n => holed.count(-n, far) == expected + dense.count(-n, -1))
   })
 
+  timed("two million lookups among a million exceptions", () => {
+    holes.all(hole => not holed.has(hole) and holed.has(hole + 1) == dense.has(hole + 1))
+  })
+
   timed("refuse to list more", () => {
     bounded = repeating.progression(0, 100_003, end: far)
     _ = bounded.intersection(repeating.congruent(0, 100_019)) catch e {
