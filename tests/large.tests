@@ -129,6 +129,14 @@ test "nor do they when equal sets follow different patterns" {
   expect larger.excluding(extras) == evens.intersection(range)
 }
 
+// The two patterns first differ at the end of the comb.
+test "nor do they when a pattern has changed slightly" {
+  changed = comb(0, 100_001)
+    .union(repeating.congruent(50_001, 100_001).intersection(repeating.progression(0, 1)))
+  gaps = List.filled_by(20_000, at => 60_000 + 2 * at)
+  expect changed.excluding(gaps) == changed
+}
+
 type Unit = Int where 1 <= it <= 1 << 50
 
 // If each number is replaced by a block of numbers, the model still says what's right.
