@@ -70,7 +70,7 @@ fn have_same_members(left: Layout, right: Layout) -> Bool {
     a = left.patterns[stretch.pair.0]
     b = right.patterns[stretch.pair.1]
     if are_identical.get_or_insert_by(stretch.pair, () => a == b) { continue }
-    if not a.agrees_with(b, stretch.span) { return false }
+    if a.first_difference(b, stretch.span) is not none { return false }
 
     // Patterns that differ only at many exceptions would each time be walked for a period or so.
     // So once every run could have been passed, searches take over, which can skip.

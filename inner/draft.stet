@@ -7,7 +7,13 @@ part of repeating
 const no_members: Size = 0
 const all_members: Size = 1
 
-type Draft { set: Layout, indexes: Map<Pattern, Size> }
+type Draft {
+  set: Layout,
+  indexes: Map<Pattern, Size>,
+  // Where each pair of patterns was last seen to differ. A piece is compared with its neighbors
+  // again each time that it grows, and this saves walking it from its start.
+  differences: Map<(Size, Size), i128>,
+}
   claim every pattern, index in @indexes {
     index < @set.patterns.size and @set.patterns[index] == pattern
   }
@@ -23,6 +29,7 @@ fn Draft.new(lowest: Pattern) -> Draft {
   var draft = Draft {
     set: Layout { patterns: [nothing, everything], lowest: no_members, pieces: [] },
     indexes: Map.of_pairs([(nothing, no_members), (everything, all_members)]),
+    differences: Map(),
   }
 
   draft.set.lowest = draft.index_of(lowest)
@@ -85,13 +92,22 @@ fn Draft.switch_at(edit self, start: i128, pattern: Size) {
   }
 }
 
-fn Draft.agree(self, a: Size, b: Size, span: Span) -> Bool {
+fn Draft.agree(edit self, a: Size, b: Size, span: Span) -> Bool {
   require a < @set.patterns.size and b < @set.patterns.size
+  claim identical(@set, old @set)
   claim if result {
     every n in span.start..span.end { @set.patterns[a].holds(n) == @set.patterns[b].holds(n) }
   }
 
-  a == b or @set.patterns[a].agrees_with(@set.patterns[b], span)
+  if a == b { return true }
+
+  // Different patterns can't agree for as long as a period of each.
+  if span.length() >= i128(@set.patterns[a].period) + @set.patterns[b].period { return false }
+  if @differences.get((a, b)) is some(n) and span.start <= n < span.end { return false }
+
+  difference = @set.patterns[a].first_difference(@set.patterns[b], span) else return true
+  @differences[(a, b)] = difference
+  false
 }
 
 // A constant pattern if one will do for the span, and otherwise the given one.
@@ -102,8 +118,9 @@ fn Draft.simplest(self, pattern: Size, span: Span) -> Size {
     @set.patterns[result].holds(n) == @set.patterns[pattern].holds(n)
   }
 
-  if @agree(pattern, no_members, span) { return no_members }
-  if @agree(pattern, all_members, span) { all_members } else { pattern }
+  constant = if @set.patterns[pattern].has(span.start) { all_members } else { no_members }
+  difference = @set.patterns[pattern].first_difference(@set.patterns[constant], span)
+  if difference is none { constant } else { pattern }
 }
 
 // Returns the set, without the patterns that no piece uses.

@@ -400,21 +400,22 @@ fn Pattern.enclosed_before(self, n: i128) -> i128 {
   n.floor_div(@period) * @enclosed[@run_count()] + @enclosed[through / 2] + in_open_pair
 }
 
-// Whether two patterns have the same members in the span. Patterns that differ at all do so within
-// a period's edges of each (Fine and Wilf's theorem), so a long span takes no longer. But equal
+// The first number in the span that's in just one of two patterns. Patterns that differ at all do
+// so within a period of each (Fine and Wilf's theorem), so a long span takes no longer. But equal
 // patterns would be walked to its end, so rule that out first.
-pub fn Pattern.agrees_with(self, other: Pattern, span: Span) -> Bool {
-  claim result == every n in span.start..span.end { @holds(n) == other.holds(n) }
+pub fn Pattern.first_difference(self, other: Pattern, span: Span) -> i128? {
+  claim every n in span.start..(result else span.end) { @holds(n) == other.holds(n) }
+  claim if result is some(n) { span.start <= n < span.end and @holds(n) != other.holds(n) }
 
   var at = span.start
   while at < span.end {
     decreases span.end - at
 
-    if @has(at) != other.has(at) { return false }
+    if @has(at) != other.has(at) { return at }
     at = min(@edge_after(at) else span.end, other.edge_after(at) else span.end)
   }
 
-  true
+  none
 }
 
 // Numbers that are whole periods apart are both members or both not.

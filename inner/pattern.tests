@@ -1,4 +1,4 @@
-import ./samples { all_samples, plain_period }
+import ./samples { Sample, all_samples, plain_period }
 
 test "a pattern has its members, at its shortest period" {
   for sample in all_samples(12) {
@@ -35,10 +35,10 @@ test "spans may lie anywhere, be empty or overlap" (
 test "a complement and a shift are stored as if they'd been built directly" {
   for sample in all_samples(7) {
     pattern = sample.pattern()
-    expect pattern.complement() == samples.Sample { ..sample, mask: ~sample.mask }.pattern()
+    expect pattern.complement() == Sample { ..sample, mask: ~sample.mask }.pattern()
     for distance in -8..8 {
       mask = range_mask(sample.period, n => sample.has(n - distance))
-      expect pattern.shifted(distance) == samples.Sample { ..sample, mask }.pattern()
+      expect pattern.shifted(distance) == Sample { ..sample, mask }.pattern()
     }
   }
 }
@@ -91,19 +91,27 @@ test "a pattern can be rebuilt from its runs" {
   }
 }
 
-test "patterns agree on a span exactly when a walk finds no difference" {
+test "the first difference in a span is the one that a walk finds" {
   samples = all_samples(5)
   patterns = samples.map(sample => sample.pattern())
   for i, a in samples {
     for j, b in samples {
       for start in -2..3 {
         for end in [start, start + 1, start + 2, start + 3, start + 5, start + 7, start + 40] {
-          expect patterns[i].agrees_with(patterns[j], Span { start, end })
-            == every n in start..end { a.has(n) == b.has(n) }
+          expect patterns[i].first_difference(patterns[j], Span { start, end })
+            == plain_difference(a, b, start, end)
         }
       }
     }
   }
+}
+
+fn plain_difference(a: Sample, b: Sample, start: Int, end: Int) -> i128? {
+  for n in start..end {
+    if a.has(n) != b.has(n) { return n }
+  }
+
+  none
 }
 
 // Fibonacci words agree for as long as any two different patterns can.
@@ -111,7 +119,8 @@ test "patterns that differ as late as possible are told apart" {
   var shorter: List<Int> = [2], longer: List<Int> = [2, 3]
   for _ in 0..10 {
     (shorter, longer) = (longer, longer + shorter)
-    expect not with_gaps(shorter).agrees_with(with_gaps(longer), Span { start: 0, end: 1_000_000 })
+    (a, b) = (with_gaps(shorter), with_gaps(longer))
+    expect a.first_difference(b, Span { start: 0, end: a.period + b.period }) is not none
   }
 }
 
