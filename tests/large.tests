@@ -129,6 +129,18 @@ test "nor do they when equal sets follow different patterns" {
   expect larger.excluding(extras) == evens.intersection(range)
 }
 
+test "nor when the runs are bunched in a small part of the period" {
+  period = 1_000_000_000_000
+  evens = repeating.congruent(0, 2)
+  bursts = evens.intersection(repeating.cycle(0, 100_000, period), limit: period)
+  var windows = repeating.between(0, 99_999)
+  for doubling in 0..13 {
+    windows = windows.union(windows.shifted((2 * period) << doubling))
+  }
+
+  expect bursts.intersection(windows, limit: period) == evens.intersection(windows)
+}
+
 // The two patterns first differ at the end of the comb.
 test "nor do they when a pattern has changed slightly" {
   changed = comb(0, 100_001)
