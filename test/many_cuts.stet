@@ -1,7 +1,7 @@
 // The cost of dense patterns and the cost of many ends have to add up, and not multiply. This tries
 // each operation on patterns that are hard to tell apart, cut by more and more windows.
 
-import repeating { RepeatingSet, between, congruent, progression }
+import repeating { RepeatingSet, between, congruent, cycle, progression }
 
 const period = 99_998
 
@@ -18,6 +18,13 @@ fn timed<T, E>(label: Str, work: fn() -> T fails E) -> T fails E {
 }
 
 fn main() {
+  for doublings in [10, 16] {
+    try_near_copies(doublings)
+    try_bursts(doublings)
+  }
+}
+
+fn try_near_copies(doublings: Int) {
   dense = congruent(0, 2).difference(congruent(0, period))
   added = dense.union(congruent(period - 3, period))
   near_copies = [
@@ -28,18 +35,35 @@ fn main() {
 
   for (change, near_copy) in near_copies {
     for width in [1, 5, 3 * period] {
-      for doublings in [10, 16] {
-        label = "{change}, with {1 << doublings} windows of {width}"
-        try_operations(label, dense, near_copy, windows(period + 1, width, doublings))
+      label = "{change}, with {1 << doublings} windows of {width}"
+      try_operations(label, dense, near_copy, windows(period + 1, width, 2 * width, doublings))
+    }
+  }
+}
+
+// The two sets are equal, but one is every other burst of a pattern whose runs come in bursts.
+fn try_bursts(doublings: Int) {
+  evens = congruent(0, 2)
+  for width in [1000, 200_000] {
+    for spacing in [2 * width, 1_000_000, 1_000_000_000_000] {
+      label = "{1 << doublings} bursts of {width} in every {spacing}"
+      kept = windows(0, width, 2 * spacing, doublings)
+      bursts = evens.intersection(cycle(0, width, spacing), spacing).intersection(kept, spacing)
+      plain = evens.intersection(kept)
+      for (a, b) in [(bursts, plain), (plain, bursts)] {
+        are_right = timed("==: {label}", () => a == b)
+          and timed("is_subset_of: {label}", () => a.is_subset_of(b))
+          and timed("difference: {label}", () => a.difference(b).is_empty())
+        if not are_right { panic("wrong answer") }
       }
     }
   }
 }
 
-// There are 2^doublings of them, with gaps that are as wide as they are.
-fn windows(start: Int, width: Int, doublings: Int) -> RepeatingSet {
+// There are 2^doublings of them, and `spacing` is from the start of one to the start of the next.
+fn windows(start: Int, width: Int, spacing: Int, doublings: Int) -> RepeatingSet {
   var all = between(start, start + width - 1)
-  for doubling in 0..doublings { all = all.union(all.shifted((2 * width) << doubling)) }
+  for doubling in 0..doublings { all = all.union(all.shifted(spacing << doubling)) }
   all
 }
 
