@@ -57,7 +57,7 @@ fn have_same_members(left: Layout, right: Layout) -> Bool {
   proof follows_beyond_cuts(left, cuts)
   proof follows_beyond_cuts(right, cuts)
   var are_identical = Map<Pair, Bool>()
-  var patience = i128(left.run_count() + right.run_count())
+  var patience = 2 * i128(left.run_count() + right.run_count())
   for at, stretch in stretches(left, right, cuts) {
     invariant every n: Integer {
       if at < cuts.size and n.value < cuts[at] { left.holds(n.value) == right.holds(n.value) }
@@ -74,7 +74,7 @@ fn have_same_members(left: Layout, right: Layout) -> Bool {
 
     // Patterns that differ only at many exceptions would each time be walked for a period or so.
     // So once every run could have been passed, searches take over, which can skip.
-    patience -= a.run_count() * stretch.span.length() / a.period
+    patience -= a.edge_count_in(stretch.span)
     if patience < 0 { return is_subset(left, right) and is_subset(right, left) }
   }
 

@@ -290,6 +290,14 @@ pub fn Pattern.is_empty(self) -> Bool { @is_constant() and not @has_minus_one }
 // The number of runs in each period, which is 0 for a constant pattern.
 pub fn Pattern.run_count(self) -> Int { @edges.size / 2 }
 
+// How often membership changes on the way from the span's start to its end.
+pub fn Pattern.edge_count_in(self, span: Span) -> i128 {
+  laps = span.end.floor_div(@period) - span.start.floor_div(@period)
+  laps * @edges.size
+    + @edges_through(Int(span.end.floor_mod(@period)))
+    - @edges_through(Int(span.start.floor_mod(@period)))
+}
+
 // The least edge that's greater than n. Only a constant pattern has none.
 pub fn Pattern.edge_after(self, n: i128) -> i128? {
   claim (result is none) == @edges.is_empty()

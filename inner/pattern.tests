@@ -64,12 +64,14 @@ test "counts and first runs agree with a walk" {
   for sample in all_samples(6) {
     pattern = sample.pattern()
     for start in -7..7 {
-      var members = List<Int>()
+      var members = List<Int>(), edges = 0
       for end in start..start + 15 {
         span = Span { start, end }
         expect pattern.count(span) == members.size
         expect pattern.first_run_in(span) == first_run_of(members)
+        expect pattern.edge_count_in(span) == edges
         if sample.has(end) { members.push(end) }
+        if sample.has(end) != sample.has(end + 1) { edges += 1 }
       }
     }
   }
