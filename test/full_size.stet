@@ -55,6 +55,17 @@ fn main() {
       and dense.intersection(range) != larger.excluding(extras[..999])
   })
 
+  timed("switch between patterns that only differ at the end of each window", () => {
+    var windows = repeating.between(0, 999_997)
+    for doubling in 0..8 {
+      windows = windows.union(windows.shifted((2 * 999_998) << doubling))
+    }
+
+    extras = repeating.congruent(-1, 999_998)
+    mixed = dense.difference(windows).union(dense.union(extras).intersection(windows))
+    mixed.count(0, far) == dense.count(0, far) + 256
+  })
+
   timed("list a million meetings", () => {
     bounded = repeating.progression(0, 1_000_003, end: far)
     bounded.intersection(repeating.congruent(0, 1_000_033)).count(0, far)
