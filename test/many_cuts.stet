@@ -19,12 +19,15 @@ fn timed<T, E>(label: Str, work: fn() -> T fails E) -> T fails E {
 
 fn main() {
   for doublings in [10, 16] {
-    try_near_copies(doublings)
+    try_near_copies([1, 5, 3 * period], doublings)
     try_bursts(doublings)
   }
+
+  // Each of these windows has to be compared edge by edge, as README.md says, so there are fewer.
+  try_near_copies([period / 3, period, period + period / 2], 10)
 }
 
-fn try_near_copies(doublings: Int) {
+fn try_near_copies(widths: [Int], doublings: Int) {
   dense = congruent(0, 2).difference(congruent(0, period))
   added = dense.union(congruent(period - 3, period))
   near_copies = [
@@ -34,7 +37,7 @@ fn try_near_copies(doublings: Int) {
   ]
 
   for (change, near_copy) in near_copies {
-    for width in [1, 5, 3 * period] {
+    for width in widths {
       label = "{change}, with {1 << doublings} windows of {width}"
       try_operations(label, dense, near_copy, windows(period + 1, width, 2 * width, doublings))
     }
