@@ -298,6 +298,48 @@ pub fn Pattern.edge_count_in(self, span: Span) -> i128 {
     - @edges_through(Int(span.start.floor_mod(@period)))
 }
 
+// An edge in any period, with its index in `edges`, from which the next one takes no search.
+data Edge { at: i128, index: Size }
+
+// Whether this is the first edge that's greater than n.
+spec fn Pattern.is_next_edge(self, n: Int, edge: Edge) -> Bool {
+  edge.index < @edges.size
+    and @edges[edge.index] == modulo(edge.at, @period)
+    and edge.at > n
+    and @holds(edge.at) != @holds(n)
+    and every m in n..edge.at { @holds(m) == @holds(n) }
+}
+
+fn Pattern.find_edge_after(self, n: i128) -> Edge {
+  proved require not @is_constant()
+  claim @is_next_edge(n, result)
+
+  remainder = Int(n.floor_mod(@period))
+  @next_edge(n, remainder, @edges_through(remainder))
+}
+
+fn Pattern.step_from(self, edge: Edge) -> Edge {
+  proved require edge.index < @edges.size and @edges[edge.index] == modulo(edge.at, @period)
+  claim @is_next_edge(edge.at, result)
+
+  proof passed_at_edge(@edges, edge.index)
+  @next_edge(edge.at, @edges[edge.index], edge.index + 1)
+}
+
+fn Pattern.next_edge(self, n: i128, remainder: Int, through: Int) -> Edge {
+  proved require not @is_constant()
+  proved require remainder == modulo(n, @period) and through == passed(@edges, remainder)
+  claim @is_next_edge(n, result)
+
+  proof passed_splits(@edges, remainder)
+  base = n - remainder
+  if through < @edges.size {
+    Edge { at: base + @edges[through], index: through }
+  } else {
+    Edge { at: base + @period + @edges[0], index: 0 }
+  }
+}
+
 // The least edge that's greater than n. Only a constant pattern has none.
 pub fn Pattern.edge_after(self, n: i128) -> i128? {
   claim (result is none) == @edges.is_empty()
@@ -305,14 +347,7 @@ pub fn Pattern.edge_after(self, n: i128) -> i128? {
     edge > n and @holds(edge) != @holds(n) and every m in n..edge { @holds(m) == @holds(n) }
   }
 
-  first = try @edges.first()
-  remainder = Int(n.floor_mod(@period))
-  base = n - remainder
-  if @edges.get(@edges_through(remainder)) is some(edge) {
-    base + edge
-  } else {
-    base + @period + first
-  }
+  if @is_constant() { none } else { @find_edge_after(n).at }
 }
 
 // The least member that's at least n.
@@ -415,15 +450,27 @@ pub fn Pattern.first_difference(self, other: Pattern, span: Span) -> i128? {
   claim every n in span.start..(result else span.end) { @holds(n) == other.holds(n) }
   claim if result is some(n) { span.start <= n < span.end and @holds(n) != other.holds(n) }
 
-  var at = span.start
-  while at < span.end {
-    decreases span.end - at
+  difference = if @has(span.start) != other.has(span.start) {
+    span.start
+  } else if @is_constant() or other.is_constant() {
+    @edge_after(span.start) else other.edge_after(span.start) else span.end
+  } else {
+    var ours = @find_edge_after(span.start), theirs = other.find_edge_after(span.start)
+    spec var reached = span.start
+    while ours.at == theirs.at and ours.at < span.end {
+      invariant @is_next_edge(reached, ours) and other.is_next_edge(reached, theirs)
+      invariant reached >= span.start
+        and every n in span.start..=reached { @holds(n) == other.holds(n) }
+      decreases span.end - ours.at
 
-    if @has(at) != other.has(at) { return at }
-    at = min(@edge_after(at) else span.end, other.edge_after(at) else span.end)
+      spec reached = ours.at
+      (ours, theirs) = (@step_from(ours), other.step_from(theirs))
+    }
+
+    min(ours.at, theirs.at)
   }
 
-  none
+  if difference < span.end { difference } else { none }
 }
 
 // Numbers that are whole periods apart are both members or both not.
