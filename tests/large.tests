@@ -149,6 +149,15 @@ test "nor do they when a pattern has changed slightly" {
   expect changed.excluding(gaps) == changed
 }
 
+// The periods share no factor, so each member of one meets each member of the other just once.
+test "a window that drifts across a burst doesn't pay for each member that it meets" {
+  (period, window_period) = (1_000_000_000, 999_960_001)
+  burst = repeating.congruent(0, 2).intersection(repeating.cycle(0, 20_000, period), limit: period)
+  range = repeating.between(0, period * window_period - 1)
+  window = repeating.cycle(0, 20_000, window_period).intersection(range, limit: period)
+  expect window.intersection(burst, limit: period).count(0, Int.max_value()) == 20_000 * 10_000
+}
+
 type Unit = Int where 1 <= it <= 1 << 50
 
 // If each number is replaced by a block of numbers, the model still says what's right.
