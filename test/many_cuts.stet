@@ -25,6 +25,7 @@ fn main() {
 
   // Each of these windows has to be compared edge by edge, as README.md says, so there are fewer.
   try_near_copies([period / 3, period, period + period / 2], 10)
+  try_drifting_windows()
 }
 
 fn try_near_copies(widths: [Int], doublings: Int) {
@@ -58,6 +59,32 @@ fn try_bursts(doublings: Int) {
           and timed("is_subset_of: {label}", () => a.is_subset_of(b))
           and timed("difference: {label}", () => a.difference(b).is_empty())
         if not are_right { panic("wrong answer") }
+      }
+    }
+  }
+}
+
+// Here the cuts are in the result, which lists the windows that meet a burst. The periods share no
+// factor, so each member of one pattern meets each member of the other just once in the range.
+fn try_drifting_windows() {
+  (limit, width) = (1_000_000_000, 10_000)
+  for teeth in [cycle(0, 1, 2), cycle(0, 3, 4), cycle(0, 2, 50)] {
+    for drift in [1, 2 * width - 1, 10 * width + 1] {
+      for copies in [1, 3] {
+        var blocks = repeating.empty(), drifting = repeating.empty()
+        for at in 1..=copies {
+          blocks = blocks.union(cycle(at * 1_234_567, width, limit), limit)
+          drifting = drifting.union(cycle(at * 7_654_321, at * width, limit - drift), limit)
+        }
+
+        last = limit * (limit - drift)
+        bursts = blocks.intersection(teeth, limit)
+        bounded = drifting.intersection(between(1, last), limit)
+        label = "{copies} windows that drift by {drift} across bursts of {teeth}"
+        both = timed(label, () => bursts.intersection(bounded, limit))
+        if both.count(1, last) != bursts.count(1, limit) * drifting.count(1, limit - drift) {
+          panic("wrong answer")
+        }
       }
     }
   }
