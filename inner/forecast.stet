@@ -15,13 +15,13 @@ import ./span { Span, place_is_congruent, place_is_first }
 // About how many steps of a walk cost as much as one call of steps_to_land.
 const steps_per_jump = 8
 
-// With jumps, a track is where one run of each pattern overlap. Patterns with too many pairs of
-// runs use orbits, where a track is the repeats of one member.
+// With jumps, a track is where one run of the pattern overlaps one cluster of the other's runs.
+// Patterns with too many such pairs use orbits, where a track is the repeats of one member.
 type Method = jumps(Jumps) | orbits(Orbits)
 
-type Jumps { runs: List<Span>, period: Period, other_runs: List<Span>, other_period: Period }
+type Jumps { runs: List<Span>, period: Period, clusters: List<Span>, other_period: Period }
 
-// The indexes of two runs, or a member and 0.
+// The indexes of a run and a cluster, or a member and 0.
 type Track = (Int, Int)
 
 // The track has no meeting before `next`, in the part that's still ahead.
@@ -48,13 +48,13 @@ pub spec fn Forecast.foresees_meetings(self, pattern: Pattern, other: Pattern) -
   }
 }
 
-// About how many steps of a walk it takes to make a forecast.
+// About how many steps of a walk it takes to make a forecast, at most.
 pub fn cost_of_forecast(pattern: Pattern, other: Pattern) -> i128 {
-  min(cost_of_jumps(pattern, other), cost_of_orbits(pattern, other))
+  min(cost_of_jumps(pattern, other.run_count()), cost_of_orbits(pattern, other))
 }
 
-fn cost_of_jumps(pattern: Pattern, other: Pattern) -> i128 {
-  i128(pattern.run_count()) * other.run_count() * steps_per_jump
+fn cost_of_jumps(pattern: Pattern, cluster_count: Int) -> i128 {
+  i128(pattern.run_count()) * cluster_count * steps_per_jump
 }
 
 fn cost_of_orbits(pattern: Pattern, other: Pattern) -> i128 {
@@ -64,7 +64,7 @@ fn cost_of_orbits(pattern: Pattern, other: Pattern) -> i128 {
 pub fn Forecast.new(pattern: Pattern, other: Pattern, ahead: Span) -> Forecast {
   claim result.ahead == ahead and result.foresees_meetings(pattern, other)
 
-  if cost_of_orbits(pattern, other) < cost_of_jumps(pattern, other) {
+  if cost_of_orbits(pattern, other) < cost_of_jumps(pattern, clusters_for(pattern, other).size) {
     Forecast.by_orbits(pattern, other, ahead)
   } else {
     Forecast.by_jumps(pattern, other, ahead)
@@ -75,8 +75,8 @@ pub fn Forecast.by_jumps(pattern: Pattern, other: Pattern, ahead: Span) -> Forec
   require not pattern.is_constant() and not other.is_constant()
   claim result.ahead == ahead and result.foresees_meetings(pattern, other)
 
-  (runs, other_runs) = (pattern.runs(), other.runs())
-  jumps = Jumps { runs, period: pattern.period, other_runs, other_period: other.period }
+  (runs, clusters) = (pattern.runs(), clusters_for(pattern, other))
+  jumps = Jumps { runs, period: pattern.period, clusters, other_period: other.period }
   var forecast = Forecast.empty(:jumps(jumps), ahead)
   for run in 0..runs.size {
     invariant every n in ahead.start..ahead.end {
@@ -86,25 +86,54 @@ pub fn Forecast.by_jumps(pattern: Pattern, other: Pattern, ahead: Span) -> Forec
     }
 
     spec before = forecast
-    for other_run in 0..other_runs.size {
+    for cluster in 0..clusters.size {
       invariant every n in ahead.start..ahead.end {
         if before.foresees(n) { forecast.foresees(n) }
       }
 
       invariant every n in ahead.start..ahead.end {
-        every done in 0..other_run {
+        every done in 0..cluster {
           if runs[run].repeats_at(n, pattern.period)
-              and other_runs[done].repeats_at(n, other.period) {
+              and clusters[done].repeats_at(n, other.period) {
             forecast.foresees(n)
           }
         }
       }
 
-      forecast.add((run, other_run))
+      forecast.add((run, cluster))
     }
   }
 
   forecast
+}
+
+// The other's runs, joined across the gaps that no run of the pattern could fit in. A run that
+// overlaps a cluster is then sure to meet it, and disturbs one track however many runs it covers.
+fn clusters_for(pattern: Pattern, other: Pattern) -> List<Span> {
+  claim every run in other.runs() {
+    any cluster in result { run.is_inside(cluster) }
+  }
+
+  runs = other.runs()
+  shortest = pattern.runs().map(run => run.length()).min() else return runs
+  var clusters = List<Span>()
+  for done, run in runs {
+    invariant every earlier in runs[..done] {
+      any cluster in clusters { earlier.is_inside(cluster) }
+    }
+
+    spec before = clusters
+    if clusters.last() is some(last) and last.end <= run.start < last.end + shortest {
+      clusters[clusters.size - 1].end = run.end
+    } else {
+      clusters.push(run)
+    }
+
+    prove every at in 0..before.size { before[at].is_inside(clusters[at]) }
+    prove run.is_inside(clusters[clusters.size - 1])
+  }
+
+  clusters
 }
 
 pub fn Forecast.by_orbits(pattern: Pattern, other: Pattern, ahead: Span) -> Forecast {
@@ -174,7 +203,7 @@ fn Method.next_on(self, track: Track, from: i128) -> i128? {
     :jumps(jumps) => next_overlap(
       jumps.runs[track.0],
       jumps.period,
-      jumps.other_runs[track.1],
+      jumps.clusters[track.1],
       jumps.other_period,
       from,
     )

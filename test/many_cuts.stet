@@ -80,7 +80,8 @@ fn try_drifting_windows() {
         last = limit * (limit - drift)
         bursts = blocks.intersection(teeth, limit)
         bounded = drifting.intersection(between(1, last), limit)
-        label = "{copies} windows that drift by {drift} across bursts of {teeth}"
+        label =
+          "{copies.with_noun("window", "windows")} drifting by {drift} across bursts of {teeth}"
         both = timed(label, () => bursts.intersection(bounded, limit))
         if both.count(1, last) != bursts.count(1, limit) * drifting.count(1, limit - drift) {
           panic("wrong answer")

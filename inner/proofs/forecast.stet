@@ -5,9 +5,9 @@ part of forecast
 spec fn Method.is_on(self, track: Track, n: Int) -> Bool {
   match self {
     :jumps(jumps) => 0 <= track.0 < jumps.runs.size
-      and 0 <= track.1 < jumps.other_runs.size
+      and 0 <= track.1 < jumps.clusters.size
       and jumps.runs[track.0].repeats_at(n, jumps.period)
-      and jumps.other_runs[track.1].repeats_at(n, jumps.other_period)
+      and jumps.clusters[track.1].repeats_at(n, jumps.other_period)
     :orbits(orbits) => orbits.is_meeting(track.0, n)
   }
 }
