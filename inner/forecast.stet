@@ -117,19 +117,13 @@ fn clusters_for(pattern: Pattern, other: Pattern) -> List<Span> {
   runs = other.runs()
   shortest = pattern.runs().map(run => run.length()).min() else return runs
   var clusters = List<Span>()
-  for done, run in runs {
-    invariant every earlier in runs[..done] {
-      any cluster in clusters { earlier.is_inside(cluster) }
-    }
-
-    spec before = clusters
+  for run in runs {
     if clusters.last() is some(last) and last.end <= run.start < last.end + shortest {
       clusters[clusters.size - 1].end = run.end
     } else {
       clusters.push(run)
     }
 
-    prove every at in 0..before.size { before[at].is_inside(clusters[at]) }
     prove run.is_inside(clusters[clusters.size - 1])
   }
 

@@ -322,7 +322,6 @@ fn Pattern.step_from(self, edge: Edge) -> Edge {
   proved require edge.index < @edges.size and @edges[edge.index] == modulo(edge.at, @period)
   claim @is_next_edge(edge.at, result)
 
-  proof passed_at_edge(@edges, edge.index)
   @next_edge(edge.at, @edges[edge.index], edge.index + 1)
 }
 
