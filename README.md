@@ -55,15 +55,23 @@ A set prints as its pieces, as in `{5; 1 mod 3 in 10..}`. That's for debugging, 
 
 A stretch between two ends can need a long period too, as the common multiples of 7 and 11 up to 10^18 do. If that's over the limit, the stretch is listed run by run. It's refused if all such stretches together would list more than `limit` runs, or more than a million, not counting the first in each stretch. So a finite result with no more members than both of those numbers is never refused.
 
+Between two ends, the period that counts is that of the patterns that the sets were built from. So an operation may be refused for one set, and succeed for an equal one.
+
+A `PeriodTooLong` names the period of the first part of the result that was found to be over the limit. Other parts may need more, so a second try with that period as the limit may be refused too.
+
 ## Time and memory
 
 A set's memory goes by its exceptions and by the runs of consecutive members in one period. So a huge limit is cheap for sparse results, such as the intersection of two progressions, but lets a dense one fill memory.
 
 `has`, `count` and `next_after` take a few binary searches, whatever the range. That was under a microsecond on sets with a million pieces.
 
-At the default limit, combining or comparing two of the densest patterns takes a second or two, and so do a million exceptions. Those costs add up and don't multiply, apart from two cases:
-- Each different pair of patterns that lie side by side in the two sets is paid for separately.
+At the default limit, combining or comparing two of the densest patterns takes a second or two, and so do a million exceptions. Those costs add up and don't multiply, apart from these cases:
+- Each different pair of patterns that lie side by side in the two sets is paid for separately. A thousand short progressions with different steps take about 7 s against one dense set.
 - Two dense patterns can miss each other throughout many long stretches, and meet all the time in the gaps that were cut out between them. Each such stretch then takes up to about 0.15 s.
+- A result can switch between two dense patterns that are nearly the same, in stretches of under two periods. Each takes up to about 10 ms.
+- Between two ends, a pattern that has both wide and narrow runs can drift across another's bursts of members. Listing a million of their meetings can then take half a minute.
+
+With longer periods, two patterns of many wide runs can drift for a long time without meeting. Comparing or combining them between two ends can take time for every pair of runs. That's about 5 s with 2,000 runs in each, and over a minute with 8,000.
 
 ## What's proved
 
@@ -79,7 +87,7 @@ These hold for integers of any size, whenever the call returns or fails. That it
 
 ## What's only tested
 
-The tests compare the package with a plain model, on small sets and on ones as large as an Int allows. test/full_size.stet runs it at full size.
+The tests compare the package with a plain model, on small sets and on ones as large as an Int allows. test/full_size.stet runs it at full size, and test/many_cuts.stet times it on dense sets with many ends.
 - That calls end and don't panic. Overflow, the order of a set's pieces and the order of a search's stretches are checked as it runs.
 - That the default limit is 1,000,000, and that a result with too many runs to list is in fact refused.
 - That a `PeriodTooLong` names the right period. It's only proved to be over the limit.

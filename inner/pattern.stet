@@ -325,6 +325,7 @@ fn Pattern.step_from(self, edge: Edge) -> Edge {
   @next_edge(edge.at, @edges[edge.index], edge.index + 1)
 }
 
+// The first edge after n, given its remainder and how many edges are at or before that.
 fn Pattern.next_edge(self, n: i128, remainder: Int, through: Int) -> Edge {
   proved require not @is_constant()
   proved require remainder == modulo(n, @period) and through == passed(@edges, remainder)
