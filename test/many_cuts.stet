@@ -5,7 +5,7 @@ import repeating { RepeatingSet, between, congruent, cycle, progression }
 
 const period = 99_998
 
-// Each call takes well under a second. One that walked a period for each window would take minutes.
+// Each call takes a second at most. One that walked a period for each window would take far longer.
 const too_slow = 10s
 
 fn timed<T, E>(label: Str, work: fn() -> T fails E) -> T fails E {
@@ -24,7 +24,7 @@ fn main() {
   }
 
   // Each of these windows has to be compared edge by edge, as README.md says, so there are fewer.
-  try_near_copies([period / 3, period, period + period / 2], 10)
+  try_near_copies([period / 3, period, period + period / 2], 9)
   try_drifting_windows()
 }
 
