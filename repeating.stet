@@ -9,6 +9,7 @@ part inner/combining
 part inner/comparing
 part inner/draft
 part inner/layout
+part inner/ranks
 part inner/showing
 part inner/proofs/ends
 part inner/proofs/refusals
@@ -245,6 +246,12 @@ pub fn RepeatingSet.count(self, first: Int, last: Int) -> i128 {
   @layout.count_in_piece(first_piece, first, first_cut)
     + (@totals[last_piece - 1] - @totals[first_piece])
     + @layout.count_in_piece(last_piece, last_cut, end)
+}
+
+// The position of n, or none if it isn't a member. The least member at or above the origin has
+// position 0, and the greatest one below it has -1. Like a count, it can be too large for an Int.
+pub fn RepeatingSet.position_of(self, origin: Int, n: Int) -> i128? {
+  if @has(n) { @rank_of(n) - @rank_of(origin) } else { none }
 }
 
 // Every integer that isn't a member.

@@ -433,6 +433,13 @@ pub fn Pattern.count(self, span: Span) -> i128 {
 
 pub fn Pattern.members_per_period(self) -> i128 { @count(Span { start: 0, end: @period }) }
 
+// The number of members in 0..n, or for a negative n, minus the number in n..0. So the members'
+// ranks are consecutive, and any other number has the rank of the next member.
+pub fn Pattern.rank_of(self, n: i128) -> i128 {
+  enclosed = @enclosed_before(n)
+  if @has_minus_one { n - enclosed } else { enclosed }
+}
+
 // How many numbers in 0..n a pair of edges encloses, or for a negative n, minus how many in n..0.
 fn Pattern.enclosed_before(self, n: i128) -> i128 {
   claim result == enclosed_total(self, n)

@@ -27,6 +27,17 @@ test "every answer agrees with the model" (seed: u64) {
   expect_same(formula.build(), formula)
 }
 
+test "positions agree with the model" (seed: u64) {
+  var rng = random.new(seed)
+  formula = small_formula(edit rng, rng.below(5))
+  (set, members) = (formula.build(), formula.members())
+  origin = rng.below(2 * window) - window
+  below = members.count(n => n < origin)
+  for n in -window..=window {
+    expect set.position_of(origin, n) == members.find(n).map(at => i128(at - below))
+  }
+}
+
 test "comparisons agree with the model" (seed: u64) {
   var rng = random.new(seed), built = List<(RepeatingSet, Set<Int>)>()
   for _ in 0..12 {
