@@ -201,11 +201,15 @@ pub fn RepeatingSet.period(self) -> Period {
   period
 }
 
-// The next member exists, but is too large for an Int.
+// The member that was asked for exists, but is too large or too small for an Int.
 pub data BeyondInt { member: i128 }
 
 BeyondInt is Shown {
   fn text(self) -> Text {
+    if @member < 0 {
+      return "the member is {@member}, which is too small for an Int"
+    }
+
     "the next member is {@member}, which is too large for an Int"
   }
 }
@@ -227,6 +231,9 @@ pub fn RepeatingSet.next_after(self, n: Int) -> Int? fails BeyondInt {
   member = try @layout.first_from(i128(n) + 1)
   Int.of(member) else fail BeyondInt { member }
 }
+
+// The greatest member that's less than n, or none if there isn't one.
+pub fn RepeatingSet.previous_before(self, n: Int) -> Int? fails BeyondInt { @member_at(n, -1) }
 
 // The number of members from first to last, including both. That can be too many for an Int.
 // It takes a few binary searches, however many members, ends and exceptions are in the range.
@@ -252,6 +259,12 @@ pub fn RepeatingSet.count(self, first: Int, last: Int) -> i128 {
 // position 0, and the greatest one below it has -1. Like a count, it can be too large for an Int.
 pub fn RepeatingSet.position_of(self, origin: Int, n: Int) -> i128? {
   if @has(n) { @rank_of(n) - @rank_of(origin) } else { none }
+}
+
+// The member that has this position, or none if the members run out before it.
+pub fn RepeatingSet.member_at(self, origin: Int, position: Int) -> Int? fails BeyondInt {
+  member = try @member_with_rank(@rank_of(origin) + position)
+  Int.of(member) else fail BeyondInt { member }
 }
 
 // Every integer that isn't a member.

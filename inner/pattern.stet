@@ -431,13 +431,39 @@ pub fn Pattern.count(self, span: Span) -> i128 {
   if @has_minus_one { span.length() - enclosed } else { enclosed }
 }
 
-pub fn Pattern.members_per_period(self) -> i128 { @count(Span { start: 0, end: @period }) }
+pub fn Pattern.members_per_period(self) -> i128 {
+  enclosed = @enclosed[@run_count()]
+  if @has_minus_one { @period - enclosed } else { enclosed }
+}
 
 // The number of members in 0..n, or for a negative n, minus the number in n..0. So the members'
 // ranks are consecutive, and any other number has the rank of the next member.
 pub fn Pattern.rank_of(self, n: i128) -> i128 {
   enclosed = @enclosed_before(n)
   if @has_minus_one { n - enclosed } else { enclosed }
+}
+
+// Every rank has one member, unless the pattern is empty.
+pub fn Pattern.member_with_rank(self, rank: i128) -> i128 {
+  require not @is_empty()
+
+  laps = rank.floor_div(@members_per_period())
+  wanted = Int(rank.floor_mod(@members_per_period()))
+
+  // The member's run starts at the last edge whose rank is no greater, or else before 0.
+  var low = 0, high = @edges.size
+  while low < high {
+    middle = (low + high) / 2
+    if @rank_of_edge(middle) <= wanted { low = middle + 1 } else { high = middle }
+  }
+
+  remainder = if low == 0 { wanted } else { @edges[low - 1] + (wanted - @rank_of_edge(low - 1)) }
+  laps * @period + remainder
+}
+
+fn Pattern.rank_of_edge(self, index: Int) -> Int {
+  enclosed = @enclosed[(index + 1) / 2]
+  if @has_minus_one { @edges[index] - enclosed } else { enclosed }
 }
 
 // How many numbers in 0..n a pair of edges encloses, or for a negative n, minus how many in n..0.

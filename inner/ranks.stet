@@ -17,3 +17,11 @@ fn RepeatingSet.rank_offset(self, started: Int) -> i128 {
   if started == 0 { return -pattern.rank_of(@layout.anchor()) }
   @totals[started - 1] - pattern.rank_of(@layout.pieces[started - 1].start)
 }
+
+// It's none if the members run out before this rank.
+fn RepeatingSet.member_with_rank(self, rank: i128) -> i128? {
+  started = @totals.partition_point(total => total <= rank)
+  pattern = @layout.pattern_after(started)
+  if pattern.is_empty() { return none }
+  pattern.member_with_rank(rank - @rank_offset(started))
+}

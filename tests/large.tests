@@ -67,6 +67,32 @@ fn expect_same_after(set: RepeatingSet, formula: Formula, n: Int) {
   }
 }
 
+test "positions in large sets agree with counts and with each other" (seed: u64) {
+  var rng = random.new(seed)
+  for _ in 0..50 {
+    formula = large_formula(edit rng, magnitude(edit rng, 58))
+    set = formula.build(limit: Int.max_value())
+    (origin, wanted) = (position(edit rng), position(edit rng))
+    found = set.member_at(origin, wanted) catch beyond {
+      expect formula.has(beyond.member) and Int.of(beyond.member) is none
+      continue
+    }
+
+    member = found else {
+      expect wanted < 0 or set.count(origin, Int.max_value()) <= wanted
+      expect wanted >= 0 or set.count(Int.min_value(), origin) <= -i128(wanted)
+      continue
+    }
+
+    expect formula.has(member) and set.position_of(origin, member) == i128(wanted)
+    if wanted >= 0 {
+      expect set.count(origin, member) - 1 == wanted
+    } else {
+      expect -set.count(member, origin - 1) == wanted
+    }
+  }
+}
+
 test "large sets agree with the model and with each other" (seed: u64) {
   var rng = random.new(seed)
   for _ in 0..10 {

@@ -36,6 +36,20 @@ test "positions agree with the model" (seed: u64) {
   for n in -window..=window {
     expect set.position_of(origin, n) == members.find(n).map(at => i128(at - below))
   }
+
+  for at, member in members {
+    expect set.member_at(origin, at - below) == member
+    if at > 0 {
+      expect set.previous_before(member) == members[at - 1]
+      expect set.previous_before(members[at - 1] + 1) == members[at - 1]
+    }
+  }
+
+  // The window has a whole period of each endless side, so it shows whether the members run out.
+  goes_down = members.any(n => n < -reach)
+  expect (set.member_at(origin, -below - 1) is not none) == goes_down
+  expect (set.previous_before(-window) is not none) == goes_down
+  expect (set.member_at(origin, members.size - below) is not none) == members.any(n => n > reach)
 }
 
 test "comparisons agree with the model" (seed: u64) {
