@@ -350,6 +350,11 @@ pub fn Pattern.edge_after(self, n: i128) -> i128? {
   if @is_constant() { none } else { @find_edge_after(n).at }
 }
 
+// How many numbers from n on are all members or all not, up to the most that's asked for.
+pub fn Pattern.steady_length(self, n: i128, most: i128) -> i128 {
+  if @edge_after(n) is some(edge) { min(edge - n, most) } else { most }
+}
+
 // The least member that's at least n.
 pub fn Pattern.first_from(self, n: i128) -> i128? {
   if @has(n) { n } else { @edge_after(n) }
