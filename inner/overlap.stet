@@ -91,7 +91,7 @@ pub fn Overlap.pattern(self) -> Pattern {
 }
 
 // The numbers that have the same remainder as some member.
-fn remainders_by(pattern: Pattern, divisor: Period) -> Pattern {
+pub fn remainders_by(pattern: Pattern, divisor: Period) -> Pattern {
   proved require pattern.period % divisor == 0
   claim divisor % result.period == 0
   claim every n: Integer {
