@@ -9,6 +9,7 @@ part inner/combining
 part inner/comparing
 part inner/draft
 part inner/layout
+part inner/picking
 part inner/ranks
 part inner/showing
 part inner/proofs/ends
@@ -21,8 +22,10 @@ import ./inner/pattern {
   Pattern, have_joint_period, has_a_member, periods_are_multiples, repeats_itself,
   same_members_are_equal,
 }
+import ./inner/picked_period { PickedPeriods }
 import ./inner/remainders { lcm }
 import ./inner/search { Search }
+import ./inner/selection { Selection }
 import ./inner/span { Span }
 
 pub type Period = pattern.Period
@@ -304,8 +307,8 @@ pub fn RepeatingSet.is_subset_of(self, other: RepeatingSet) -> Bool {
   is_subset(@layout, other.layout)
 }
 
-// The longest period that a union, an intersection or a difference may have, unless its caller
-// gives another limit. Time and memory can grow in proportion to a result's period.
+// The longest period that a union, an intersection, a difference or a pick may have, unless its
+// caller gives another limit. Time and memory can grow in proportion to a result's period.
 pub const default_limit: Period = 1_000_000
 
 // The result, or some part of it, has this shortest period.
@@ -421,6 +424,27 @@ pub fn RepeatingSet.difference(
     false,
   )
   RepeatingSet.new(intersect(@layout, other.layout.complement(), limit))
+}
+
+// A picked set would need an end or an exception more than 10^30 from 0.
+pub data TooFar {}
+
+TooFar is Shown {
+  fn text(self) -> Text {
+    "the result needs an end or an exception more than 10^30 from 0"
+  }
+}
+
+// The members whose positions from the origin are in the other set. Positions that no member has
+// are ignored. The limit is as for `intersection`.
+pub fn RepeatingSet.picked(
+  self,
+  origin: Int,
+  positions: RepeatingSet,
+  limit: Period = default_limit,
+) -> RepeatingSet fails PeriodTooLong | TooFar {
+  pick = Pick { set: self, positions: positions.layout, origin_rank: @rank_of(origin) }
+  RepeatingSet.new(pick.layout(limit))
 }
 
 // The set with these members too. An exception doesn't change the period, so there's no limit.

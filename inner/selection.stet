@@ -30,14 +30,20 @@ pub fn Selection.first_run_in(self, span: Span) -> Span? {
   Span { start, end: start + @positions.steady_length(@position_of(start), length) }
 }
 
-// Builds the picked members, which have to repeat with this period, in time that goes by their
-// runs.
-pub fn Selection.pattern(self, period: Period) -> Pattern {
-  var runs = List<Span>(), rest = Span { start: 0, end: period }
+// The runs in the span, or none if there are more than `most`.
+pub fn Selection.runs(self, span: Span, most: Int) -> List<Span>? {
+  var runs = List<Span>(), rest = span
   while @first_run_in(rest) is some(run) {
+    if runs.size >= most { return none }
     runs.push(run)
     rest.start = run.end
   }
 
+  runs
+}
+
+// Builds the picks, which have to repeat with this period, in time that goes by their runs.
+pub fn Selection.pattern(self, period: Period) -> Pattern {
+  runs = @runs(Span { start: 0, end: period }, period) else panic("each run has a number")
   Pattern.repeating(runs, period)
 }

@@ -1,0 +1,114 @@
+// Examples of picking members by their positions.
+
+import repeating {
+  BeyondInt, PeriodTooLong, RepeatingSet, TooFar, congruent, cycle, empty, integers, of,
+  progression,
+}
+
+const trillion = 1_000_000_000_000
+const quintillion = 1_000_000_000_000_000_000
+
+fn weekdays() -> RepeatingSet { cycle(0, 5, 7) }
+
+fn members(set: RepeatingSet, first: Int, last: Int) -> List<Int> {
+  List.filled_by(last - first + 1, at => first + at).filter(n => set.has(n))
+}
+
+test "every third working day" {
+  (calendar, thirds) = (weekdays().excluding([2, 14]), congruent(0, 3))
+  picked = calendar.picked(0, thirds)
+  expect members(picked, -10, 30) == [-10, -5, 0, 4, 9, 15, 18, 23, 28]
+  expect picked.period() == 21 and picked.count(0, quintillion) == 238_095_238_095_238_095
+  expect calendar.picked(0, thirds, limit: 21) == picked
+  expect calendar.picked(0, thirds, limit: 20) fails PeriodTooLong { period: 21, limit: 20 }
+}
+
+test "it's the result's own shortest period that counts" {
+  expect weekdays().picked(0, congruent(0, 5)) == congruent(0, 7)
+
+  uneven = cycle(0, 2, 8).union(congruent(4, 8)).union(congruent(6, 8))
+  expect uneven.picked(0, congruent(0, 2), limit: 4) == congruent(0, 4)
+}
+
+test "the addresses that a loop touches" {
+  touched = progression(3, 8).picked(3, progression(99, -1).difference(congruent(0, 4)))
+  expect touched.is_finite() and touched.count(Int.min_value(), Int.max_value()) == 75
+  expect members(touched, -100, 43) == [11, 19, 27, 43]
+  expect touched.previous_before(1_000_000) == 795
+}
+
+test "positions that no member has are ignored" {
+  few = of([5, 9, 20])
+  expect few.picked(9, congruent(1, 2)) == of([5, 20])
+  expect few.picked(9, integers()) == few and few.picked(9, empty()).is_empty()
+  expect few.picked(9, congruent(1, Int.max_value()), limit: 1) == of([20])
+  expect progression(0, -quintillion).picked(0, of([-1, quintillion])) == of([-quintillion])
+}
+
+test "members beyond an Int are kept, unless they're too far" {
+  rare = congruent(0, quintillion)
+  tenth = rare.picked(0, of([10]))
+  expect tenth.is_finite() and not tenth.is_empty()
+  expect tenth.next_after(0) fails BeyondInt { member: 10_000_000_000_000_000_000 }
+  expect rare.picked(0, of([quintillion])) fails TooFar {}
+  expect "{TooFar {}}" == "the result needs an end or an exception more than 10^30 from 0"
+}
+
+test "an end or an exception can be just 10^30 from 0" {
+  (rare, sign) = (congruent(0, quintillion), each(1, -1))
+  furthest = rare.picked(0, of([sign * trillion]))
+  expect furthest.is_finite() and not furthest.is_empty()
+  expect rare.shifted(sign).picked(sign, of([sign * trillion])) fails TooFar {}
+  expect rare.picked(0, of([sign * trillion]).complement(), quintillion)
+    == rare.difference(furthest, quintillion)
+  expect rare.picked(0, of([sign * (trillion + 1)]).complement(), quintillion) fails TooFar {}
+}
+
+test "an end that's too far only matters if the result needs it" {
+  sign = each(1, -1)
+  beyond = congruent(0, quintillion).picked(0, of([sign * trillion])).shifted(sign)
+  set = beyond.including([0])
+  expect set.picked(0, of([0])) == of([0])
+  expect set.picked(0, of([sign])) fails TooFar {}
+  expect weekdays().picked(0, beyond) fails TooFar {}
+  expect of([0]).picked(0, set) == of([0])
+
+  // These positions end at 3 trillion, long after the last of them.
+  loose = progression(0, sign * 5 * trillion, end: sign * 3 * trillion)
+  expect congruent(0, quintillion).picked(0, loose) == of([0])
+}
+
+test "a long period is refused, unless it's between two ends and short enough to list" {
+  expect weekdays().picked(0, progression(0, 1_000_003)) fails PeriodTooLong {
+    period: 7_000_021,
+    limit: 1_000_000,
+  }
+
+  expect weekdays().picked(0, progression(0, 3, end: 60), limit: 20).count(0, 100) == 21
+  expect weekdays().picked(0, progression(0, 3, end: 63), limit: 20) fails PeriodTooLong {
+    period: 21,
+    ..,
+  }
+}
+
+test "all the stretches share one allowance of listed runs" {
+  positions = progression(0, 3, end: 33).union(progression(100, 3, end: 130))
+  expect weekdays().picked(0, positions.excluding([0]), limit: 20).count(0, 1000) == 22
+  expect weekdays().picked(0, positions, limit: 20) fails PeriodTooLong { period: 21, .. }
+}
+
+test "the period has to suit both directions" {
+  positions = progression(0, -3).union(progression(0, 2))
+  expect weekdays().picked(0, positions).period() == 42
+  expect weekdays().picked(0, positions, limit: 41) fails PeriodTooLong { period: 42, .. }
+}
+
+test "a period is named without building it, even if it doesn't fit in an Int" {
+  most = Int.max_value()
+  _ = cycle(0, most - 1, most).picked(0, congruent(0, most), limit: most) catch PeriodTooLong(e) {
+    expect e.period == i128(most) * most
+    return
+  }
+
+  panic("it wasn't refused")
+}
