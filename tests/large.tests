@@ -6,9 +6,9 @@ import repeating { RepeatingSet }
 import ./formulas { Formula }
 
 // A number of any magnitude up to 2^bits.
-fn magnitude(edit rng: random.Rng, bits: Int) -> Int { 1 + rng.below(1 << rng.below(bits + 1)) }
+pub fn magnitude(edit rng: random.Rng, bits: Int) -> Int { 1 + rng.below(1 << rng.below(bits + 1)) }
 
-fn position(edit rng: random.Rng) -> Int {
+pub fn position(edit rng: random.Rng) -> Int {
   match rng.below(8) {
     0 => Int.min_value() + rng.below(3)
     1 => Int.max_value() - rng.below(3)
@@ -40,7 +40,7 @@ fn large_leaf(edit rng: random.Rng, factor: Int) -> Formula {
   }
 }
 
-fn large_formula(edit rng: random.Rng, factor: Int) -> Formula {
+pub fn large_formula(edit rng: random.Rng, factor: Int) -> Formula {
   leaf = large_leaf(edit rng, factor)
   match rng.below(5) {
     0 => :complement(leaf)
