@@ -25,7 +25,7 @@ import ./inner/pattern {
 import ./inner/picked_period { PickedPeriods }
 import ./inner/remainders { lcm }
 import ./inner/search { Search }
-import ./inner/selection { Selection }
+import ./inner/selection { Patch, Selection }
 import ./inner/span { Span }
 
 pub type Period = pattern.Period

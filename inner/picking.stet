@@ -133,23 +133,63 @@ fn Draft.add_picks(
   take built: Map<Course, Size>,
   limit: Period,
 ) fails PeriodTooLong {
-  var periods = Map<Pair, PickedPeriods>(), spare_runs = min(limit, most_listed_runs)
+  var periods = Map<Pair, PickedPeriods>(), fillings = Map<Size, Size>()
+  var listed = Map<Course, i128>(), spare_runs = min(limit, most_listed_runs)
   for at in 0..cuts.size - 1 {
     span = Span { start: cuts[at], end: cuts[at + 1] }
     course = pick.course_from(span.start)
     if not built.has(course) {
       selection = pick.selection(course)
       period = pick.period(course, edit periods)
-      if period > limit {
-        runs = selection.runs(span, spare_runs + 1) else fail PeriodTooLong { period, limit }
-        if runs.size > 1 { spare_runs -= runs.size - 1 }
-        @add_runs(runs, all_members, span)
+
+      // Every exception can start a new course, so one that's within the limit is listed too, until
+      // its lists would be larger than its pattern.
+      most: i128 = if period > limit {
+        spare_runs + 1
+      } else {
+        selection.most_runs_in(Span { start: 0, end: period }) / cost_of_listed_run
+          - (listed.get(course) else 0)
+      }
+
+      if selection.patches(span, limit, most) is some(patches) {
+        cost = patches.sum(patch => selection.cost_of(patch))
+        if period <= limit {
+          listed.get_or_insert(course, 0) += cost
+        } else if cost > 1 {
+          spare_runs -= cost - 1
+        }
+
+        @add_patches(patches, selection, course.pair.0, span, edit fillings)
         continue
       }
 
+      if period > limit { fail PeriodTooLong { period, limit } }
       built[course] = @index_of(selection.pattern(Int(period)))
     }
 
     @switch_at(span.start, built[course])
+  }
+}
+
+// Has the span follow the patches, and be empty between them. `fillings` gives the draft's index
+// for each of the set's patterns that has filled one, and `source` is the set's own for this one.
+fn Draft.add_patches(
+  edit self,
+  patches: [Patch],
+  selection: Selection,
+  source: Size,
+  span: Span,
+  edit fillings: Map<Size, Size>,
+) {
+  @switch_at(span.start, no_members)
+  for patch in patches {
+    pattern = match patch.filling {
+      :solid => all_members
+      :members => fillings.get_or_insert_by(source, () => @index_of(selection.members))
+      :positions(distance) => @index_of(selection.positions.shifted(distance))
+    }
+
+    @switch_at(patch.span.start, pattern)
+    @switch_at(patch.span.end, no_members)
   }
 }

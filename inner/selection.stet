@@ -30,20 +30,70 @@ pub fn Selection.first_run_in(self, span: Span) -> Span? {
   Span { start, end: start + @positions.steady_length(@position_of(start), length) }
 }
 
-// The runs in the span, or none if there are more than `most`.
-pub fn Selection.runs(self, span: Span, most: Int) -> List<Span>? {
-  var runs = List<Span>(), rest = span
+// Builds the picks, which have to repeat with this period, in time that goes by their runs.
+pub fn Selection.pattern(self, period: Period) -> Pattern {
+  var runs = List<Span>(), rest = Span { start: 0, end: period }
   while @first_run_in(rest) is some(run) {
-    if runs.size >= most { return none }
     runs.push(run)
     rest.start = run.end
   }
 
-  runs
+  Pattern.repeating(runs, period)
 }
 
-// Builds the picks, which have to repeat with this period, in time that goes by their runs.
-pub fn Selection.pattern(self, period: Period) -> Pattern {
-  runs = @runs(Span { start: 0, end: period }, period) else panic("each run has a number")
-  Pattern.repeating(runs, period)
+// About how many runs the span has, at most. Each ends a run of positions or a run of members.
+pub fn Selection.most_runs_in(self, span: Span) -> i128 {
+  covered = Span { start: @position_of(span.start), end: @position_of(span.end) }
+  @positions.edge_count_in(covered) / 2
+    + min(@members.edge_count_in(span) / 2, @positions.count(covered))
+}
+
+// A run, or a wide run of one pattern that's filled with the other.
+pub data Patch { span: Span, filling: Filling }
+
+// The positions' pattern has to be shifted by the given distance.
+pub type Filling = solid | members | positions(Int)
+
+// Each patch shifts the positions' pattern differently, so it's only worth it for several periods.
+const periods_to_fill = 8
+
+// A patch counts as one run, unless it needs its own copy of a pattern's runs.
+pub fn Selection.cost_of(self, patch: Patch) -> Int {
+  if patch.filling is :positions(_) { @positions.run_count() } else { 1 }
+}
+
+// Lists the picks in the span, or returns none if that costs more than `most`. A pattern is only
+// used as a filling if its period is within the limit.
+pub fn Selection.patches(self, span: Span, limit: Period, most: i128) -> List<Patch>? {
+  var patches = List<Patch>(), rest = span, cost: i128 = 0
+  while @first_run_in(rest) is some(run) {
+    patch = @widened(run, span.end, limit)
+    cost += @cost_of(patch)
+    if cost > most { return none }
+
+    patches.push(patch)
+    rest.start = patch.span.end
+  }
+
+  patches
+}
+
+// Takes a run on for as long as either pattern's own run lasts, but not past the end.
+fn Selection.widened(self, run: Span, end: i128, limit: Period) -> Patch {
+  position = @position_of(run.start)
+  count = @positions.steady_length(position, @position_of(end) - position)
+  if count > run.length() and @members.period <= limit {
+    last = @members.member_with_rank(position + (count - 1) - @offset)
+    return Patch { span: Span { ..run, end: last + 1 }, filling: :members }
+  }
+
+  length = @members.steady_length(run.start, end - run.start)
+  if length > run.length()
+      and length / periods_to_fill >= @positions.period
+      and @positions.period <= limit {
+    distance = Int((run.start - position).floor_mod(@positions.period))
+    return Patch { span: Span { ..run, end: run.start + length }, filling: :positions(distance) }
+  }
+
+  Patch { span: run, filling: :solid }
 }

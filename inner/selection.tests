@@ -1,3 +1,4 @@
+import random
 import ./samples { Sample, all_samples }
 
 // Walks from 0, and counts the members on the way.
@@ -30,4 +31,41 @@ test "wide runs and long gaps aren't walked" {
   positions = Pattern.repeating([Span { start: 2 * wide, end: 4 * wide }], 6 * wide)
   runs = [Span { start: 2 * wide, end: 3 * wide }, Span { start: 10 * wide, end: 11 * wide }]
   expect Selection { members, positions, offset: 0 }.pattern(20 * wide).runs() == runs
+}
+
+test "patches have just the picks, and cost no more than the picks' runs" (seed: u64) {
+  var rng = random.new(seed)
+  for _ in 0..20 {
+    (members, positions) = (some_runs(edit rng), some_runs(edit rng))
+    selection = Selection { members, positions, offset: rng.below(100) }
+    span = Span { start: -rng.below(200), end: rng.below(200) }
+    patches = selection.patches(span, limit: 1 + rng.below(80), most: 400) else panic("too many")
+
+    var runs = 0, was_picked = false
+    for n in Int(span.start)..Int(span.end) {
+      is_picked = members.has(n) and positions.has(selection.position_of(n))
+      expect is_picked == patches.any(patch => {
+        patch.span.start <= n < patch.span.end and match patch.filling {
+          :solid => true
+          :members => members.has(n)
+          :positions(distance) => positions.has(n - distance)
+        }
+      })
+
+      if is_picked and not was_picked { runs += 1 }
+      was_picked = is_picked
+    }
+
+    expect patches.sum(patch => selection.cost_of(patch)) <= runs
+  }
+}
+
+fn some_runs(edit rng: random.Rng) -> Pattern {
+  period = 1 + rng.below(if rng.below(2) == 0 { 7 } else { 120 })
+  spans = List.filled_by(1 + rng.below(3), _ => {
+    start = rng.below(period)
+    Span { start, end: start + 1 + rng.below(period / 2 + 1) }
+  })
+
+  Pattern.repeating(spans, period)
 }

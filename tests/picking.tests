@@ -1,7 +1,7 @@
 // Examples of picking members by their positions.
 
 import repeating {
-  BeyondInt, PeriodTooLong, RepeatingSet, TooFar, congruent, cycle, empty, integers, of,
+  BeyondInt, PeriodTooLong, RepeatingSet, TooFar, between, congruent, cycle, empty, integers, of,
   progression,
 }
 
@@ -111,4 +111,32 @@ test "a period is named without building it, even if it doesn't fit in an Int" {
   }
 
   panic("it wasn't refused")
+}
+
+test "a wide run of positions is filled with the set's pattern, and not listed" {
+  rare = progression(0, trillion, end: 1000 * trillion)
+  kept = weekdays().picked(0, rare.complement(), limit: each(1000, Int.max_value()))
+  expect kept == weekdays().excluding(List.filled_by(1001, at => at * (trillion / 5 * 7)))
+}
+
+test "a wide run of members is filled with the positions' pattern" {
+  limit = each(1000, Int.max_value())
+  seasons = cycle(0, trillion, 2 * trillion).intersection(between(0, 1000 * trillion - 1), limit)
+  thirds = congruent(0, 3)
+  recurring = cycle(0, trillion, 2 * trillion).picked(0, between(0, 500 * trillion - 1), limit)
+  expect recurring == seasons
+
+  picked = cycle(0, trillion, 2 * trillion)
+    .picked(0, thirds.intersection(between(0, 500 * trillion - 1)), limit)
+  expect picked == seasons.picked(0, thirds, limit)
+  expect picked.count(0, quintillion) == thirds.count(0, 500 * trillion - 1)
+  expect picked.next_after(trillion) == 2 * trillion + 2
+}
+
+// Each holiday moves the picks on by a day. A pattern for each would have 100,000 runs.
+test "exceptions don't each pay for a long pattern" {
+  calendar = weekdays().excluding(List.filled_by(5000, at => 700 * at))
+  rare = congruent(0, 100_003)
+  kept = calendar.picked(0, rare.complement())
+  expect kept.union(calendar.picked(0, rare)) == calendar
 }
