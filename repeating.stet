@@ -13,14 +13,15 @@ part inner/picking
 part inner/ranks
 part inner/showing
 part inner/proofs/ends
+part inner/proofs/ranks
 part inner/proofs/refusals
 part inner/proofs/sets
 
 import ./inner/multiples { modulo, product_is_multiple }
 import ./inner/overlap { Overlap }
 import ./inner/pattern {
-  Pattern, have_joint_period, has_a_member, periods_are_multiples, repeats_itself,
-  same_members_are_equal,
+  Pattern, have_joint_period, has_a_member, periods_are_multiples, rank_steps, ranks_are_ordered,
+  repeats_itself, same_members_are_equal,
 }
 import ./inner/picked_period { PickedPeriods }
 import ./inner/remainders { lcm }
@@ -46,6 +47,17 @@ pub type RepeatingSet {
 
 // Whether an integer of any size is a member. The claims are written in terms of this.
 pub spec fn RepeatingSet.holds(self, n: Int) -> Bool { @layout.holds(n) }
+
+// The position that n has if it's a member, by a count of the members between it and the origin.
+pub spec fn RepeatingSet.position(self, origin: Int, n: Int) -> Int {
+  opaque
+
+  if n >= origin {
+    range_list(origin, n).count(m => @holds(m))
+  } else {
+    -range_list(n, origin).count(m => @holds(m))
+  }
+}
 
 // Whether moving by this distance keeps the membership of every integer that's far enough from 0.
 pub spec fn RepeatingSet.has_period(self, distance: Int) -> Bool {
@@ -236,7 +248,22 @@ pub fn RepeatingSet.next_after(self, n: Int) -> Int? fails BeyondInt {
 }
 
 // The greatest member that's less than n, or none if there isn't one.
-pub fn RepeatingSet.previous_before(self, n: Int) -> Int? fails BeyondInt { @member_at(n, -1) }
+pub fn RepeatingSet.previous_before(self, n: Int) -> Int? fails BeyondInt {
+  claim if succeeds and result is some(previous) {
+    previous < n and @holds(previous) and every m in previous + 1..n { not @holds(m) }
+  }
+
+  claim if succeeds and result is none {
+    every m: Integer { m.value >= n or not @holds(m.value) }
+  }
+
+  claim if fails BeyondInt { member } {
+    member < Int.min_value() and @holds(member) and every m in member + 1..n { not @holds(m) }
+  }
+
+  proof previous_is_at_minus_one(self, n)
+  @member_at(n, -1)
+}
 
 // The number of members from first to last, including both. That can be too many for an Int.
 // It takes a few binary searches, however many members, ends and exceptions are in the range.
@@ -261,11 +288,33 @@ pub fn RepeatingSet.count(self, first: Int, last: Int) -> i128 {
 // The position of n, or none if it isn't a member. The least member at or above the origin has
 // position 0, and the greatest one below it has -1. Like a count, it can be too large for an Int.
 pub fn RepeatingSet.position_of(self, origin: Int, n: Int) -> i128? {
+  claim if result is some(position) {
+    @holds(n) and position == @position(origin, n)
+  } else {
+    not @holds(n)
+  }
+
   if @has(n) { @rank_of(n) - @rank_of(origin) } else { none }
 }
 
 // The member that has this position, or none if the members run out before it.
 pub fn RepeatingSet.member_at(self, origin: Int, position: Int) -> Int? fails BeyondInt {
+  claim if succeeds and result is some(member) {
+    @holds(member) and @position(origin, member) == position
+  }
+
+  claim if succeeds and result is none {
+    every n: Integer {
+      not (@holds(n.value) and @position(origin, n.value) == position)
+    }
+  }
+
+  claim if fails BeyondInt { member } {
+    @holds(member)
+      and @position(origin, member) == position
+      and not (Int.min_value() <= member <= Int.max_value())
+  }
+
   member = try @member_with_rank(@rank_of(origin) + position)
   Int.of(member) else fail BeyondInt { member }
 }

@@ -5,7 +5,7 @@
 // complement is as small as it is. It's always reduced to its shortest period, so two patterns
 // have the same members exactly when they're ==.
 
-part proofs/pattern, proofs/shortest
+part proofs/pattern, proofs/pattern_ranks, proofs/shortest
 
 import ./multiples {
   Integer, modulo, quotient, remainder_is, remainder_of_difference, same_remainder, wrapped,
@@ -35,6 +35,13 @@ pub spec fn Pattern.holds(self, n: Int) -> Bool {
 // Whether every number in the span is a member.
 pub spec fn Pattern.fills(self, span: Span) -> Bool {
   every n in span.start..span.end { @holds(n) }
+}
+
+// What `rank_of` returns, for an integer of any size.
+pub spec fn Pattern.rank(self, n: Int) -> Int {
+  opaque
+
+  if @has_minus_one { n - enclosed_total(self, n) } else { enclosed_total(self, n) }
 }
 
 // Whether moving by this distance keeps every integer's membership.
@@ -437,6 +444,9 @@ pub fn Pattern.count(self, span: Span) -> i128 {
 }
 
 pub fn Pattern.members_per_period(self) -> i128 {
+  claim result == @rank(@period)
+
+  proof rank_in_period(self, @period)
   enclosed = @enclosed[@run_count()]
   if @has_minus_one { @period - enclosed } else { enclosed }
 }
@@ -444,6 +454,8 @@ pub fn Pattern.members_per_period(self) -> i128 {
 // The number of members in 0..n, or for a negative n, minus the number in n..0. So the members'
 // ranks are consecutive, and any other number has the rank of the next member.
 pub fn Pattern.rank_of(self, n: i128) -> i128 {
+  claim result == @rank(n)
+
   enclosed = @enclosed_before(n)
   if @has_minus_one { n - enclosed } else { enclosed }
 }
@@ -451,22 +463,35 @@ pub fn Pattern.rank_of(self, n: i128) -> i128 {
 // Every rank has one member, unless the pattern is empty.
 pub fn Pattern.member_with_rank(self, rank: i128) -> i128 {
   require not @is_empty()
+  claim @holds(result) and @rank(result) == rank
 
+  proof period_has_members(self)
   laps = rank.floor_div(@members_per_period())
   wanted = Int(rank.floor_mod(@members_per_period()))
 
   // The member's run starts at the last edge whose rank is no greater, or else before 0.
   var low = 0, high = @edges.size
   while low < high {
+    invariant 0 <= low <= high <= @edges.size
+    invariant low == 0 or @rank(@edges[low - 1]) <= wanted
+    invariant high == @edges.size or wanted < @rank(@edges[high])
+
     middle = (low + high) / 2
     if @rank_of_edge(middle) <= wanted { low = middle + 1 } else { high = middle }
   }
 
   remainder = if low == 0 { wanted } else { @edges[low - 1] + (wanted - @rank_of_edge(low - 1)) }
+  proof rank_of_laps(self, remainder, laps)
+  proof rank_is_between_edges(self, low, wanted)
   laps * @period + remainder
 }
 
 fn Pattern.rank_of_edge(self, index: Int) -> Int {
+  proved require 0 <= index < @edges.size
+  claim result == @rank(@edges[index])
+
+  proof rank_in_period(self, @edges[index])
+  proof passed_at_edge(@edges, index)
   enclosed = @enclosed[(index + 1) / 2]
   if @has_minus_one { @edges[index] - enclosed } else { enclosed }
 }

@@ -17,6 +17,8 @@ fn Pick.position_of(self, n: i128) -> i128 { @set.rank_of(n) - @origin_rank }
 
 // The course where this many of the set's pieces have started, and the positions have this pattern.
 fn Pick.course(self, started: Int, pattern: Size) -> Course {
+  proved require 0 <= started <= @set.layout.pieces.size
+
   offset = (@set.rank_offset(started) - @origin_rank).floor_mod(@positions.patterns[pattern].period)
   Course { pair: (@set.layout.index_after(started), pattern), offset }
 }
