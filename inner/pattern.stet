@@ -359,6 +359,8 @@ pub fn Pattern.edge_after(self, n: i128) -> i128? {
 
 // How many numbers from n on are all members or all not, up to the most that's asked for.
 pub fn Pattern.steady_length(self, n: i128, most: i128) -> i128 {
+  claim min(1, most) <= result <= most and every m in n..n + result { @holds(m) == @holds(n) }
+
   if @edge_after(n) is some(edge) { min(edge - n, most) } else { most }
 }
 

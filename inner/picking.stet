@@ -136,7 +136,7 @@ fn Draft.add_picks(
   limit: Period,
 ) fails PeriodTooLong {
   var periods = Map<Pair, PickedPeriods>(), fillings = Map<Size, Size>()
-  var listed = Map<Course, i128>(), spare_runs = min(limit, most_listed_runs)
+  var listed = Map<Course, i128>(), spare_runs: i128 = min(limit, most_listed_runs)
   for at in 0..cuts.size - 1 {
     span = Span { start: cuts[at], end: cuts[at + 1] }
     course = pick.course_from(span.start)
@@ -153,8 +153,7 @@ fn Draft.add_picks(
           - (listed.get(course) else 0)
       }
 
-      if selection.patches(span, limit, most) is some(patches) {
-        cost = patches.sum(patch => selection.cost_of(patch))
+      if selection.patches(span, limit, most) is some((patches, cost)) {
         if period <= limit {
           listed.get_or_insert(course, 0) += cost
         } else if cost > 1 {

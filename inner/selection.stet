@@ -3,11 +3,32 @@
 // Every position has a member, so the next one to be picked is always found directly. There are no
 // misses to skip, as there are in an intersection.
 
-import ./pattern { Pattern, Period }
-import ./span { Span }
+part proofs/selection
+
+import ./multiples { Integer, modulo, quotient }
+import ./pattern {
+  Pattern, Period, has_a_member, rank_grows, rank_is_steady, rank_of_laps, rank_steps,
+  ranks_are_ordered, repeats_itself, runs_have_members,
+}
+import ./span { Span, place_is_first }
 
 // A member's position is its rank plus the offset.
 pub data Selection { members: read Pattern, positions: read Pattern, offset: i128 }
+
+pub spec fn Selection.position(self, n: Int) -> Int { @members.rank(n) + @offset }
+
+pub spec fn Selection.holds(self, n: Int) -> Bool {
+  @members.holds(n) and @positions.holds(@position(n))
+}
+
+// This goes up by 1 after each pick.
+pub spec fn Selection.rank(self, n: Int) -> Int { @positions.rank(@position(n)) }
+
+pub spec fn Selection.has_period(self, distance: Int) -> Bool {
+  opaque
+
+  every n: Integer { @holds(n.value + distance) == @holds(n.value) }
+}
 
 pub fn Selection.is_empty(self) -> Bool { @members.is_empty() or @positions.is_empty() }
 
@@ -16,26 +37,65 @@ pub fn Selection.position_of(self, n: i128) -> i128 { @members.rank_of(n) + @off
 
 // The least picked member that's at least n.
 pub fn Selection.first_from(self, n: i128) -> i128? {
+  claim if result is some(first) {
+    first >= n and @holds(first) and every m in n..first { not @holds(m) }
+  } else {
+    every m: Integer { not @holds(m.value) }
+  }
+
   if @members.is_empty() { return none }
   position = try @positions.first_from(@position_of(n))
-  @members.member_with_rank(position - @offset)
+  first = @members.member_with_rank(position - @offset)
+  proof ranks_are_ordered(@members, n, first)
+  prove every m in n..first { not @holds(m) } by {
+    rank_grows(@members, n, m)
+    rank_grows(@members, m, first)
+  }
+
+  first
 }
 
 // The first run of picked members in the span, cut to fit it.
 pub fn Selection.first_run_in(self, span: Span) -> Span? {
+  claim every n in span.start..(result?.start else span.end) { not @holds(n) }
+  claim if result is some(run) {
+    run.start < run.end and run.is_inside(span) and every n in run.start..run.end { @holds(n) }
+  }
+
   start = try @first_from(span.start)
   if start >= span.end { return none }
 
   length = @members.steady_length(start, span.end - start)
+  proof run_has_positions(self, start, start + length)
   Span { start, end: start + @positions.steady_length(@position_of(start), length) }
 }
 
 // Builds the picks, which have to repeat with this period, in time that goes by their runs.
 pub fn Selection.pattern(self, period: Period) -> Pattern {
+  proved require @has_period(period)
+  claim every n: Integer { result.holds(n.value) == @holds(n.value) }
+  claim period % result.period == 0
+
   var runs = List<Span>(), rest = Span { start: 0, end: period }
   while @first_run_in(rest) is some(run) {
+    invariant rest.end == period and every done in runs {
+      every n in done.start..done.end { @holds(n) }
+    }
+
+    invariant every n in 0..rest.start {
+      if @holds(n) {
+        any done in runs { done.start <= n < done.end }
+      }
+    }
+
     runs.push(run)
     rest.start = run.end
+  }
+
+  prove every n: Integer {
+    @holds(n.value) == any run in runs { run.repeats_at(n.value, period) }
+  } by {
+    runs_repeat(self, runs, period, n.value)
   }
 
   Pattern.repeating(runs, period)
@@ -57,17 +117,63 @@ pub type Filling = solid | members | positions(Int)
 // Each patch shifts the positions' pattern differently, so it's only worth it for several periods.
 const periods_to_fill = 8
 
+pub spec fn Selection.filling_holds(self, filling: Filling, n: Int) -> Bool {
+  match filling {
+    :solid => true
+    :members => @members.holds(n)
+    :positions(distance) => @positions.holds(n - distance)
+  }
+}
+
+// Whether the patch has just the picks in its span, and there are none from `start` up to it.
+pub spec fn Selection.is_next_patch(self, start: Int, patch: Patch) -> Bool {
+  start <= patch.span.start < patch.span.end and every n in start..patch.span.end {
+    @holds(n) == (n >= patch.span.start and @filling_holds(patch.filling, n))
+  }
+}
+
+// Where the first few patches end.
+pub spec fn end_of(patches: [Patch], done: Int, span: Span) -> Int {
+  if 0 < done <= patches.size { patches[done - 1].span.end } else { span.start }
+}
+
+pub spec fn Selection.are_patches(self, patches: [Patch], span: Span) -> Bool {
+  (every at in 0..patches.size { @is_next_patch(end_of(patches, at, span), patches[at]) })
+    and end_of(patches, patches.size, span) <= span.end
+    and every n in end_of(patches, patches.size, span)..span.end { not @holds(n) }
+}
+
 // A patch counts as one run, unless it needs its own copy of a pattern's runs.
-pub fn Selection.cost_of(self, patch: Patch) -> Int {
+fn Selection.cost_of(self, patch: Patch) -> Int {
   if patch.filling is :positions(_) { @positions.run_count() } else { 1 }
 }
 
-// Lists the picks in the span, or returns none if that costs more than `most`. A pattern is only
-// used as a filling if its period is within the limit.
-pub fn Selection.patches(self, span: Span, limit: Period, most: i128) -> List<Patch>? {
+// Lists the picks in the span with their total cost, or returns none if that's more than `most`. A
+// pattern is only used as a filling if its period is within the limit.
+pub fn Selection.patches(self, span: Span, limit: Period, most: i128) -> (List<Patch>, i128)? {
+  proved require span.start <= span.end
+
+  spec picks = @rank(span.end) - @rank(span.start)
+
+  claim if result is some((patches, cost)) {
+    @are_patches(patches, span) and 0 <= cost <= picks
+  } else {
+    picks > most
+  }
+
   var patches = List<Patch>(), rest = span, cost: i128 = 0
   while @first_run_in(rest) is some(run) {
+    invariant rest.end == span.end
+      and rest.start == end_of(patches, patches.size, span)
+      and rest.start <= span.end
+    invariant every at in 0..patches.size { @is_next_patch(end_of(patches, at, span), patches[at]) }
+    invariant 0 <= cost <= @rank(rest.start) - @rank(span.start)
+
     patch = @widened(run, span.end, limit)
+    proof picks_grow(self, rest.start, run.start)
+    proof picks_grow(self, run.start, patch.span.end)
+    proof picks_grow(self, patch.span.end, span.end)
+    prove @is_next_patch(rest.start, patch)
     cost += @cost_of(patch)
     if cost > most { return none }
 
@@ -75,15 +181,31 @@ pub fn Selection.patches(self, span: Span, limit: Period, most: i128) -> List<Pa
     rest.start = patch.span.end
   }
 
-  patches
+  proof picks_grow(self, rest.start, span.end)
+  (patches, cost)
 }
 
 // Takes a run on for as long as either pattern's own run lasts, but not past the end.
 fn Selection.widened(self, run: Span, end: i128, limit: Period) -> Patch {
+  proved require run.start < run.end <= end and every n in run.start..run.end { @holds(n) }
+  claim result.span.start == run.start and run.start < result.span.end <= end
+  claim every n in run.start..result.span.end { @holds(n) == @filling_holds(result.filling, n) }
+  claim if result.filling is :positions(_) {
+    @positions.run_count() <= @rank(result.span.end) - @rank(run.start)
+  }
+
+  prove @holds(run.start)
   position = @position_of(run.start)
   count = @positions.steady_length(position, @position_of(end) - position)
   if count > run.length() and @members.period <= limit {
     last = @members.member_with_rank(position + (count - 1) - @offset)
+    proof ranks_are_ordered(@members, run.start, last)
+    proof ranks_are_ordered(@members, end, last)
+    prove every n in run.start..=last { @positions.holds(@position(n)) } by {
+      rank_grows(@members, run.start, n)
+      rank_grows(@members, n, last)
+    }
+
     return Patch { span: Span { ..run, end: last + 1 }, filling: :members }
   }
 
@@ -92,6 +214,14 @@ fn Selection.widened(self, run: Span, end: i128, limit: Period) -> Patch {
       and length / periods_to_fill >= @positions.period
       and @positions.period <= limit {
     distance = Int((run.start - position).floor_mod(@positions.period))
+    proof run_has_positions(self, run.start, run.start + length)
+    prove every n in run.start..run.start + length {
+      @holds(n) == @positions.holds(n - distance)
+    } by {
+      rank_of_laps(@positions, @position(n), quotient(run.start - position, @positions.period))
+    }
+
+    proof runs_have_members(@positions, position, position + length)
     return Patch { span: Span { ..run, end: run.start + length }, filling: :positions(distance) }
   }
 

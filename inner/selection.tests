@@ -39,7 +39,8 @@ test "patches have just the picks, and cost no more than the picks' runs" (seed:
     (members, positions) = (some_runs(edit rng), some_runs(edit rng))
     selection = Selection { members, positions, offset: rng.below(100) }
     span = Span { start: -rng.below(200), end: rng.below(200) }
-    patches = selection.patches(span, limit: 1 + rng.below(80), most: 400) else panic("too many")
+    (patches, cost) =
+      selection.patches(span, limit: 1 + rng.below(80), most: 400) else panic("too many")
 
     var runs = 0, was_picked = false
     for n in Int(span.start)..Int(span.end) {
@@ -56,7 +57,7 @@ test "patches have just the picks, and cost no more than the picks' runs" (seed:
       was_picked = is_picked
     }
 
-    expect patches.sum(patch => selection.cost_of(patch)) <= runs
+    expect cost <= runs
   }
 }
 

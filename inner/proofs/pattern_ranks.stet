@@ -106,3 +106,23 @@ proof fn rank_is_between_edges(pattern: Pattern, through: Int, rank: Int) {
     rank_is_steady(pattern, start, member, is_member)
   }
 }
+
+proof fn pairs_enclose(pattern: Pattern, pairs: Int) {
+  require 1 <= pairs <= pattern.edges.size / 2
+  claim pattern.enclosed[pairs] >= pairs
+  claim pattern.edges[2 * pairs - 1] - pattern.enclosed[pairs] >= pairs - 1
+  decreases pairs
+
+  if pairs > 1 { pairs_enclose(pattern, pairs - 1) }
+}
+
+// A span of a period or more has a member for each run.
+pub proof fn runs_have_members(pattern: Pattern, start: Int, end: Int) {
+  require start + pattern.period <= end
+  claim pattern.run_count() <= pattern.rank(end) - pattern.rank(start)
+
+  rank_of_laps(pattern, start, 1)
+  rank_grows(pattern, start + pattern.period, end)
+  rank_in_period(pattern, pattern.period)
+  if pattern.edges.size > 0 { pairs_enclose(pattern, pattern.edges.size / 2) }
+}
