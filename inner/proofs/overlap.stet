@@ -42,7 +42,7 @@ proof fn repeats_by_divisor(span: Span, n: Int, period: Int, divisor: Int) {
   place_is_congruent(span, n, period)
 }
 
-proof fn repeat_is_member(pattern: Pattern, span: Span, n: Int, period: Int) {
+pub proof fn repeat_is_member(pattern: Pattern, span: Span, n: Int, period: Int) {
   require pattern.fills(span), span.repeats_at(n, period), period % pattern.period == 0
   claim pattern.holds(n)
 

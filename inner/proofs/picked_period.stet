@@ -1,0 +1,159 @@
+// Lemmas for the proof that the picks repeat with the period that's found. That no shorter period
+// would do is only tested.
+
+part of picked_period
+
+// Whether the distance is a period of the picks at every offset that has this remainder.
+spec fn fits_offsets(
+  members: Pattern,
+  positions: Pattern,
+  divisor: Period,
+  remainder: Int,
+  distance: Int,
+) -> Bool {
+  opaque
+
+  distance >= 1 and every offset: i128 {
+    if modulo(offset, divisor) == remainder {
+      Selection { members, positions, offset }.has_period(distance)
+    }
+  }
+}
+
+proof fn rank_of_multiple(pattern: Pattern, n: Int, distance: Int) {
+  require distance % pattern.period == 0
+  claim pattern.rank(n + distance) == pattern.rank(n) + pattern.rank(distance)
+  claim pattern.holds(n + distance) == pattern.holds(n)
+
+  rank_of_laps(pattern, n, distance / pattern.period)
+  rank_of_laps(pattern, 0, distance / pattern.period)
+}
+
+// A member of the whole is in a repeat of the run exactly when its rank is in one of the run's
+// ranks.
+proof fn ranks_repeat_alike(whole: Pattern, run: Span, ranks: Span, period: Int, n: Int) {
+  require period > 0, period % whole.period == 0, whole.rank(period) > 0, whole.holds(n)
+  require ranks.start == whole.rank(run.start), ranks.end == whole.rank(run.end)
+  claim run.repeats_at(n, period) == ranks.repeats_at(whole.rank(n), whole.rank(period))
+
+  (laps, place) = (quotient(n - run.start, period), run.place_of(n, period))
+  rank_of_periods(whole, place, period, laps)
+  rank_of_multiple(whole, run.start, period)
+  rank_grows(whole, run.start, place)
+  rank_grows(whole, place, run.start + period)
+  remainder_is(
+    whole.rank(n) - ranks.start,
+    whole.rank(period),
+    laps,
+    whole.rank(place) - ranks.start,
+  )
+  ranks_are_ordered(whole, run.end, place)
+}
+
+proof fn rank_of_periods(pattern: Pattern, n: Int, period: Int, laps: Int) {
+  require period % pattern.period == 0
+  claim pattern.rank(n + laps * period) == pattern.rank(n) + laps * pattern.rank(period)
+  claim pattern.holds(n + laps * period) == pattern.holds(n)
+
+  times = period / pattern.period
+  prove laps * period == (laps * times) * pattern.period
+  rank_of_laps(pattern, n, laps * times)
+  rank_of_laps(pattern, 0, times)
+}
+
+proof fn candidates_repeat(candidates: Selection) {
+  require candidates.members.rank(candidates.members.period) % candidates.positions.period == 0
+  claim candidates.has_period(candidates.members.period)
+
+  (members, period) = (candidates.members, candidates.members.period)
+  prove every n: Integer {
+    candidates.holds(n.value + period) == candidates.holds(n.value)
+  } by {
+    rank_of_laps(members, n.value, 1)
+    rank_of_multiple(candidates.positions, candidates.position(n.value), members.rank(period))
+  }
+}
+
+proof fn one_period_decides(selection: Selection, distance: Int, period: Int) {
+  require period > 0, selection.has_period(period)
+  claim if every n in 0..period { selection.holds(n + distance) == selection.holds(n) } {
+    selection.has_period(distance)
+  }
+
+  if every n in 0..period { selection.holds(n + distance) == selection.holds(n) } {
+    prove every n: Integer {
+      selection.holds(n.value + distance) == selection.holds(n.value)
+    } by {
+      picks_repeat(selection, period, modulo(n.value, period), quotient(n.value, period))
+      picks_repeat(selection, period, modulo(n.value, period) + distance, quotient(n.value, period))
+    }
+  }
+}
+
+// Every period has as many picks, wherever it starts.
+proof fn lap_has_same_count(selection: Selection, lap: Int, n: Int) {
+  require selection.has_period(lap)
+  claim selection.rank(n + lap) - selection.rank(n) == selection.rank(lap) - selection.rank(0)
+  decreases max(n, -n)
+
+  if n != 0 {
+    lower = if n > 0 { n - 1 } else { n }
+    lap_has_same_count(selection, lap, if n > 0 { n - 1 } else { n + 1 })
+    repeats_once(selection, lap, lower)
+    picks_step(selection, lower)
+    picks_step(selection, lower + lap)
+  }
+}
+
+proof fn laps_add_up(selection: Selection, lap: Int, n: Int, laps: Int) {
+  require selection.has_period(lap), laps >= 0
+  claim selection.rank(n + laps * lap)
+    == selection.rank(n) + laps * (selection.rank(lap) - selection.rank(0))
+  decreases laps
+
+  if laps > 0 {
+    laps_add_up(selection, lap, n, laps - 1)
+    lap_has_same_count(selection, lap, n + (laps - 1) * lap)
+  }
+}
+
+proof fn choice_comes_round(
+  picks: Selection,
+  candidates: Selection,
+  choice: Pattern,
+  lap: Int,
+  laps: Int,
+) {
+  require picks.members == candidates.members,
+    is_choice(picks.positions, candidates.positions, choice)
+  require (picks.offset - candidates.offset) % candidates.positions.period == 0
+  require candidates.has_period(lap), laps >= 0
+  require laps * (candidates.rank(lap) - candidates.rank(0)) % choice.period == 0
+  claim picks.has_period(laps * lap)
+
+  shift = picks.offset - candidates.offset
+  prove every n: Integer {
+    picks.holds(n.value)
+      == (candidates.holds(n.value)
+        and choice.holds(candidates.rank(n.value) + candidates.positions.rank(shift)))
+  } by {
+    rank_of_multiple(candidates.positions, candidates.position(n.value), shift)
+  }
+
+  prove every n: Integer { picks.holds(n.value + laps * lap) == picks.holds(n.value) } by {
+    picks_repeat(candidates, lap, n.value, laps)
+    laps_add_up(candidates, lap, n.value, laps)
+    rank_of_multiple(
+      choice,
+      candidates.rank(n.value) + candidates.positions.rank(shift),
+      laps * (candidates.rank(lap) - candidates.rank(0)),
+    )
+  }
+}
+
+// Whether the part has just those members of the whole whose ranks are in the choice.
+spec fn is_choice(part: Pattern, whole: Pattern, choice: Pattern) -> Bool {
+  every n: Integer {
+    part.holds(n.value) == (whole.holds(n.value) and choice.holds(whole.rank(n.value)))
+  }
+}
