@@ -13,20 +13,21 @@ part inner/picking
 part inner/ranks
 part inner/showing
 part inner/proofs/ends
+part inner/proofs/picking
 part inner/proofs/ranks
 part inner/proofs/refusals
 part inner/proofs/sets
 
-import ./inner/multiples { modulo, product_is_multiple }
+import ./inner/multiples { modulo, product_is_multiple, quotient }
 import ./inner/overlap { Overlap }
 import ./inner/pattern {
-  Pattern, have_joint_period, has_a_member, periods_are_multiples, rank_steps, ranks_are_ordered,
-  repeats_itself, same_members_are_equal,
+  Pattern, have_joint_period, has_a_member, periods_are_multiples, rank_of_laps, rank_steps,
+  ranks_are_ordered, repeats_itself, same_members_are_equal,
 }
 import ./inner/picked_period { PickedPeriods }
 import ./inner/remainders { lcm }
 import ./inner/search { Search }
-import ./inner/selection { Patch, Selection }
+import ./inner/selection { Patch, Selection, end_of }
 import ./inner/span { Span }
 
 pub type Period = pattern.Period
@@ -492,6 +493,15 @@ pub fn RepeatingSet.picked(
   positions: RepeatingSet,
   limit: Period = default_limit,
 ) -> RepeatingSet fails PeriodTooLong | TooFar {
+  claim if succeeds {
+    every n: Integer {
+      result.holds(n.value) == (@holds(n.value) and positions.holds(@position(origin, n.value)))
+    }
+  }
+
+  claim if succeeds { result.period() <= limit and result.repeats_within(limit) }
+  claim if fails PeriodTooLong(refusal) { refusal.limit == limit and refusal.period > limit }
+
   pick = Pick { set: self, positions: positions.layout, origin_rank: @rank_of(origin) }
   RepeatingSet.new(pick.layout(limit))
 }

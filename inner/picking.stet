@@ -17,14 +17,48 @@ fn Pick.position_of(self, n: i128) -> i128 { @set.rank_of(n) - @origin_rank }
 
 // The course where this many of the set's pieces have started, and the positions have this pattern.
 fn Pick.course(self, started: Int, pattern: Size) -> Course {
-  proved require 0 <= started <= @set.layout.pieces.size
+  proved require 0 <= started <= @set.layout.pieces.size and pattern < @positions.patterns.size
+  claim result.pair == (@set.layout.index_after(started), pattern) and @has_pair(result.pair)
+  claim every n: Integer {
+    if is_in_piece(@set.layout.pieces, started, n.value)
+        and (not @set.holds(n.value) or @positions_follow(pattern, n.value)) {
+      @selects(result, n.value) == @holds(n.value)
+    }
+  }
 
-  offset = (@set.rank_offset(started) - @origin_rank).floor_mod(@positions.patterns[pattern].period)
-  Course { pair: (@set.layout.index_after(started), pattern), offset }
+  wanted = @positions.patterns[pattern]
+  offset = @set.rank_offset(started) - @origin_rank
+  course = Course {
+    pair: (@set.layout.index_after(started), pattern),
+    offset: offset.floor_mod(wanted.period),
+  }
+
+  prove every n: Integer {
+    if is_in_piece(@set.layout.pieces, started, n.value) {
+      @selects(course, n.value) == (@set.holds(n.value) and wanted.holds(@position(n.value)))
+    }
+  } by {
+    follows_piece(@set.layout, started, n.value)
+    prove is_by_piece(@set.layout.pieces, started, n.value)
+    rank_of_laps(
+      wanted,
+      @set.layout.pattern_after(started).rank(n.value) + course.offset,
+      quotient(offset, wanted.period),
+    )
+  }
+
+  course
 }
 
 fn Pick.course_from(self, n: i128) -> Course {
-  @course(@set.layout.pieces_through(n), @positions.index_at(@position_of(n)))
+  claim @has_pair(result.pair)
+  claim every m: Integer {
+    if @shares_course(n, m.value) { @selects(result, m.value) == @holds(m.value) }
+  }
+
+  started = @set.layout.pieces_through(n)
+  prove started == started_by(@set.layout.pieces, n)
+  @course(started, @positions.index_at(@position_of(n)))
 }
 
 fn Pick.selection(self, course: Course) -> Selection {
@@ -38,6 +72,12 @@ fn Pick.selection(self, course: Course) -> Selection {
 // Where the course may change. The first and last cuts are beyond all that the result may have, and
 // beyond all of the set's own, which may have been shifted further still.
 fn Pick.cuts(self) -> List<i128> fails TooFar {
+  claim if succeeds {
+    @are_cuts(result)
+      and @is_steady_outward(result[0], false)
+      and @is_steady_outward(result[result.size - 1], true)
+  }
+
   layout = @set.layout
   start = min(-furthest_end, layout.anchor())
   end = max(furthest_end + 1, layout.pieces.last()?.start else 0)
@@ -48,31 +88,62 @@ fn Pick.cuts(self) -> List<i128> fails TooFar {
   if not (layout.above().is_empty() or @positions.repeats_from(beyond)) { fail TooFar {} }
 
   var cuts = layout.pieces.map(piece => piece.start) + [start, end]
-  for piece in @positions.pieces {
+  for at, piece in @positions.pieces {
+    invariant cuts.has(start)
+      and cuts.has(end)
+      and every own in layout.pieces { cuts.has(own.start) }
+    invariant every cut in cuts { start <= cut <= end }
+    invariant every done in @positions.pieces[..at] {
+      if first < done.start < beyond {
+        any cut in cuts { @position(cut) == done.start }
+      }
+    }
+
     if first < piece.start < beyond {
-      cuts.push(@set.member_with_rank(piece.start + @origin_rank) else panic("it's between two"))
+      member = @set.member_with_rank(piece.start + @origin_rank)
+        else panic("the ranks on both sides of it have members")
+      proof set_ranks_are_ordered(layout, start, member)
+      proof set_ranks_are_ordered(layout, end, member)
+      cuts.push(member)
     }
   }
 
+  spec unsorted = cuts
   cuts.sort()
   cuts.dedup()
+  prove every cut in unsorted { cuts.has(cut) }
+  prove every cut in cuts { unsorted.has(cut) }
+  prove cuts.size > 0 and cuts[0] == start and cuts[cuts.size - 1] == end
   cuts
 }
 
 // Whether the set follows its lowest pattern all the way up to n, whatever cuts it has there.
 fn Layout.repeats_before(self, n: i128) -> Bool {
+  claim result == @follows_outward(n, false)
+
+  proof follows_throughout(self, 0)
   @agrees_with(@lowest, Span { start: @anchor(), end: n })
 }
 
 // Whether it follows its highest pattern from n on.
 fn Layout.repeats_from(self, n: i128) -> Bool {
+  claim result == @follows_outward(n, true)
+
+  proof follows_throughout(self, @pieces.size)
   @agrees_with(@index_after(@pieces.size), Span { start: n, end: @pieces.last()?.start else n })
 }
 
 fn Layout.agrees_with(self, pattern: Size, span: Span) -> Bool {
+  proved require pattern < @patterns.size
+  claim result == every n in span.start..span.end { @holds(n) == @patterns[pattern].holds(n) }
+
   var start = span.start
   while start < span.end {
+    invariant start >= span.start
+      and every n in span.start..start { @holds(n) == @patterns[pattern].holds(n) }
+
     started = @pieces_through(start)
+    proof follows_throughout(self, started)
     piece = Span { start, end: min(@pieces.get(started)?.start else span.end, span.end) }
     if @index_after(started) != pattern
         and @pattern_after(started).first_difference(@patterns[pattern], piece) is not none {
@@ -88,6 +159,10 @@ fn Layout.agrees_with(self, pattern: Size, span: Span) -> Bool {
 fn Pick.period(self, course: Course, edit periods: Map<Pair, PickedPeriods>) -> i128 {
   from self
 
+  proved require @has_pair(course.pair) and @are_periods(periods)
+  claim @are_periods(periods) and result >= 1 and @selection(course).has_period(result)
+  claim if @selection(course).is_empty() { result == 1 }
+
   selection = @selection(course)
   if selection.is_empty() { return 1 }
   if not periods.has(course.pair) {
@@ -98,6 +173,13 @@ fn Pick.period(self, course: Course, edit periods: Map<Pair, PickedPeriods>) -> 
 }
 
 fn Pick.endless_pattern(self, course: Course, limit: Period) -> Pattern fails PeriodTooLong {
+  proved require @has_pair(course.pair)
+  claim if succeeds {
+    every n: Integer { result.holds(n.value) == @selects(course, n.value) }
+  }
+
+  claim if fails PeriodTooLong(refusal) { refusal.limit == limit and refusal.period > limit }
+
   var periods = Map<Pair, PickedPeriods>()
   period = @period(course, edit periods)
   if period > limit { fail PeriodTooLong { period, limit } }
@@ -105,17 +187,43 @@ fn Pick.endless_pattern(self, course: Course, limit: Period) -> Pattern fails Pe
 }
 
 fn Pick.layout(self, limit: Period) -> Layout fails PeriodTooLong | TooFar {
+  claim if succeeds {
+    every n: Integer { result.holds(n.value) == @holds(n.value) }
+  }
+
+  claim if succeeds { lcm(result.below().period, result.above().period) <= limit }
+  claim if succeeds {
+    are_within(result.below().period, result.above().period, limit)
+  }
+
+  claim if fails PeriodTooLong(refusal) { refusal.limit == limit and refusal.period > limit }
+
   cuts = @cuts()
   lowest = @course(0, @positions.lowest)
   highest = @course(@set.layout.pieces.size, @positions.index_after(@positions.pieces.size))
+  prove every n: Integer {
+    if n.value < cuts[0] { @selects(lowest, n.value) == @holds(n.value) }
+  } by {
+    side_has_one_course(self, cuts[0], false, n.value)
+  }
+
+  prove every n: Integer {
+    if n.value >= cuts[cuts.size - 1] { @selects(highest, n.value) == @holds(n.value) }
+  } by {
+    side_has_one_course(self, cuts[cuts.size - 1], true, n.value)
+  }
+
   below = @endless_pattern(lowest, limit)
   above = if highest == lowest { copy below } else { @endless_pattern(highest, limit) }
   period = lcm(below.period, above.period)
   if period > limit { fail PeriodTooLong { period, limit } }
 
+  proof common_multiple_is_within(below.period, above.period, period, limit)
   var draft = Draft.new(below)
   highest_pattern = draft.index_of(above)
-  built = Map.of_pairs([(lowest, draft.set.lowest), (highest, highest_pattern)])
+  var built = Map<Course, Size>()
+  built[lowest] = draft.set.lowest
+  built[highest] = highest_pattern
   draft.add_picks(self, cuts, built, limit)
   draft.switch_at(cuts[cuts.size - 1], highest_pattern)
 
@@ -135,11 +243,28 @@ fn Draft.add_picks(
   take built: Map<Course, Size>,
   limit: Period,
 ) fails PeriodTooLong {
+  proved require pick.are_cuts(cuts)
+    and pick.are_built(built, @set.patterns)
+    and is_pick_before(@set, pick, cuts[0])
+  claim if succeeds {
+    is_pick_before(@set, pick, cuts[cuts.size - 1]) and @set.grew_from(old @set)
+  }
+
+  claim if fails PeriodTooLong(refusal) { refusal.limit == limit and refusal.period > limit }
+
   var periods = Map<Pair, PickedPeriods>(), fillings = Map<Size, Size>()
   var listed = Map<Course, i128>(), spare_runs: i128 = min(limit, most_listed_runs)
   for at in 0..cuts.size - 1 {
+    invariant @set.grew_from(old @set) and is_pick_before(@set, pick, cuts[at])
+    invariant pick.are_built(built, @set.patterns) and pick.are_periods(periods)
+    invariant are_copies(fillings, pick.set.layout.patterns, @set.patterns)
+
     span = Span { start: cuts[at], end: cuts[at + 1] }
     course = pick.course_from(span.start)
+    prove every n in span.start..span.end { pick.selects(course, n) == pick.holds(n) } by {
+      stretch_has_one_course(pick, cuts, at, n)
+    }
+
     if not built.has(course) {
       selection = pick.selection(course)
       period = pick.period(course, edit periods)
@@ -160,7 +285,14 @@ fn Draft.add_picks(
           spare_runs -= cost - 1
         }
 
-        @add_patches(patches, selection, course.pair.0, span, edit fillings)
+        @add_patches(
+          patches,
+          selection,
+          course.pair.0,
+          span,
+          edit fillings,
+          proof_only(pick.set.layout.patterns),
+        )
         continue
       }
 
@@ -181,13 +313,39 @@ fn Draft.add_patches(
   source: Size,
   span: Span,
   edit fillings: Map<Size, Size>,
+  sources: ProofOnly<List<Pattern>>,
 ) {
+  proved require selection.are_patches(patches, span) and sources.get(source) == selection.members
+  proved require are_copies(fillings, sources, @set.patterns)
+  claim are_copies(fillings, sources, @set.patterns) and @set.grew_from(old @set)
+  claim every n: Integer {
+    if n.value < span.start { @set.holds(n.value) == (old @set).holds(n.value) }
+  }
+
+  claim every n in span.start..span.end { @set.holds(n) == selection.holds(n) }
+
   @switch_at(span.start, no_members)
-  for patch in patches {
+  for done, patch in patches {
+    invariant are_copies(fillings, sources, @set.patterns) and @set.grew_from(old @set)
+    invariant span.start <= end_of(patches, done, span)
+    invariant every n: Integer {
+      @set.holds(n.value)
+        == if n.value < span.start {
+          (old @set).holds(n.value)
+        } else {
+          n.value < end_of(patches, done, span) and selection.holds(n.value)
+        }
+    }
+
+    prove selection.is_next_patch(end_of(patches, done, span), patch)
     pattern = match patch.filling {
       :solid => all_members
       :members => fillings.get_or_insert_by(source, () => @index_of(selection.members))
       :positions(distance) => @index_of(selection.positions.shifted(distance))
+    }
+
+    prove pattern < @set.patterns.size and every n: Integer {
+      @set.patterns[pattern].holds(n.value) == selection.filling_holds(patch.filling, n.value)
     }
 
     @switch_at(patch.span.start, pattern)
