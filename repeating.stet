@@ -13,6 +13,7 @@ part inner/picking
 part inner/ranks
 part inner/showing
 part inner/proofs/ends
+part inner/proofs/pick_refusals
 part inner/proofs/picking
 part inner/proofs/ranks
 part inner/proofs/refusals
@@ -27,7 +28,7 @@ import ./inner/pattern {
 import ./inner/picked_period { PickedPeriods }
 import ./inner/remainders { lcm }
 import ./inner/search { Search }
-import ./inner/selection { Patch, Selection, end_of }
+import ./inner/selection { Patch, Selection, end_of, picks_grow, picks_recur, picks_step }
 import ./inner/span { Span }
 
 pub type Period = pattern.Period
@@ -500,9 +501,14 @@ pub fn RepeatingSet.picked(
   }
 
   claim if succeeds { result.period() <= limit and result.repeats_within(limit) }
-  claim if fails PeriodTooLong(refusal) { refusal.limit == limit and refusal.period > limit }
+  claim if fails PeriodTooLong(refusal) {
+    refusal.limit == limit
+      and refusal.period > limit
+      and not is_small(n => @holds(n) and positions.holds(@position(origin, n)), limit)
+  }
 
   pick = Pick { set: self, positions: positions.layout, origin_rank: @rank_of(origin) }
+  proof small_picks_are_kept(pick, n => @holds(n) and positions.holds(@position(origin, n)), limit)
   RepeatingSet.new(pick.layout(limit))
 }
 

@@ -179,6 +179,7 @@ fn Pick.endless_pattern(self, course: Course, limit: Period) -> Pattern fails Pe
   }
 
   claim if fails PeriodTooLong(refusal) { refusal.limit == limit and refusal.period > limit }
+  claim if @selection(course).is_empty() { succeeds and result.period == 1 }
 
   var periods = Map<Pair, PickedPeriods>()
   period = @period(course, edit periods)
@@ -196,7 +197,9 @@ fn Pick.layout(self, limit: Period) -> Layout fails PeriodTooLong | TooFar {
     are_within(result.below().period, result.above().period, limit)
   }
 
-  claim if fails PeriodTooLong(refusal) { refusal.limit == limit and refusal.period > limit }
+  claim if fails PeriodTooLong(refusal) {
+    refusal.limit == limit and refusal.period > limit and @is_large(limit)
+  }
 
   cuts = @cuts()
   lowest = @course(0, @positions.lowest)
@@ -213,6 +216,8 @@ fn Pick.layout(self, limit: Period) -> Layout fails PeriodTooLong | TooFar {
     side_has_one_course(self, cuts[cuts.size - 1], true, n.value)
   }
 
+  proof side_makes_endless(self, @selection(lowest), cuts[0], false)
+  proof side_makes_endless(self, @selection(highest), cuts[cuts.size - 1], true)
   below = @endless_pattern(lowest, limit)
   above = if highest == lowest { copy below } else { @endless_pattern(highest, limit) }
   period = lcm(below.period, above.period)
@@ -250,7 +255,9 @@ fn Draft.add_picks(
     is_pick_before(@set, pick, cuts[cuts.size - 1]) and @set.grew_from(old @set)
   }
 
-  claim if fails PeriodTooLong(refusal) { refusal.limit == limit and refusal.period > limit }
+  claim if fails PeriodTooLong(refusal) {
+    refusal.limit == limit and refusal.period > limit and pick.is_large(limit)
+  }
 
   var periods = Map<Pair, PickedPeriods>(), fillings = Map<Size, Size>()
   var listed = Map<Course, i128>(), spare_runs: i128 = min(limit, most_listed_runs)
@@ -258,6 +265,7 @@ fn Draft.add_picks(
     invariant @set.grew_from(old @set) and is_pick_before(@set, pick, cuts[at])
     invariant pick.are_built(built, @set.patterns) and pick.are_periods(periods)
     invariant are_copies(fillings, pick.set.layout.patterns, @set.patterns)
+    invariant spare_runs + pick.count(cuts[0], cuts[at]) >= min(limit, most_listed_runs)
 
     span = Span { start: cuts[at], end: cuts[at + 1] }
     course = pick.course_from(span.start)
@@ -265,8 +273,11 @@ fn Draft.add_picks(
       stretch_has_one_course(pick, cuts, at, n)
     }
 
+    selection = pick.selection(course)
+    spec so_far = Span { start: cuts[0], end: span.end }
+    proof stretch_adds_picks(pick, selection, so_far.start, span.start, so_far.end)
+    proof picks_grow(selection, span.start, span.end)
     if not built.has(course) {
-      selection = pick.selection(course)
       period = pick.period(course, edit periods)
 
       // Every exception can start a new course, so one that's within the limit is listed too, until

@@ -7,8 +7,8 @@ part proofs/selection
 
 import ./multiples { Integer, modulo, quotient }
 import ./pattern {
-  Pattern, Period, has_a_member, rank_grows, rank_is_steady, rank_of_laps, rank_steps,
-  ranks_are_ordered, repeats_itself, runs_have_members,
+  Pattern, Period, has_a_member, period_has_members, rank_grows, rank_is_steady, rank_of_laps,
+  rank_steps, ranks_are_ordered, repeats_itself, runs_have_members,
 }
 import ./span { Span, place_is_first }
 

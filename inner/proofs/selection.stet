@@ -9,7 +9,7 @@ pub proof fn picks_step(selection: Selection, n: Int) {
   rank_steps(selection.positions, selection.position(n))
 }
 
-proof fn picks_grow(selection: Selection, start: Int, end: Int) {
+pub proof fn picks_grow(selection: Selection, start: Int, end: Int) {
   claim if start <= end { selection.rank(start) <= selection.rank(end) }
   claim if start < end and selection.holds(start) { selection.rank(start) < selection.rank(end) }
   decreases end - start
@@ -75,4 +75,31 @@ proof fn runs_repeat(selection: Selection, runs: [Span], period: Int, n: Int) {
   } by {
     place_is_first(run, n, modulo(n, period), period)
   }
+}
+
+proof fn gap_keeps_rank(selection: Selection, start: Int, end: Int) {
+  require start <= end
+  claim selection.rank(end) == selection.rank(start) or any n in start..end { selection.holds(n) }
+  decreases end - start
+
+  if start < end {
+    gap_keeps_rank(selection, start, end - 1)
+    picks_step(selection, end - 1)
+  }
+}
+
+// The product of the two periods is long enough to hold a pick, wherever it starts.
+pub proof fn picks_recur(selection: Selection, start: Int) {
+  require not selection.is_empty()
+  claim any n in start..start + selection.members.period * selection.positions.period {
+    selection.holds(n)
+  }
+
+  (members, positions) = (selection.members, selection.positions)
+  period_has_members(members)
+  period_has_members(positions)
+  rank_of_laps(members, start, positions.period)
+  rank_of_laps(positions, selection.position(start), members.rank(members.period))
+  prove members.rank(members.period) * positions.rank(positions.period) >= 1
+  gap_keeps_rank(selection, start, start + members.period * positions.period)
 }
