@@ -22,8 +22,8 @@ part inner/proofs/sets
 import ./inner/multiples { modulo, product_is_multiple, quotient }
 import ./inner/overlap { Overlap }
 import ./inner/pattern {
-  Pattern, have_joint_period, has_a_member, periods_are_multiples, rank_of_laps, rank_steps,
-  ranks_are_ordered, repeats_itself, same_members_are_equal,
+  Pattern, have_joint_period, has_a_member, period_has_members, periods_are_multiples, rank_of_laps,
+  rank_steps, ranks_are_ordered, repeats_itself, same_members_are_equal,
 }
 import ./inner/picked_period { PickedPeriods }
 import ./inner/remainders { lcm }
@@ -480,6 +480,21 @@ pub fn RepeatingSet.difference(
 // A picked set would need an end or an exception more than 10^30 from 0.
 pub data TooFar {}
 
+// Whether these numbers need no such end or exception, since they simply repeat from there outward.
+pub spec fn is_within_reach(holds: pure fn(Int) -> Bool) -> Bool {
+  any distance: Integer {
+    distance.value > 0 and repeats_out_of_reach(holds, distance.value)
+  }
+}
+
+pub spec fn repeats_out_of_reach(holds: pure fn(Int) -> Bool, distance: Int) -> Bool {
+  reach = 1_000_000_000_000_000_000_000_000_000_000
+  every n: Integer {
+    (n.value <= reach or holds(n.value + distance) == holds(n.value))
+      and (n.value >= -reach or holds(n.value - distance) == holds(n.value))
+  }
+}
+
 TooFar is Shown {
   fn text(self) -> Text {
     "the result needs an end or an exception more than 10^30 from 0"
@@ -507,8 +522,17 @@ pub fn RepeatingSet.picked(
       and not is_small(n => @holds(n) and positions.holds(@position(origin, n)), limit)
   }
 
+  claim if succeeds {
+    is_within_reach(n => @holds(n) and positions.holds(@position(origin, n)))
+  }
+
+  claim if fails TooFar(_) {
+    not is_within_reach(n => @holds(n) and positions.holds(@position(origin, n)))
+  }
+
   pick = Pick { set: self, positions: positions.layout, origin_rank: @rank_of(origin) }
   proof small_picks_are_kept(pick, n => @holds(n) and positions.holds(@position(origin, n)), limit)
+  proof settling_is_within_reach(pick, n => @holds(n) and positions.holds(@position(origin, n)))
   RepeatingSet.new(pick.layout(limit))
 }
 

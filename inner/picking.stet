@@ -78,12 +78,16 @@ fn Pick.cuts(self) -> List<i128> fails TooFar {
       and @is_steady_outward(result[result.size - 1], true)
   }
 
+  claim if fails { not (@settles(false) and @settles(true)) }
+
   layout = @set.layout
   start = min(-furthest_end, layout.anchor())
   end = max(furthest_end + 1, layout.pieces.last()?.start else 0)
 
   // The members at the positions outside these aren't worked out, since they could overflow.
   (first, beyond) = (@position_of(start), @position_of(end))
+  proof settling_is_steady(self, start, false)
+  proof settling_is_steady(self, end, true)
   if not (layout.below().is_empty() or @positions.repeats_before(first)) { fail TooFar {} }
   if not (layout.above().is_empty() or @positions.repeats_from(beyond)) { fail TooFar {} }
 
@@ -201,6 +205,12 @@ fn Pick.layout(self, limit: Period) -> Layout fails PeriodTooLong | TooFar {
     refusal.limit == limit and refusal.period > limit and @is_large(limit)
   }
 
+  claim if succeeds {
+    any distance: Integer { @settles_by(distance.value) }
+  }
+
+  claim if fails TooFar(_) { not (@settles(false) and @settles(true)) }
+
   cuts = @cuts()
   lowest = @course(0, @positions.lowest)
   highest = @course(@set.layout.pieces.size, @positions.index_after(@positions.pieces.size))
@@ -233,10 +243,14 @@ fn Pick.layout(self, limit: Period) -> Layout fails PeriodTooLong | TooFar {
   draft.switch_at(cuts[cuts.size - 1], highest_pattern)
 
   picked = draft.finish()
+  spec distance = Integer { value: period }
+  proof settling_follows_side(self, picked, distance.value, false)
+  proof settling_follows_side(self, picked, distance.value, true)
   if not (picked.repeats_before(-furthest_end) and picked.repeats_from(furthest_end + 1)) {
     fail TooFar {}
   }
 
+  prove @settles_by(distance.value)
   picked
 }
 
