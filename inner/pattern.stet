@@ -474,7 +474,6 @@ pub fn Pattern.member_with_rank(self, rank: i128) -> i128 {
   // The member's run starts at the last edge whose rank is no greater, or else before 0.
   var low = 0, high = @edges.size
   while low < high {
-    invariant 0 <= low <= high <= @edges.size
     invariant low == 0 or @rank(@edges[low - 1]) <= wanted
     invariant high == @edges.size or wanted < @rank(@edges[high])
 

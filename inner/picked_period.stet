@@ -9,14 +9,11 @@
 
 part proofs/picked_period
 
-import ./multiples { Integer, modulo, multiple_of_multiple, quotient, remainder_is, same_remainder }
-import ./overlap { member_has_remainder, remainders_by, repeat_is_member }
-import ./pattern {
-  Pattern, Period, has_a_member, period_has_members, rank_grows, rank_of_laps, ranks_are_ordered,
-  repeats_itself,
-}
+import ./multiples { Integer, modulo, quotient, remainder_is }
+import ./overlap { remainders_by, repeat_is_member }
+import ./pattern { Pattern, Period, rank_of_laps, ranks_are_ordered, repeats_itself }
 import ./remainders { Moduli }
-import ./selection { Selection, picks_repeat, picks_step, repeats_once, run_has_positions }
+import ./selection { Selection, picks_repeat, picks_step, run_has_positions }
 import ./span { Span }
 
 // One of these serves every offset, so that many exceptions don't each pay for the patterns' runs.
@@ -41,14 +38,6 @@ pub fn PickedPeriods.new(members: Pattern, positions: Pattern) -> PickedPeriods 
 
   gcd = Moduli.new(Int(members.members_per_period()), positions.period).gcd
   candidate_positions = remainders_by(positions, gcd)
-  prove every n: Integer {
-    if positions.holds(n.value) { candidate_positions.holds(n.value) }
-  } by {
-    member_has_remainder(positions, n.value, n.value, gcd)
-  }
-
-  proof multiple_of_multiple(members.rank(members.period), gcd, candidate_positions.period)
-  proof multiple_of_multiple(positions.period, gcd, candidate_positions.period)
   choice = ranks_in(candidate_positions, positions)
   PickedPeriods { members, positions, candidate_positions, choice, known: Map() }
 }
@@ -139,13 +128,9 @@ fn shortest_period(candidates: Selection) -> Period {
   most_parts = 2 * candidates.members.run_count() + candidates.positions.run_count()
   var unfactored: Int = period, parts = 2
   while parts <= min(unfactored, most_parts) {
-    invariant candidates.has_period(period)
-
     if unfactored % parts == 0 {
       while unfactored % parts == 0 { unfactored /= parts }
       while period % parts == 0 and repeats_after(candidates, period / parts, period) {
-        invariant candidates.has_period(period)
-
         period /= parts
       }
     }

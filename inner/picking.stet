@@ -39,7 +39,6 @@ fn Pick.course(self, started: Int, pattern: Size) -> Course {
     }
   } by {
     follows_piece(@set.layout, started, n.value)
-    prove is_by_piece(@set.layout.pieces, started, n.value)
     rank_of_laps(
       wanted,
       @set.layout.pattern_after(started).rank(n.value) + course.offset,
@@ -57,7 +56,6 @@ fn Pick.course_from(self, n: i128) -> Course {
   }
 
   started = @set.layout.pieces_through(n)
-  prove started == started_by(@set.layout.pieces, n)
   @course(started, @positions.index_at(@position_of(n)))
 }
 
@@ -93,9 +91,6 @@ fn Pick.cuts(self) -> List<i128> fails TooFar {
 
   var cuts = layout.pieces.map(piece => piece.start) + [start, end]
   for at, piece in @positions.pieces {
-    invariant cuts.has(start)
-      and cuts.has(end)
-      and every own in layout.pieces { cuts.has(own.start) }
     invariant every cut in cuts { start <= cut <= end }
     invariant every done in @positions.pieces[..at] {
       if first < done.start < beyond {
@@ -106,8 +101,6 @@ fn Pick.cuts(self) -> List<i128> fails TooFar {
     if first < piece.start < beyond {
       member = @set.member_with_rank(piece.start + @origin_rank)
         else panic("the ranks on both sides of it have members")
-      proof set_ranks_are_ordered(layout, start, member)
-      proof set_ranks_are_ordered(layout, end, member)
       cuts.push(member)
     }
   }
@@ -116,7 +109,6 @@ fn Pick.cuts(self) -> List<i128> fails TooFar {
   cuts.sort()
   cuts.dedup()
   prove every cut in unsorted { cuts.has(cut) }
-  prove every cut in cuts { unsorted.has(cut) }
   prove cuts.size > 0 and cuts[0] == start and cuts[cuts.size - 1] == end
   cuts
 }
@@ -133,7 +125,6 @@ fn Layout.repeats_before(self, n: i128) -> Bool {
 fn Layout.repeats_from(self, n: i128) -> Bool {
   claim result == @follows_outward(n, true)
 
-  proof follows_throughout(self, @pieces.size)
   @agrees_with(@index_after(@pieces.size), Span { start: n, end: @pieces.last()?.start else n })
 }
 
@@ -250,7 +241,6 @@ fn Pick.layout(self, limit: Period) -> Layout fails PeriodTooLong | TooFar {
     fail TooFar {}
   }
 
-  prove @settles_by(distance.value)
   picked
 }
 
@@ -278,7 +268,6 @@ fn Draft.add_picks(
   for at in 0..cuts.size - 1 {
     invariant @set.grew_from(old @set) and is_pick_before(@set, pick, cuts[at])
     invariant pick.are_built(built, @set.patterns) and pick.are_periods(periods)
-    invariant are_copies(fillings, pick.set.layout.patterns, @set.patterns)
     invariant spare_runs + pick.count(cuts[0], cuts[at]) >= min(limit, most_listed_runs)
 
     span = Span { start: cuts[at], end: cuts[at + 1] }
@@ -362,7 +351,6 @@ fn Draft.add_patches(
         }
     }
 
-    prove selection.is_next_patch(end_of(patches, done, span), patch)
     pattern = match patch.filling {
       :solid => all_members
       :members => fillings.get_or_insert_by(source, () => @index_of(selection.members))

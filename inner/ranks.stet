@@ -24,14 +24,12 @@ fn RepeatingSet.rank_offset(self, started: Int) -> i128 {
 
   pattern = @layout.pattern_after(started)
   spec known = if started == 0 { @layout.anchor() } else { @layout.pieces[started - 1].start }
-  proof totals_are_ranks(self)
   prove every n: Integer {
     if is_by_piece(@layout.pieces, started, n.value) {
       @layout.rank(n.value) - @layout.rank(known) == pattern.rank(n.value) - pattern.rank(known)
     }
   } by {
     rank_follows_piece(@layout, started, known, n.value)
-    rank_follows_piece(@layout, started, n.value, known)
   }
 
   if started == 0 { return -pattern.rank_of(@layout.anchor()) }
@@ -48,17 +46,12 @@ fn RepeatingSet.member_with_rank(self, rank: i128) -> i128? {
   proof totals_are_ranks(self)
   started = @totals.partition_point(total => total <= rank)
   pattern = @layout.pattern_after(started)
-  prove started == 0 or @layout.rank(@layout.pieces[started - 1].start) <= rank
   prove started == @totals.size or rank < @layout.rank(@layout.pieces[started].start)
   prove every n: Integer {
     if @holds(n.value) and @layout.rank(n.value) == rank { pattern.holds(n.value) }
   } by {
     if started > 0 {
       set_ranks_are_ordered(@layout, @layout.pieces[started - 1].start, n.value)
-    }
-
-    if started < @totals.size {
-      set_ranks_are_ordered(@layout, @layout.pieces[started].start, n.value)
     }
 
     follows_piece(@layout, started, n.value)
@@ -69,16 +62,9 @@ fn RepeatingSet.member_with_rank(self, rank: i128) -> i128? {
   member = pattern.member_with_rank(rank - @rank_offset(started))
   prove is_in_piece(@layout.pieces, started, member) by {
     if started > 0 {
-      prove is_by_piece(@layout.pieces, started, @layout.pieces[started - 1].start)
       ranks_are_ordered(pattern, @layout.pieces[started - 1].start, member)
-    }
-
-    if started < @totals.size {
-      prove is_by_piece(@layout.pieces, started, @layout.pieces[started].start)
-      ranks_are_ordered(pattern, @layout.pieces[started].start, member)
     }
   }
 
-  proof follows_piece(@layout, started, member)
   member
 }

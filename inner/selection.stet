@@ -7,10 +7,10 @@ part proofs/selection
 
 import ./multiples { Integer, modulo, quotient }
 import ./pattern {
-  Pattern, Period, has_a_member, period_has_members, rank_grows, rank_is_steady, rank_of_laps,
-  rank_steps, ranks_are_ordered, repeats_itself, runs_have_members,
+  Pattern, Period, period_has_members, rank_grows, rank_is_steady, rank_of_laps, rank_steps,
+  ranks_are_ordered, runs_have_members,
 }
-import ./span { Span, place_is_first }
+import ./span { Span }
 
 // A member's position is its rank plus the offset.
 pub data Selection { members: read Pattern, positions: read Pattern, offset: i128 }
@@ -47,6 +47,8 @@ pub fn Selection.first_from(self, n: i128) -> i128? {
   position = try @positions.first_from(@position_of(n))
   first = @members.member_with_rank(position - @offset)
   proof ranks_are_ordered(@members, n, first)
+
+  // The members on the way have the positions that were skipped.
   prove every m in n..first { not @holds(m) } by {
     rank_grows(@members, n, m)
     rank_grows(@members, m, first)
@@ -78,10 +80,6 @@ pub fn Selection.pattern(self, period: Period) -> Pattern {
 
   var runs = List<Span>(), rest = Span { start: 0, end: period }
   while @first_run_in(rest) is some(run) {
-    invariant rest.end == period and every done in runs {
-      every n in done.start..done.end { @holds(n) }
-    }
-
     invariant every n in 0..rest.start {
       if @holds(n) {
         any done in runs { done.start <= n < done.end }
@@ -166,14 +164,12 @@ pub fn Selection.patches(self, span: Span, limit: Period, most: i128) -> (List<P
     invariant rest.end == span.end
       and rest.start == end_of(patches, patches.size, span)
       and rest.start <= span.end
-    invariant every at in 0..patches.size { @is_next_patch(end_of(patches, at, span), patches[at]) }
     invariant 0 <= cost <= @rank(rest.start) - @rank(span.start)
 
     patch = @widened(run, span.end, limit)
     proof picks_grow(self, rest.start, run.start)
     proof picks_grow(self, run.start, patch.span.end)
     proof picks_grow(self, patch.span.end, span.end)
-    prove @is_next_patch(rest.start, patch)
     cost += @cost_of(patch)
     if cost > most { return none }
 
@@ -194,18 +190,11 @@ fn Selection.widened(self, run: Span, end: i128, limit: Period) -> Patch {
     @positions.run_count() <= @rank(result.span.end) - @rank(run.start)
   }
 
-  prove @holds(run.start)
   position = @position_of(run.start)
   count = @positions.steady_length(position, @position_of(end) - position)
   if count > run.length() and @members.period <= limit {
     last = @members.member_with_rank(position + (count - 1) - @offset)
     proof ranks_are_ordered(@members, run.start, last)
-    proof ranks_are_ordered(@members, end, last)
-    prove every n in run.start..=last { @positions.holds(@position(n)) } by {
-      rank_grows(@members, run.start, n)
-      rank_grows(@members, n, last)
-    }
-
     return Patch { span: Span { ..run, end: last + 1 }, filling: :members }
   }
 

@@ -16,7 +16,7 @@ spec fn Gcd.is_of(self, left: Pattern, right: Pattern) -> Bool {
 }
 
 // Whether some member has the same remainder as n.
-pub spec fn has_remainder(pattern: Pattern, n: Int, divisor: Int) -> Bool {
+spec fn has_remainder(pattern: Pattern, n: Int, divisor: Int) -> Bool {
   opaque
 
   divisor > 0 and any member: Integer {
@@ -43,7 +43,7 @@ spec fn is_sampled_at(sampled: Pattern, pattern: Pattern, samples: Pattern) -> B
     and every n: Integer { changes_only_at(sampled, samples, n.value) }
 }
 
-pub proof fn member_has_remainder(pattern: Pattern, member: Int, n: Int, divisor: Int) {
+proof fn member_has_remainder(pattern: Pattern, member: Int, n: Int, divisor: Int) {
   require divisor > 0
   claim if pattern.holds(member) and (member - n) % divisor == 0 {
     has_remainder(pattern, n, divisor)

@@ -48,15 +48,9 @@ proof fn rank_in_period(pattern: Pattern, remainder: Int) {
   claim pattern.rank(0) == 0
     and enclosed_within(pattern, pattern.period) == pattern.enclosed[pattern.edges.size / 2]
 
-  passed_is(pattern.edges, pattern.period, pattern.edges.size)
   passed_is(pattern.edges, -1, 0)
   enclosed_steps(pattern, -1)
-  remainder_is(0, pattern.period, 0, 0)
-  if remainder < pattern.period {
-    remainder_is(remainder, pattern.period, 0, remainder)
-  } else {
-    remainder_is(remainder, pattern.period, 1, 0)
-  }
+  if remainder == pattern.period { remainder_is(remainder, pattern.period, 1, 0) }
 }
 
 pub proof fn rank_of_laps(pattern: Pattern, n: Int, laps: Int) {
@@ -68,19 +62,15 @@ pub proof fn rank_of_laps(pattern: Pattern, n: Int, laps: Int) {
   period = pattern.period
   rank_in_period(pattern, period)
   remainder_is(n + laps * period, period, quotient(n, period) + laps, modulo(n, period))
-  prove enclosed_total(pattern, n + laps * period)
-    == enclosed_total(pattern, n) + laps * pattern.enclosed[pattern.edges.size / 2]
 }
 
 pub proof fn period_has_members(pattern: Pattern) {
   claim pattern.is_empty() or 1 <= pattern.rank(pattern.period) <= pattern.period
 
-  has_a_member(pattern)
   member = modulo(pattern.some_member(), pattern.period)
   rank_of_laps(pattern, member, quotient(pattern.some_member(), pattern.period))
   rank_grows(pattern, 0, member)
   rank_grows(pattern, member, pattern.period)
-  rank_grows(pattern, 0, pattern.period)
 }
 
 // The member with a rank is as far into the numbers after this many edges as its rank is.
@@ -99,7 +89,6 @@ proof fn rank_is_between_edges(pattern: Pattern, through: Int, rank: Int) {
     is_member = pattern.has_minus_one != (through % 2 == 1)
     prove every n in start..end { pattern.holds(n) == is_member } by {
       passed_is(pattern.edges, n, through)
-      remainder_is(n, pattern.period, 0, n)
     }
 
     rank_is_steady(pattern, start, end, is_member)

@@ -52,31 +52,14 @@ proof fn side_makes_endless(pick: Pick, selection: Selection, start: Int, is_abo
         if selection.holds(n) {
           any m: Integer { is_beyond(m.value, bound.value) and pick.holds(m.value) }
         }
-      } by {
-        m = Integer { value: n }
-        prove is_beyond(m.value, bound.value) and pick.holds(m.value)
       }
     }
   }
 }
 
-proof fn counts_are_alike(pick: Pick, holds: pure fn(Int) -> Bool, start: Int, end: Int) {
-  require every n: Integer { holds(n.value) == pick.holds(n.value) }
-  claim pick.count(start, end) == range_list(start, end).count(holds)
-  decreases end - start
-
-  if start < end { counts_are_alike(pick, holds, start, end - 1) }
-}
-
 proof fn small_picks_are_kept(pick: Pick, holds: pure fn(Int) -> Bool, limit: Int) {
   require every n: Integer { holds(n.value) == pick.holds(n.value) }
   claim if is_small(holds, limit) { not pick.is_large(limit) }
-
-  if is_small(holds, limit) {
-    prove every span: Span { pick.count(span.start, span.end) <= min(limit, 1_000_000) } by {
-      counts_are_alike(pick, holds, span.start, span.end)
-    }
-  }
 }
 
 spec fn outward(distance: Int, is_above: Bool) -> Int {
@@ -136,9 +119,6 @@ proof fn set_repeats_often(
 
   if times > 0 {
     set_repeats_often(set, start, distance, is_above, n, times - 1)
-    last = Integer { value: n + outward((times - 1) * distance, is_above) }
-    prove is_outward(last.value, start, is_above)
-    prove set.holds(last.value + outward(distance, is_above)) == set.holds(last.value)
   }
 }
 
@@ -159,9 +139,6 @@ proof fn pick_repeats_often(
 
   if times > 0 {
     pick_repeats_often(pick, start, distance, is_above, n, times - 1)
-    last = Integer { value: n + outward((times - 1) * distance, is_above) }
-    prove is_outward(last.value, start, is_above)
-    prove pick.holds(last.value + outward(distance, is_above)) == pick.holds(last.value)
   }
 }
 
@@ -175,7 +152,6 @@ proof fn repeating_follows_side(set: Layout, start: Int, distance: Int, is_above
     if is_outward(n.value, start, is_above) { set.holds(n.value) == side.holds(n.value) }
   } by {
     laps = max(n.value, -n.value) + set.reach() + 1
-    prove laps * side.period * distance >= laps
     set_repeats_often(set, start, distance, is_above, n.value, laps * side.period)
     rank_of_laps(side, n.value, outward(laps * distance, is_above))
     follows_side(set, n.value + outward(laps * side.period * distance, is_above))
@@ -192,10 +168,8 @@ proof fn side_has_laps(set: Layout, is_above: Bool, n: Int, laps: Int) {
   claim set.rank(far) == set.rank(n) + outward(laps, is_above) * side.rank(side.period)
   claim if is_in_piece(set.pieces, started, n) { set.holds(far) == set.holds(n) }
 
-  prove laps * side.period >= 0
   rank_of_laps(side, n, outward(laps, is_above))
   rank_follows_piece(set, started, n, far)
-  rank_follows_piece(set, started, far, n)
   follows_throughout(set, started)
 }
 
@@ -217,7 +191,6 @@ proof fn side_has_position(pick: Pick, start: Int, is_above: Bool, position: Int
   far = start + outward(laps, is_above) * side.period
   period_has_members(side)
   side_has_laps(set, is_above, start, laps)
-  prove laps * side.rank(side.period) >= laps and laps * side.period >= 0
   ranks_have_members(set, min(start, far), max(start, far), position + pick.origin_rank)
 }
 
@@ -243,14 +216,8 @@ proof fn position_repeats(pick: Pick, start: Int, is_above: Bool, distance: Int,
     }
   } by {
     set_ranks_are_ordered(pick.set.layout, start, n.value)
-    prove is_outward(n.value, start, is_above)
-    far = n.value + outward(distance, is_above) * side.period
     side_has_laps(pick.set.layout, is_above, n.value, distance)
-    prove pick.set.holds(far)
-    prove pick.position(far) == later
     pick_repeats_often(pick, reach_of(is_above), distance, is_above, n.value, side.period)
-    prove far == n.value + outward(side.period * distance, is_above)
-    prove pick.holds(far) == pick.holds(n.value)
   }
 }
 
@@ -334,15 +301,5 @@ proof fn sides_repeat_alike(pick: Pick, holds: pure fn(Int) -> Bool, distance: I
   prove every n: Integer { holds(n.value + distance) == pick.holds(n.value + distance) } by {
     m = Integer { value: n.value + distance }
     prove holds(m.value) == pick.holds(m.value)
-  }
-
-  prove every n: Integer { holds(n.value - distance) == pick.holds(n.value - distance) } by {
-    m = Integer { value: n.value - distance }
-    prove holds(m.value) == pick.holds(m.value)
-  }
-
-  if repeats_out_of_reach(holds, distance) {
-    prove pick.repeats_outward(reach_of(false), distance, false)
-    prove pick.repeats_outward(reach_of(true), distance, true)
   }
 }

@@ -39,8 +39,6 @@ proof fn ranks_repeat_alike(whole: Pattern, run: Span, ranks: Span, period: Int,
   (laps, place) = (quotient(n - run.start, period), run.place_of(n, period))
   rank_of_periods(whole, place, period, laps)
   rank_of_multiple(whole, run.start, period)
-  rank_grows(whole, run.start, place)
-  rank_grows(whole, place, run.start + period)
   remainder_is(
     whole.rank(n) - ranks.start,
     whole.rank(period),
@@ -56,7 +54,6 @@ proof fn rank_of_periods(pattern: Pattern, n: Int, period: Int, laps: Int) {
   claim pattern.holds(n + laps * period) == pattern.holds(n)
 
   times = period / pattern.period
-  prove laps * period == (laps * times) * pattern.period
   rank_of_laps(pattern, n, laps * times)
   rank_of_laps(pattern, 0, times)
 }
@@ -99,7 +96,6 @@ proof fn lap_has_same_count(selection: Selection, lap: Int, n: Int) {
   if n != 0 {
     lower = if n > 0 { n - 1 } else { n }
     lap_has_same_count(selection, lap, if n > 0 { n - 1 } else { n + 1 })
-    repeats_once(selection, lap, lower)
     picks_step(selection, lower)
     picks_step(selection, lower + lap)
   }

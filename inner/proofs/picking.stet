@@ -75,8 +75,6 @@ proof fn stretch_has_one_course(pick: Pick, cuts: [i128], at: Int, n: Int) {
   claim pick.shares_course(cuts[at], n)
 
   (layout, start) = (pick.set.layout, cuts[at])
-  started = started_by(layout.pieces, start)
-  prove is_in_piece(layout.pieces, started, n)
   if layout.holds(n) {
     set_rank_grows(layout, cuts[0], start)
     set_rank_grows(layout, start, n)
@@ -89,7 +87,6 @@ proof fn stretch_has_one_course(pick: Pick, cuts: [i128], at: Int, n: Int) {
     }
 
     passed = started_by(pick.positions.pieces, pick.position(start))
-    prove is_in_piece(pick.positions.pieces, passed, pick.position(n))
     follows_piece(pick.positions, passed, pick.position(start))
     follows_piece(pick.positions, passed, pick.position(n))
   }
@@ -116,6 +113,5 @@ proof fn side_has_one_course(pick: Pick, start: Int, is_above: Bool, n: Int) {
   claim not pick.set.holds(n) or pick.positions_follow(pattern, n)
 
   follows_piece(pick.set.layout, started, n)
-  has_a_member(pick.set.layout.side(is_above))
   set_ranks_are_ordered(pick.set.layout, start, n)
 }

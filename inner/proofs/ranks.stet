@@ -13,17 +13,10 @@ proof fn ranks_count_members(set: Layout, start: Int, end: Int) {
   claim if start <= end {
     set.rank(end) - set.rank(start) == set.members_between(start, end)
   }
-
-  anchor = set.anchor()
-  if anchor <= start <= end { counts_add_up(set, anchor, start, end) }
-  if start <= anchor <= end { counts_add_up(set, start, anchor, end) }
-  if start <= end <= anchor { counts_add_up(set, start, end, anchor) }
 }
 
 proof fn set_rank_steps(set: Layout, n: Int) {
   claim set.rank(n + 1) == set.rank(n) + Int(set.holds(n))
-
-  ranks_count_members(set, n, n + 1)
 }
 
 proof fn set_rank_grows(set: Layout, start: Int, end: Int) {
@@ -78,8 +71,6 @@ proof fn totals_are_ranks(set: RepeatingSet) {
 
   claim every j in 0..set.totals.size {
     every i in 0..j { set.totals[i] <= set.totals[j] }
-  } by {
-    set_rank_grows(set.layout, set.layout.pieces[i].start, set.layout.pieces[j].start)
   }
 }
 
@@ -97,13 +88,7 @@ proof fn ranks_have_members(set: Layout, start: Int, end: Int, rank: Int) {
   claim any n: Integer { set.holds(n.value) and set.rank(n.value) == rank }
   decreases end - start
 
-  set_rank_steps(set, end - 1)
-  if rank < set.rank(end - 1) {
-    ranks_have_members(set, start, end - 1, rank)
-  } else {
-    last = Integer { value: end - 1 }
-    prove set.holds(last.value) and set.rank(last.value) == rank
-  }
+  if rank < set.rank(end - 1) { ranks_have_members(set, start, end - 1, rank) }
 }
 
 proof fn previous_is_at_minus_one(set: RepeatingSet, n: Int) {
@@ -112,7 +97,6 @@ proof fn previous_is_at_minus_one(set: RepeatingSet, n: Int) {
       member.value < n and every m in member.value + 1..n { not set.holds(m) }
     }
   } by {
-    set_rank_grows(set.layout, n, member.value)
     prove every m in member.value + 1..n { not set.holds(m) } by {
       set_rank_grows(set.layout, member.value, m)
       set_rank_grows(set.layout, m, n)

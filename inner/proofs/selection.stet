@@ -6,7 +6,6 @@ pub proof fn picks_step(selection: Selection, n: Int) {
   claim selection.rank(n + 1) == selection.rank(n) + Int(selection.holds(n))
 
   rank_steps(selection.members, n)
-  rank_steps(selection.positions, selection.position(n))
 }
 
 pub proof fn picks_grow(selection: Selection, start: Int, end: Int) {
@@ -37,16 +36,9 @@ pub proof fn picks_repeat(selection: Selection, period: Int, n: Int, laps: Int) 
 
   if laps > 0 {
     picks_repeat(selection, period, n, laps - 1)
-    repeats_once(selection, period, n + (laps - 1) * period)
   } else if laps < 0 {
     picks_repeat(selection, period, n, laps + 1)
-    repeats_once(selection, period, n + laps * period)
   }
-}
-
-pub proof fn repeats_once(selection: Selection, period: Int, n: Int) {
-  require selection.has_period(period)
-  claim selection.holds(n + period) == selection.holds(n)
 }
 
 proof fn runs_repeat(selection: Selection, runs: [Span], period: Int, n: Int) {
@@ -72,8 +64,6 @@ proof fn runs_repeat(selection: Selection, runs: [Span], period: Int, n: Int) {
 
   prove every run in runs {
     if run.start <= modulo(n, period) < run.end { run.repeats_at(n, period) }
-  } by {
-    place_is_first(run, n, modulo(n, period), period)
   }
 }
 
@@ -100,6 +90,5 @@ pub proof fn picks_recur(selection: Selection, start: Int) {
   period_has_members(positions)
   rank_of_laps(members, start, positions.period)
   rank_of_laps(positions, selection.position(start), members.rank(members.period))
-  prove members.rank(members.period) * positions.rank(positions.period) >= 1
   gap_keeps_rank(selection, start, start + members.period * positions.period)
 }
