@@ -62,3 +62,20 @@ test "runs that are too wide to walk can differ by a member that's never picked"
   var periods = PickedPeriods.new(members, evens)
   expect periods.at(0) == 2 * wide and periods.at(1) == 4 * wide
 }
+
+// Only the primes up to a bound are tried, and either pattern's runs can call for a large one.
+test "picks can repeat many times sooner than their members" {
+  parts = each(2, 101, 1009)
+  thirds = List.filled_by(parts, at => single(3 * at))
+
+  // The members have one gap, which the positions make up for.
+  members = Pattern.repeating([Span { start: 0, end: 3 * parts - 1 }], 3 * parts)
+  var periods = PickedPeriods.new(members, Pattern.repeating(thirds, 3 * parts - 1))
+  expect periods.at(0) == 3
+
+  // The members have a gap after each pick, and one of the gaps is out of place.
+  pairs = thirds + [single(2)] + List.filled_by(parts - 1, at => single(3 * at + 4))
+  (uneven, evens) = (Pattern.repeating(pairs, 3 * parts), Pattern.repeating([single(0)], 2))
+  var other_periods = PickedPeriods.new(uneven, evens)
+  expect other_periods.at(0) == 3 and other_periods.at(1) == 3 * parts
+}

@@ -140,3 +140,28 @@ test "exceptions don't each pay for a long pattern" {
   kept = calendar.picked(0, rare.complement())
   expect kept.union(calendar.picked(0, rare)) == calendar
 }
+
+test "the limit on a pick is 1,000,000 unless the caller gives another" {
+  expect integers().picked(0, congruent(0, 1_000_000)) == congruent(0, 1_000_000)
+  expect integers().picked(0, congruent(0, 1_000_001)) fails PeriodTooLong {
+    period: 1_000_001,
+    limit: 1_000_000,
+  }
+}
+
+test "the other calls work on a set that reaches 10^30" {
+  (rare, most) = (congruent(0, quintillion), Int.max_value())
+  wide = rare.picked(0, between(-trillion, trillion), quintillion)
+  expect wide.is_finite() and wide.period() == 1 and wide.count(-most, most) == 19
+  expect wide.is_subset_of(rare) and wide != rare and wide.is_disjoint_from(rare.shifted(1))
+  expect not wide.is_disjoint_from(congruent(0, most))
+  expect wide.intersection(congruent(0, most)) == of([0])
+  expect wide.shifted(most).shifted(-most) == wide
+  expect wide.member_at(0, trillion + 1) is none
+  expect wide.member_at(0, -trillion) fails BeyondInt {
+    member: -1_000_000_000_000_000_000_000_000_000_000,
+  }
+
+  expect wide.picked(0, wide) == of([0])
+  expect "{wide.picked(0, of([trillion]))}" == `{1000000000000000000000000000000}`
+}
