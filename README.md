@@ -1,6 +1,6 @@
 # repeating
 
-A Stet package for infinite sets of integers, such as every third number after ten. You can combine them, ask when they coincide, and count their members over enormous ranges, all exactly.
+A Stet package for infinite sets of integers, such as every third number after ten. You can combine them, ask when they coincide, and count or pick their members over enormous ranges, all exactly.
 
 Add it to a program with `stet add PATH/TO/repeating sets/repeating`.
 
@@ -44,16 +44,45 @@ A step can't be 0 or the least Int, a period or a limit has to be at least 1, an
 | `has(n)`, `is_empty()`, `is_finite()` | A Bool |
 | `==`, `is_subset_of(other)`, `is_disjoint_from(other)` | A Bool, which depends only on the members. These need no limit. |
 | `next_after(n)` | The least member above `n`, or none. It fails with `BeyondInt` if that member is too large for an Int. |
+| `previous_before(n)` | The greatest member below `n`, or none. It fails with `BeyondInt` if that member is too small for an Int. |
+| `member_at(origin, position)` | The member at that position, or none. It fails with `BeyondInt` if that member doesn't fit in an Int. |
+| `position_of(origin, n)` | The position of `n` as an i128, or none if it isn't a member |
+| `picked(origin, positions)` | The set of the members whose positions are in `positions`. It takes a `limit`, and may fail with `PeriodTooLong` or `TooFar`. |
 | `count(first, last)` | The number of members from `first` to `last`, including both, as an i128 |
 | `period()` | The shortest period that holds beyond all ends and exceptions, in both directions. A finite set's is 1. |
 
 A set prints as its pieces, as in `{5; 1 mod 3 in 10..}`. That's for debugging, and equal sets may print differently. A set can't be a Map's key.
 
+## Positions
+
+Members are numbered from an origin, which is any Int. The least member at or above the origin has position 0, and the greatest one below it has -1. Where the members run out, so do the positions, and a pick ignores those that no member has.
+
+```stet
+import sets/repeating
+
+fn main() {
+  calendar = repeating.cycle(0, 5, 7).excluding([2, 14])  // 0, 1, 3, 4, 7, …
+
+  if calendar.member_at(0, 20) is some(day) { Console.print("{day}") }  // 30
+  if calendar.position_of(0, 15) is some(position) { Console.print("{position}") }  // 9
+  if calendar.previous_before(15) is some(day) { Console.print("{day}") }  // 11
+
+  every_third = calendar.picked(0, repeating.congruent(0, 3))  // …, -5, 0, 4, 9, 15, …
+  Console.print("{every_third.period()}")  // 21
+}
+```
+
+Picked members beyond an Int are kept. But a pick fails with `TooFar` if its members don't simply repeat beyond 10^30 from 0, since it would need an end or an exception there.
+
 ## The limit
 
 `limit` is 1,000,000 unless you give another. A result is refused if its own shortest period is over that, whatever the periods of the sets that made it.
 
-A stretch between two ends can need a long period too, as the common multiples of 7 and 11 up to 10^18 do. If that's over the limit, the stretch is listed run by run. It's refused if all such stretches together would list more than `limit` runs, or more than a million, not counting the first in each stretch. So a finite result with no more members than both of those numbers is never refused.
+A stretch between two ends can need a long period too, as the common multiples of 7 and 11 up to 10^18 do. If that's over the limit, the stretch is listed run by run. It's refused if all such stretches together would list more than `limit` runs, or more than a million, not counting the first in each stretch. So a finite result with no more members than both of those numbers is never refused for its period.
+
+A wide run that's filled with the other set's pattern can be listed as one, if that pattern is within the limit. So a result with more runs than that isn't always refused.
+
+A pick is refused in the same way, and each end or exception of either set starts a new stretch.
 
 Between two ends, the period that counts is that of the patterns that the sets were built from. So an operation may be refused for one set, and succeed for an equal one.
 
@@ -63,7 +92,7 @@ A `PeriodTooLong` names the period of the first part of the result that was foun
 
 A set's memory goes by its exceptions and by the runs of consecutive members in one period. So a huge limit is cheap for sparse results, such as the intersection of two progressions, but lets a dense one fill memory.
 
-`has`, `count` and `next_after` take a few binary searches, whatever the range. That was under a microsecond on sets with a million pieces.
+`has`, `count`, `next_after`, `previous_before`, `member_at` and `position_of` take a few binary searches, however large the numbers. That was under a microsecond on sets with a million pieces.
 
 At the default limit, combining or comparing two of the densest patterns takes a second or two, and so do a million exceptions. Those costs add up and don't multiply, apart from these cases:
 - Each different pair of patterns that lie side by side in the two sets is paid for separately. A thousand short progressions with different steps take about 7 s against one dense set.
@@ -73,23 +102,32 @@ At the default limit, combining or comparing two of the densest patterns takes a
 
 With longer periods, two patterns of many wide runs can drift for a long time without meeting. Comparing or combining them between two ends can take time for every pair of runs. That's about 5 s with 2,000 runs in each, and over a minute with 8,000.
 
+Picking every third or every 1,000th working day from a calendar with 100,000 holidays takes about 0.1 s, however far away the origin and the holidays are. A million exceptions take a second or two. These picks stay slow:
+- Each exception moves the later picks along, and each different alignment needs its own copy of the result's pattern, or a list of its runs. That matters when the pattern has many runs and the exceptions are far apart, and **it can fill memory, even at the default limit.** Picking all but every 10,000th working day takes 3 s if the 100,000 holidays are billions of days apart. Picking by one of the densest patterns takes 13 s and several GB with just 100 exceptions, if they're more than a period apart.
+- Each different pair of patterns is paid for separately, as above. That's about 25 ms for each of the set's patterns, if the positions are dense.
+- With longer periods, finding the result's period can take time for every pair of runs, if the two patterns' irregularities nearly cancel out.
+
 ## What's proved
 
 These hold for integers of any size, whenever the call returns or fails. That it doesn't panic or run forever is only tested.
 - Each way of starting a set gives exactly the members that are listed above.
 - A union, intersection, difference, complement, shift or exception has exactly the right members. Nothing is approximated.
 - `has` and `count` are exact. `next_after` returns the least member above `n`, and none only if there's none. If it fails, the `BeyondInt` holds that member, which is too large for an Int.
+- `position_of` and `member_at` agree with a count of the members from the origin, and `previous_before` returns the greatest member below `n`. Each returns none only if there's no answer, and a `BeyondInt` holds the exact member, which doesn't fit in an Int.
+- A picked set has exactly the members whose positions were asked for. So picks by a set and by its complement share out the members.
+- A pick is only refused as `TooFar` if it needs an end or an exception beyond 10^30, and one that does is never returned.
 - `==`, `is_empty`, `is_finite`, `is_disjoint_from` and `is_subset_of` say yes exactly when that's true of the members. So sets with the same members are equal, and an intersection is called empty only when no integer belongs to both sets.
 - `period()` is a period of the members beyond all ends and exceptions, and no shorter one is.
-- A union, intersection or difference that's returned has a period within the limit.
-- One is only refused if its shortest period is over the limit, or if it has more runs than the limit or a million in the stretches whose patterns need such a period. Which stretches those are depends on how the two sets were built.
-- A finite result with no more members than the limit and a million is never refused, however the sets were built.
+- A union, intersection, difference or pick that's returned has a period within the limit.
+- A union, intersection or difference is only refused if its shortest period is over the limit, or if it has more runs than the limit or a million in the stretches whose patterns need such a period. Which stretches those are depends on how the two sets were built.
+- A finite result with no more members than the limit and a million is never refused for its period, however the sets were built. That goes for a pick too.
 
 ## What's only tested
 
-The tests compare the package with a plain model, on small sets and on ones as large as an Int allows. test/full_size.stet runs it at full size, and test/many_cuts.stet times it on dense sets with many ends.
+The tests compare the package with a plain model, on small sets and on ones as large as an Int allows. test/full_size.stet and test/picking.stet run it at full size, and test/many_cuts.stet times it on dense sets with many ends.
 - That calls end and don't panic. Overflow, the order of a set's pieces and the order of a search's stretches are checked as it runs.
 - That the default limit is 1,000,000, and that a result with too many runs to list is in fact refused.
+- That a pick that's endless or has more members is only refused for its period as "The limit" says. The period that's worked out beforehand is proved to be one of the result's, and only tested to be its shortest.
 - That a `PeriodTooLong` names the right period. It's only proved to be over the limit.
-- That `has`, `count`, `next_after`, the comparisons and the operations are quick.
-- How a set prints.
+- That `has`, `count`, the calls that find a member or a position, the comparisons and the operations are quick.
+- How a set or a failure prints.
