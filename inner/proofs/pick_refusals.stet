@@ -277,7 +277,11 @@ proof fn settling_follows_side(pick: Pick, picked: Layout, period: Int, is_above
         pick.holds(n.value + outward(period, is_above)) == pick.holds(n.value)
       }
     } by {
-      repeats_itself(picked.side(is_above), n.value + outward(period, is_above), n.value)
+      // Naming the later number saves a long search.
+      later = Integer { value: n.value + outward(period, is_above) }
+      prove is_outward(later.value, start, is_above)
+        and picked.holds(later.value) == pick.holds(later.value)
+      repeats_itself(picked.side(is_above), later.value, n.value)
     }
   }
 }

@@ -137,6 +137,11 @@ proof fn choice_comes_round(
   }
 
   prove every n: Integer { picks.holds(n.value + laps * lap) == picks.holds(n.value) } by {
+    // Naming the later number saves a long search.
+    later = Integer { value: n.value + laps * lap }
+    prove picks.holds(later.value)
+      == (candidates.holds(later.value)
+        and choice.holds(candidates.rank(later.value) + candidates.positions.rank(shift)))
     picks_repeat(candidates, lap, n.value, laps)
     laps_add_up(candidates, lap, n.value, laps)
     rank_of_multiple(
