@@ -223,11 +223,8 @@ pub data BeyondInt { member: i128 }
 
 BeyondInt is Shown {
   fn text(self) -> Text {
-    if @member < 0 {
-      return "the member is {@member}, which is too small for an Int"
-    }
-
-    "the next member is {@member}, which is too large for an Int"
+    size = if @member < 0 { "small" } else { "large" }
+    "the member is {@member}, which is too {size} for an Int"
   }
 }
 

@@ -255,5 +255,5 @@ test "a set prints as its pieces" {
   expect "{progression(10, 3).including([5])}" == `{5; 1 mod 3 in 10..}`
   expect "{between(1, 4).complement()}" == `{..=0; 5..}`
   expect "{cycle(0, 3, 7).union(congruent(4, 7))}" == `{0..=2, 4 mod 7}`
-  expect "{BeyondInt { member: 1 }}" == "the next member is 1, which is too large for an Int"
+  expect "{BeyondInt { member: 1 }}" == "the member is 1, which is too large for an Int"
 }

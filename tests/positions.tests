@@ -50,6 +50,20 @@ test "a member that doesn't fit in an Int is named, as too large or too small" {
     == "the member is -10000000000000000000, which is too small for an Int"
 }
 
+test "a member that's too large has the same message, whichever call finds it" {
+  (rare, is_next) = (congruent(0, quintillion), each(true, false))
+  _ = (if is_next {
+    rare.next_after(9 * quintillion)
+  } else {
+    rare.member_at(0, 10)
+  }) catch beyond {
+    expect "{beyond}" == "the member is 10000000000000000000, which is too large for an Int"
+    return
+  }
+
+  panic("it fits in an Int")
+}
+
 test "the furthest positions of the sparsest set are exact" {
   (least, most) = (Int.min_value(), Int.max_value())
   (origin, position) = each((least, least), (most, most))
