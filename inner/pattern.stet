@@ -14,6 +14,9 @@ import ./span { Span }
 
 pub type Period = Int where it >= 1
 
+// How many numbers of a finer unit make up one of a coarser unit.
+pub type Factor = Int where it >= 1
+
 pub type Pattern {
   pub readonly period: Period,
   has_minus_one: Bool,
@@ -288,6 +291,21 @@ pub fn Pattern.shifted(self, distance: Int) -> Pattern {
 
   proof shift_keeps_shortest(self, moved, distance)
   Pattern.of_edges(@period, moved.has_minus_one, take moved.edges)
+}
+
+// The shortest period of what `subdivided` returns, which may not fit in an Int.
+pub fn Pattern.subdivided_period(self, factor: Factor) -> i128 {
+  if @is_constant() { 1 } else { i128(@period) * factor }
+}
+
+// Each number becomes a block of `factor` numbers. That only moves the edges apart.
+pub fn Pattern.subdivided(self, factor: Factor) -> Pattern {
+  require @subdivided_period(factor) <= Int.max_value()
+
+  if @is_constant() { return self }
+
+  edges = @edges.map(edge => edge * factor)
+  Outline { period: @period * factor, has_minus_one: @has_minus_one, edges }.reduced()
 }
 
 pub fn Pattern.is_constant(self) -> Bool { @edges.is_empty() }

@@ -43,6 +43,18 @@ test "a complement and a shift are stored as if they'd been built directly" {
   }
 }
 
+test "a subdivided pattern is stored as if it had been built directly" {
+  for sample in all_samples(7) {
+    for factor in 1..=6 {
+      period = sample.period * factor
+      mask = range_mask(period, n => sample.has(n / factor))
+      expected = Sample { period, mask }.pattern()
+      expect sample.pattern().subdivided(factor) == expected
+      expect sample.pattern().subdivided_period(factor) == expected.period
+    }
+  }
+}
+
 fn range_mask(period: Int, has: fn(Int) -> Bool) -> Int {
   var mask = 0
   for n in 0..period {
