@@ -12,6 +12,7 @@ part inner/layout
 part inner/picking
 part inner/ranks
 part inner/showing
+part inner/subdividing
 part inner/proofs/ends
 part inner/proofs/pick_refusals
 part inner/proofs/picking
@@ -32,6 +33,8 @@ import ./inner/selection { Patch, Selection, end_of, picks_grow, picks_recur, pi
 import ./inner/span { Span }
 
 pub type Period = pattern.Period
+
+pub type Factor = pattern.Factor
 
 // The claims range over this, so that they cover integers of any size.
 pub type Integer = multiples.Integer
@@ -355,8 +358,8 @@ pub fn RepeatingSet.is_subset_of(self, other: RepeatingSet) -> Bool {
   is_subset(@layout, other.layout)
 }
 
-// The longest period that a union, an intersection, a difference or a pick may have, unless its
-// caller gives another limit. Time and memory can grow in proportion to a result's period.
+// The longest period that a union, an intersection, a difference, a pick or a subdivision may have,
+// unless its caller gives another limit. Time and memory can grow in proportion to that period.
 pub const default_limit: Period = 1_000_000
 
 // The result, or some part of it, has this shortest period.
@@ -474,7 +477,7 @@ pub fn RepeatingSet.difference(
   RepeatingSet.new(intersect(@layout, other.layout.complement(), limit))
 }
 
-// A picked set would need an end or an exception more than 10^30 from 0.
+// A picked or subdivided set would need an end or an exception more than 10^30 from 0.
 pub data TooFar {}
 
 // Whether these numbers need no such end or exception, since they simply repeat from there outward.
@@ -531,6 +534,13 @@ pub fn RepeatingSet.picked(
   proof small_picks_are_kept(pick, n => @holds(n) and positions.holds(@position(origin, n)), limit)
   proof settling_is_within_reach(pick, n => @holds(n) and positions.holds(@position(origin, n)))
   RepeatingSet.new(pick.layout(limit))
+}
+
+// The set in a finer unit, where each member n becomes the `factor` numbers from n * factor up.
+// Days become hours with a factor of 24. The limit is as for `intersection`.
+pub fn RepeatingSet.subdivided(self, factor: Factor, limit: Period = default_limit) -> RepeatingSet
+    fails PeriodTooLong | TooFar {
+  RepeatingSet.new(@layout.subdivided(factor, limit))
 }
 
 // The set with these members too. An exception doesn't change the period, so there's no limit.

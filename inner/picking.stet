@@ -2,8 +2,8 @@
 
 part of repeating
 
-// A picked set has no end or exception further from 0 than this. Each pick can multiply a distance
-// by nearly 2^63, so without a bound, a few of them would overflow.
+// A picked or subdivided set has no end or exception further from 0 than this. Each call can
+// multiply a distance by nearly 2^63, so without a bound, a few of them would overflow.
 const furthest_end: i128 = 1_000_000_000_000_000_000_000_000_000_000
 
 // Says which selection holds in a stretch. It has the index of the set's pattern, that of the

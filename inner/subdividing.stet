@@ -1,0 +1,67 @@
+// Gives a set in a finer unit, one piece at a time. Each number becomes a block of numbers.
+
+part of repeating
+
+fn Layout.subdivided(self, factor: Factor, limit: Period) -> Layout fails PeriodTooLong | TooFar {
+  // These numbers' blocks are within reach. The cuts outside them are never multiplied, since they
+  // could overflow, so the set has to do without them.
+  near = Span { start: -(furthest_end / factor), end: (furthest_end + 1) / factor }
+  if not (@repeats_before(near.start) and @repeats_from(near.end)) { fail TooFar {} }
+
+  period = @subdivided_period(factor)
+  if period > limit { fail PeriodTooLong { period, limit } }
+
+  var draft = Draft.new(@below().subdivided(factor))
+  highest_pattern = draft.index_of(@above().subdivided(factor))
+  draft.add_blocks(self, near, factor, limit)
+  draft.switch_at(near.end * factor, highest_pattern)
+  draft.finish()
+}
+
+// The shortest period of the subdivided set, which may not fit in an Int.
+fn Layout.subdivided_period(self, factor: Factor) -> i128 {
+  period = lcm(@below().period, @above().period)
+  if period == 1 { 1 } else { period * factor }
+}
+
+// Adds the blocks of the source's members that are in the span.
+fn Draft.add_blocks(edit self, source: Layout, span: Span, factor: Factor, limit: Period)
+    fails PeriodTooLong {
+  // The draft's index for each of the source's patterns that has been subdivided.
+  var built = Map<Size, Size>()
+  var start = span.start, spare_runs = min(limit, most_listed_runs)
+  while start < span.end {
+    started = source.pieces_through(start)
+    piece = Span { start, end: min(source.pieces.get(started)?.start else span.end, span.end) }
+    pattern = source.pattern_after(started)
+    period = pattern.subdivided_period(factor)
+    if period <= limit {
+      index = source.index_after(started)
+      if not built.has(index) { built[index] = @index_of(pattern.subdivided(factor)) }
+      @switch_at(start * factor, built[index])
+    } else {
+      runs = @list_blocks(pattern, piece, factor, most: spare_runs + 1)
+        else fail PeriodTooLong { period, limit }
+      if runs > 1 { spare_runs -= runs - 1 }
+    }
+
+    start = piece.end
+  }
+}
+
+// Adds the blocks of the pattern's members in the span, run by run. It returns the number of runs,
+// or gives up and returns none if there are more than `most`.
+fn Draft.list_blocks(edit self, pattern: Pattern, span: Span, factor: Factor, most: Int) -> Int? {
+  @switch_at(span.start * factor, no_members)
+  var runs = 0, rest = span
+  while pattern.first_run_in(rest) is some(run) {
+    if runs >= most { return none }
+
+    @switch_at(run.start * factor, all_members)
+    @switch_at(run.end * factor, no_members)
+    runs += 1
+    rest.start = run.end
+  }
+
+  runs
+}
