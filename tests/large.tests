@@ -191,6 +191,8 @@ test "a small set that's stretched keeps its shape" (seed: u64, unit: Unit) {
   var rng = random.new(seed)
   formula = formulas.small_formula(edit rng, 3)
   set = stretched(formula, unit)
+  expect set == formula.build().subdivided(unit, limit: formulas.common_period * unit)
+
   period = formula.period()
   expect set.period() == if period == 1 { 1 } else { period * unit }
 
