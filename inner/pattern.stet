@@ -5,10 +5,11 @@
 // complement is as small as it is. It's always reduced to its shortest period, so two patterns
 // have the same members exactly when they're ==.
 
-part proofs/pattern, proofs/pattern_ranks, proofs/shortest
+part proofs/pattern, proofs/pattern_blocks, proofs/pattern_ranks, proofs/shortest
 
 import ./multiples {
-  Integer, modulo, quotient, remainder_is, remainder_of_difference, same_remainder, wrapped,
+  Integer, block_is_before, modulo, quotient, remainder_is, remainder_of_difference, same_remainder,
+  wrapped,
 }
 import ./span { Span }
 
@@ -301,11 +302,22 @@ pub fn Pattern.subdivided_period(self, factor: Factor) -> i128 {
 // Each number becomes a block of `factor` numbers. That only moves the edges apart.
 pub fn Pattern.subdivided(self, factor: Factor) -> Pattern {
   require @subdivided_period(factor) <= Int.max_value()
+  claim every n: Integer { result.holds(n.value) == @holds(quotient(n.value, factor)) }
+  claim result.period == @subdivided_period(factor)
 
+  proof constant_has_period_one(self)
   if @is_constant() { return self }
 
   edges = @edges.map(edge => edge * factor)
-  Outline { period: @period * factor, has_minus_one: @has_minus_one, edges }.reduced()
+  moved = Outline { period: @period * factor, has_minus_one: @has_minus_one, edges }
+  prove every n: Integer { moved.holds(n.value) == @holds(quotient(n.value, factor)) } by {
+    passed_blocks(@edges, moved.edges, factor, modulo(n.value, moved.period))
+    blocks_repeat(n.value, factor, @period)
+  }
+
+  fine = moved.reduced()
+  proof blocks_have_no_shorter(self, fine, factor)
+  fine
 }
 
 pub fn Pattern.is_constant(self) -> Bool { @edges.is_empty() }
