@@ -19,12 +19,16 @@ part inner/proofs/picking
 part inner/proofs/ranks
 part inner/proofs/refusals
 part inner/proofs/sets
+part inner/proofs/subdividing
 
-import ./inner/multiples { modulo, product_is_multiple, quotient }
+import ./inner/multiples {
+  block_is_before, modulo, multiple_of_multiple, product_is_multiple, quotient, remainder_is,
+}
 import ./inner/overlap { Overlap }
 import ./inner/pattern {
-  Pattern, have_joint_period, has_a_member, period_has_members, periods_are_multiples, rank_of_laps,
-  rank_steps, ranks_are_ordered, repeats_itself, same_members_are_equal,
+  Pattern, constant_has_period_one, have_joint_period, has_a_member, period_has_members,
+  periods_are_multiples, rank_of_laps, rank_steps, ranks_are_ordered, repeats_itself,
+  same_members_are_equal,
 }
 import ./inner/picked_period { PickedPeriods }
 import ./inner/remainders { lcm }
@@ -540,6 +544,16 @@ pub fn RepeatingSet.picked(
 // Days become hours with a factor of 24. The limit is as for `intersection`.
 pub fn RepeatingSet.subdivided(self, factor: Factor, limit: Period = default_limit) -> RepeatingSet
     fails PeriodTooLong | TooFar {
+  claim if succeeds {
+    every n: Integer { result.holds(n.value) == @holds(n.value.floor_div(factor)) }
+  }
+
+  claim if succeeds {
+    result.period() == if @period() == 1 { 1 } else { @period() * factor }
+  }
+
+  claim if succeeds { result.period() <= limit and result.repeats_within(limit) }
+
   RepeatingSet.new(@layout.subdivided(factor, limit))
 }
 

@@ -3,6 +3,21 @@
 part of repeating
 
 fn Layout.subdivided(self, factor: Factor, limit: Period) -> Layout fails PeriodTooLong | TooFar {
+  claim if succeeds {
+    every n: Integer { result.holds(n.value) == @has_block(factor, n.value) }
+  }
+
+  claim if succeeds { @subdivided_period(factor) <= limit }
+  claim if succeeds {
+    if lcm(result.below().period, result.above().period) returns period {
+      period == @subdivided_period(factor)
+    }
+  }
+
+  claim if succeeds {
+    are_within(result.below().period, result.above().period, limit)
+  }
+
   // These numbers' blocks are within reach. The cuts outside them are never multiplied, since they
   // could overflow, so the set has to do without them.
   near = Span { start: -(furthest_end / factor), end: (furthest_end + 1) / factor }
@@ -11,15 +26,27 @@ fn Layout.subdivided(self, factor: Factor, limit: Period) -> Layout fails Period
   period = @subdivided_period(factor)
   if period > limit { fail PeriodTooLong { period, limit } }
 
-  var draft = Draft.new(@below().subdivided(factor))
-  highest_pattern = draft.index_of(@above().subdivided(factor))
+  (below, above) = (@below().subdivided(factor), @above().subdivided(factor))
+  proof sides_are_subdivided(self, factor, below.period, above.period)
+  proof common_multiple_is_within(below.period, above.period, period, limit)
+  var draft = Draft.new(below)
+  highest_pattern = draft.index_of(above)
   draft.add_blocks(self, near, factor, limit)
   draft.switch_at(near.end * factor, highest_pattern)
-  draft.finish()
+  prove every n: Integer { draft.set.holds(n.value) == @has_block(factor, n.value) } by {
+    block_is_before(n.value, factor, near.end)
+  }
+
+  fine = draft.finish()
+  prove fine.below().period == below.period and fine.above().period == above.period
+  proof sides_are_subdivided(self, factor, fine.below().period, fine.above().period)
+  fine
 }
 
 // The shortest period of the subdivided set, which may not fit in an Int.
 fn Layout.subdivided_period(self, factor: Factor) -> i128 {
+  claim result >= 1
+
   period = lcm(@below().period, @above().period)
   if period == 1 { 1 } else { period * factor }
 }
@@ -27,11 +54,21 @@ fn Layout.subdivided_period(self, factor: Factor) -> i128 {
 // Adds the blocks of the source's members that are in the span.
 fn Draft.add_blocks(edit self, source: Layout, span: Span, factor: Factor, limit: Period)
     fails PeriodTooLong {
+  proved require span.start <= span.end and is_subdivision_before(@set, source, factor, span.start)
+  claim if succeeds {
+    is_subdivision_before(@set, source, factor, span.end) and @set.grew_from(old @set)
+  }
+
   // The draft's index for each of the source's patterns that has been subdivided.
   var built = Map<Size, Size>()
   var start = span.start, spare_runs = min(limit, most_listed_runs)
   while start < span.end {
+    invariant span.start <= start <= span.end and is_subdivision_before(@set, source, factor, start)
+    invariant @set.grew_from(old @set)
+      and are_subdivided(built, source.patterns, @set.patterns, factor)
+
     started = source.pieces_through(start)
+    proof follows_throughout(source, started)
     piece = Span { start, end: min(source.pieces.get(started)?.start else span.end, span.end) }
     pattern = source.pattern_after(started)
     period = pattern.subdivided_period(factor)
@@ -52,9 +89,30 @@ fn Draft.add_blocks(edit self, source: Layout, span: Span, factor: Factor, limit
 // Adds the blocks of the pattern's members in the span, run by run. It returns the number of runs,
 // or gives up and returns none if there are more than `most`.
 fn Draft.list_blocks(edit self, pattern: Pattern, span: Span, factor: Factor, most: Int) -> Int? {
+  claim @set.patterns == old @set.patterns and @set.lowest == old @set.lowest
+  claim result is none or every n: Integer {
+    @set.holds(n.value)
+      == if quotient(n.value, factor) < span.start {
+        (old @set).holds(n.value)
+      } else {
+        quotient(n.value, factor) < span.end and pattern.holds(quotient(n.value, factor))
+      }
+  }
+
   @switch_at(span.start * factor, no_members)
   var runs = 0, rest = span
   while pattern.first_run_in(rest) is some(run) {
+    invariant rest.start >= span.start and rest.end == span.end
+    invariant every n: Integer {
+      @set.holds(n.value)
+        == if quotient(n.value, factor) < span.start {
+          (old @set).holds(n.value)
+        } else {
+          quotient(n.value, factor) < min(rest.start, span.end)
+            and pattern.holds(quotient(n.value, factor))
+        }
+    }
+
     if runs >= most { return none }
 
     @switch_at(run.start * factor, all_members)
