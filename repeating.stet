@@ -20,6 +20,7 @@ part inner/proofs/ranks
 part inner/proofs/refusals
 part inner/proofs/sets
 part inner/proofs/subdividing
+part inner/proofs/subdivision_refusals
 
 import ./inner/multiples {
   block_is_before, modulo, multiple_of_multiple, product_is_multiple, quotient, remainder_is,
@@ -27,7 +28,7 @@ import ./inner/multiples {
 import ./inner/overlap { Overlap }
 import ./inner/pattern {
   Pattern, constant_has_period_one, have_joint_period, has_a_member, period_has_members,
-  periods_are_multiples, rank_of_laps, rank_steps, ranks_are_ordered, repeats_itself,
+  periods_are_multiples, rank_grows, rank_of_laps, rank_steps, ranks_are_ordered, repeats_itself,
   same_members_are_equal,
 }
 import ./inner/picked_period { PickedPeriods }
@@ -553,7 +554,22 @@ pub fn RepeatingSet.subdivided(self, factor: Factor, limit: Period = default_lim
   }
 
   claim if succeeds { result.period() <= limit and result.repeats_within(limit) }
+  claim if fails PeriodTooLong(refusal) {
+    refusal.limit == limit
+      and refusal.period > limit
+      and not is_small(n => @holds(n.floor_div(factor)), limit)
+  }
 
+  claim if fails PeriodTooLong(refusal) {
+    (@period() > 1 and refusal.period == @period() * factor)
+      or @layout.has_pattern_needing(factor, refusal.period)
+  }
+
+  claim if succeeds { is_within_reach(n => @holds(n.floor_div(factor))) }
+  claim if fails TooFar(_) { not is_within_reach(n => @holds(n.floor_div(factor))) }
+
+  proof small_subdivisions_are_kept(@layout, factor, n => @holds(n.floor_div(factor)), limit)
+  proof near_blocks_are_within_reach(@layout, factor, n => @holds(n.floor_div(factor)))
   RepeatingSet.new(@layout.subdivided(factor, limit))
 }
 

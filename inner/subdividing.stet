@@ -18,12 +18,24 @@ fn Layout.subdivided(self, factor: Factor, limit: Period) -> Layout fails Period
     are_within(result.below().period, result.above().period, limit)
   }
 
+  claim if fails PeriodTooLong(refusal) {
+    refusal.limit == limit
+      and refusal.period > limit
+      and @is_large(limit)
+      and (refusal.period == @subdivided_period(factor)
+        or @has_pattern_needing(factor, refusal.period))
+  }
+
+  claim if fails TooFar(_) { not @has_near_blocks(factor) } else { @has_near_blocks(factor) }
+
   // These numbers' blocks are within reach. The cuts outside them are never multiplied, since they
   // could overflow, so the set has to do without them.
   near = Span { start: -(furthest_end / factor), end: (furthest_end + 1) / factor }
   if not (@repeats_before(near.start) and @repeats_from(near.end)) { fail TooFar {} }
 
   period = @subdivided_period(factor)
+  proof constant_has_period_one(@below())
+  proof constant_has_period_one(@above())
   if period > limit { fail PeriodTooLong { period, limit } }
 
   (below, above) = (@below().subdivided(factor), @above().subdivided(factor))
@@ -59,6 +71,13 @@ fn Draft.add_blocks(edit self, source: Layout, span: Span, factor: Factor, limit
     is_subdivision_before(@set, source, factor, span.end) and @set.grew_from(old @set)
   }
 
+  claim if fails PeriodTooLong(refusal) {
+    refusal.limit == limit
+      and refusal.period > limit
+      and source.is_large(limit)
+      and source.has_pattern_needing(factor, refusal.period)
+  }
+
   // The draft's index for each of the source's patterns that has been subdivided.
   var built = Map<Size, Size>()
   var start = span.start, spare_runs = min(limit, most_listed_runs)
@@ -66,11 +85,17 @@ fn Draft.add_blocks(edit self, source: Layout, span: Span, factor: Factor, limit
     invariant span.start <= start <= span.end and is_subdivision_before(@set, source, factor, start)
     invariant @set.grew_from(old @set)
       and are_subdivided(built, source.patterns, @set.patterns, factor)
+    invariant spare_runs >= 0
+      and spare_runs + source.members_between(span.start, start) >= min(limit, most_listed_runs)
 
     started = source.pieces_through(start)
     proof follows_throughout(source, started)
     piece = Span { start, end: min(source.pieces.get(started)?.start else span.end, span.end) }
     pattern = source.pattern_after(started)
+    spec so_far = Span { start: span.start, end: piece.end }
+    proof counts_add_up(source, so_far.start, start, so_far.end)
+    proof ranks_count_members(source, start, piece.end)
+    proof rank_follows_piece(source, started, start, piece.end)
     period = pattern.subdivided_period(factor)
     if period <= limit {
       index = source.index_after(started)
@@ -89,6 +114,11 @@ fn Draft.add_blocks(edit self, source: Layout, span: Span, factor: Factor, limit
 // Adds the blocks of the pattern's members in the span, run by run. It returns the number of runs,
 // or gives up and returns none if there are more than `most`.
 fn Draft.list_blocks(edit self, pattern: Pattern, span: Span, factor: Factor, most: Int) -> Int? {
+  proved require span.start <= span.end
+
+  spec members = pattern.rank(span.end) - pattern.rank(span.start)
+
+  claim if result is some(runs) { runs <= max(most, 0) and runs <= members } else { members > most }
   claim @set.patterns == old @set.patterns and @set.lowest == old @set.lowest
   claim result is none or every n: Integer {
     @set.holds(n.value)
@@ -113,6 +143,13 @@ fn Draft.list_blocks(edit self, pattern: Pattern, span: Span, factor: Factor, mo
         }
     }
 
+    invariant rest.start <= span.end
+      and runs <= max(most, 0)
+      and runs <= pattern.rank(rest.start) - pattern.rank(span.start)
+
+    proof rank_grows(pattern, rest.start, run.start)
+    proof rank_grows(pattern, run.start, run.end)
+    proof rank_grows(pattern, run.end, span.end)
     if runs >= most { return none }
 
     @switch_at(run.start * factor, all_members)
@@ -121,5 +158,6 @@ fn Draft.list_blocks(edit self, pattern: Pattern, span: Span, factor: Factor, mo
     rest.start = run.end
   }
 
+  proof rank_grows(pattern, rest.start, span.end)
   runs
 }
