@@ -8,8 +8,7 @@
 part proofs/pattern, proofs/pattern_blocks, proofs/pattern_ranks, proofs/shortest
 
 import ./multiples {
-  Integer, block_is_before, modulo, quotient, remainder_is, remainder_of_difference, same_remainder,
-  wrapped,
+  Integer, modulo, quotient, remainder_is, remainder_of_difference, same_remainder, wrapped,
 }
 import ./span { Span }
 
@@ -305,7 +304,6 @@ pub fn Pattern.subdivided(self, factor: Factor) -> Pattern {
   claim every n: Integer { result.holds(n.value) == @holds(quotient(n.value, factor)) }
   claim result.period == @subdivided_period(factor)
 
-  proof constant_has_period_one(self)
   if @is_constant() { return self }
 
   edges = @edges.map(edge => edge * factor)

@@ -51,7 +51,6 @@ fn Layout.subdivided(self, factor: Factor, limit: Period) -> Layout fails Period
 
   fine = draft.finish()
   prove fine.below().period == below.period and fine.above().period == above.period
-  proof sides_are_subdivided(self, factor, fine.below().period, fine.above().period)
   fine
 }
 

@@ -9,7 +9,6 @@ proof fn passed_blocks(edges: [Int], moved: [Int], factor: Int, n: Int) {
 
   if edges.size > 0 {
     passed_blocks(edges[..edges.size - 1], moved[..edges.size - 1], factor, n)
-    block_is_before(n, factor, edges[edges.size - 1])
   }
 }
 
@@ -19,15 +18,11 @@ proof fn blocks_repeat(n: Int, factor: Int, period: Int) {
 
   block = quotient(n, factor)
   place = modulo(block, period) * factor + modulo(n, factor)
-  block_is_before(place, factor, period)
-  remainder_is(place, factor, modulo(block, period), modulo(n, factor))
   remainder_is(n, period * factor, quotient(block, period), place)
 }
 
 pub proof fn constant_has_period_one(pattern: Pattern) {
   claim pattern.is_constant() == (pattern.period == 1)
-
-  periods_are_multiples(pattern, 1)
 }
 
 // Membership only changes between blocks, so a period is a whole number of them, and that number is
@@ -48,6 +43,8 @@ proof fn blocks_have_no_shorter(pattern: Pattern, fine: Pattern, factor: Int) {
   block_follows(pattern, fine, factor, edge - 1, factor - 1)
   rank_of_laps(fine, edge * factor, 1)
   rank_of_laps(fine, edge * factor - 1, 1)
+
+  // A period of part of a block would move that edge inside one.
   if modulo(fine.period, factor) > 0 {
     block_follows(pattern, fine, factor, edge + blocks, modulo(fine.period, factor))
     block_follows(pattern, fine, factor, edge + blocks, modulo(fine.period, factor) - 1)
@@ -71,8 +68,4 @@ proof fn block_follows(pattern: Pattern, fine: Pattern, factor: Int, block: Int,
   }
 
   claim fine.holds(block * factor + offset) == pattern.holds(block)
-
-  n = Integer { value: block * factor + offset }
-  remainder_is(n.value, factor, block, offset)
-  prove fine.holds(n.value) == pattern.holds(quotient(n.value, factor))
 }

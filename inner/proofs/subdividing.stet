@@ -41,12 +41,8 @@ proof fn sides_are_subdivided(set: Layout, factor: Factor, below: Period, above:
   constant_has_period_one(set.above())
   (coarse, fine) = (Integer { value: lcm(a, b) }, Integer { value: lcm(below, above) })
   prove is_common_multiple(coarse.value, a, b) and is_common_multiple(fine.value, below, above)
-  if a == 1 and b == 1 {
-    one = Integer { value: 1 }
-    prove one.value % coarse.value == 0 and one.value % fine.value == 0
-  } else {
-    if a > 1 { multiple_of_multiple(fine.value, below, factor) }
-    if b > 1 { multiple_of_multiple(fine.value, above, factor) }
+  if a > 1 or b > 1 {
+    multiple_of_multiple(fine.value, if a > 1 { below } else { above }, factor)
     blocks = Integer { value: fine.value / factor }
     whole = Integer { value: coarse.value * factor }
     prove fine.value == blocks.value * factor
@@ -62,6 +58,4 @@ proof fn sides_are_subdivided(set: Layout, factor: Factor, below: Period, above:
 proof fn multiple_in_blocks(n: Int, divisor: Int, factor: Int) {
   require divisor > 0, factor > 0
   claim ((n * factor) % (divisor * factor) == 0) == (n % divisor == 0)
-
-  remainder_is(n * factor, divisor * factor, quotient(n, divisor), modulo(n, divisor) * factor)
 }

@@ -52,10 +52,6 @@ proof fn block_is_alike(
   require 0 <= offset < factor
   require every n: Integer { holds(n.value) == set.has_block(factor, n.value) }
   claim holds(block * factor + offset) == set.holds(block)
-
-  n = Integer { value: block * factor + offset }
-  remainder_is(n.value, factor, block, offset)
-  prove holds(n.value) == set.has_block(factor, n.value)
 }
 
 proof fn small_subdivisions_are_kept(
@@ -80,8 +76,6 @@ proof fn small_subdivisions_are_kept(
         }
       } by {
         block_is_alike(set, factor, holds, n.value, 0)
-        m = Integer { value: n.value * factor }
-        prove is_beyond(m.value, bound.value) and holds(m.value)
       }
     }
 
@@ -90,15 +84,12 @@ proof fn small_subdivisions_are_kept(
     } by {
       if span.start <= span.end {
         blocks_have_members(set, factor, holds, span.start, span.end)
-        (first, end) =
-          (Integer { value: span.start * factor }, Integer { value: span.end * factor })
-        prove range_list(first.value, end.value).count(holds) <= min(limit, 1_000_000)
       }
     }
   }
 }
 
-// Where the blocks that aren't wholly within reach begin.
+// The numbers whose blocks are wholly within reach lie between these two.
 spec fn block_reach(factor: Int, is_above: Bool) -> Int {
   if is_above { quotient(furthest_end + 1, factor) } else { -quotient(furthest_end, factor) }
 }
@@ -122,9 +113,6 @@ proof fn far_numbers_repeat_often(
 
   if times > 0 {
     far_numbers_repeat_often(holds, distance, is_above, n, times - 1)
-    m = Integer { value: n + outward((times - 1) * distance, is_above) }
-    prove is_outward(m.value, reach_of(is_above), is_above)
-    prove holds(m.value + outward(distance, is_above)) == holds(m.value)
   }
 }
 
@@ -146,7 +134,6 @@ proof fn far_blocks_follow_side(
       set.holds(n.value + outward(distance, is_above)) == set.holds(n.value)
     }
   } by {
-    block_is_before(furthest_end + 1, factor, n.value + 1)
     block_is_before(furthest_end, factor, -n.value)
     far_numbers_repeat_often(holds, distance, is_above, n.value * factor + offset, factor)
     block_is_alike(set, factor, holds, n.value, offset)
@@ -169,8 +156,6 @@ proof fn far_block_repeats(set: Layout, factor: Int, is_above: Bool, n: Int, lap
   remainder_is(n + blocks * factor, factor, later.value, modulo(n, factor))
   block_is_before(n, factor, block_reach(factor, is_above))
   rank_of_laps(set.side(is_above), block.value, outward(laps, is_above))
-  prove is_outward(block.value, block_reach(factor, is_above), is_above)
-  prove is_outward(later.value, block_reach(factor, is_above), is_above)
 }
 
 proof fn near_blocks_are_within_reach(set: Layout, factor: Int, holds: pure fn(Int) -> Bool) {
