@@ -34,7 +34,7 @@ demo/main.stet is a longer example, which finds where two rotas meet.
 | `cycle(start, length, period)` | `length` numbers from `start`, repeated every `period` in both directions |
 | `between(first, last)`, `of([1, 5])`, `empty()`, `integers()` | A range with both its ends, just those listed, none, and all |
 
-A step can't be 0 or the least Int, a period or a limit has to be at least 1, and a length can't be negative. Those mistakes panic, so check a number from outside with `Step.of(n)` or `Period.of(n)`.
+A step can't be 0 or the least Int, a period, a factor or a limit has to be at least 1, and a length can't be negative. Those mistakes panic, so check a number from outside with `Step.of(n)`, `Period.of(n)` or `Factor.of(n)`.
 
 | On a `RepeatingSet` | What it returns |
 |-|-|
@@ -48,6 +48,7 @@ A step can't be 0 or the least Int, a period or a limit has to be at least 1, an
 | `member_at(origin, position)` | The member at that position, or none. It fails with `BeyondInt` if that member doesn't fit in an Int. |
 | `position_of(origin, n)` | The position of `n` as an i128, or none if it isn't a member |
 | `picked(origin, positions)` | The set of the members whose positions are in `positions`. It takes a `limit`, and may fail with `PeriodTooLong` or `TooFar`. |
+| `subdivided(factor)` | The set in a finer unit, where each member becomes a block of `factor` numbers. It takes a `limit`, and may fail with `PeriodTooLong` or `TooFar`. |
 | `count(first, last)` | The number of members from `first` to `last`, including both, as an i128 |
 | `period()` | The shortest period that holds beyond all ends and exceptions, in both directions. A finite set's is 1. |
 
@@ -74,6 +75,26 @@ fn main() {
 
 Picked members beyond an Int are kept. But a pick fails with `TooFar` if its members don't simply repeat beyond 10^30 from 0, since it would need an end or an exception there.
 
+## Finer units
+
+`subdivided` turns each member n into the numbers from n × factor to n × factor + factor − 1. With a factor of 24, day 0 becomes hours 0 to 23, day -1 becomes -24 to -1, and a holiday becomes 24 hours off.
+
+```stet
+import sets/repeating
+
+fn main() {
+  calendar = repeating.cycle(0, 5, 7).excluding([2, 14])
+  hours = calendar.subdivided(24)
+  office = hours.intersection(repeating.cycle(9, 8, 24))
+  Console.print("{hours.period()} {office.count(0, 503)}")  // 168 104
+
+  milliseconds = calendar.subdivided(86_400_000, limit: 604_800_000)
+  Console.print("{milliseconds.period()}")  // 604800000
+}
+```
+
+The period is multiplied by the factor too, unless it's 1. The default limit is enough for a week in seconds. For more, pass a larger one, which costs no more time or memory. As with a pick, members beyond an Int are kept, and a result that needs an end or an exception beyond 10^30 fails with `TooFar`.
+
 ## The limit
 
 `limit` is 1,000,000 unless you give another. A result is refused if its own shortest period is over that, whatever the periods of the sets that made it.
@@ -82,7 +103,7 @@ A stretch between two ends can need a long period too, as the common multiples o
 
 A wide run that's filled with the other set's pattern can be listed as one, if that pattern is within the limit. So a result with more runs than that isn't always refused.
 
-A pick is refused in the same way, and each end or exception of either set starts a new stretch.
+A pick is refused in the same way, and each end or exception of either set starts a new stretch. So is a subdivision, where a stretch needs its own pattern's period times the factor.
 
 Between two ends, the period that counts is that of the patterns that the sets were built from. So an operation may be refused for one set, and succeed for an equal one.
 
@@ -107,6 +128,8 @@ Picking every third or every 1,000th working day from a calendar with 100,000 ho
 - Each different pair of patterns is paid for separately, as above. That's about 25 ms for each of the set's patterns, if the positions are dense.
 - With longer periods, finding the result's period can take time for every pair of runs, if the two patterns' irregularities nearly cancel out.
 
+Subdividing a calendar with 100,000 holidays takes about 20 ms, whatever the factor is, and a million exceptions take under half a second. A result that switches between two dense patterns that are nearly the same is slower, as above.
+
 ## What's proved
 
 These hold for integers of any size, whenever the call returns or fails. That it doesn't panic or run forever is only tested.
@@ -115,19 +138,22 @@ These hold for integers of any size, whenever the call returns or fails. That it
 - `has` and `count` are exact. `next_after` returns the least member above `n`, and none only if there's none. If it fails, the `BeyondInt` holds that member, which is too large for an Int.
 - `position_of` and `member_at` agree with a count of the members from the origin, and `previous_before` returns the greatest member below `n`. Each returns none only if there's no answer, and a `BeyondInt` holds the exact member, which doesn't fit in an Int.
 - A picked set has exactly the members whose positions were asked for. So picks by a set and by its complement share out the members.
-- A pick is only refused as `TooFar` if it needs an end or an exception beyond 10^30, and one that does is never returned.
+- A number is in a subdivided set exactly when dividing it by the factor, rounding down, gives a member of the original. Its period is the original's times the factor, or 1 if that was 1.
+- A pick or a subdivision is only refused as `TooFar` if it needs an end or an exception beyond 10^30, and one that does is never returned.
 - `==`, `is_empty`, `is_finite`, `is_disjoint_from` and `is_subset_of` say yes exactly when that's true of the members. So sets with the same members are equal, and an intersection is called empty only when no integer belongs to both sets.
 - `period()` is a period of the members beyond all ends and exceptions, and no shorter one is.
-- A union, intersection, difference or pick that's returned has a period within the limit.
+- A union, intersection, difference, pick or subdivision that's returned has a period within the limit.
 - A union, intersection or difference is only refused if its shortest period is over the limit, or if it has more runs than the limit or a million in the stretches whose patterns need such a period. Which stretches those are depends on how the two sets were built.
-- A finite result with no more members than the limit and a million is never refused for its period, however the sets were built. That goes for a pick too.
+- A subdivision is only refused for its period if its own is over the limit, or if one of the patterns that the set was built from would be.
+- A finite result with no more members than the limit and a million is never refused for its period, however the sets were built. That goes for a pick and a subdivision too.
 
 ## What's only tested
 
-The tests compare the package with a plain model, on small sets and on ones as large as an Int allows. test/full_size.stet and test/picking.stet run it at full size, and test/many_cuts.stet times it on dense sets with many ends.
+The tests compare the package with a plain model, on small sets and on ones as large as an Int allows. test/full_size.stet, test/picking.stet and test/subdividing.stet run it at full size, and test/many_cuts.stet times it on dense sets with many ends.
 - That calls end and don't panic. Overflow, the order of a set's pieces and the order of a search's stretches are checked as it runs.
 - That the default limit is 1,000,000, and that a result with too many runs to list is in fact refused.
 - That a pick that's endless or has more members is only refused for its period as "The limit" says. The period that's worked out beforehand is proved to be one of the result's, and only tested to be its shortest.
+- That a subdivision with more members is only refused for a stretch between two ends if it has too many runs to list.
 - That a `PeriodTooLong` names the right period. It's only proved to be over the limit.
 - That `has`, `count`, the calls that find a member or a position, the comparisons and the operations are quick.
 - How a set or a failure prints.
