@@ -139,21 +139,23 @@ These hold for integers of any size, whenever the call returns or fails. That it
 - `position_of` and `member_at` agree with a count of the members from the origin, and `previous_before` returns the greatest member below `n`. Each returns none only if there's no answer, and a `BeyondInt` holds the exact member, which doesn't fit in an Int.
 - A picked set has exactly the members whose positions were asked for. So picks by a set and by its complement share out the members.
 - A number is in a subdivided set exactly when dividing it by the factor, rounding down, gives a member of the original. Its period is the original's times the factor, or 1 if that was 1.
-- A pick or a subdivision is only refused as `TooFar` if it needs an end or an exception beyond 10^30, and one that does is never returned.
 - `==`, `is_empty`, `is_finite`, `is_disjoint_from` and `is_subset_of` say yes exactly when that's true of the members. So sets with the same members are equal, and an intersection is called empty only when no integer belongs to both sets.
 - `period()` is a period of the members beyond all ends and exceptions, and no shorter one is.
 - A union, intersection, difference, pick or subdivision that's returned has a period within the limit.
-- A union, intersection or difference is only refused if its shortest period is over the limit, or if it has more runs than the limit or a million in the stretches whose patterns need such a period. Which stretches those are depends on how the two sets were built.
-- A subdivision is only refused for its period if its own is over the limit, or if one of the patterns that the set was built from would be.
-- A finite result with no more members than the limit and a million is never refused for its period, however the sets were built. That goes for a pick and a subdivision too.
+- None of those five is refused for its period if the result is finite, with at most `limit` members and at most a million. That holds however the sets were built.
+- A union, intersection or difference is refused for only two reasons. Either its shortest period is over the limit, or some stretches between two ends need such a period, and together have more than `limit` runs or more than a million.
+- A subdivision is refused for its period only if its own period is over the limit, or a stretch between two ends needs such a period. That stretch's pattern can come from an earlier operation: the common multiples of 7 and 11 up to 10^18 need 77 times the factor.
+- A pick or a subdivision fails with `TooFar` only if it needs an end or an exception beyond 10^30. A set that needs one is never returned.
+
+The period that a stretch needs depends on how the sets were built, so equal sets aren't always refused alike.
 
 ## What's only tested
 
 The tests compare the package with a plain model, on small sets and on ones as large as an Int allows. test/full_size.stet, test/picking.stet and test/subdividing.stet run it at full size, and test/many_cuts.stet times it on dense sets with many ends.
 - That calls end and don't panic. Overflow, the order of a set's pieces and the order of a search's stretches are checked as it runs.
 - That the default limit is 1,000,000, and that a result with too many runs to list is in fact refused.
-- That a pick that's endless or has more members is only refused for its period as "The limit" says. The period that's worked out beforehand is proved to be one of the result's, and only tested to be its shortest.
-- That a subdivision with more members is only refused for a stretch between two ends if it has too many runs to list.
+- That a pick is refused for its period only when "The limit" says so. That's proved just for the small finite results above, and not for larger or endless ones.
+- That a subdivision lists a stretch whose period is over the limit, unless it has too many runs. That too is proved just for small finite results.
 - That a `PeriodTooLong` names the right period. It's only proved to be over the limit.
 - That `has`, `count`, the calls that find a member or a position, the comparisons and the operations are quick.
 - How a set or a failure prints.
