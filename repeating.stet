@@ -594,5 +594,9 @@ pub fn RepeatingSet.excluding(self, numbers: [Int]) -> RepeatingSet {
 
 // A set prints as its pieces, as in {5; 1 mod 3 in 10..}.
 RepeatingSet is Shown {
-  fn text(self) -> Text { describe(@layout) }
+  fn text(self) -> Text {
+    claim result.size <= 10_000
+
+    describe(@layout)
+  }
 }

@@ -1,6 +1,6 @@
 // How long sets print.
 
-import repeating { congruent, cycle, progression }
+import repeating { RepeatingSet, congruent, cycle, of, progression }
 
 test "a long text is cut, and a short one isn't" {
   ticks = cycle(0, 432_000, 604_800).intersection(congruent(0, 2))
@@ -12,4 +12,39 @@ test "a long text is cut, and a short one isn't" {
   }
 
   expect "{progression(10, 3).including([5])}" == `{5; 1 mod 3 in 10..}`
+}
+
+fn expect_printed(set: RepeatingSet, whole: Str) {
+  text = "{set}"
+  if whole.size <= 10_000 {
+    expect text == whole
+  } else {
+    start = text.strip_suffix("…") else panic("it doesn't show that it was cut")
+    expect whole.starts_with(start) and 9_990 <= text.char_count() <= 10_000
+  }
+}
+
+type Count = Int where 2 <= it <= 3000
+
+test "a set of many pieces prints in full, or its start does" (first: i32, count: Count) {
+  members = List.filled_by(count, at => first + 2 * at)
+  expect_printed(of(members), "\{{members.map(n => "{n}").join("; ")}}")
+}
+
+test "so does a set of many runs" (count: Count) {
+  teeth = congruent(0, 2).intersection(cycle(0, 2 * count, 10_000))
+  remainders = List.filled_by(count, at => "{2 * at}").join(", ")
+  expect_printed(teeth, "\{{remainders} mod 10000}")
+  expect_printed(
+    teeth.excluding([-10_000]),
+    "\{{remainders} mod 10000 in ..=-10001; {remainders} mod 10000 in -9999..}",
+  )
+}
+
+test "a set of just 10,000 characters isn't cut" {
+  digits = each(5, 6, 7, 8, 9)
+  members = List.filled_by(1665, at => 1000 + 2 * at) + [10.pow(digits)]
+  whole = "\{{members.map(n => "{n}").join("; ")}}"
+  expect whole.size == 9993 + digits
+  expect_printed(of(members), whole)
 }
