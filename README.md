@@ -52,7 +52,7 @@ A step can't be 0 or the least Int, a period, a factor or a limit has to be at l
 | `count(first, last)` | The number of members from `first` to `last`, including both, as an i128 |
 | `period()` | The shortest period that holds beyond all ends and exceptions, in both directions. A finite set's is 1. |
 
-A set prints as its pieces, as in `{5; 1 mod 3 in 10..}`. That's for debugging, and equal sets may print differently. A set can't be a Map's key.
+A set prints as its pieces, as in `{5; 1 mod 3 in 10..}`. That's for debugging, and equal sets may print differently. The text has at most 10,000 characters. A longer one is cut, and ends with "…". A set can't be a Map's key.
 
 ## Positions
 
@@ -146,6 +146,7 @@ These hold for integers of any size, whenever the call returns or fails. That it
 - A union, intersection or difference is refused for only two reasons. Either its shortest period is over the limit, or some stretches between two ends need such a period, and together have more than `limit` runs or more than a million.
 - A subdivision is refused for its period only if its own period is over the limit, or a stretch between two ends needs such a period. That stretch's pattern can come from an earlier operation: the common multiples of 7 and 11 up to 10^18 need 77 times the factor.
 - A pick or a subdivision fails with `TooFar` only if it needs an end or an exception beyond 10^30. A set that needs one is never returned.
+- A set prints as at most 10,000 characters.
 
 The period that a stretch needs depends on how the sets were built, so equal sets aren't always refused alike.
 
@@ -158,4 +159,4 @@ The tests compare the package with a plain model, on small sets and on ones as l
 - That a subdivision lists a stretch whose period is over the limit, unless it has too many runs. That too is proved just for small finite results.
 - That a `PeriodTooLong` names the right period. It's only proved to be over the limit.
 - That `has`, `count`, the calls that find a member or a position, the comparisons and the operations are quick.
-- How a set or a failure prints.
+- What a set or a failure prints, and that printing is quick.

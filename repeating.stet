@@ -592,7 +592,8 @@ pub fn RepeatingSet.excluding(self, numbers: [Int]) -> RepeatingSet {
   RepeatingSet.new(@layout.without(numbers))
 }
 
-// A set prints as its pieces, as in {5; 1 mod 3 in 10..}.
+// A set prints as its pieces, as in {5; 1 mod 3 in 10..}. A longer text than 10,000 characters is
+// cut, and ends with "…".
 RepeatingSet is Shown {
   fn text(self) -> Text {
     claim result.size <= 10_000

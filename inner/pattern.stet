@@ -435,7 +435,8 @@ pub fn Pattern.runs(self) -> List<Span> {
   runs
 }
 
-fn Pattern.run(self, index: Int) -> Span {
+// One item of `runs`.
+pub fn Pattern.run(self, index: Int) -> Span {
   require 0 <= index < @run_count()
 
   at = 2 * index + if @has_minus_one { 1 } else { 0 }
