@@ -43,15 +43,22 @@ fn runs_meeting(pattern: Pattern, other: Pattern, span: Span, most: Int) -> List
   search.runs(span, most)
 }
 
-// A search that begins by walking, and one that begins with each kind of forecast.
+// A search that begins by walking, one that begins with each kind of forecast, and one in bands.
 fn searches(pattern: Pattern, other: Pattern, span: Span) -> List<Search> {
   walk = Search.new(pattern, other, span)
   if pattern.is_constant() or other.is_constant() { return [walk] }
 
   [
     walk,
-    Search { ..walk, forecast: Forecast.by_jumps(pattern, other, span) },
-    Search { ..walk, forecast: Forecast.by_orbits(pattern, other, span) },
+    Search {
+      ..walk,
+      bands: [Band { runs: pattern, forecast: Forecast.by_jumps(pattern, other, span) }],
+    },
+    Search {
+      ..walk,
+      bands: [Band { runs: pattern, forecast: Forecast.by_orbits(pattern, other, span) }],
+    },
+    Search { ..walk, bands: bands_of(pattern, other, span) },
   ]
 }
 
