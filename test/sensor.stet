@@ -1,6 +1,7 @@
 // Picks from ten years of a sensor's readings, whose pattern has 216,000 runs. Each dropout gives
 // the later picks a new alignment, which mustn't pay for all those runs again.
 
+import random
 import repeating { RepeatingSet, congruent, cycle }
 
 const last = 300_000_000
@@ -17,6 +18,8 @@ fn timed<E>(label: Str, work: fn() -> Bool fails E) fails E {
 }
 
 fn main() {
+  for seed in 0..12 { try_drawn_sensor(seed) }
+
   ticks = cycle(0, 432_000, 604_800).intersection(congruent(0, 2))
   readings = ticks.excluding(List.filled_by(10_000, n => 30_000 * n))
   try_long_runs(ticks, readings)
@@ -39,4 +42,40 @@ fn try_long_runs(ticks: RepeatingSet, readings: RepeatingSet) {
   timed("the first 1,800 readings in every 3,600", () => {
     readings.picked(0, cycle(0, 1800, 3600)).count(0, last) == 53_569_800
   })
+}
+
+// The positions' period goes into the members in each period, so each alignment could have a
+// different period of its own.
+fn try_drawn_sensor(seed: Int) {
+  var rng = random.new(u64(seed))
+  step = [1200, 3600, 7200][rng.below(3)]
+  spacing = [20, 3000, 30_000][rng.below(3)]
+  readings = drawn_ticks(edit rng, kind: seed % 3, step)
+    .excluding(List.filled_by(4000, n => n * spacing + rng.below(spacing)))
+
+  for length in [step / 2, step - 1 - rng.below(3)] {
+    positions = cycle(rng.below(step), length, step)
+    timed("sensor {seed}: {length} readings in every {step}", () => {
+      is_pick(readings.picked(0, positions), readings, positions)
+    })
+  }
+}
+
+// Every other number, but for something that's different once in a long period.
+fn drawn_ticks(edit rng: random.Rng, kind: Int, step: Int) -> RepeatingSet {
+  (evens, period, place) = (congruent(0, 2), 604_800, 2 * rng.below(302_400))
+  match kind {
+    0 => evens.difference(cycle(place, 2 * step * (1 + rng.below(12)), period))
+    1 => evens.difference(congruent(place, period + 2))
+    else => evens.difference(congruent(place, period)).union(congruent(place + 1, period))
+  }
+}
+
+// Checks the count, and some members one by one.
+fn is_pick(picked: RepeatingSet, set: RepeatingSet, positions: RepeatingSet) -> Bool {
+  picked.count(0, last) == positions.count(0, Int(set.count(0, last)) - 1)
+    and 10_000.all_below(at => {
+      n = at * 12_007
+      picked.has(n) == (set.position_of(0, n) is some(found) and positions.has(Int(found)))
+    })
 }
