@@ -539,28 +539,33 @@ fn Pattern.enclosed_before(self, n: i128) -> i128 {
 // The first number in the span that's in just one of two patterns. Patterns that differ at all do
 // so within a period of each (Fine and Wilf's theorem), so a long span takes no longer. But equal
 // patterns would be walked to its end, so rule that out first.
-pub fn Pattern.first_difference(self, other: Pattern, span: Span) -> i128? {
-  claim every n in span.start..(result else span.end) { @holds(n) == other.holds(n) }
-  claim if result is some(n) { span.start <= n < span.end and @holds(n) != other.holds(n) }
+//
+// With a distance, each number is compared with the one that's that much further on in the other.
+pub fn Pattern.first_difference(self, other: Pattern, span: Span, distance: Int = 0) -> i128? {
+  claim every n in span.start..(result else span.end) { @holds(n) == other.holds(n + distance) }
+  claim if result is some(n) {
+    span.start <= n < span.end and @holds(n) != other.holds(n + distance)
+  }
 
-  difference = if @has(span.start) != other.has(span.start) {
+  their_start = span.start + distance
+  difference = if @has(span.start) != other.has(their_start) {
     span.start
   } else if @is_constant() or other.is_constant() {
-    @edge_after(span.start) else other.edge_after(span.start) else span.end
+    @edge_after(span.start) else other.edge_after(their_start).map(n => n - distance) else span.end
   } else {
-    var ours = @find_edge_after(span.start), theirs = other.find_edge_after(span.start)
+    var ours = @find_edge_after(span.start), theirs = other.find_edge_after(their_start)
     spec var reached = span.start
-    while ours.at == theirs.at and ours.at < span.end {
-      invariant @is_next_edge(reached, ours) and other.is_next_edge(reached, theirs)
+    while ours.at == theirs.at - distance and ours.at < span.end {
+      invariant @is_next_edge(reached, ours) and other.is_next_edge(reached + distance, theirs)
       invariant reached >= span.start
-        and every n in span.start..=reached { @holds(n) == other.holds(n) }
+        and every n in span.start..=reached { @holds(n) == other.holds(n + distance) }
       decreases span.end - ours.at
 
       spec reached = ours.at
       (ours, theirs) = (@step_from(ours), other.step_from(theirs))
     }
 
-    min(ours.at, theirs.at)
+    min(ours.at, theirs.at - distance)
   }
 
   if difference < span.end { difference } else { none }

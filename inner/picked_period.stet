@@ -9,37 +9,107 @@
 
 part proofs/picked_period
 
+import ./echoes { Echoes, are_echoes_of, echo_keeps_ranks, is_echo }
 import ./multiples { Integer, modulo, quotient, remainder_is }
 import ./overlap { remainders_by, repeat_is_member }
-import ./pattern { Pattern, Period, rank_of_laps, ranks_are_ordered, repeats_itself }
+import ./pattern { Pattern, Period, rank_grows, rank_of_laps, ranks_are_ordered, repeats_itself }
 import ./remainders { Moduli }
-import ./selection { Selection, picks_repeat, picks_step, run_has_positions }
+import ./selection { Selection, picks_repeat, picks_step }
 import ./span { Span }
 
-// One of these serves every offset, so that many exceptions don't each pay for the patterns' runs.
+// One of these serves a whole pick, so that many exceptions don't each pay for the patterns' runs.
 pub type PickedPeriods {
-  pub readonly members: read Pattern,
-  pub readonly positions: read Pattern,
-  candidate_positions: Pattern,
-  // Which candidates are picked, by their ranks.
-  choice: Pattern,
+  pub readonly members: List<Echoes>,
+  pub readonly positions: [Pattern],
+  choices: Map<(Size, Size), Choice>,
   // The answers so far, by the offset's remainder, which is all that the candidates depend on.
-  known: Map<i128, i128>,
+  known: Map<Question, i128>,
 }
-  claim @members.rank(@members.period) % @candidate_positions.period == 0
-  claim is_choice(@positions, @candidate_positions, @choice)
-  claim every remainder, period in @known {
-    fits_offsets(@members, @positions, @candidate_positions.period, remainder, period)
+  claim every key, choice in @choices {
+    key.0 < @members.size
+      and key.1 < @positions.size
+      and choice.positions == @positions[key.1]
+      and choice.suits(@members[key.0].pattern)
+  }
+  claim every question, period in @known {
+    question.members < @members.size
+      and question.positions < @positions.size
+      and fits_offsets(
+        @members[question.members].pattern,
+        @positions[question.positions],
+        question.divisor,
+        question.remainder,
+        period,
+      )
   }
 
-pub fn PickedPeriods.new(members: Pattern, positions: Pattern) -> PickedPeriods {
-  require not members.is_empty() and not positions.is_empty()
-  claim result.members == members and result.positions == positions
+// The indexes of two patterns, and an offset's remainder by some divisor.
+data Question { members: Size, positions: Size, divisor: Period, remainder: i128 }
+
+pub spec fn PickedPeriods.is_for(self, members: [Pattern], positions: [Pattern]) -> Bool {
+  are_echoes_of(@members, members) and @positions == positions
+}
+
+pub fn PickedPeriods.new(members: [Pattern], positions: [Pattern]) -> PickedPeriods {
+  claim result.is_for(members, positions)
+
+  PickedPeriods {
+    members: members.map(pattern => Echoes.new(pattern)),
+    positions,
+    choices: Map(),
+    known: Map(),
+  }
+}
+
+// The shortest period of the selection that has this offset, and the patterns at these indexes.
+pub fn PickedPeriods.at(edit self, members: Size, positions: Size, offset: i128) -> i128 {
+  require not @members[members].pattern.is_empty() and not @positions[positions].is_empty()
+  claim @positions == old @positions and @members.size == (old @members).size
+  claim every at in 0..@members.size { @members[at].pattern == (old @members)[at].pattern }
+  claim result >= 1
+    and Selection {
+      members: @members[members].pattern,
+      positions: @positions[positions],
+      offset,
+    }.has_period(result)
+
+  key = (members, positions)
+  if not @choices.has(key) {
+    @choices[key] = Choice.new(@members[members].pattern, @positions[positions])
+  }
+
+  choice = @choices[key]
+  divisor = choice.candidates.period
+  question = Question { members, positions, divisor, remainder: offset.floor_mod(divisor) }
+  if @known.get(question) is some(period) { return period }
+
+  period = choice.period(edit @members[members], question.remainder)
+  @known[question] = period
+  period
+}
+
+// The positions' pattern, taken apart.
+type Choice {
+  positions: read Pattern,
+  // The positions that the candidates have.
+  candidates: Pattern,
+  // Which candidates are picked, by their ranks.
+  picked: Pattern,
+}
+  claim is_choice(@positions, @candidates, @picked)
+
+spec fn Choice.suits(self, members: Pattern) -> Bool {
+  members.rank(members.period) % @candidates.period == 0
+}
+
+fn Choice.new(members: Pattern, positions: Pattern) -> Choice {
+  from positions
+  claim result.positions == positions and result.suits(members)
 
   gcd = Moduli.new(Int(members.members_per_period()), positions.period).gcd
-  candidate_positions = remainders_by(positions, gcd)
-  choice = ranks_in(candidate_positions, positions)
-  PickedPeriods { members, positions, candidate_positions, choice, known: Map() }
+  candidates = remainders_by(positions, gcd)
+  picked = ranks_in(candidates, positions)
+  Choice { positions, candidates, picked }
 }
 
 // The ranks that a part's members have in the whole.
@@ -78,45 +148,43 @@ fn ranks_in(whole: Pattern, part: Pattern) -> Pattern {
   Pattern.repeating(ranks, period)
 }
 
-// The shortest period of the selection that has this offset.
-pub fn PickedPeriods.at(edit self, offset: i128) -> i128 {
-  claim @members == old @members and @positions == old @positions
-  claim result >= 1
-    and Selection { members: @members, positions: @positions, offset }.has_period(result)
+// The shortest period of the picks from these members, at an offset that has this remainder.
+fn Choice.period(self, edit echoes: Echoes, remainder: i128) -> i128 {
+  proved require @suits(echoes.pattern) and 0 <= remainder < @candidates.period
+  claim echoes.pattern == old echoes.pattern
+  claim fits_offsets(echoes.pattern, @positions, @candidates.period, remainder, result)
 
-  remainder = offset.floor_mod(@candidate_positions.period)
-  if @known.get(remainder) is some(period) { return period }
-
-  candidates = Selection { members: @members, positions: @candidate_positions, offset: remainder }
+  members = echoes.pattern
+  candidates = Selection { members, positions: @candidates, offset: remainder }
   proof candidates_repeat(candidates)
-  lap = shortest_period(candidates)
-  per_lap = @candidate_positions.rank_of(candidates.position_of(lap))
-    - @candidate_positions.rank_of(candidates.position_of(0))
-  moduli = Moduli.new(Int(per_lap), @choice.period)
+  lap = shortest_period(candidates, edit echoes)
+  per_lap = @candidates.rank_of(candidates.position_of(lap))
+    - @candidates.rank_of(candidates.position_of(0))
+  moduli = Moduli.new(Int(per_lap), @picked.period)
   period = i128(moduli.orbit_size()) * lap
-  prove moduli.lcm() % @choice.period == 0
+  prove moduli.lcm() % @picked.period == 0
   prove every other: i128 {
-    if modulo(other, @candidate_positions.period) == remainder {
-      Selection { members: @members, positions: @positions, offset: other }.has_period(period)
+    if modulo(other, @candidates.period) == remainder {
+      Selection { members, positions: @positions, offset: other }.has_period(period)
     }
   } by {
     choice_comes_round(
-      Selection { members: @members, positions: @positions, offset: other },
+      Selection { members, positions: @positions, offset: other },
       candidates,
-      @choice,
+      @picked,
       lap,
       moduli.orbit_size(),
     )
   }
 
-  @known[remainder] = period
   period
 }
 
 // The candidates repeat with the members' period, so this tries to divide that by each prime.
-fn shortest_period(candidates: Selection) -> Period {
+fn shortest_period(candidates: Selection, edit echoes: Echoes) -> Period {
   proved require candidates.has_period(candidates.members.period)
-  claim candidates.has_period(result)
+  proved require echoes.pattern == candidates.members
+  claim candidates.has_period(result) and echoes.pattern == candidates.members
 
   var period = candidates.members.period
   if candidates.positions.is_constant() { return period }
@@ -130,7 +198,7 @@ fn shortest_period(candidates: Selection) -> Period {
   while parts <= min(unfactored, most_parts) {
     if unfactored % parts == 0 {
       while unfactored % parts == 0 { unfactored /= parts }
-      while period % parts == 0 and repeats_after(candidates, period / parts, period) {
+      while period % parts == 0 and repeats_after(candidates, period / parts, period, edit echoes) {
         period /= parts
       }
     }
@@ -142,39 +210,61 @@ fn shortest_period(candidates: Selection) -> Period {
 }
 
 // Whether moving by the distance keeps the selection as it is, given a period that it has.
-fn repeats_after(selection: Selection, distance: Period, period: Period) -> Bool {
-  proved require selection.has_period(period)
+fn repeats_after(
+  selection: Selection,
+  distance: Period,
+  period: Period,
+  edit echoes: Echoes,
+) -> Bool {
+  proved require selection.has_period(period) and echoes.pattern == selection.members
+  claim echoes.pattern == selection.members
   claim if result { selection.has_period(distance) }
 
   proof one_period_decides(selection, distance, period)
-  (members, positions) = (selection.members, selection.positions)
   var n: i128 = 0
   while n < period {
     invariant n >= 0 and every m in 0..n { selection.holds(m + distance) == selection.holds(m) }
 
     here = selection.first_from(n) else return true
-    there = here + distance
-    if selection.first_from(n + distance) != there { return false }
-
-    // Where the positions are in step, a run of members is passed at once, however wide it is.
-    var length = members.steady_length(here, members.steady_length(there, period))
-    (ours, theirs) = (selection.position_of(here), selection.position_of(there))
-    if (theirs - ours) % positions.period != 0 {
-      length = positions.steady_length(ours, positions.steady_length(theirs, length))
-    }
-
-    proof run_has_positions(selection, here, here + length)
-    proof run_has_positions(selection, there, there + length)
-    prove every m in here..here + length {
-      selection.holds(m + distance) == selection.holds(m)
-    } by {
-      if (theirs - ours) % positions.period == 0 {
-        repeats_itself(positions, theirs + (m - here), ours + (m - here))
-      }
-    }
-
-    n = here + length
+    if selection.first_from(n + distance) != here + distance { return false }
+    n = end_of_repeat(selection, echoes.from(here, distance), distance)
   }
 
   true
+}
+
+// The members repeat throughout the echo, which starts at a pick that repeats too. So do all its
+// picks if the positions are in step, and otherwise those in the first run of positions.
+fn end_of_repeat(selection: Selection, echo: Span, distance: Period) -> i128 {
+  proved require is_echo(selection.members, echo, distance) and echo.start < echo.end
+  proved require selection.holds(echo.start) and selection.holds(echo.start + distance)
+  claim result > echo.start
+    and every n in echo.start..result { selection.holds(n + distance) == selection.holds(n) }
+
+  (members, positions) = (selection.members, selection.positions)
+  (ours, theirs) = (selection.position_of(echo.start), selection.position_of(echo.start + distance))
+  if (theirs - ours) % positions.period == 0 {
+    prove every n in echo.start..echo.end {
+      selection.holds(n + distance) == selection.holds(n)
+    } by {
+      echo_keeps_ranks(members, echo, distance, n)
+      repeats_itself(positions, selection.position(n + distance), selection.position(n))
+    }
+
+    return echo.end
+  }
+
+  proof rank_grows(members, echo.start, echo.end)
+  most = selection.position_of(echo.end) - ours
+  count = positions.steady_length(ours, positions.steady_length(theirs, most))
+  last = members.member_with_rank(ours + (count - 1) - selection.offset)
+  proof ranks_are_ordered(members, echo.start, last)
+  proof ranks_are_ordered(members, echo.end, last)
+  prove every n in echo.start..=last { selection.holds(n + distance) == selection.holds(n) } by {
+    echo_keeps_ranks(members, echo, distance, n)
+    rank_grows(members, echo.start, n)
+    rank_grows(members, n, last)
+  }
+
+  last + 1
 }

@@ -4,10 +4,11 @@ import ./samples { Sample, all_samples }
 fn expect_shortest(members: Pattern, positions: Pattern) {
   if members.is_empty() or positions.is_empty() { return }
 
-  var periods = PickedPeriods.new(members, positions)
+  (all_members, all_positions) = ([members], [positions])
+  var periods = PickedPeriods.new(all_members, all_positions)
   for offset in -1..positions.period {
     built = Selection { members, positions, offset }.pattern(members.period * positions.period)
-    expect periods.at(offset) == built.period
+    expect periods.at(0, 0, offset) == built.period
   }
 }
 
@@ -50,6 +51,12 @@ test "picks that repeat sooner than their members get their shortest period" (se
   }
 }
 
+fn period_at(members: Pattern, positions: Pattern, offset: Int) -> i128 {
+  (all_members, all_positions) = ([members], [positions])
+  var periods = PickedPeriods.new(all_members, all_positions)
+  periods.at(0, 0, offset)
+}
+
 fn single(n: Int) -> Span { Span { start: n, end: n + 1 } }
 
 test "runs that are too wide to walk can differ by a member that's never picked" {
@@ -59,8 +66,7 @@ test "runs that are too wide to walk can differ by a member that's never picked"
   second = Span { start: 2 * wide, end: 3 * wide - 1 }
   members = Pattern.repeating([first, second, single(3 * wide + 77)], 4 * wide)
 
-  var periods = PickedPeriods.new(members, evens)
-  expect periods.at(0) == 2 * wide and periods.at(1) == 4 * wide
+  expect period_at(members, evens, 0) == 2 * wide and period_at(members, evens, 1) == 4 * wide
 }
 
 // Only the primes up to a bound are tried, and either pattern's runs can call for a large one.
@@ -70,12 +76,10 @@ test "picks can repeat many times sooner than their members" {
 
   // The members have one gap, which the positions make up for.
   members = Pattern.repeating([Span { start: 0, end: 3 * parts - 1 }], 3 * parts)
-  var periods = PickedPeriods.new(members, Pattern.repeating(thirds, 3 * parts - 1))
-  expect periods.at(0) == 3
+  expect period_at(members, Pattern.repeating(thirds, 3 * parts - 1), 0) == 3
 
   // The members have a gap after each pick, and one of the gaps is out of place.
   pairs = thirds + [single(2)] + List.filled_by(parts - 1, at => single(3 * at + 4))
   (uneven, evens) = (Pattern.repeating(pairs, 3 * parts), Pattern.repeating([single(0)], 2))
-  var other_periods = PickedPeriods.new(uneven, evens)
-  expect other_periods.at(0) == 3 and other_periods.at(1) == 3 * parts
+  expect period_at(uneven, evens, 0) == 3 and period_at(uneven, evens, 1) == 3 * parts
 }

@@ -151,20 +151,13 @@ fn Layout.agrees_with(self, pattern: Size, span: Span) -> Bool {
   true
 }
 
-fn Pick.period(self, course: Course, edit periods: Map<Pair, PickedPeriods>) -> i128 {
-  from self
-
+fn Pick.period(self, course: Course, edit periods: PickedPeriods) -> i128 {
   proved require @has_pair(course.pair) and @are_periods(periods)
   claim @are_periods(periods) and result >= 1 and @selection(course).has_period(result)
   claim if @selection(course).is_empty() { result == 1 }
 
-  selection = @selection(course)
-  if selection.is_empty() { return 1 }
-  if not periods.has(course.pair) {
-    periods[course.pair] = PickedPeriods.new(selection.members, selection.positions)
-  }
-
-  periods[course.pair].at(course.offset)
+  if @selection(course).is_empty() { return 1 }
+  periods.at(course.pair.0, course.pair.1, course.offset)
 }
 
 fn Pick.endless_pattern(self, course: Course, limit: Period) -> Pattern fails PeriodTooLong {
@@ -176,7 +169,7 @@ fn Pick.endless_pattern(self, course: Course, limit: Period) -> Pattern fails Pe
   claim if fails PeriodTooLong(refusal) { refusal.limit == limit and refusal.period > limit }
   claim if @selection(course).is_empty() { succeeds and result.period == 1 }
 
-  var periods = Map<Pair, PickedPeriods>()
+  var periods = PickedPeriods.new(@set.layout.patterns, @positions.patterns)
   period = @period(course, edit periods)
   if period > limit { fail PeriodTooLong { period, limit } }
   @selection(course).pattern(Int(period))
@@ -263,7 +256,8 @@ fn Draft.add_picks(
     refusal.limit == limit and refusal.period > limit and pick.is_large(limit)
   }
 
-  var periods = Map<Pair, PickedPeriods>(), fillings = Map<Size, Size>()
+  var periods = PickedPeriods.new(pick.set.layout.patterns, pick.positions.patterns)
+  var fillings = Map<Size, Size>()
   var listed = Map<Course, i128>(), spare_runs: i128 = min(limit, most_listed_runs)
   for at in 0..cuts.size - 1 {
     invariant @set.grew_from(old @set) and is_pick_before(@set, pick, cuts[at])

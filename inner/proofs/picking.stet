@@ -42,12 +42,8 @@ spec fn Pick.is_steady_outward(self, start: Int, is_above: Bool) -> Bool {
       or @positions.follows_outward(@position(start), is_above))
 }
 
-spec fn Pick.are_periods(self, periods: Map<Pair, PickedPeriods>) -> Bool {
-  every pair, found in periods {
-    @has_pair(pair)
-      and found.members == @set.layout.patterns[pair.0]
-      and found.positions == @positions.patterns[pair.1]
-  }
+spec fn Pick.are_periods(self, periods: PickedPeriods) -> Bool {
+  periods.is_for(@set.layout.patterns, @positions.patterns)
 }
 
 spec fn Pick.are_built(self, built: Map<Course, Size>, patterns: [Pattern]) -> Bool {
