@@ -22,7 +22,26 @@ fn main() {
 
   ticks = cycle(0, 432_000, 604_800).intersection(congruent(0, 2))
   readings = ticks.excluding(List.filled_by(10_000, n => 30_000 * n))
+  try_samples(readings)
   try_long_runs(ticks, readings)
+}
+
+fn try_samples(readings: RepeatingSet) {
+  for (step, count) in [(3600, 29_761), (43_200, 2481)] {
+    sample = readings.picked(0, congruent(0, step))
+    timed("1 in {step} is a subset", () => {
+      readings.count(0, last) == 107_138_459
+        and sample.count(0, last) == count
+        and sample.is_subset_of(readings)
+    })
+
+    timed("the readings without 1 in {step}", () => {
+      rest = readings.difference(sample)
+      rest.count(0, last) == 107_138_459 - count
+        and rest.period() == 604_800
+        and rest == readings.picked(0, congruent(0, step).complement())
+    })
+  }
 }
 
 fn try_long_runs(ticks: RepeatingSet, readings: RepeatingSet) {
