@@ -22,6 +22,7 @@ part inner/proofs/sets
 part inner/proofs/subdividing
 part inner/proofs/subdivision_refusals
 
+import ./inner/echoes { Echoes }
 import ./inner/multiples {
   block_is_before, modulo, multiple_of_multiple, product_is_multiple, quotient, remainder_is,
 }
@@ -31,7 +32,8 @@ import ./inner/pattern {
   periods_are_multiples, rank_grows, rank_of_laps, rank_steps, ranks_are_ordered, repeats_itself,
   same_members_are_equal,
 }
-import ./inner/picked_period { PickedPeriods }
+import ./inner/picked_period { PickedPeriods, period_of_ranks }
+import ./inner/ranking { sparse_ranks }
 import ./inner/remainders { lcm }
 import ./inner/search { Search }
 import ./inner/selection { Patch, Selection, end_of, picks_grow, picks_recur, picks_step }

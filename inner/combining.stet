@@ -15,7 +15,16 @@ type Plan = follow(Size) | list(Listing)
 
 // Lists the runs of the search's pattern. Each is filled with the other pattern, if that's within
 // the limit and so has an index in the draft, and otherwise with a list of the other's runs.
-data Listing { period: i128, search: Search, filling: Size? }
+// `long_period` is the intersection's period, if that's over the limit.
+data Listing { long_period: i128?, search: Search, filling: Size? }
+
+// What has been worked out about one of a set's patterns. It may meet thousands of the other set's,
+// and they mustn't each pay for its runs.
+type Notes { echoes: Echoes, index_in_draft: Size? }
+
+fn Layout.blank_notes(self) -> List<Notes> {
+  @patterns.map(pattern => Notes { echoes: Echoes.new(pattern), index_in_draft: none })
+}
 
 fn intersect(left: Layout, right: Layout, limit: Period) -> Layout fails PeriodTooLong {
   claim if succeeds {
@@ -102,7 +111,7 @@ fn Draft.add_stretches(
   limit: Period,
 ) fails PeriodTooLong {
   proved require cuts.size > 0 and are_cuts_of(cuts, left) and are_cuts_of(cuts, right)
-  proved require are_plans_for(plans, @set.patterns, left, right)
+  proved require are_plans_for(plans, @set.patterns, left, right, limit)
     and is_intersection_before(@set, left, right, cuts[0])
   claim if succeeds {
     is_intersection_before(@set, left, right, cuts[cuts.size - 1]) and @set.grew_from(old @set)
@@ -112,10 +121,13 @@ fn Draft.add_stretches(
 
   between_cuts = stretches(left, right, cuts)
   lengths = total_lengths(between_cuts)
+  var left_notes = left.blank_notes(), right_notes = right.blank_notes()
   var spare_runs = min(limit, most_listed_runs)
   for at, stretch in between_cuts {
-    invariant @set.grew_from(old @set) and are_plans_for(plans, @set.patterns, left, right)
+    invariant @set.grew_from(old @set) and are_plans_for(plans, @set.patterns, left, right, limit)
     invariant is_intersection_before(@set, left, right, cuts[at])
+    invariant are_notes_on(left_notes, left, @set.patterns)
+      and are_notes_on(right_notes, right, @set.patterns)
     invariant spare_runs >= 0
       and changes_over_limit(left, right, limit, cuts[0], cuts[at])
         >= 2 * (min(limit, most_listed_runs) - spare_runs)
@@ -125,10 +137,14 @@ fn Draft.add_stretches(
     b = right.patterns[pair.1]
     if not plans.has(pair) {
       rest = Span { start: stretch.span.start, end: cuts[cuts.size - 1] }
-      plans[pair] = @plan(a, b, rest, lengths[pair], limit)
+      plans[pair] = if is_better_to_list(a, b, limit) {
+        @plan(a, b, edit right_notes[pair.1], rest, lengths[pair], limit)
+      } else {
+        @plan(b, a, edit left_notes[pair.0], rest, lengths[pair], limit)
+      }
     }
 
-    prove is_plan_for(plans[pair], @set.patterns, a, b)
+    prove is_plan_for(plans[pair], @set.patterns, a, b, limit)
 
     proof part_adds_changes(left, right, limit, cuts[0], stretch, stretch.span.end - 1)
     spec so_far = Span { start: cuts[0], end: stretch.span.end }
@@ -136,7 +152,7 @@ fn Draft.add_stretches(
       :follow(pattern) => @switch_at(stretch.span.start, pattern)
       :list(listing) => {
         // Within the limit, a list is only chosen where it's smaller than the pattern would be.
-        is_over_limit = listing.period > limit
+        is_over_limit = listing.long_period is not none
         most = if is_over_limit { spare_runs + 1 } else { Int.max_value() }
         prove not is_over_limit
             or changes_over_limit(left, right, limit, so_far.start, so_far.end)
@@ -149,8 +165,11 @@ fn Draft.add_stretches(
           changes_commute(a, b, stretch.span.start, stretch.span.end - 1)
         }
 
-        runs = listing.runs(stretch.span, most)
-          else fail PeriodTooLong { period: listing.period, limit }
+        runs = listing.runs(stretch.span, most) else {
+          period = listing.long_period else panic("only a long period limits the list")
+          fail PeriodTooLong { period, limit }
+        }
+
         if is_over_limit and runs.size > 1 { spare_runs -= runs.size - 1 }
         @add_runs(runs, listing.filling else all_members, stretch.span)
       }
@@ -167,30 +186,33 @@ fn total_lengths(between_cuts: [Stretch]) -> Map<Pair, i128> {
   lengths
 }
 
-// Two patterns' intersection is built if it's within the limit, and if the stretches where they
-// meet, whose total length is given, repeat it often enough for that to be smaller than a list.
-// Those stretches are all in the span.
-fn Draft.plan(
-  edit self,
-  left: Pattern,
-  right: Pattern,
-  span: Span,
-  length: i128,
-  limit: Period,
-) -> Plan {
-  from left, right
-  claim is_plan_for(result, @set.patterns, left, right) and @set.grew_from(old @set)
-  claim every n: Integer { @set.holds(n.value) == (old @set).holds(n.value) }
-
-  // A list would be of a pattern that's too long to keep, or else of the one with fewer runs.
-  lists_left = if (left.period > limit) != (right.period > limit) {
+// A list would be of a pattern that's too long to keep, or else of the one with fewer runs.
+fn is_better_to_list(left: Pattern, right: Pattern, limit: Period) -> Bool {
+  if (left.period > limit) != (right.period > limit) {
     left.period > limit
   } else {
     i128(left.run_count()) * right.period <= i128(right.run_count()) * left.period
   }
+}
 
-  listed = if lists_left { left } else { right }
-  other = if lists_left { right } else { left }
+// Two patterns' intersection is built if it's within the limit, and if the stretches where they
+// meet, whose total length is given, repeat it often enough for that to be smaller than a list.
+// Those stretches are all in the span. The notes are on the other pattern.
+fn Draft.plan(
+  edit self,
+  listed: Pattern,
+  other: Pattern,
+  edit notes: Notes,
+  span: Span,
+  length: i128,
+  limit: Period,
+) -> Plan {
+  from listed, other
+  proved require notes.are_on(other, @set.patterns)
+  claim is_plan_for(result, @set.patterns, listed, other, limit) and @set.grew_from(old @set)
+  claim notes.are_on(other, @set.patterns)
+  claim every n: Integer { @set.holds(n.value) == (old @set).holds(n.value) }
+
   can_fill = other.period <= limit
   repeats_to_pay = if can_fill {
     max(runs_per_run(listed, other) / cost_of_listed_run, 1)
@@ -198,18 +220,45 @@ fn Draft.plan(
     1
   }
 
-  overlap = Overlap.of(left, right)
-  period = overlap.period()
-  if overlap.is_empty() { return :follow(no_members) }
-  if period <= limit and length / period >= repeats_to_pay {
-    return :follow(@index_of(overlap.pattern()))
+  longest_to_build = min(length / repeats_to_pay, limit)
+  long_period: i128? = if sparse_ranks(other, listed, limit) is some(ranks) {
+    if ranks.is_empty() { return :follow(no_members) }
+
+    period = period_of_ranks(edit notes.echoes, ranks)
+    if period <= longest_to_build {
+      if ranks.is_constant() { return :follow(@index_from(edit notes)) }
+
+      selection = Selection { members: other, positions: ranks, offset: 0 }
+      return :follow(@index_of(selection.pattern(Int(period))))
+    }
+
+    // Even the two patterns' common period is within the limit.
+    none
+  } else {
+    overlap = Overlap.of(listed, other)
+    period = overlap.period()
+    if overlap.is_empty() { return :follow(no_members) }
+    if period <= longest_to_build { return :follow(@index_of(overlap.pattern())) }
+    if period > limit { period } else { none }
   }
 
   :list(Listing {
-    period,
+    long_period,
     search: Search.new(listed, other, span),
-    filling: if can_fill { @index_of(other) } else { none },
+    filling: if can_fill { @index_from(edit notes) } else { none },
   })
+}
+
+// As `index_of`, which would hash all of the pattern's runs each time.
+fn Draft.index_from(edit self, edit notes: Notes) -> Size {
+  proved require notes.are_on(notes.echoes.pattern, @set.patterns)
+  claim notes.are_on(old notes.echoes.pattern, @set.patterns) and notes.index_in_draft == result
+  claim @set.grew_from(old @set)
+  claim every n: Integer { @set.holds(n.value) == (old @set).holds(n.value) }
+
+  index = notes.index_in_draft else @index_of(notes.echoes.pattern)
+  notes.index_in_draft = index
+  index
 }
 
 // About how many of the inner pattern's runs fit in one of the outer's.
@@ -223,7 +272,7 @@ fn runs_per_run(outer: Pattern, inner: Pattern) -> i128 {
 // The runs to fill in the span, or none if there are more than `most`.
 fn Listing.runs(edit self, span: Span, most: Int) -> List<Span>? {
   proved require most >= 0
-  claim @period == old @period and @filling == old @filling
+  claim @long_period == old @long_period and @filling == old @filling
   claim @search.pattern == old @search.pattern and @search.other == old @search.other
   claim if result is some(runs) {
     every n in span.start..span.end {

@@ -132,5 +132,20 @@ fn have_common_member(left: Layout, right: Layout) -> Bool {
 fn ever_meet(left: Pattern, right: Pattern) -> Bool {
   claim result == any n: Integer { left.holds(n.value) and right.holds(n.value) }
 
-  not Overlap.of(left, right).is_empty()
+  meet_by_ranks(left, right)
+    else meet_by_ranks(right, left)
+    else (not Overlap.of(left, right).is_empty())
+}
+
+// It's none unless the sparse pattern has far fewer runs.
+fn meet_by_ranks(dense: Pattern, sparse: Pattern) -> Bool? {
+  claim if result is some(meet) {
+    meet == any n: Integer { dense.holds(n.value) and sparse.holds(n.value) }
+  }
+
+  ranks = try sparse_ranks(dense, sparse, limit: Int.max_value())
+  if ranks.is_empty() { return false }
+
+  proof picks_recur(Selection { members: dense, positions: ranks, offset: 0 }, 0)
+  true
 }

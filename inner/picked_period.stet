@@ -11,8 +11,9 @@ part proofs/picked_period
 
 import ./echoes { Echoes, are_echoes_of, echo_keeps_ranks, is_echo }
 import ./multiples { Integer, modulo, quotient, remainder_is }
-import ./overlap { remainders_by, repeat_is_member }
+import ./overlap { remainders_by }
 import ./pattern { Pattern, Period, rank_grows, rank_of_laps, ranks_are_ordered, repeats_itself }
+import ./ranking { rank_of_multiple, ranks_in }
 import ./remainders { Moduli }
 import ./selection { Selection, picks_repeat, picks_step }
 import ./span { Span }
@@ -108,44 +109,18 @@ fn Choice.new(members: Pattern, positions: Pattern) -> Choice {
 
   gcd = Moduli.new(Int(members.members_per_period()), positions.period).gcd
   candidates = remainders_by(positions, gcd)
-  picked = ranks_in(candidates, positions)
+  picked = ranks_in(candidates, positions, positions.period)
   Choice { positions, candidates, picked }
 }
 
-// The ranks that a part's members have in the whole.
-fn ranks_in(whole: Pattern, part: Pattern) -> Pattern {
-  proved require part.period % whole.period == 0
-  proved require every n: Integer {
-    if part.holds(n.value) { whole.holds(n.value) }
-  }
+// The shortest period of the members whose ranks are in a pattern.
+pub fn period_of_ranks(edit members: Echoes, ranks: Pattern) -> i128 {
+  require not members.pattern.is_empty() and not ranks.is_empty()
+  claim members.pattern == old members.pattern
+  claim result >= 1
+    and Selection { members: members.pattern, positions: ranks, offset: 0 }.has_period(result)
 
-  claim is_choice(part, whole, result)
-
-  if part.is_constant() { return part }
-
-  runs = part.runs()
-  ranks = runs.map(run => Span { start: whole.rank_of(run.start), end: whole.rank_of(run.end) })
-  period: Period = Int(whole.rank_of(part.period))
-  prove every n: Integer {
-    every at in 0..runs.size {
-      if whole.holds(n.value) {
-        runs[at].repeats_at(n.value, part.period)
-          == ranks[at].repeats_at(whole.rank(n.value), period)
-      }
-    }
-  } by {
-    ranks_repeat_alike(whole, runs[at], ranks[at], part.period, n.value)
-  }
-
-  prove every n: Integer {
-    every run in runs {
-      if run.repeats_at(n.value, part.period) { part.holds(n.value) }
-    }
-  } by {
-    repeat_is_member(part, run, n.value, part.period)
-  }
-
-  Pattern.repeating(ranks, period)
+  Choice.new(members.pattern, ranks).period(edit members, 0)
 }
 
 // The shortest period of the picks from these members, at an offset that has this remainder.

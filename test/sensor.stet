@@ -68,7 +68,7 @@ fn try_long_runs(ticks: RepeatingSet, readings: RepeatingSet) {
 fn try_drawn_sensor(seed: Int) {
   var rng = random.new(u64(seed))
   step = [1200, 3600, 7200][rng.below(3)]
-  spacing = [20, 3000, 30_000, 1_000_000][rng.below(4)]
+  spacing = [20, 3000, 30_000, 300_000][rng.below(4)]
   readings = drawn_ticks(edit rng, kind: seed % 3, step)
     .excluding(List.filled_by(4000, n => n * spacing + rng.below(spacing)))
 
@@ -80,22 +80,25 @@ fn try_drawn_sensor(seed: Int) {
   }
 
   sample = readings.picked(0, cycle(rng.below(step), 1 + rng.below(2), step))
-  timed("sensor {seed}: a sample and its source", () => fit_together(sample, readings))
+  try_sample("sensor {seed}", sample, readings)
 }
 
 // Tries each comparison and operation, both ways round.
-fn fit_together(sample: RepeatingSet, source: RepeatingSet) -> Bool {
-  rest = source.difference(sample)
-  rest.count(0, last) == source.count(0, last) - sample.count(0, last)
-    and sample.is_subset_of(source)
-    and not source.is_subset_of(sample)
-    and sample.is_disjoint_from(rest)
-    and rest.is_disjoint_from(sample)
-    and sample.difference(source).is_empty()
-    and sample.intersection(source) == sample
-    and source.intersection(sample) == sample
-    and sample.union(source) == source
-    and rest.union(sample) == source
+fn try_sample(label: Str, sample: RepeatingSet, source: RepeatingSet) {
+  var rest = repeating.empty()
+  timed("{label}: differences with a sample", () => {
+    rest = source.difference(sample)
+    rest.count(0, last) == source.count(0, last) - sample.count(0, last)
+      and sample.difference(source).is_empty()
+  })
+
+  timed("{label}: subsets", () => sample.is_subset_of(source) and not source.is_subset_of(sample))
+  timed("{label}: disjoint", () => sample.is_disjoint_from(rest) and rest.is_disjoint_from(sample))
+  timed("{label}: intersections", () => {
+    sample.intersection(source) == sample and source.intersection(sample) == sample
+  })
+
+  timed("{label}: unions", () => sample.union(source) == source and rest.union(sample) == source)
 }
 
 // Every other number, but for something that's different once in a long period.

@@ -184,6 +184,30 @@ test "a window that drifts across a burst doesn't pay for each member that it me
   expect window.intersection(burst, limit: period).count(0, Int.max_value()) == 20_000 * 10_000
 }
 
+// A pattern with far fewer runs than the other is worked out by ranks. The small formulas seldom
+// make such a pair.
+test "a dense and a sparse pattern agree with the model" (seed: u64) {
+  var rng = random.new(seed)
+  period = 720 * (1 + rng.below(2))
+  (start, length) = (rng.below(period), 1 + rng.below(3))
+  evens = Formula.cycle(0, 1, 2)
+  flaw = Formula.cycle(start, length, period)
+  dense = if rng.below(2) == 0 { Formula.union(evens, flaw) } else { :difference(evens, flaw) }
+  near = Formula.cycle(start + rng.below(3), 1 + rng.below(4), 360 * (1 + rng.below(4)))
+  end = 1 << rng.below(20)
+  sparse = Formula.intersection(
+    if rng.below(2) == 0 { near } else { :complement(near) },
+    :progression(0, 1, end),
+  )
+
+  (a, b) = (dense.build(), sparse.build())
+  both = a.intersection(b)
+  expect both == b.intersection(a) and a.is_disjoint_from(b) == both.is_empty()
+  for n in List.filled_by(4400, at => at - 40) + List.filled_by(800, at => end + 40 - at) {
+    expect both.has(n) == (dense.has(n) and sparse.has(n))
+  }
+}
+
 type Unit = Int where 1 <= it <= 1 << 50
 
 // If each number is replaced by a block of numbers, the model still says what's right.

@@ -20,44 +20,6 @@ spec fn fits_offsets(
   }
 }
 
-proof fn rank_of_multiple(pattern: Pattern, n: Int, distance: Int) {
-  require distance % pattern.period == 0
-  claim pattern.rank(n + distance) == pattern.rank(n) + pattern.rank(distance)
-  claim pattern.holds(n + distance) == pattern.holds(n)
-
-  rank_of_laps(pattern, n, distance / pattern.period)
-  rank_of_laps(pattern, 0, distance / pattern.period)
-}
-
-// A member of the whole is in a repeat of the run exactly when its rank is in one of the run's
-// ranks.
-proof fn ranks_repeat_alike(whole: Pattern, run: Span, ranks: Span, period: Int, n: Int) {
-  require period > 0, period % whole.period == 0, whole.rank(period) > 0, whole.holds(n)
-  require ranks.start == whole.rank(run.start), ranks.end == whole.rank(run.end)
-  claim run.repeats_at(n, period) == ranks.repeats_at(whole.rank(n), whole.rank(period))
-
-  (laps, place) = (quotient(n - run.start, period), run.place_of(n, period))
-  rank_of_periods(whole, place, period, laps)
-  rank_of_multiple(whole, run.start, period)
-  remainder_is(
-    whole.rank(n) - ranks.start,
-    whole.rank(period),
-    laps,
-    whole.rank(place) - ranks.start,
-  )
-  ranks_are_ordered(whole, run.end, place)
-}
-
-proof fn rank_of_periods(pattern: Pattern, n: Int, period: Int, laps: Int) {
-  require period % pattern.period == 0
-  claim pattern.rank(n + laps * period) == pattern.rank(n) + laps * pattern.rank(period)
-  claim pattern.holds(n + laps * period) == pattern.holds(n)
-
-  times = period / pattern.period
-  rank_of_laps(pattern, n, laps * times)
-  rank_of_laps(pattern, 0, times)
-}
-
 proof fn candidates_repeat(candidates: Selection) {
   require candidates.members.rank(candidates.members.period) % candidates.positions.period == 0
   claim candidates.has_period(candidates.members.period)

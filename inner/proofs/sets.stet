@@ -134,13 +134,23 @@ spec fn is_in_any(runs: [Span], n: Int) -> Bool {
   any run in runs { run.start <= n < run.end }
 }
 
-spec fn is_plan_for(plan: Plan, patterns: [Pattern], left: Pattern, right: Pattern) -> Bool {
+spec fn is_plan_for(
+  plan: Plan,
+  patterns: [Pattern],
+  left: Pattern,
+  right: Pattern,
+  limit: Period,
+) -> Bool {
   match plan {
     :follow(index) => index < patterns.size and every n: Integer {
       patterns[index].holds(n.value) == (left.holds(n.value) and right.holds(n.value))
     }
-    :list(listing) =>
-      listing.is_for(patterns, left, right) and needs_period(left, right, listing.period)
+    :list(listing) => listing.is_for(patterns, left, right)
+      and if listing.long_period is some(period) {
+        period > limit and needs_period(left, right, period)
+      } else {
+        true
+      }
   }
 }
 
@@ -159,12 +169,28 @@ spec fn are_plans_for(
   patterns: [Pattern],
   left: Layout,
   right: Layout,
+  limit: Period,
 ) -> Bool {
   every pair, plan in plans {
     pair.0 < left.patterns.size
       and pair.1 < right.patterns.size
-      and is_plan_for(plan, patterns, left.patterns[pair.0], right.patterns[pair.1])
+      and is_plan_for(plan, patterns, left.patterns[pair.0], right.patterns[pair.1], limit)
   }
+}
+
+// The patterns are the draft's.
+spec fn Notes.are_on(self, pattern: Pattern, patterns: [Pattern]) -> Bool {
+  @echoes.pattern == pattern
+    and if @index_in_draft is some(index) {
+      index < patterns.size and patterns[index] == pattern
+    } else {
+      true
+    }
+}
+
+spec fn are_notes_on(notes: [Notes], set: Layout, patterns: [Pattern]) -> Bool {
+  notes.size == set.patterns.size
+    and every at in 0..notes.size { notes[at].are_on(set.patterns[at], patterns) }
 }
 
 spec fn Layout.members_between(self, start: Int, end: Int) -> Int {
