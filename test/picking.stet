@@ -24,6 +24,7 @@ fn main() {
   try_calendars()
   try_dense_sets(dense, holed)
   try_long_periods()
+  try_many_alignments(dense)
 }
 
 fn try_single_members(set: RepeatingSet) {
@@ -78,6 +79,23 @@ fn try_long_periods() {
     wide = cycle(0, 100_000_000, 100_000_007)
     dense = congruent(0, 2).difference(congruent(0, 499_999)).intersection(between(0, far))
     refused_period(wide, dense) is not none
+  })
+}
+
+// Each exception needs its own copy of the positions' 499,998 runs.
+fn try_many_alignments(dense: RepeatingSet) {
+  holes = List.filled_by(1000, n => n * 3_000_000)
+  timed("five alignments of a dense pattern", () => {
+    picked = integers().excluding(holes[..5]).picked(0, dense)
+    picked.period() == 999_998 and picked.count(0, 1_000_000_000) == 499_998_997
+  })
+
+  timed("refuse a thousand as too large", () => {
+    _ = integers().excluding(holes).picked(0, dense) catch refusal {
+      return "{refusal}".contains("too large to hold")
+    }
+
+    false
   })
 }
 
