@@ -252,6 +252,7 @@ fn Draft.add_picks(
     is_pick_before(@set, pick, cuts[cuts.size - 1]) and @set.grew_from(old @set)
   }
 
+  claim if succeeds { @set.size() <= 12 * max(limit, default_limit) }
   claim if fails PeriodTooLong(refusal) {
     refusal.limit == limit and refusal.period > limit and pick.is_large(limit)
   }
