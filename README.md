@@ -47,7 +47,7 @@ A step can't be 0 or the least Int, a period, a factor or a limit has to be at l
 | `previous_before(n)` | The greatest member below `n`, or none. It fails with `BeyondInt` if that member is too small for an Int. |
 | `member_at(origin, position)` | The member at that position, or none. It fails with `BeyondInt` if that member doesn't fit in an Int. |
 | `position_of(origin, n)` | The position of `n` as an i128, or none if it isn't a member |
-| `picked(origin, positions)` | The set of the members whose positions are in `positions`. It takes a `limit`, and may fail with `PeriodTooLong` or `TooFar`. |
+| `picked(origin, positions)` | The set of the members whose positions are in `positions`. It takes a `limit`, and may fail with `PeriodTooLong`, `TooFar` or `TooLarge`. |
 | `subdivided(factor)` | The set in a finer unit, where each member becomes a block of `factor` numbers. It takes a `limit`, and may fail with `PeriodTooLong` or `TooFar`. |
 | `count(first, last)` | The number of members from `first` to `last`, including both, as an i128 |
 | `period()` | The shortest period that holds beyond all ends and exceptions, in both directions. A finite set's is 1. |
@@ -74,6 +74,8 @@ fn main() {
 ```
 
 Picked members beyond an Int are kept. But a pick fails with `TooFar` if its members don't simply repeat beyond 10^30 from 0, since it would need an end or an exception there.
+
+A pick fails with `TooLarge` once the set that it's building passes a size of 25 million, or 25 times `limit` if that's more. Each piece between two ends or exceptions counts 1, and each different pattern counts 10 plus its runs. An exception moves the later picks along, so it can need a pattern of its own, or a list with two pieces for each run. There's room for 49 of the densest patterns.
 
 ## Finer units
 

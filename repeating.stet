@@ -508,14 +508,26 @@ TooFar is Shown {
   }
 }
 
+// A picked set's size would be more than this.
+pub data TooLarge { most: i128 }
+
+TooLarge is Shown {
+  fn text(self) -> Text {
+    "the result is too large to hold, since `limit` allows a size of {@most}"
+  }
+}
+
 // The members whose positions from the origin are in the other set. Positions that no member has
 // are ignored. The limit is as for `intersection`.
+//
+// It fails with `TooLarge` once the set's size passes 25 million, or 25 times the limit if that's
+// more. Each piece counts 1, and each different pattern counts 10 plus its runs.
 pub fn RepeatingSet.picked(
   self,
   origin: Int,
   positions: RepeatingSet,
   limit: Period = default_limit,
-) -> RepeatingSet fails PeriodTooLong | TooFar {
+) -> RepeatingSet fails PeriodTooLong | TooFar | TooLarge {
   claim if succeeds {
     every n: Integer {
       result.holds(n.value) == (@holds(n.value) and positions.holds(@position(origin, n.value)))

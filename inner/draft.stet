@@ -10,6 +10,7 @@ const all_members: Size = 1
 type Draft {
   set: Layout,
   indexes: Map<Pattern, Size>,
+  run_count: Int,
   // Where each pair of patterns was last seen to differ. A piece is compared with its neighbors
   // again each time that it grows, and this saves walking it from its start.
   differences: Map<(Size, Size), i128>,
@@ -18,6 +19,7 @@ type Draft {
     index < @set.patterns.size and @set.patterns[index] == pattern
   }
   claim @set.patterns.size >= 2
+  claim @run_count == @set.patterns.sum(pattern => pattern.run_count())
   claim every n: Integer {
     not @set.patterns[no_members].holds(n.value) and @set.patterns[all_members].holds(n.value)
   }
@@ -29,12 +31,16 @@ fn Draft.new(lowest: Pattern) -> Draft {
   var draft = Draft {
     set: Layout { patterns: [nothing, everything], lowest: no_members, pieces: [] },
     indexes: Map.of_pairs([(nothing, no_members), (everything, all_members)]),
+    run_count: 0,
     differences: Map(),
   }
 
   draft.set.lowest = draft.index_of(lowest)
   draft
 }
+
+// What the draft's memory goes by. A pattern takes as much as 10 runs before it has any.
+fn Draft.size(self) -> Int { @set.pieces.size + 10 * @set.patterns.size + @run_count }
 
 // Adds the pattern if it's new.
 fn Draft.index_of(edit self, pattern: Pattern) -> Size {
@@ -47,6 +53,7 @@ fn Draft.index_of(edit self, pattern: Pattern) -> Size {
 
   @indexes[pattern] = @set.patterns.size
   @set.patterns.push(pattern)
+  @run_count += pattern.run_count()
   @set.patterns.size - 1
 }
 
@@ -124,10 +131,12 @@ fn Draft.simplest(self, pattern: Size, span: Span) -> Size {
 }
 
 // Returns the set, without the patterns that no piece uses.
-fn Draft.finish(self) -> Layout {
-  claim every n: Integer { result.holds(n.value) == @set.holds(n.value) }
-  claim result.below() == @set.below() and result.above() == @set.above()
+fn Draft.finish(take self) -> Layout {
+  claim every n: Integer { result.holds(n.value) == (old @set).holds(n.value) }
+  claim result.below() == (old @set).below() and result.above() == (old @set).above()
 
+  // Freeing these copies of the patterns makes room for the result's.
+  @indexes = Map()
   var patterns: List<Pattern> = [@set.below()], pieces = List<Piece>()
   var renumbered = Map<Size, Size>.of_pairs([(@set.lowest, 0)])
   for at, piece in @set.pieces {

@@ -6,6 +6,10 @@ part of repeating
 // multiply a distance by nearly 2^63, so without a bound, a few of them would overflow.
 const furthest_end: i128 = 1_000_000_000_000_000_000_000_000_000_000
 
+// Each exception can need its own copy of a pick's pattern, so the period alone doesn't bound its
+// memory. At the default limit, this allows about 1.2 GB while the set is built.
+const size_per_unit_of_limit = 25
+
 // Says which selection holds in a stretch. It has the index of the set's pattern, that of the
 // positions' pattern, and the offset, which each exception can change.
 data Course { pair: Pair, offset: i128 }
@@ -175,7 +179,7 @@ fn Pick.endless_pattern(self, course: Course, limit: Period) -> Pattern fails Pe
   @selection(course).pattern(Int(period))
 }
 
-fn Pick.layout(self, limit: Period) -> Layout fails PeriodTooLong | TooFar {
+fn Pick.layout(self, limit: Period) -> Layout fails PeriodTooLong | TooFar | TooLarge {
   claim if succeeds {
     every n: Integer { result.holds(n.value) == @holds(n.value) }
   }
@@ -244,7 +248,7 @@ fn Draft.add_picks(
   cuts: [i128],
   take built: Map<Course, Size>,
   limit: Period,
-) fails PeriodTooLong {
+) fails PeriodTooLong | TooLarge {
   proved require pick.are_cuts(cuts)
     and pick.are_built(built, @set.patterns)
     and is_pick_before(@set, pick, cuts[0])
@@ -252,7 +256,7 @@ fn Draft.add_picks(
     is_pick_before(@set, pick, cuts[cuts.size - 1]) and @set.grew_from(old @set)
   }
 
-  claim if succeeds { @set.size() <= 12 * max(limit, default_limit) }
+  claim if succeeds { @set.size() <= 25 * max(limit, default_limit) }
   claim if fails PeriodTooLong(refusal) {
     refusal.limit == limit and refusal.period > limit and pick.is_large(limit)
   }
@@ -265,6 +269,7 @@ fn Draft.add_picks(
     invariant pick.are_built(built, @set.patterns) and pick.are_periods(periods)
     invariant spare_runs + pick.count(cuts[0], cuts[at]) >= min(limit, most_listed_runs)
 
+    @check_size(limit)
     span = Span { start: cuts[at], end: cuts[at + 1] }
     course = pick.course_from(span.start)
     prove every n in span.start..span.end { pick.selects(course, n) == pick.holds(n) } by {
@@ -311,6 +316,16 @@ fn Draft.add_picks(
 
     @switch_at(span.start, built[course])
   }
+
+  @check_size(limit)
+}
+
+// One stretch adds little to the most that's allowed, so it's enough to check between them.
+fn Draft.check_size(self, limit: Period) fails TooLarge {
+  claim fails == (@set.size() > 25 * max(limit, default_limit))
+
+  most = i128(max(limit, default_limit)) * size_per_unit_of_limit
+  if @size() > most { fail TooLarge { most } }
 }
 
 // Has the span follow the patches, and be empty between them. `fillings` gives the draft's index

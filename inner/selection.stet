@@ -7,8 +7,8 @@ part proofs/selection
 
 import ./multiples { Integer, modulo, quotient }
 import ./pattern {
-  Pattern, Period, period_has_members, rank_grows, rank_is_steady, rank_of_laps, rank_steps,
-  ranks_are_ordered, runs_have_members,
+  Pattern, Period, full_has_ranks, period_has_members, periods_are_multiples, rank_grows,
+  rank_is_steady, rank_of_laps, rank_steps, ranks_are_ordered, runs_have_members,
 }
 import ./span { Span }
 
@@ -77,6 +77,18 @@ pub fn Selection.pattern(self, period: Period) -> Pattern {
   proved require @has_period(period)
   claim every n: Integer { result.holds(n.value) == @holds(n.value) }
   claim period % result.period == 0
+
+  // If every number is a member, the picks are just the positions, moved back by the offset.
+  if @members.is_constant() and not @members.is_empty() {
+    moved = @positions.shifted(Int((-@offset).floor_mod(@positions.period)))
+    prove every n: Integer { moved.holds(n.value) == @holds(n.value) } by {
+      full_has_ranks(@members, n.value)
+      rank_of_laps(@positions, n.value + @offset, quotient(-@offset, @positions.period))
+    }
+
+    proof periods_are_multiples(moved, period)
+    return moved
+  }
 
   var runs = List<Span>(), rest = Span { start: 0, end: period }
   while @first_run_in(rest) is some(run) {

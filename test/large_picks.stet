@@ -14,7 +14,11 @@ fn main() {
   for seed in 0..2 {
     var rng = random.new(u64(seed))
     wide = cycle(rng.below(499_999), 200_000 + rng.below(200_000), 499_999)
-    try_pick("a pattern for each exception", holed(edit rng, congruent(0, 2), 3_000_000), wide)
+    try_pick(
+      "a pattern for each exception",
+      holed(edit rng, congruent(0, 2), 100_000_000_000),
+      wide,
+    )
     try_pick("a list for each exception", holed(edit rng, integers(), 50_000), dense)
 
     // These need little room in the end, but each pair of patterns has a period to find.

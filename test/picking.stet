@@ -1,6 +1,8 @@
 // Counts along sets and picks from them at full size. It prints how long each part took.
 
-import repeating { PeriodTooLong, RepeatingSet, between, congruent, cycle, integers, progression }
+import repeating {
+  PeriodTooLong, RepeatingSet, TooLarge, between, congruent, cycle, integers, progression,
+}
 
 const far = 1_000_000_000_000_000_000
 
@@ -90,13 +92,28 @@ fn try_many_alignments(dense: RepeatingSet) {
     picked.period() == 999_998 and picked.count(0, 1_000_000_000) == 499_998_997
   })
 
-  timed("refuse a thousand as too large", () => {
-    _ = integers().excluding(holes).picked(0, dense) catch refusal {
-      return "{refusal}".contains("too large to hold")
+  timed("refuse a thousand as too large", () => is_too_large(integers().excluding(holes), dense))
+
+  // The last exception makes 50 patterns, which count 500,008 each.
+  timed("48 fit under a lower limit", () => {
+    not is_too_large(integers().excluding(holes[..48]), dense, limit: 999_998)
+  })
+
+  crowded = integers().excluding(holes[..49])
+  timed("49 don't by default", () => is_too_large(crowded, dense))
+  timed("49 do under a higher limit", () => not is_too_large(crowded, dense, limit: 1_000_100))
+}
+
+fn is_too_large(set: RepeatingSet, positions: RepeatingSet, limit: Int = 1_000_000) -> Bool {
+  _ = set.picked(0, positions, limit) catch TooLarge(refusal) {
+    if refusal.most != 25_000_000 or not "{refusal}".contains("too large to hold") {
+      panic("wrong refusal")
     }
 
-    false
-  })
+    return true
+  }
+
+  false
 }
 
 // Whether the picks and the rest have the counts that they should, and the last few agree too.

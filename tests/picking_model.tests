@@ -2,7 +2,7 @@
 // for that, with the calls that find one member at a time.
 
 import random
-import repeating { PeriodTooLong, RepeatingSet, TooFar }
+import repeating { PeriodTooLong, RepeatingSet, TooFar, TooLarge }
 import ./formulas { Formula, reach, small_formula }
 import ./large { large_formula, magnitude, position }
 
@@ -88,6 +88,7 @@ fn checked_pick(edit rng: random.Rng, set: RepeatingSet, positions: RepeatingSet
     match refusal {
       PeriodTooLong(long) => expect long.period > limit
       TooFar(_) => {}
+      TooLarge(_) => panic("these sets have few runs and pieces")
     }
 
     return none

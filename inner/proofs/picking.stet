@@ -60,7 +60,9 @@ spec fn are_copies(fillings: Map<Size, Size>, sources: [Pattern], patterns: [Pat
 }
 
 // What a set's memory goes by.
-spec fn Layout.size(self) -> Int { @pieces.size + @patterns.sum(pattern => pattern.run_count()) }
+spec fn Layout.size(self) -> Int {
+  @pieces.size + 10 * @patterns.size + @patterns.sum(pattern => pattern.run_count())
+}
 
 spec fn is_pick_before(set: Layout, pick: Pick, end: Int) -> Bool {
   every n: Integer {
