@@ -18,19 +18,23 @@ import ./remainders { Moduli }
 import ./selection { Selection, picks_repeat, picks_step }
 import ./span { Span }
 
+// Each choice can be as large as its positions' pattern, so they're forgotten at about 500 MB.
+const most_runs_in_choices = 20_000_000
+
 // One of these serves a whole pick, so that many exceptions don't each pay for the patterns' runs.
 pub type PickedPeriods {
   pub readonly members: List<Echoes>,
   pub readonly positions: [Pattern],
-  choices: Map<(Size, Size), Choice>,
+  // These are by the index of the positions' pattern and by g, so many pairs can share one.
+  choices: Map<(Size, Period), Choice>,
+  runs_in_choices: Int,
   // The answers so far, by the offset's remainder, which is all that the candidates depend on.
   known: Map<Question, i128>,
 }
   claim every key, choice in @choices {
-    key.0 < @members.size
-      and key.1 < @positions.size
-      and choice.positions == @positions[key.1]
-      and choice.suits(@members[key.0].pattern)
+    key.0 < @positions.size
+      and choice.positions == @positions[key.0]
+      and key.1 % choice.candidates.period == 0
   }
   claim every question, period in @known {
     question.members < @members.size
@@ -58,6 +62,7 @@ pub fn PickedPeriods.new(members: [Pattern], positions: [Pattern]) -> PickedPeri
     members: members.map(pattern => Echoes.new(pattern)),
     positions,
     choices: Map(),
+    runs_in_choices: 0,
     known: Map(),
   }
 }
@@ -74,12 +79,16 @@ pub fn PickedPeriods.at(edit self, members: Size, positions: Size, offset: i128)
       offset,
     }.has_period(result)
 
-  key = (members, positions)
-  if not @choices.has(key) {
-    @choices[key] = Choice.new(@members[members].pattern, @positions[positions])
+  gcd = gcd_of(@members[members].pattern, @positions[positions])
+  if not @choices.has((positions, gcd)) {
+    if @runs_in_choices > most_runs_in_choices { (@choices, @runs_in_choices) = (Map(), 0) }
+
+    new = Choice.new(@positions[positions], gcd)
+    @runs_in_choices += new.candidates.run_count() + new.picked.run_count()
+    @choices[(positions, gcd)] = new
   }
 
-  choice = @choices[key]
+  choice = @choices[(positions, gcd)]
   divisor = choice.candidates.period
   question = Question { members, positions, divisor, remainder: offset.floor_mod(divisor) }
   if @known.get(question) is some(period) { return period }
@@ -99,15 +108,17 @@ type Choice {
 }
   claim is_choice(@positions, @candidates, @picked)
 
-spec fn Choice.suits(self, members: Pattern) -> Bool {
-  members.rank(members.period) % @candidates.period == 0
+// This is g.
+fn gcd_of(members: Pattern, positions: Pattern) -> Period {
+  claim members.rank(members.period) % result == 0 and positions.period % result == 0
+
+  Moduli.new(Int(members.members_per_period()), positions.period).gcd
 }
 
-fn Choice.new(members: Pattern, positions: Pattern) -> Choice {
-  from positions
-  claim result.positions == positions and result.suits(members)
+fn Choice.new(positions: Pattern, gcd: Period) -> Choice {
+  proved require positions.period % gcd == 0
+  claim result.positions == positions and gcd % result.candidates.period == 0
 
-  gcd = Moduli.new(Int(members.members_per_period()), positions.period).gcd
   candidates = remainders_by(positions, gcd)
   picked = ranks_in(candidates, positions, positions.period)
   Choice { positions, candidates, picked }
@@ -120,12 +131,13 @@ pub fn period_of_ranks(edit members: Echoes, ranks: Pattern) -> i128 {
   claim result >= 1
     and Selection { members: members.pattern, positions: ranks, offset: 0 }.has_period(result)
 
-  Choice.new(members.pattern, ranks).period(edit members, 0)
+  Choice.new(ranks, gcd_of(members.pattern, ranks)).period(edit members, 0)
 }
 
 // The shortest period of the picks from these members, at an offset that has this remainder.
 fn Choice.period(self, edit echoes: Echoes, remainder: i128) -> i128 {
-  proved require @suits(echoes.pattern) and 0 <= remainder < @candidates.period
+  proved require echoes.pattern.rank(echoes.pattern.period) % @candidates.period == 0
+  proved require 0 <= remainder < @candidates.period
   claim echoes.pattern == old echoes.pattern
   claim fits_offsets(echoes.pattern, @positions, @candidates.period, remainder, result)
 
