@@ -221,7 +221,7 @@ fn repeats_after(
 }
 
 // The members repeat throughout the echo, which starts at a pick that repeats too. So do all its
-// picks if the positions are in step, and otherwise those in the first run of positions.
+// picks if the positions are in step, and otherwise those before the positions differ.
 fn end_of_repeat(selection: Selection, echo: Span, distance: Period) -> i128 {
   proved require is_echo(selection.members, echo, distance) and echo.start < echo.end
   proved require selection.holds(echo.start) and selection.holds(echo.start + distance)
@@ -242,9 +242,9 @@ fn end_of_repeat(selection: Selection, echo: Span, distance: Period) -> i128 {
   }
 
   proof rank_grows(members, echo.start, echo.end)
-  most = selection.position_of(echo.end) - ours
-  count = positions.steady_length(ours, positions.steady_length(theirs, most))
-  last = members.member_with_rank(ours + (count - 1) - selection.offset)
+  covered = Span { start: ours, end: selection.position_of(echo.end) }
+  end = positions.first_difference(positions, covered, Int(theirs - ours)) else covered.end
+  last = members.member_with_rank(end - 1 - selection.offset)
   proof ranks_are_ordered(members, echo.start, last)
   proof ranks_are_ordered(members, echo.end, last)
   prove every n in echo.start..=last { selection.holds(n + distance) == selection.holds(n) } by {

@@ -24,6 +24,12 @@ fn main() {
   readings = ticks.excluding(List.filled_by(10_000, n => 30_000 * n))
   try_samples(readings)
   try_long_runs(ticks, readings)
+
+  // Each pattern has one flaw, and it's a long way from one to the other.
+  moved = congruent(0, 2).difference(congruent(0, 800_000)).union(congruent(1, 800_000))
+  holed = moved.excluding(List.filled_by(400, n => 60 * n + 2))
+  positions = congruent(0, 2).difference(congruent(390_000, 400_000))
+  timed("dense positions", () => is_pick(holed.picked(0, positions), holed, positions))
 }
 
 fn try_samples(readings: RepeatingSet) {
