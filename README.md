@@ -105,7 +105,7 @@ A stretch between two ends can need a long period too, as the common multiples o
 
 A wide run that's filled with the other set's pattern can be listed as one, if that pattern is within the limit. So a result with more runs than that isn't always refused.
 
-A pick is refused in the same way, and each end or exception of either set starts a new stretch. So is a subdivision, where a stretch needs its own pattern's period times the factor.
+A pick is refused for its period in the same way, and each end or exception of either set starts a new stretch. So is a subdivision, where a stretch needs its own pattern's period times the factor.
 
 Between two ends, the period that counts is that of the patterns that the sets were built from. So an operation may be refused for one set, and succeed for an equal one.
 
@@ -118,17 +118,20 @@ A set's memory goes by its exceptions and by the runs of consecutive members in 
 `has`, `count`, `next_after`, `previous_before`, `member_at` and `position_of` take a few binary searches, however large the numbers. That was under a microsecond on sets with a million pieces.
 
 At the default limit, combining or comparing two of the densest patterns takes a second or two, and so do a million exceptions. Those costs add up and don't multiply, apart from these cases:
-- Each different pair of patterns that lie side by side in the two sets is paid for separately. A thousand short progressions with different steps take about 7 s against one dense set.
+- Each different pair of patterns that lie side by side in the two sets is paid for separately, and a picked set can have a pattern for each exception. That's quick for a sample and its source, or wherever one pattern has few runs in a common period that's within the limit. Otherwise it's about 10 to 20 ms for each pair with a dense pattern, as for a thousand short progressions with different steps.
+- Each such pair can also need its own dense pattern in the result, if it lasts for hundreds of periods. Taking a sample away from a dense source whose exceptions are that far apart can fill memory, since only a pick is refused for its size.
 - Two dense patterns can miss each other throughout many long stretches, and meet all the time in the gaps that were cut out between them. Each such stretch then takes up to about 0.15 s.
-- A result can switch between two dense patterns that are nearly the same, in stretches of under two periods. Each takes up to about 10 ms.
-- Between two ends, a pattern that has both wide and narrow runs can drift across another's bursts of members. Listing a million of their meetings can then take half a minute.
+- A stretch of under two periods can follow a dense pattern that's the same there as its neighbor's, or nearly. Each takes up to about 10 ms, even if they're then merged. So `weekdays.union(polls).intersection(evens)`, in seconds, takes over 1 ms for each week if the union had to be listed. Intersecting each part first is quick.
+- Between two ends, two patterns that each have hundreds of runs, of 100 numbers or more, can interleave and meet just once in a period. Each meeting then takes up to about 0.15 ms, so listing a million can take two minutes.
 
 With longer periods, two patterns of many wide runs can drift for a long time without meeting. Comparing or combining them between two ends can take time for every pair of runs. That's about 5 s with 2,000 runs in each, and over a minute with 8,000.
 
-Picking every third or every 1,000th working day from a calendar with 100,000 holidays takes about 0.1 s, however far away the origin and the holidays are. A million exceptions take a second or two. These picks stay slow:
-- Each exception moves the later picks along, and each different alignment needs its own copy of the result's pattern, or a list of its runs. That matters when the pattern has many runs and the exceptions are far apart, and **it can fill memory, even at the default limit.** Picking all but every 10,000th working day takes 3 s if the 100,000 holidays are billions of days apart. Picking by one of the densest patterns takes 13 s and several GB with just 100 exceptions, if they're more than a period apart.
-- Each different pair of patterns is paid for separately, as above. That's about 25 ms for each of the set's patterns, if the positions are dense.
-- With longer periods, finding the result's period can take time for every pair of runs, if the two patterns' irregularities nearly cancel out.
+Picking every third or every 1,000th working day from a calendar with 100,000 holidays takes about 0.1 s, however far away the origin and the holidays are. A million exceptions take a second or two. From ten years of readings in seconds, with 10,000 dropouts, picking every 3,600th or all the rest takes under half a second, and so does comparing or combining that sample with its source.
+
+At the default limit, a pick answers or is refused within 2 GB, apart from the two sets themselves and some memory for each of their pieces. These picks stay slow:
+- Each exception moves the later picks along, and each different alignment needs its own copy of the result's pattern, or a list of its runs. That matters when the pattern has many runs and the exceptions are far apart. Picking all but every 10,000th working day takes 2 s and 1 GB if the 100,000 holidays are billions of days apart. It can take about 10 s to reach the size that's refused.
+- Each different dense pattern in the positions takes about 25 ms, for each common factor that its period has with the number of members in a period of the set.
+- If both patterns are dense and nearly regular, finding the period takes a few milliseconds for each alignment. With longer periods, it can take time for every pair of runs, if the two patterns' irregularities nearly cancel out.
 
 Subdividing a calendar with 100,000 holidays takes about 20 ms, whatever the factor is, and a million exceptions take under half a second. A result that switches between two dense patterns that are nearly the same is slower, as above.
 
@@ -154,10 +157,11 @@ The period that a stretch needs depends on how the sets were built, so equal set
 
 ## What's only tested
 
-The tests compare the package with a plain model, on small sets and on ones as large as an Int allows. test/full_size.stet, test/picking.stet and test/subdividing.stet run it at full size, and test/many_cuts.stet times it on dense sets with many ends.
+The tests compare the package with a plain model, on small sets and on ones as large as an Int allows. The scripts in test/ run and time it at full size, on dense sets with many ends, and on picks that are too large to hold.
 - That calls end and don't panic. Overflow, the order of a set's pieces and the order of a search's stretches are checked as it runs.
 - That the default limit is 1,000,000, and that a result with too many runs to list is in fact refused.
 - That a pick is refused for its period only when "The limit" says so. That's proved just for the small finite results above, and not for larger or endless ones.
+- That a pick fails with `TooLarge` only when its size says so. The size is checked after each stretch, on every call. It goes by how the set is held, and not by its members. The 2 GB was measured by hand.
 - That a subdivision lists a stretch whose period is over the limit, unless it has too many runs. That too is proved just for small finite results.
 - That a `PeriodTooLong` names the right period. It's only proved to be over the limit.
 - That `has`, `count`, the calls that find a member or a position, the comparisons and the operations are quick.
