@@ -119,7 +119,7 @@ A set's memory goes by its exceptions and by the runs of consecutive members in 
 
 At the default limit, combining or comparing two of the densest patterns takes a second or two, and so do a million exceptions. Those costs add up and don't multiply, apart from these cases:
 - Each different pair of patterns that lie side by side in the two sets is paid for separately, and a picked set can have a pattern for each exception. That's quick for a sample and its source, or wherever one pattern has few runs in a common period that's within the limit. Otherwise it's about 10 to 20 ms for each pair with a dense pattern, as for a thousand short progressions with different steps.
-- Each such pair can also need its own dense pattern in the result, if it lasts for hundreds of periods. Taking a sample away from a dense source whose exceptions are that far apart can fill memory, since only a pick is refused for its size.
+- Each such pair can also need its own dense pattern in the result, if it lasts long enough. Taking a sample away from a dense source whose exceptions are hundreds of periods apart can fill memory, since only a pick is refused for its size.
 - Two dense patterns can miss each other throughout many long stretches, and meet all the time in the gaps that were cut out between them. Each such stretch then takes up to about 0.15 s.
 - A stretch of under two periods can follow a dense pattern that's the same there as its neighbor's, or nearly. Each takes up to about 10 ms, even if they're then merged. So `weekdays.union(polls).intersection(evens)`, in seconds, takes over 1 ms for each week if the union had to be listed. Intersecting each part first is quick.
 - Between two ends, two patterns that each have hundreds of runs, of 100 numbers or more, can interleave and meet just once in a period. Each meeting then takes up to about 0.15 ms, so listing a million can take two minutes.

@@ -234,6 +234,7 @@ fn end_of_repeat(selection: Selection, echo: Span, distance: Period) -> i128 {
     prove every n in echo.start..echo.end {
       selection.holds(n + distance) == selection.holds(n)
     } by {
+      // The two positions stay as far apart as they started.
       echo_keeps_ranks(members, echo, distance, n)
       repeats_itself(positions, selection.position(n + distance), selection.position(n))
     }
@@ -249,8 +250,6 @@ fn end_of_repeat(selection: Selection, echo: Span, distance: Period) -> i128 {
   proof ranks_are_ordered(members, echo.end, last)
   prove every n in echo.start..=last { selection.holds(n + distance) == selection.holds(n) } by {
     echo_keeps_ranks(members, echo, distance, n)
-    rank_grows(members, echo.start, n)
-    rank_grows(members, n, last)
   }
 
   last + 1

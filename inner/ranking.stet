@@ -78,7 +78,6 @@ fn runs_in_period(pattern: Pattern, period: Period) -> List<Span> {
   (own_runs, laps) = (pattern.runs(), period / pattern.period)
   var runs = List<Span>()
   for lap in 0..laps {
-    invariant every run in runs { pattern.fills(run) }
     invariant every n: Integer {
       every run in own_runs {
         if run.repeats_at(n.value, pattern.period)

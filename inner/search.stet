@@ -85,10 +85,6 @@ fn Search.skip_in(edit self, span: Span) -> i128 {
 
   var least = span.end
   for at in 0..@bands.size {
-    invariant @bands.size == (old @bands).size and every i in 0..@bands.size {
-      @bands[i].runs == (old @bands)[i].runs and @bands[i].foresees(@other, @ahead.end)
-    }
-
     invariant span.start <= least <= span.end and every i in 0..at {
       every n in span.start..least { not (@bands[i].runs.holds(n) and @other.holds(n)) }
     }

@@ -41,9 +41,6 @@ pub proof fn rank_is_steady(pattern: Pattern, start: Int, end: Int, is_member: B
 pub proof fn full_has_ranks(pattern: Pattern, n: Int) {
   require pattern.is_constant(), not pattern.is_empty()
   claim pattern.holds(n) and pattern.rank(n) == n
-
-  rank_of_laps(pattern, 0, 0)
-  rank_is_steady(pattern, min(n, 0), max(n, 0), true)
 }
 
 proof fn rank_in_period(pattern: Pattern, remainder: Int) {
