@@ -31,6 +31,12 @@ test "the other ways to start a set" {
   expect members(cycle(6, 9, 7), -2, 2) == [-2, -1, 0, 1, 2]
 }
 
+test "a step, a period or a factor from outside can be checked" {
+  expect Step.of(0) is none and Step.of(Int.min_value()) is none and Step.of(-1) == -1
+  expect Period.of(0) is none and Period.of(1) == 1
+  expect Factor.of(0) is none and Factor.of(1) == 1
+}
+
 test "a set can reach both ends of Int" {
   (least, most) = (Int.min_value(), Int.max_value())
   wide = progression(least, most, end: most)
@@ -166,6 +172,15 @@ test "the period has to suit both directions" {
     period: 15,
     ..,
   }
+}
+
+test "a refusal names the first period that's over the limit, which may not be enough" {
+  (both_ways, thirteens) = (progression(0, 7).union(progression(0, -11)), congruent(0, 13))
+  expect both_ways.intersection(thirteens, limit: 100) fails PeriodTooLong { period: 143, .. }
+  expect both_ways.intersection(thirteens, limit: 143) fails PeriodTooLong { period: 1001, .. }
+
+  common = both_ways.intersection(thirteens, limit: 1001)
+  expect common.period() == 1001 and common.count(-1001, 1001) == 19
 }
 
 test "a period that doesn't fit in an Int is refused" {

@@ -102,6 +102,14 @@ fn try_many_alignments(dense: RepeatingSet) {
   crowded = integers().excluding(holes[..49])
   timed("49 don't by default", () => is_too_large(crowded, dense))
   timed("49 do under a higher limit", () => not is_too_large(crowded, dense, limit: 1_000_100))
+  timed("a thousand don't, and the message gives that limit's size", () => {
+    _ = integers().excluding(holes).picked(0, dense, limit: 1_000_100) catch TooLarge(refusal) {
+      return "{refusal}"
+        == "the result is too large to hold, since `limit` allows a size of 25002500"
+    }
+
+    false
+  })
 }
 
 fn is_too_large(set: RepeatingSet, positions: RepeatingSet, limit: Int = 1_000_000) -> Bool {

@@ -14,6 +14,18 @@ test "a long text is cut, and a short one isn't" {
   expect "{progression(10, 3).including([5])}" == `{5; 1 mod 3 in 10..}`
 }
 
+test "a cut text fills just 10,000 bytes" {
+  text = "{cycle(0, 432_000, 604_800).intersection(congruent(0, 2))}"
+  expect text.char_count() == 9998 and text.size == 10_000
+  expect text.ends_with("3512, 3514, 351…")
+}
+
+test "a run that crosses its period, and each kind of end, print as ranges" {
+  expect "{cycle(6, 3, 7)}" == `{6..=8 mod 7}`
+  expect "{progression(10, -3)}" == `{1 mod 3 in ..=10}`
+  expect "{progression(10, 3, end: 100)}" == `{1 mod 3 in 10..=100}`
+}
+
 fn expect_printed(set: RepeatingSet, whole: Str) {
   text = "{set}"
   if whole.size <= 10_000 {

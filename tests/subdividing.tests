@@ -28,6 +28,14 @@ test "office hours on working days" {
   expect office.count(0, 503) == 104 and office.member_at(0, 16) == 81
 }
 
+test "every twelfth office hour" {
+  office = calendar().subdivided(24).intersection(cycle(9, 8, 24))
+  picked = office.picked(0, congruent(0, 12))
+  expect picked.period() == 504 and picked.count(0, 503) == 9
+  expect [-1, 0, 1, 2, 3, 4].map(position => picked.member_at(0, position))
+    == [-83, 9, 37, 105, 181, 225]
+}
+
 test "a negative member's block is below 0" {
   expect of([-2, 0, 1]).subdivided(3) == of([-6, -5, -4, 0, 1, 2, 3, 4, 5])
 }
@@ -62,6 +70,12 @@ test "the limit on subdividing is 1,000,000 unless the caller gives another" {
     period: 1_000_001,
     limit: 1_000_000,
   }
+}
+
+test "a fortnightly rota in seconds needs a larger limit" {
+  rota = cycle(0, 9, 14)
+  expect rota.subdivided(86_400) fails PeriodTooLong { period: 1_209_600, limit: 1_000_000 }
+  expect rota.subdivided(86_400, limit: 1_209_600) == cycle(0, 777_600, 1_209_600)
 }
 
 test "a period that doesn't fit in an Int is named, even if each side's would" {
