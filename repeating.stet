@@ -9,6 +9,7 @@ part inner/combining
 part inner/comparing
 part inner/draft
 part inner/layout
+part inner/limits
 part inner/picking
 part inner/ranks
 part inner/showing

@@ -6,10 +6,6 @@ part of repeating
 // This keeps a generous limit from filling memory with a list that should have been a refusal.
 const most_listed_runs = 1_000_000
 
-// A listed run is larger than a run in a pattern, and slows later operations down, so it's weighed
-// as several.
-const cost_of_listed_run = 16
-
 // What to do in the stretches where one pair of patterns meets.
 type Plan = follow(Size) | list(Listing)
 
@@ -33,11 +29,7 @@ fn intersect(left: Layout, right: Layout, limit: Period) -> Layout fails PeriodT
     }
   }
 
-  claim if succeeds { lcm(result.below().period, result.above().period) <= limit }
-  claim if succeeds {
-    are_within(result.below().period, result.above().period, limit)
-  }
-
+  claim if succeeds { result.keeps_to(limit) }
   claim if fails PeriodTooLong(refusal) { refusal.is_justified(left, right, limit) }
 
   lowest = (left.lowest, right.lowest)
@@ -57,7 +49,7 @@ fn intersect(left: Layout, right: Layout, limit: Period) -> Layout fails PeriodT
     intersect_endless(left.above(), right.above(), limit)
   }
 
-  period = lcm(below.period, above.period)
+  spec period = lcm(below.period, above.period)
   prove every distance in 1..=limit {
     if repeat_together(left, right, distance) { period <= distance }
   } by {
@@ -66,23 +58,17 @@ fn intersect(left: Layout, right: Layout, limit: Period) -> Layout fails PeriodT
     prove distance % period == 0
   }
 
-  if period > limit { fail PeriodTooLong { period, limit } }
-
-  proof common_multiple_is_within(below.period, above.period, period, limit)
-
   // Those two patterns had to be built, so the stretches between them may as well use them too.
-  var draft = Draft.new(below), plans = Map<Pair, Plan>()
-  highest_pattern = draft.index_of(above)
+  var draft = Draft.between(below, above, limit), plans = Map<Pair, Plan>()
   plans[lowest] = :follow(draft.set.lowest)
-  plans[highest] = :follow(highest_pattern)
+  plans[highest] = :follow(draft.highest)
 
   cuts = cuts_of_both(left, right)
   proof follows_beyond_cuts(left, cuts)
   proof follows_beyond_cuts(right, cuts)
   last_cut = cuts.last() else return draft.finish()
   draft.add_stretches(left, right, cuts, plans, limit)
-  draft.switch_at(last_cut, highest_pattern)
-  draft.finish()
+  draft.finish_at(last_cut)
 }
 
 fn intersect_endless(left: Pattern, right: Pattern, limit: Period) -> Pattern fails PeriodTooLong {
@@ -97,7 +83,7 @@ fn intersect_endless(left: Pattern, right: Pattern, limit: Period) -> Pattern fa
   }
 
   overlap = Overlap.of(left, right)
-  if overlap.period() > limit { fail PeriodTooLong { period: overlap.period(), limit } }
+  check_period(overlap.period(), limit)
   overlap.pattern()
 }
 

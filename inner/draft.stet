@@ -9,6 +9,8 @@ const all_members: Size = 1
 
 type Draft {
   set: Layout,
+  // The pattern that `finish_at` switches to.
+  highest: Size,
   indexes: Map<Pattern, Size>,
   run_count: Int,
   // Where each pair of patterns was last seen to differ. A piece is compared with its neighbors
@@ -18,7 +20,7 @@ type Draft {
   claim every pattern, index in @indexes {
     index < @set.patterns.size and @set.patterns[index] == pattern
   }
-  claim @set.patterns.size >= 2
+  claim @set.patterns.size >= 2 and @highest < @set.patterns.size
   claim @run_count == @set.patterns.sum(pattern => pattern.run_count())
   claim every n: Integer {
     not @set.patterns[no_members].holds(n.value) and @set.patterns[all_members].holds(n.value)
@@ -30,6 +32,7 @@ fn Draft.new(lowest: Pattern) -> Draft {
   (nothing, everything) = (Pattern.constant(false), Pattern.constant(true))
   var draft = Draft {
     set: Layout { patterns: [nothing, everything], lowest: no_members, pieces: [] },
+    highest: no_members,
     indexes: Map.of_pairs([(nothing, no_members), (everything, all_members)]),
     run_count: 0,
     differences: Map(),
@@ -128,6 +131,21 @@ fn Draft.simplest(self, pattern: Size, span: Span) -> Size {
   constant = if @set.patterns[pattern].has(span.start) { all_members } else { no_members }
   difference = @set.patterns[pattern].first_difference(@set.patterns[constant], span)
   if difference is none { constant } else { pattern }
+}
+
+// Returns the set, which follows the highest pattern from its last cut on.
+fn Draft.finish_at(take self, last_cut: i128) -> Layout {
+  spec above = (old @set).patterns[old @highest]
+
+  claim every n: Integer {
+    result.holds(n.value)
+      == if n.value < last_cut { (old @set).holds(n.value) } else { above.holds(n.value) }
+  }
+
+  claim result.below() == (old @set).below() and result.above() == above
+
+  @switch_at(last_cut, @highest)
+  @finish()
 }
 
 // Returns the set, without the patterns that no piece uses.

@@ -175,7 +175,7 @@ fn Pick.endless_pattern(self, course: Course, limit: Period) -> Pattern fails Pe
 
   var periods = PickedPeriods.new(@set.layout.patterns, @positions.patterns)
   period = @period(course, edit periods)
-  if period > limit { fail PeriodTooLong { period, limit } }
+  check_period(period, limit)
   @selection(course).pattern(Int(period))
 }
 
@@ -184,11 +184,7 @@ fn Pick.layout(self, limit: Period) -> Layout fails PeriodTooLong | TooFar | Too
     every n: Integer { result.holds(n.value) == @holds(n.value) }
   }
 
-  claim if succeeds { lcm(result.below().period, result.above().period) <= limit }
-  claim if succeeds {
-    are_within(result.below().period, result.above().period, limit)
-  }
-
+  claim if succeeds { result.keeps_to(limit) }
   claim if fails PeriodTooLong(refusal) {
     refusal.limit == limit and refusal.period > limit and @is_large(limit)
   }
@@ -218,20 +214,13 @@ fn Pick.layout(self, limit: Period) -> Layout fails PeriodTooLong | TooFar | Too
   proof side_makes_endless(self, @selection(highest), cuts[cuts.size - 1], true)
   below = @endless_pattern(lowest, limit)
   above = if highest == lowest { copy below } else { @endless_pattern(highest, limit) }
-  period = lcm(below.period, above.period)
-  if period > limit { fail PeriodTooLong { period, limit } }
-
-  proof common_multiple_is_within(below.period, above.period, period, limit)
-  var draft = Draft.new(below)
-  highest_pattern = draft.index_of(above)
-  var built = Map<Course, Size>()
+  var draft = Draft.between(below, above, limit), built = Map<Course, Size>()
   built[lowest] = draft.set.lowest
-  built[highest] = highest_pattern
+  built[highest] = draft.highest
   draft.add_picks(self, cuts, built, limit)
-  draft.switch_at(cuts[cuts.size - 1], highest_pattern)
+  picked = draft.finish_at(cuts[cuts.size - 1])
 
-  picked = draft.finish()
-  spec distance = Integer { value: period }
+  spec distance = Integer { value: below.period * above.period }
   proof settling_follows_side(self, picked, distance.value, false)
   proof settling_follows_side(self, picked, distance.value, true)
   if not (picked.repeats_before(-furthest_end) and picked.repeats_from(furthest_end + 1)) {

@@ -14,10 +14,7 @@ fn Layout.subdivided(self, factor: Factor, limit: Period) -> Layout fails Period
     }
   }
 
-  claim if succeeds {
-    are_within(result.below().period, result.above().period, limit)
-  }
-
+  claim if succeeds { result.keeps_to(limit) }
   claim if fails PeriodTooLong(refusal) {
     refusal.limit == limit
       and refusal.period > limit
@@ -33,23 +30,20 @@ fn Layout.subdivided(self, factor: Factor, limit: Period) -> Layout fails Period
   near = Span { start: -(furthest_end / factor), end: (furthest_end + 1) / factor }
   if not (@repeats_before(near.start) and @repeats_from(near.end)) { fail TooFar {} }
 
-  period = @subdivided_period(factor)
+  // This comes before the sides are built, since their periods may not even fit in an Int.
   proof constant_has_period_one(@below())
   proof constant_has_period_one(@above())
-  if period > limit { fail PeriodTooLong { period, limit } }
+  check_period(@subdivided_period(factor), limit)
 
   (below, above) = (@below().subdivided(factor), @above().subdivided(factor))
   proof sides_are_subdivided(self, factor, below.period, above.period)
-  proof common_multiple_is_within(below.period, above.period, period, limit)
-  var draft = Draft.new(below)
-  highest_pattern = draft.index_of(above)
+  var draft = Draft.between(below, above, limit)
   draft.add_blocks(self, near, factor, limit)
-  draft.switch_at(near.end * factor, highest_pattern)
-  prove every n: Integer { draft.set.holds(n.value) == @has_block(factor, n.value) } by {
+  fine = draft.finish_at(near.end * factor)
+  prove every n: Integer { fine.holds(n.value) == @has_block(factor, n.value) } by {
     block_is_before(n.value, factor, near.end)
   }
 
-  fine = draft.finish()
   prove fine.below().period == below.period and fine.above().period == above.period
   fine
 }

@@ -215,6 +215,12 @@ spec fn are_within(below: Period, above: Period, limit: Int) -> Bool {
   any distance in 1..=limit { is_common_multiple(distance, below, above) }
 }
 
+// Whether the set's period is within the limit.
+spec fn Layout.keeps_to(self, limit: Int) -> Bool {
+  lcm(@below().period, @above().period) <= limit
+    and are_within(@below().period, @above().period, limit)
+}
+
 spec fn is_common_multiple(n: Int, a: Period, b: Period) -> Bool { n % a == 0 and n % b == 0 }
 
 proof fn common_multiple_is_within(below: Period, above: Period, period: Int, limit: Int) {
@@ -224,9 +230,7 @@ proof fn common_multiple_is_within(below: Period, above: Period, period: Int, li
 
 proof fn ends_keep_to_limit(set: RepeatingSet, limit: Int) {
   about set.repeats_within(limit)
-  claim if are_within(set.layout.below().period, set.layout.above().period, limit) {
-    set.repeats_within(limit)
-  }
+  claim if set.layout.keeps_to(limit) { set.repeats_within(limit) }
 
   prove every distance in 1..=limit {
     if distance % set.layout.below().period == 0 and distance % set.layout.above().period == 0 {
