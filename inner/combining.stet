@@ -2,17 +2,17 @@
 
 part of repeating
 
-// A stretch whose period is over the limit would be refused, but for being short enough to list.
-// This keeps a generous limit from filling memory with a list that should have been a refusal.
-const most_listed_runs = 1_000_000
-
 // What to do in the stretches where one pair of patterns meets.
-type Plan = follow(Size) | list(Listing)
+type Plan =
+  | follow(Size)
+  // This is only chosen where it's smaller than the pattern would be, so it needs no allowance.
+  | list(Listing)
+  // This has the intersection's period, for the refusal if the allowance runs out.
+  | list_over_limit(Listing, i128)
 
 // Lists the runs of the search's pattern. Each is filled with the other pattern, if that's within
 // the limit and so has an index in the draft, and otherwise with a list of the other's runs.
-// `long_period` is the intersection's period, if that's over the limit.
-data Listing { long_period: i128?, search: Search, filling: Size? }
+data Listing { search: Search, filling: Size? }
 
 // What has been worked out about one of a set's patterns. It may meet thousands of the other set's,
 // and they mustn't each pay for its runs.
@@ -108,15 +108,14 @@ fn Draft.add_stretches(
   between_cuts = stretches(left, right, cuts)
   lengths = total_lengths(between_cuts)
   var left_notes = left.blank_notes(), right_notes = right.blank_notes()
-  var spare_runs = min(limit, most_listed_runs)
+  var allowance = Allowance.new(limit)
   for at, stretch in between_cuts {
     invariant @set.grew_from(old @set) and are_plans_for(plans, @set.patterns, left, right, limit)
     invariant is_intersection_before(@set, left, right, cuts[at])
     invariant are_notes_on(left_notes, left, @set.patterns)
       and are_notes_on(right_notes, right, @set.patterns)
-    invariant spare_runs >= 0
-      and changes_over_limit(left, right, limit, cuts[0], cuts[at])
-        >= 2 * (min(limit, most_listed_runs) - spare_runs)
+    invariant allowance.limit == limit
+      and changes_over_limit(left, right, limit, cuts[0], cuts[at]) >= 2 * allowance.spent()
 
     pair = stretch.pair
     a = left.patterns[pair.0]
@@ -137,26 +136,21 @@ fn Draft.add_stretches(
     match edit plans[pair] {
       :follow(pattern) => @switch_at(stretch.span.start, pattern)
       :list(listing) => {
-        // Within the limit, a list is only chosen where it's smaller than the pattern would be.
-        is_over_limit = listing.long_period is not none
-        most = if is_over_limit { spare_runs + 1 } else { Int.max_value() }
-        prove not is_over_limit
-            or changes_over_limit(left, right, limit, so_far.start, so_far.end)
-              >= 2 * (min(limit, most_listed_runs) - spare_runs) + changes(
-                listing.search.pattern,
-                listing.search.other,
-                stretch.span.start,
-                stretch.span.end - 1,
-              ) by {
+        @add_runs(listing.runs(stretch.span), listing.filling else all_members, stretch.span)
+      }
+      :list_over_limit(listing, period) => {
+        prove changes_over_limit(left, right, limit, so_far.start, so_far.end)
+            >= 2 * allowance.spent() + changes(
+              listing.search.pattern,
+              listing.search.other,
+              stretch.span.start,
+              stretch.span.end - 1,
+            ) by {
           changes_commute(a, b, stretch.span.start, stretch.span.end - 1)
         }
 
-        runs = listing.runs(stretch.span, most) else {
-          period = listing.long_period else panic("only a long period limits the list")
-          fail PeriodTooLong { period, limit }
-        }
-
-        if is_over_limit and runs.size > 1 { spare_runs -= runs.size - 1 }
+        runs = listing.runs(stretch.span, allowance.most_runs())
+        allowance.spend(runs.size, period)
         @add_runs(runs, listing.filling else all_members, stretch.span)
       }
     }
@@ -228,11 +222,12 @@ fn Draft.plan(
     if period > limit { period } else { none }
   }
 
-  :list(Listing {
-    long_period,
+  listing = Listing {
     search: Search.new(listed, other, span),
     filling: if can_fill { @index_from(edit notes) } else { none },
-  })
+  }
+
+  if long_period is some(period) { :list_over_limit(listing, period) } else { :list(listing) }
 }
 
 // As `index_of`, which would hash all of the pattern's runs each time.
@@ -255,31 +250,24 @@ fn runs_per_run(outer: Pattern, inner: Pattern) -> i128 {
   mean_length * inner.run_count() / inner.period
 }
 
-// The runs to fill in the span, or none if there are more than `most`.
-fn Listing.runs(edit self, span: Span, most: Int) -> List<Span>? {
-  proved require most >= 0
-  claim @long_period == old @long_period and @filling == old @filling
+// The runs to fill in the span. It stops short once it has more than `most`.
+fn Listing.runs(edit self, span: Span, most: Int = Int.max_value()) -> List<Span> {
+  claim @filling == old @filling
   claim @search.pattern == old @search.pattern and @search.other == old @search.other
-  claim if result is some(runs) {
+  claim if result.size <= most {
     every n in span.start..span.end {
       (@search.pattern.holds(n) and @search.other.holds(n))
-        == (is_in_any(runs, n) and (@filling is none or @search.other.holds(n)))
+        == (is_in_any(result, n) and (@filling is none or @search.other.holds(n)))
     }
   }
 
-  claim if result is some(runs) {
-    every run in runs { run.start < run.end and run.is_inside(span) }
-  }
+  claim every run in result { run.start < run.end and run.is_inside(span) }
 
   spec all_changes = changes(old @search.pattern, old @search.other, span.start, span.end - 1)
-  claim if result is some(runs) {
-    runs.size <= most and all_changes >= 2 * (runs.size - 1)
-  } else {
-    most < Int.max_value() and all_changes >= 2 * most
-  }
+  claim all_changes >= 2 * (result.size - 1)
 
   var runs = List<Span>(), rest = span
-  while @search.first_run_in(rest) is some(found) {
+  while runs.size <= most and @search.first_run_in(rest) is some(found) {
     invariant rest.start >= span.start and rest.end == span.end
     invariant every run in runs {
       span.start <= run.start < run.end <= rest.start and run.end <= span.end
@@ -290,23 +278,18 @@ fn Listing.runs(edit self, span: Span, most: Int) -> List<Span>? {
         == (is_in_any(runs, n) and (@filling is none or @search.other.holds(n)))
     }
 
-    invariant runs.size <= most
-      and if runs.last() is some(last) {
-        meet_at(@search.pattern, @search.other, last.start)
-          and (rest.start == span.end or not meet_at(@search.pattern, @search.other, rest.start))
-          and changes(@search.pattern, @search.other, span.start, last.start) >= 2 * (runs.size - 1)
-          and all_changes >= 2 * (runs.size - 1)
-      } else {
-        true
-      }
+    invariant if runs.last() is some(last) {
+      meet_at(@search.pattern, @search.other, last.start)
+        and (rest.start == span.end or not meet_at(@search.pattern, @search.other, rest.start))
+        and changes(@search.pattern, @search.other, span.start, last.start) >= 2 * (runs.size - 1)
+        and all_changes >= 2 * (runs.size - 1)
+    }
 
     prove changes(@search.pattern, @search.other, span.start, found.start) >= 2 * runs.size by {
       if runs.last() is some(last) {
         changes_grow(@search.pattern, @search.other, span.start, rest.start, found.start)
       }
     }
-
-    if runs.size >= most { return none }
 
     end = if @filling is none { @search.other.edge_after(found.start) } else { none }
     rest.start = min(found.end, end else found.end)

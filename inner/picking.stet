@@ -252,11 +252,11 @@ fn Draft.add_picks(
 
   var periods = PickedPeriods.new(pick.set.layout.patterns, pick.positions.patterns)
   var fillings = Map<Size, Size>()
-  var listed = Map<Course, i128>(), spare_runs: i128 = min(limit, most_listed_runs)
+  var listed = Map<Course, i128>(), allowance = Allowance.new(limit)
   for at in 0..cuts.size - 1 {
     invariant @set.grew_from(old @set) and is_pick_before(@set, pick, cuts[at])
     invariant pick.are_built(built, @set.patterns) and pick.are_periods(periods)
-    invariant spare_runs + pick.count(cuts[0], cuts[at]) >= min(limit, most_listed_runs)
+    invariant allowance.limit == limit and allowance.spent() <= pick.count(cuts[0], cuts[at])
 
     @check_size(limit)
     span = Span { start: cuts[at], end: cuts[at + 1] }
@@ -275,18 +275,16 @@ fn Draft.add_picks(
       // Every exception can start a new course, so one that's within the limit is listed too, until
       // its lists would be larger than its pattern.
       most: i128 = if period > limit {
-        spare_runs + 1
+        allowance.most_runs()
       } else {
         selection.most_runs_in(Span { start: 0, end: period }) / cost_of_listed_run
           - (listed.get(course) else 0)
       }
 
-      if selection.patches(span, limit, most) is some((patches, cost)) {
-        if period <= limit {
-          listed.get_or_insert(course, 0) += cost
-        } else if cost > 1 {
-          spare_runs -= cost - 1
-        }
+      (patches, cost) = selection.patches(span, limit, most)
+      if period > limit { allowance.spend(cost, period) }
+      if cost <= most {
+        if period <= limit { listed.get_or_insert(course, 0) += cost }
 
         @add_patches(
           patches,
@@ -299,7 +297,6 @@ fn Draft.add_picks(
         continue
       }
 
-      if period > limit { fail PeriodTooLong { period, limit } }
       built[course] = @index_of(selection.pattern(Int(period)))
     }
 

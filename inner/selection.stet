@@ -158,21 +158,15 @@ fn Selection.cost_of(self, patch: Patch) -> Int {
   if patch.filling is :positions(_) { @positions.run_count() } else { 1 }
 }
 
-// Lists the picks in the span with their total cost, or returns none if that's more than `most`. A
-// pattern is only used as a filling if its period is within the limit.
-pub fn Selection.patches(self, span: Span, limit: Period, most: i128) -> (List<Patch>, i128)? {
+// Lists the picks in the span with their total cost, and stops short once that's more than `most`.
+// A pattern is only used as a filling if its period is within the limit.
+pub fn Selection.patches(self, span: Span, limit: Period, most: i128) -> (List<Patch>, i128) {
   proved require span.start <= span.end
-
-  spec picks = @rank(span.end) - @rank(span.start)
-
-  claim if result is some((patches, cost)) {
-    @are_patches(patches, span) and 0 <= cost <= picks
-  } else {
-    picks > most
-  }
+  claim 0 <= result.1 <= @rank(span.end) - @rank(span.start)
+  claim if result.1 <= most { @are_patches(result.0, span) }
 
   var patches = List<Patch>(), rest = span, cost: i128 = 0
-  while @first_run_in(rest) is some(run) {
+  while cost <= most and @first_run_in(rest) is some(run) {
     invariant rest.end == span.end
       and rest.start == end_of(patches, patches.size, span)
       and rest.start <= span.end
@@ -183,8 +177,6 @@ pub fn Selection.patches(self, span: Span, limit: Period, most: i128) -> (List<P
     proof picks_grow(self, run.start, patch.span.end)
     proof picks_grow(self, patch.span.end, span.end)
     cost += @cost_of(patch)
-    if cost > most { return none }
-
     patches.push(patch)
     rest.start = patch.span.end
   }

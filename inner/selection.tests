@@ -39,8 +39,7 @@ test "patches have just the picks, and cost no more than the picks' runs" (seed:
     (members, positions) = (some_runs(edit rng), some_runs(edit rng))
     selection = Selection { members, positions, offset: rng.below(100) }
     span = Span { start: -rng.below(200), end: rng.below(200) }
-    (patches, cost) =
-      selection.patches(span, limit: 1 + rng.below(80), most: 400) else panic("too many")
+    (patches, cost) = selection.patches(span, limit: 1 + rng.below(80), most: 400)
 
     var runs = 0, was_picked = false
     for n in Int(span.start)..Int(span.end) {

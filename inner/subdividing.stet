@@ -73,13 +73,13 @@ fn Draft.add_blocks(edit self, source: Layout, span: Span, factor: Factor, limit
 
   // The draft's index for each of the source's patterns that has been subdivided.
   var built = Map<Size, Size>()
-  var start = span.start, spare_runs = min(limit, most_listed_runs)
+  var start = span.start, allowance = Allowance.new(limit)
   while start < span.end {
     invariant span.start <= start <= span.end and is_subdivision_before(@set, source, factor, start)
     invariant @set.grew_from(old @set)
       and are_subdivided(built, source.patterns, @set.patterns, factor)
-    invariant spare_runs >= 0
-      and spare_runs + source.members_between(span.start, start) >= min(limit, most_listed_runs)
+    invariant allowance.limit == limit
+      and allowance.spent() <= source.members_between(span.start, start)
 
     started = source.pieces_through(start)
     proof follows_throughout(source, started)
@@ -95,9 +95,8 @@ fn Draft.add_blocks(edit self, source: Layout, span: Span, factor: Factor, limit
       if not built.has(index) { built[index] = @index_of(pattern.subdivided(factor)) }
       @switch_at(start * factor, built[index])
     } else {
-      runs = @list_blocks(pattern, piece, factor, most: spare_runs + 1)
-        else fail PeriodTooLong { period, limit }
-      if runs > 1 { spare_runs -= runs - 1 }
+      runs = @list_blocks(pattern, piece, factor, allowance.most_runs())
+      allowance.spend(runs, period)
     }
 
     start = piece.end
@@ -105,15 +104,12 @@ fn Draft.add_blocks(edit self, source: Layout, span: Span, factor: Factor, limit
 }
 
 // Adds the blocks of the pattern's members in the span, run by run. It returns the number of runs,
-// or gives up and returns none if there are more than `most`.
-fn Draft.list_blocks(edit self, pattern: Pattern, span: Span, factor: Factor, most: Int) -> Int? {
+// and stops short once that's more than `most`.
+fn Draft.list_blocks(edit self, pattern: Pattern, span: Span, factor: Factor, most: Int) -> Int {
   proved require span.start <= span.end
-
-  spec members = pattern.rank(span.end) - pattern.rank(span.start)
-
-  claim if result is some(runs) { runs <= max(most, 0) and runs <= members } else { members > most }
+  claim result <= pattern.rank(span.end) - pattern.rank(span.start)
   claim @set.patterns == old @set.patterns and @set.lowest == old @set.lowest
-  claim result is none or every n: Integer {
+  claim result > most or every n: Integer {
     @set.holds(n.value)
       == if quotient(n.value, factor) < span.start {
         (old @set).holds(n.value)
@@ -124,7 +120,7 @@ fn Draft.list_blocks(edit self, pattern: Pattern, span: Span, factor: Factor, mo
 
   @switch_at(span.start * factor, no_members)
   var runs = 0, rest = span
-  while pattern.first_run_in(rest) is some(run) {
+  while runs <= most and pattern.first_run_in(rest) is some(run) {
     invariant rest.start >= span.start and rest.end == span.end
     invariant every n: Integer {
       @set.holds(n.value)
@@ -136,15 +132,11 @@ fn Draft.list_blocks(edit self, pattern: Pattern, span: Span, factor: Factor, mo
         }
     }
 
-    invariant rest.start <= span.end
-      and runs <= max(most, 0)
-      and runs <= pattern.rank(rest.start) - pattern.rank(span.start)
+    invariant rest.start <= span.end and runs <= pattern.rank(rest.start) - pattern.rank(span.start)
 
     proof rank_grows(pattern, rest.start, run.start)
     proof rank_grows(pattern, run.start, run.end)
     proof rank_grows(pattern, run.end, span.end)
-    if runs >= most { return none }
-
     @switch_at(run.start * factor, all_members)
     @switch_at(run.end * factor, no_members)
     runs += 1

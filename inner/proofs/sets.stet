@@ -146,11 +146,8 @@ spec fn is_plan_for(
       patterns[index].holds(n.value) == (left.holds(n.value) and right.holds(n.value))
     }
     :list(listing) => listing.is_for(patterns, left, right)
-      and if listing.long_period is some(period) {
-        period > limit and needs_period(left, right, period)
-      } else {
-        true
-      }
+    :list_over_limit(listing, period) =>
+      listing.is_for(patterns, left, right) and period > limit and needs_period(left, right, period)
   }
 }
 
