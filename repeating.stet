@@ -11,6 +11,7 @@ part inner/draft
 part inner/layout
 part inner/limits
 part inner/picking
+part inner/planning
 part inner/ranks
 part inner/showing
 part inner/subdividing
@@ -24,16 +25,17 @@ part inner/proofs/subdividing
 part inner/proofs/subdivision_refusals
 
 import ./inner/echoes { Echoes }
+import ./inner/intersection { Intersection }
 import ./inner/multiples {
   block_is_before, modulo, multiple_of_multiple, product_is_multiple, quotient, remainder_is,
 }
 import ./inner/overlap { Overlap }
 import ./inner/pattern {
-  Pattern, constant_has_period_one, have_joint_period, has_a_member, period_has_members,
-  periods_are_multiples, rank_grows, rank_of_laps, rank_steps, ranks_are_ordered, repeats_itself,
-  same_members_are_equal,
+  Pattern, constant_has_period_one, have_joint_period, has_a_member, needs_period,
+  period_has_members, periods_are_multiples, rank_grows, rank_of_laps, rank_steps,
+  ranks_are_ordered, repeats_itself, same_members_are_equal,
 }
-import ./inner/picked_period { PickedPeriods, period_of_ranks }
+import ./inner/picked_period { PickedPeriods }
 import ./inner/ranking { sparse_ranks }
 import ./inner/remainders { lcm }
 import ./inner/search { Search }

@@ -60,6 +60,25 @@ fn Draft.index_of(edit self, pattern: Pattern) -> Size {
   @set.patterns.size - 1
 }
 
+// A pattern of a set that a draft is built from. It remembers its index in the draft, since
+// `index_of` would hash all of its runs each time.
+type SourcePattern { pattern: read Pattern, index_in_draft: Size? }
+
+fn SourcePattern.new(pattern: Pattern) -> SourcePattern {
+  SourcePattern { pattern, index_in_draft: none }
+}
+
+fn Draft.index_of_source(edit self, edit source: SourcePattern) -> Size {
+  proved require source.is_for(source.pattern, @set.patterns)
+  claim source.is_for(old source.pattern, @set.patterns) and source.index_in_draft == result
+  claim @set.grew_from(old @set)
+  claim every n: Integer { @set.holds(n.value) == (old @set).holds(n.value) }
+
+  index = source.index_in_draft else @index_of(source.pattern)
+  source.index_in_draft = index
+  index
+}
+
 // Has the set follow this pattern from `start` on.
 fn Draft.switch_at(edit self, start: i128, pattern: Size) {
   require pattern < @set.patterns.size and (@set.pieces.last()?.start else start) <= start

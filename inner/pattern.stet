@@ -64,6 +64,11 @@ pub spec fn have_joint_period(a: Pattern, b: Pattern, distance: Int) -> Bool {
   }
 }
 
+// Whether the two patterns' intersection has no shorter period than this.
+pub spec fn needs_period(a: Pattern, b: Pattern, period: Int) -> Bool {
+  every distance in 1..period { not have_joint_period(a, b, distance) }
+}
+
 Pattern is Equal
 
 // A pattern's edges at a period that may not be the shortest.

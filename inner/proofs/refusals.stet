@@ -4,11 +4,6 @@ part of repeating
 
 spec fn meet_at(a: Pattern, b: Pattern, n: Int) -> Bool { a.holds(n) and b.holds(n) }
 
-// Whether the two patterns' intersection has no shorter period than this.
-spec fn needs_period(a: Pattern, b: Pattern, period: Int) -> Bool {
-  every distance in 1..period { not have_joint_period(a, b, distance) }
-}
-
 // Whether the patterns that the two sets follow at n need a period over the limit.
 spec fn is_over_limit_at(left: Layout, right: Layout, limit: Int, n: Int) -> Bool {
   left.patterns.get(pattern_at(left.lowest, left.pieces, n)) is some(a)

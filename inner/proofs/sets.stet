@@ -176,8 +176,8 @@ spec fn are_plans_for(
 }
 
 // The patterns are the draft's.
-spec fn Notes.are_on(self, pattern: Pattern, patterns: [Pattern]) -> Bool {
-  @echoes.pattern == pattern
+spec fn SourcePattern.is_for(self, pattern: Pattern, patterns: [Pattern]) -> Bool {
+  @pattern == pattern
     and if @index_in_draft is some(index) {
       index < patterns.size and patterns[index] == pattern
     } else {
@@ -185,9 +185,13 @@ spec fn Notes.are_on(self, pattern: Pattern, patterns: [Pattern]) -> Bool {
     }
 }
 
-spec fn are_notes_on(notes: [Notes], set: Layout, patterns: [Pattern]) -> Bool {
-  notes.size == set.patterns.size
-    and every at in 0..notes.size { notes[at].are_on(set.patterns[at], patterns) }
+spec fn PatternCache.is_for(self, pattern: Pattern, patterns: [Pattern]) -> Bool {
+  @echoes.pattern == pattern and @source.is_for(pattern, patterns)
+}
+
+spec fn are_caches_for(caches: [PatternCache], set: Layout, patterns: [Pattern]) -> Bool {
+  caches.size == set.patterns.size
+    and every at in 0..caches.size { caches[at].is_for(set.patterns[at], patterns) }
 }
 
 spec fn Layout.members_between(self, start: Int, end: Int) -> Int {
