@@ -10,6 +10,7 @@ part inner/comparing
 part inner/draft
 part inner/layout
 part inner/limits
+part inner/pick_planning
 part inner/picking
 part inner/planning
 part inner/ranks

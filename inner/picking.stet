@@ -75,7 +75,8 @@ fn Pick.selection(self, course: Course) -> Selection {
 // beyond all of the set's own, which may have been shifted further still.
 fn Pick.cuts(self) -> List<i128> fails TooFar {
   claim if succeeds {
-    @are_cuts(result)
+    result.size >= 2
+      and @are_cuts(result)
       and @is_steady_outward(result[0], false)
       and @is_steady_outward(result[result.size - 1], true)
   }
@@ -238,7 +239,8 @@ fn Draft.add_picks(
   take built: Map<Course, Size>,
   limit: Period,
 ) fails PeriodTooLong | TooLarge {
-  proved require pick.are_cuts(cuts)
+  proved require cuts.size >= 2
+    and pick.are_cuts(cuts)
     and pick.are_built(built, @set.patterns)
     and is_pick_before(@set, pick, cuts[0])
   claim if succeeds {
@@ -250,15 +252,15 @@ fn Draft.add_picks(
     refusal.limit == limit and refusal.period > limit and pick.is_large(limit)
   }
 
-  var periods = PickedPeriods.new(pick.set.layout.patterns, pick.positions.patterns)
-  var fillings = Map<Size, Size>()
-  var listed = Map<Course, i128>(), allowance = Allowance.new(limit)
+  var planner = PickPlanner.new(pick, built, limit)
+  var sources = pick.set.layout.patterns.map(pattern => SourcePattern.new(pattern))
   for at in 0..cuts.size - 1 {
     invariant @set.grew_from(old @set) and is_pick_before(@set, pick, cuts[at])
-    invariant pick.are_built(built, @set.patterns) and pick.are_periods(periods)
-    invariant allowance.limit == limit and allowance.spent() <= pick.count(cuts[0], cuts[at])
+    invariant planner.is_for(pick, @set.patterns, limit)
+      and are_sources_for(sources, pick.set.layout, @set.patterns)
+    invariant planner.allowance.spent() <= pick.count(cuts[0], cuts[at])
+    invariant at == 0 or @set.size() <= 25 * max(limit, default_limit)
 
-    @check_size(limit)
     span = Span { start: cuts[at], end: cuts[at + 1] }
     course = pick.course_from(span.start)
     prove every n in span.start..span.end { pick.selects(course, n) == pick.holds(n) } by {
@@ -269,41 +271,13 @@ fn Draft.add_picks(
     spec so_far = Span { start: cuts[0], end: span.end }
     proof stretch_adds_picks(pick, selection, so_far.start, span.start, so_far.end)
     proof picks_grow(selection, span.start, span.end)
-    if not built.has(course) {
-      period = pick.period(course, edit periods)
-
-      // Every exception can start a new course, so one that's within the limit is listed too, until
-      // its lists would be larger than its pattern.
-      most: i128 = if period > limit {
-        allowance.most_runs()
-      } else {
-        selection.most_runs_in(Span { start: 0, end: period }) / cost_of_listed_run
-          - (listed.get(course) else 0)
-      }
-
-      (patches, cost) = selection.patches(span, limit, most)
-      if period > limit { allowance.spend(cost, period) }
-      if cost <= most {
-        if period <= limit { listed.get_or_insert(course, 0) += cost }
-
-        @add_patches(
-          patches,
-          selection,
-          course.pair.0,
-          span,
-          edit fillings,
-          proof_only(pick.set.layout.patterns),
-        )
-        continue
-      }
-
-      built[course] = @index_of(selection.pattern(Int(period)))
+    match @plan_picks(pick, course, span, edit planner, limit) {
+      :follow(pattern) => @switch_at(span.start, pattern)
+      :list(patches) => @add_patches(patches, selection, span, edit sources[course.pair.0])
     }
 
-    @switch_at(span.start, built[course])
+    @check_size(limit)
   }
-
-  @check_size(limit)
 }
 
 // One stretch adds little to the most that's allowed, so it's enough to check between them.
@@ -314,20 +288,17 @@ fn Draft.check_size(self, limit: Period) fails TooLarge {
   if @size() > most { fail TooLarge { most } }
 }
 
-// Has the span follow the patches, and be empty between them. `fillings` gives the draft's index
-// for each of the set's patterns that has filled one, and `source` is the set's own for this one.
+// Has the span follow the patches, and be empty between them.
 fn Draft.add_patches(
   edit self,
   patches: [Patch],
   selection: Selection,
-  source: Size,
   span: Span,
-  edit fillings: Map<Size, Size>,
-  sources: ProofOnly<List<Pattern>>,
+  edit members: SourcePattern,
 ) {
-  proved require selection.are_patches(patches, span) and sources.get(source) == selection.members
-  proved require are_copies(fillings, sources, @set.patterns)
-  claim are_copies(fillings, sources, @set.patterns) and @set.grew_from(old @set)
+  proved require selection.are_patches(patches, span)
+  proved require members.is_for(selection.members, @set.patterns)
+  claim members.is_for(selection.members, @set.patterns) and @set.grew_from(old @set)
   claim every n: Integer {
     if n.value < span.start { @set.holds(n.value) == (old @set).holds(n.value) }
   }
@@ -336,7 +307,7 @@ fn Draft.add_patches(
 
   @switch_at(span.start, no_members)
   for done, patch in patches {
-    invariant are_copies(fillings, sources, @set.patterns) and @set.grew_from(old @set)
+    invariant members.is_for(selection.members, @set.patterns) and @set.grew_from(old @set)
     invariant span.start <= end_of(patches, done, span)
     invariant every n: Integer {
       @set.holds(n.value)
@@ -349,7 +320,7 @@ fn Draft.add_patches(
 
     pattern = match patch.filling {
       :solid => all_members
-      :members => fillings.get_or_insert_by(source, () => @index_of(selection.members))
+      :members => @index_of_source(edit members)
       :positions(distance) => @index_of(selection.positions.shifted(distance))
     }
 

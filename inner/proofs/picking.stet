@@ -53,10 +53,23 @@ spec fn Pick.are_built(self, built: Map<Course, Size>, patterns: [Pattern]) -> B
   }
 }
 
-spec fn are_copies(fillings: Map<Size, Size>, sources: [Pattern], patterns: [Pattern]) -> Bool {
-  every source, index in fillings {
-    source < sources.size and index < patterns.size and patterns[index] == sources[source]
+// The patterns are the draft's.
+spec fn PickPlanner.is_for(self, pick: Pick, patterns: [Pattern], limit: Period) -> Bool {
+  pick.are_periods(@periods) and pick.are_built(@built, patterns) and @allowance.limit == limit
+}
+
+spec fn PickPlan.is_for(self, pick: Pick, course: Course, span: Span, patterns: [Pattern]) -> Bool {
+  pick.has_pair(course.pair) and match self {
+    :follow(index) => index < patterns.size and every n: Integer {
+      patterns[index].holds(n.value) == pick.selects(course, n.value)
+    }
+    :list(patches) => pick.selection(course).are_patches(patches, span)
   }
+}
+
+spec fn are_sources_for(sources: [SourcePattern], set: Layout, patterns: [Pattern]) -> Bool {
+  sources.size == set.patterns.size
+    and every at in 0..sources.size { sources[at].is_for(set.patterns[at], patterns) }
 }
 
 // What a set's memory goes by.
