@@ -2,33 +2,20 @@
 // wide as an Int. It prints how long each part took.
 
 import repeating { RepeatingSet }
-
-const far = 1_000_000_000_000_000_000
+import ./fixtures { dense_set, far, million_holes }
+import ./timing { Timer }
 
 // Each part takes a few seconds at most. One that walked where it should skip would take minutes.
-const too_slow = 60s
-
-fn timed<E>(label: Str, work: fn() -> Bool fails E) fails E {
-  started = Clock.monotonic()
-  if not work() { panic("wrong answer: {label}") }
-  elapsed = Clock.monotonic() - started
-  Console.print("{label}: {elapsed}")
-  if elapsed > too_slow { panic("too slow: {label}") }
-}
-
-// It has period 999,998, and about as many runs as any set can.
-fn dense_set() -> RepeatingSet {
-  repeating.congruent(0, 2).difference(repeating.congruent(0, 499_999))
-}
+const timer = Timer { too_slow: 60s }
 
 fn main() {
-  timed("build a pattern at the limit", () => dense_set().period() == 999_998)
+  timer.check("build a pattern at the limit", () => dense_set().period() == 999_998)
   dense = dense_set()
-  timed("intersect two such patterns", () => {
+  timer.check("intersect two such patterns", () => {
     dense.intersection(dense.shifted(2)).count(0, 999_997) == 499_997
   })
 
-  timed("a million counts and next members", () => {
+  timer.check("a million counts and next members", () => {
     (1_000_000).all_below(n => {
       start = n * 999_998_000_000
       dense.count(start, start + 999_998 * 1000 - 1) == 499_998_000
@@ -36,17 +23,17 @@ fn main() {
     })
   })
 
-  holes = List.filled_by(1_000_000, n => n * 999_998_000 + 2)
-  timed(
+  holes = million_holes()
+  timer.check(
     "a million exceptions",
     () => dense.excluding(holes).count(0, far) == dense.count(0, far) - holes.size,
   )
   holed = dense.excluding(holes)
-  timed("compare sets with a million exceptions", () => {
+  timer.check("compare sets with a million exceptions", () => {
     holed.is_subset_of(dense) and holed != dense and holed.including(holes) == dense
   })
 
-  timed("compare patterns whose only differences are a thousand exceptions", () => {
+  timer.check("compare patterns whose only differences are a thousand exceptions", () => {
     range = repeating.between(0, 1000 * 999_998 - 1)
     extras = List.filled_by(1000, n => n * 999_998 + 1)
     larger = dense.union(repeating.congruent(1, 999_998)).intersection(range)
@@ -55,7 +42,7 @@ fn main() {
       and dense.intersection(range) != larger.excluding(extras[..999])
   })
 
-  timed("switch between patterns that only differ at the end of each window", () => {
+  timer.check("switch between patterns that only differ at the end of each window", () => {
     var windows = repeating.between(0, 999_997)
     for doubling in 0..8 {
       windows = windows.union(windows.shifted((2 * 999_998) << doubling))
@@ -66,7 +53,7 @@ fn main() {
     mixed.count(0, far) == dense.count(0, far) + 256
   })
 
-  timed("list a million meetings", () => {
+  timer.check("list a million meetings", () => {
     bounded = repeating.progression(0, 1_000_003, end: far)
     bounded.intersection(repeating.congruent(0, 1_000_033)).count(0, far)
       == far / (1_000_003 * 1_000_033) + 1
@@ -74,23 +61,23 @@ fn main() {
 
   listed =
     repeating.progression(0, 1_000_003, end: far).intersection(repeating.congruent(0, 1_000_033))
-  timed("a million counts and next members, across a million pieces", () => {
+  timer.check("a million counts and next members, across a million pieces", () => {
     period = 1_000_003 * 1_000_033
     (1_000_000).all_below(n => {
       listed.count(n + 1, far - n) == far / period and listed.next_after(n) == period
     })
   })
 
-  timed("a million counts across a million exceptions", () => {
+  timer.check("a million counts across a million exceptions", () => {
     expected = dense.count(0, far) - holes.size
     (1_000_000).all_below(n => holed.count(-n, far) == expected + dense.count(-n, -1))
   })
 
-  timed("two million lookups among a million exceptions", () => {
+  timer.check("two million lookups among a million exceptions", () => {
     holes.all(hole => not holed.has(hole) and holed.has(hole + 1) == dense.has(hole + 1))
   })
 
-  timed("refuse to list more", () => {
+  timer.check("refuse to list more", () => {
     bounded = repeating.progression(0, 100_003, end: far)
     _ = bounded.intersection(repeating.congruent(0, 100_019)) catch e {
       return e.period == 100_003 * 100_019
@@ -99,7 +86,7 @@ fn main() {
     false
   })
 
-  timed("list no more than a million runs after the first, under any limit", () => {
+  timer.check("list no more than a million runs after the first, under any limit", () => {
     (step, others) = (100_003, repeating.congruent(0, 100_019))
     period = step * 100_019
     most = repeating.progression(0, step, end: 1_000_000 * period)
@@ -110,14 +97,14 @@ fn main() {
     false
   })
 
-  timed("compare patterns that can't be combined", () => {
+  timer.check("compare patterns that can't be combined", () => {
     odd = repeating.congruent(1, 2).difference(repeating.congruent(0, 499_979))
     bounded = odd.intersection(repeating.between(-far, far))
     bounded.is_disjoint_from(dense) and not bounded.shifted(1).is_disjoint_from(dense)
   })
 
   // The combs interleave, and drift by 2 in each period until one's end reaches the other's start.
-  timed("compare patterns that keep missing each other", () => {
+  timer.check("compare patterns that keep missing each other", () => {
     (evens, odds) = (comb(0, 999_001), comb(1, 999_003))
     evens.intersection(repeating.between(0, 237_000 * 999_001)).is_disjoint_from(odds)
       and not evens.intersection(repeating.between(0, 238_000 * 999_001)).is_disjoint_from(odds)
@@ -125,13 +112,13 @@ fn main() {
 
   (evens, odds) = (comb(0, 999_001), comb(1, 999_003))
   bounded = evens.intersection(repeating.between(0, 237_000 * 999_001))
-  timed("the same, with a thousand exceptions", () => {
+  timer.check("the same, with a thousand exceptions", () => {
     cut = bounded.excluding(List.filled_by(1000, n => n * 237 * 999_001 + 2))
     cut.is_disjoint_from(odds) and cut.intersection(odds).is_empty()
   })
 
   // One more tooth meets one of the other comb's in each period.
-  timed("the same, when the exceptions are the only meetings", () => {
+  timer.check("the same, when the exceptions are the only meetings", () => {
     toothed = odds.union(repeating.congruent(2, 999_003))
     meetings = List.filled_by(237_000, n => n * 999_003 + 2)
     bounded.intersection(toothed) == repeating.of(meetings)

@@ -2,20 +2,12 @@
 // each operation on patterns that are hard to tell apart, cut by more and more windows.
 
 import repeating { RepeatingSet, between, congruent, cycle, progression }
+import ./timing { Timer }
 
 const period = 99_998
 
 // Each call takes a second at most. One that walked a period for each window would take far longer.
-const too_slow = 10s
-
-fn timed<T, E>(label: Str, work: fn() -> T fails E) -> T fails E {
-  started = Clock.monotonic()
-  answer = work()
-  elapsed = Clock.monotonic() - started
-  Console.print("{label}: {elapsed}")
-  if elapsed > too_slow { panic("too slow") }
-  answer
-}
+const timer = Timer { too_slow: 10s }
 
 fn main() {
   for doublings in [10, 16] {
@@ -55,9 +47,9 @@ fn try_bursts(doublings: Int) {
       bursts = evens.intersection(cycle(0, width, spacing), spacing).intersection(kept, spacing)
       plain = evens.intersection(kept)
       for (a, b) in [(bursts, plain), (plain, bursts)] {
-        are_right = timed("==: {label}", () => a == b)
-          and timed("is_subset_of: {label}", () => a.is_subset_of(b))
-          and timed("difference: {label}", () => a.difference(b).is_empty())
+        are_right = timer.time("==: {label}", () => a == b)
+          and timer.time("is_subset_of: {label}", () => a.is_subset_of(b))
+          and timer.time("difference: {label}", () => a.difference(b).is_empty())
         if not are_right { panic("wrong answer") }
       }
     }
@@ -82,7 +74,7 @@ fn try_drifting_windows() {
         bounded = drifting.intersection(between(1, last), limit)
         label =
           "{copies.with_noun("window", "windows")} drifting by {drift} across bursts of {teeth}"
-        both = timed(label, () => bursts.intersection(bounded, limit))
+        both = timer.time(label, () => bursts.intersection(bounded, limit))
         if both.count(1, last) != bursts.count(1, limit) * drifting.count(1, limit - drift) {
           panic("wrong answer")
         }
@@ -101,14 +93,16 @@ fn windows(start: Int, width: Int, spacing: Int, doublings: Int) -> RepeatingSet
 // The first pattern gives way to the second at 1, and comes back in each window.
 fn try_operations(label: Str, first: RepeatingSet, second: RepeatingSet, windows: RepeatingSet) {
   changed = first.intersection(progression(0, -1)).union(second.intersection(progression(1, 1)))
-  inside = timed("intersection: {label}", () => first.intersection(windows))
-  outside = timed("difference: {label}", () => changed.difference(windows))
-  mixed = timed("union: {label}", () => inside.union(outside))
-  rebuilt =
-    timed("rebuilding: {label}", () => changed.union(inside).difference(windows.difference(first)))
+  inside = timer.time("intersection: {label}", () => first.intersection(windows))
+  outside = timer.time("difference: {label}", () => changed.difference(windows))
+  mixed = timer.time("union: {label}", () => inside.union(outside))
+  rebuilt = timer.time(
+    "rebuilding: {label}",
+    () => changed.union(inside).difference(windows.difference(first)),
+  )
 
-  are_right = timed("==: {label}", () => mixed == rebuilt)
-    and timed("is_subset_of: {label}", () => inside.is_subset_of(mixed))
-    and timed("is_disjoint_from: {label}", () => inside.is_disjoint_from(outside))
+  are_right = timer.time("==: {label}", () => mixed == rebuilt)
+    and timer.time("is_subset_of: {label}", () => inside.is_subset_of(mixed))
+    and timer.time("is_disjoint_from: {label}", () => inside.is_disjoint_from(outside))
   if not are_right { panic("wrong answer") }
 }

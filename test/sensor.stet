@@ -3,19 +3,13 @@
 
 import random
 import repeating { RepeatingSet, congruent, cycle }
+import ./fixtures { is_pick }
+import ./timing { Timer }
 
 const last = 300_000_000
 
 // Each part takes a second or so. One that paid for the pattern at each dropout would take minutes.
-const too_slow = 10s
-
-fn timed<E>(label: Str, work: fn() -> Bool fails E) fails E {
-  started = Clock.monotonic()
-  if not work() { panic("wrong answer: {label}") }
-  elapsed = Clock.monotonic() - started
-  Console.print("{label}: {elapsed}")
-  if elapsed > too_slow { panic("too slow: {label}") }
-}
+const timer = Timer { too_slow: 10s }
 
 fn main() {
   for seed in 0..12 { try_drawn_sensor(seed) }
@@ -29,19 +23,19 @@ fn main() {
   moved = congruent(0, 2).difference(congruent(0, 800_000)).union(congruent(1, 800_000))
   holed = moved.excluding(List.filled_by(400, n => 60 * n + 2))
   positions = congruent(0, 2).difference(congruent(390_000, 400_000))
-  timed("dense positions", () => is_pick(holed.picked(0, positions), holed, positions))
+  timer.check("dense positions", () => is_pick(holed.picked(0, positions), holed, positions, last))
 }
 
 fn try_samples(readings: RepeatingSet) {
   for (step, count) in [(3600, 29_761), (43_200, 2481)] {
     sample = readings.picked(0, congruent(0, step))
-    timed("1 in {step} is a subset", () => {
+    timer.check("1 in {step} is a subset", () => {
       readings.count(0, last) == 107_138_459
         and sample.count(0, last) == count
         and sample.is_subset_of(readings)
     })
 
-    timed("the readings without 1 in {step}", () => {
+    timer.check("the readings without 1 in {step}", () => {
       rest = readings.difference(sample)
       rest.count(0, last) == 107_138_459 - count
         and rest.period() == 604_800
@@ -52,7 +46,7 @@ fn try_samples(readings: RepeatingSet) {
 
 fn try_long_runs(ticks: RepeatingSet, readings: RepeatingSet) {
   most = congruent(0, 3600).complement()
-  timed("all but every 3,600th, with the dropouts close together", () => {
+  timer.check("all but every 3,600th, with the dropouts close together", () => {
     picked = ticks.excluding(List.filled_by(1000, n => 20 * n)).picked(0, most)
     picked.period() == 604_800
       and picked.count(0, 604_799) == 214_940
@@ -60,11 +54,11 @@ fn try_long_runs(ticks: RepeatingSet, readings: RepeatingSet) {
       and not [2, 8002].any(n => picked.has(n))
   })
 
-  timed("all but every 3,600th reading", () => {
+  timer.check("all but every 3,600th reading", () => {
     readings.picked(0, most).count(0, last) == 107_108_698
   })
 
-  timed("the first 1,800 readings in every 3,600", () => {
+  timer.check("the first 1,800 readings in every 3,600", () => {
     readings.picked(0, cycle(0, 1800, 3600)).count(0, last) == 53_569_800
   })
 }
@@ -80,8 +74,8 @@ fn try_drawn_sensor(seed: Int) {
 
   for length in [step / 2, step - 1 - rng.below(3)] {
     positions = cycle(rng.below(step), length, step)
-    timed("sensor {seed}: {length} readings in every {step}", () => {
-      is_pick(readings.picked(0, positions), readings, positions)
+    timer.check("sensor {seed}: {length} readings in every {step}", () => {
+      is_pick(readings.picked(0, positions), readings, positions, last)
     })
   }
 
@@ -92,19 +86,28 @@ fn try_drawn_sensor(seed: Int) {
 // Tries each comparison and operation, both ways round.
 fn try_sample(label: Str, sample: RepeatingSet, source: RepeatingSet) {
   var rest = repeating.empty()
-  timed("{label}: differences with a sample", () => {
+  timer.check("{label}: differences with a sample", () => {
     rest = source.difference(sample)
     rest.count(0, last) == source.count(0, last) - sample.count(0, last)
       and sample.difference(source).is_empty()
   })
 
-  timed("{label}: subsets", () => sample.is_subset_of(source) and not source.is_subset_of(sample))
-  timed("{label}: disjoint", () => sample.is_disjoint_from(rest) and rest.is_disjoint_from(sample))
-  timed("{label}: intersections", () => {
+  timer.check(
+    "{label}: subsets",
+    () => sample.is_subset_of(source) and not source.is_subset_of(sample),
+  )
+  timer.check(
+    "{label}: disjoint",
+    () => sample.is_disjoint_from(rest) and rest.is_disjoint_from(sample),
+  )
+  timer.check("{label}: intersections", () => {
     sample.intersection(source) == sample and source.intersection(sample) == sample
   })
 
-  timed("{label}: unions", () => sample.union(source) == source and rest.union(sample) == source)
+  timer.check(
+    "{label}: unions",
+    () => sample.union(source) == source and rest.union(sample) == source,
+  )
 }
 
 // Every other number, but for something that's different once in a long period.
@@ -115,13 +118,4 @@ fn drawn_ticks(edit rng: random.Rng, kind: Int, step: Int) -> RepeatingSet {
     1 => evens.difference(congruent(place, period + 2))
     else => evens.difference(congruent(place, period)).union(congruent(place + 1, period))
   }
-}
-
-// Checks the count, and some members one by one.
-fn is_pick(picked: RepeatingSet, set: RepeatingSet, positions: RepeatingSet) -> Bool {
-  picked.count(0, last) == positions.count(0, Int(set.count(0, last)) - 1)
-    and 10_000.all_below(at => {
-      n = at * 12_007
-      picked.has(n) == (set.position_of(0, n) is some(found) and positions.has(Int(found)))
-    })
 }

@@ -1,20 +1,15 @@
 // Subdivides sets at full size. It prints how long each part took.
 
 import repeating { PeriodTooLong, RepeatingSet, congruent, cycle, progression }
-
-const far = 1_000_000_000_000_000_000
+import ./fixtures { dense_set, far, long_calendar, million_holes }
+import ./timing { Timer }
 
 // Each part takes a few seconds at most. One that worked through the numbers in each block, or
 // through a long pattern at each exception, would take minutes.
-const too_slow = 30s
+const timer = Timer { too_slow: 30s }
 
-fn timed<E>(label: Str, work: fn() -> Bool fails E, most: Duration = too_slow) fails E {
-  started = Clock.monotonic()
-  if not work() { panic("wrong answer: {label}") }
-  elapsed = Clock.monotonic() - started
-  Console.print("{label}: {elapsed}")
-  if elapsed > most { panic("too slow: {label}") }
-}
+// A calendar takes about 20 ms, whatever the factor is.
+const calendar_timer = Timer { too_slow: 1s }
 
 fn main() {
   try_calendars()
@@ -24,16 +19,16 @@ fn main() {
 
 fn try_calendars() {
   for spacing in [7, 7_000, 700_000_000] {
-    calendar = cycle(0, 5, 7).excluding(List.filled_by(100_000, n => n * spacing + n * n % 5))
+    calendar = long_calendar(spacing)
     for factor in [24, 86_400, 86_400_000_000_000] {
       label = "100,000 holidays {spacing} apart, by {factor}"
-      timed(label, () => keeps_count(calendar, factor, limit: 7 * factor), most: 1s)
+      calendar_timer.check(label, () => keeps_count(calendar, factor, limit: 7 * factor))
     }
   }
 
   calendar = cycle(0, 5, 7).excluding(List.filled_by(100_000, n => n * 700))
   for hour in [1, 3600] {
-    timed("office hours on working days, with {hour} to the hour", () => {
+    timer.check("office hours on working days, with {hour} to the hour", () => {
       office = calendar.subdivided(24 * hour).intersection(cycle(9 * hour, 8 * hour, 24 * hour))
       office.count(0, 1_000_000_000 * 24 * hour - 1) == calendar.count(0, 999_999_999) * 8 * hour
     })
@@ -41,19 +36,18 @@ fn try_calendars() {
 }
 
 fn try_dense_sets() {
-  // It has period 999,998, and about as many runs as any set can.
-  dense = congruent(0, 2).difference(congruent(0, 499_999))
-  holed = dense.excluding(List.filled_by(1_000_000, n => n * 999_998_000 + 2))
-  timed("a dense set", () => keeps_count(dense, 1000, limit: far))
-  timed("a dense set with a million exceptions", () => keeps_count(holed, 1000, limit: far))
+  dense = dense_set()
+  holed = dense.excluding(million_holes())
+  timer.check("a dense set", () => keeps_count(dense, 1000, limit: far))
+  timer.check("a dense set with a million exceptions", () => keeps_count(holed, 1000, limit: far))
 }
 
 fn try_long_periods() {
-  timed("list a million runs after the first", () => {
+  timer.check("list a million runs after the first", () => {
     keeps_count(progression(0, 3, end: 3_000_000), 1_000_000, limit: 2_999_999)
   })
 
-  timed("refuse to list more, under any limit", () => {
+  timer.check("refuse to list more, under any limit", () => {
     _ = progression(0, 3, end: 3_000_003)
         .subdivided(1_000_000, limit: 2_999_999) catch PeriodTooLong(refusal) {
       return refusal.period == 3_000_000
