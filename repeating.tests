@@ -1,14 +1,6 @@
 import random
+import ./tests/examples { members, quintillion }
 import ./tests/formulas { small_formula }
-
-fn members(set: RepeatingSet, first: Int, last: Int) -> List<Int> {
-  var found = List<Int>()
-  for n in first..=last {
-    if set.has(n) { found.push(n) }
-  }
-
-  found
-}
 
 test "a progression runs up or down from its start, as far as its end" {
   expect members(progression(10, 3), -20, 20) == [10, 13, 16, 19]
@@ -48,9 +40,9 @@ test "neighboring members share a piece" { expect of([3, 1, 2, 2]).layout.pieces
 
 test "counts and next members don't walk an enormous range" {
   thirds = progression(10, 3)
-  expect thirds.count(0, 1_000_000_000_000_000_000) == 333_333_333_333_333_331
+  expect thirds.count(0, quintillion) == 333_333_333_333_333_331
   expect thirds.next_after(Int.min_value()) == 10
-  expect thirds.next_after(1_000_000_000_000_000_000) == 1_000_000_000_000_000_003
+  expect thirds.next_after(quintillion) == 1_000_000_000_000_000_003
   expect integers().count(Int.min_value(), Int.max_value()) == 0x1_0000_0000_0000_0000
   expect thirds.count(20, 10) == 0
 }
@@ -142,12 +134,12 @@ test "the limit is on the result's shortest period" {
     limit: 76,
   }
 
-  huge = 1_000_000_000_000_000_000
   evens = congruent(0, 2)
-  expect evens.difference(congruent(1, huge), limit: 2) == evens
-  expect congruent(5, huge).union(congruent(5, huge).complement(), limit: 1) == integers()
-  expect evens.difference(congruent(0, huge)) fails PeriodTooLong {
-    period: 1_000_000_000_000_000_000,
+  expect evens.difference(congruent(1, quintillion), limit: 2) == evens
+  expect congruent(5, quintillion).union(congruent(5, quintillion).complement(), limit: 1)
+    == integers()
+  expect evens.difference(congruent(0, quintillion)) fails PeriodTooLong {
+    period: i128(quintillion),
     ..,
   }
 }
@@ -195,10 +187,9 @@ test "a period that doesn't fit in an Int is refused" {
 }
 
 test "a long period between two ends is refused, unless it's short enough to list" {
-  sevens = progression(0, 7, end: 1_000_000_000_000_000_000)
+  sevens = progression(0, 7, end: quintillion)
   expect sevens.intersection(congruent(0, 11), limit: 50) fails PeriodTooLong { period: 77, .. }
-  expect sevens.intersection(congruent(0, 11), limit: 77)
-    == progression(0, 77, end: 1_000_000_000_000_000_000)
+  expect sevens.intersection(congruent(0, 11), limit: 77) == progression(0, 77, end: quintillion)
   expect progression(0, 7, end: 200).intersection(congruent(0, 11), limit: 3) == of([0, 77, 154])
 }
 
@@ -219,13 +210,12 @@ test "all the stretches share one allowance of listed runs" {
 }
 
 test "a rare hole in a long progression doesn't list its members" {
-  huge = 1_000_000_000_000_000_000
-  evens = progression(0, 2, end: 3 * huge)
+  evens = progression(0, 2, end: 3 * quintillion)
   for limit in [5, Int.max_value()] {
-    expect progression(0, 2, end: huge - 1).difference(congruent(0, huge), limit)
-      == progression(2, 2, end: huge - 1)
-    expect evens.difference(congruent(0, huge), limit)
-      == evens.difference(of([0, huge, 2 * huge, 3 * huge]))
+    expect progression(0, 2, end: quintillion - 1).difference(congruent(0, quintillion), limit)
+      == progression(2, 2, end: quintillion - 1)
+    expect evens.difference(congruent(0, quintillion), limit)
+      == evens.difference(of([0, quintillion, 2 * quintillion, 3 * quintillion]))
   }
 }
 

@@ -4,23 +4,15 @@ import repeating {
   BeyondInt, PeriodTooLong, RepeatingSet, TooFar, between, congruent, cycle, empty, integers, of,
   progression,
 }
-
-const trillion = 1_000_000_000_000
-const quintillion = 1_000_000_000_000_000_000
-
-fn weekdays() -> RepeatingSet { cycle(0, 5, 7) }
-
-fn members(set: RepeatingSet, first: Int, last: Int) -> List<Int> {
-  List.filled_by(last - first + 1, at => first + at).filter(n => set.has(n))
-}
+import ./examples { calendar, members, quintillion, trillion, weekdays }
 
 test "every third working day" {
-  (calendar, thirds) = (weekdays().excluding([2, 14]), congruent(0, 3))
-  picked = calendar.picked(0, thirds)
+  thirds = congruent(0, 3)
+  picked = calendar().picked(0, thirds)
   expect members(picked, -10, 30) == [-10, -5, 0, 4, 9, 15, 18, 23, 28]
   expect picked.period() == 21 and picked.count(0, quintillion) == 238_095_238_095_238_095
-  expect calendar.picked(0, thirds, limit: 21) == picked
-  expect calendar.picked(0, thirds, limit: 20) fails PeriodTooLong { period: 21, limit: 20 }
+  expect calendar().picked(0, thirds, limit: 21) == picked
+  expect calendar().picked(0, thirds, limit: 20) fails PeriodTooLong { period: 21, limit: 20 }
 }
 
 test "it's the result's own shortest period that counts" {
@@ -135,10 +127,10 @@ test "a wide run of members is filled with the positions' pattern" {
 
 // Each holiday moves the picks on by a day. A pattern for each would have 100,000 runs.
 test "exceptions don't each pay for a long pattern" {
-  calendar = weekdays().excluding(List.filled_by(5000, at => 700 * at))
+  working = weekdays().excluding(List.filled_by(5000, at => 700 * at))
   rare = congruent(0, 100_003)
-  kept = calendar.picked(0, rare.complement())
-  expect kept.union(calendar.picked(0, rare)) == calendar
+  kept = working.picked(0, rare.complement())
+  expect kept.union(working.picked(0, rare)) == working
 }
 
 test "the limit on a pick is 1,000,000 unless the caller gives another" {

@@ -4,7 +4,7 @@
 import random
 import repeating { PeriodTooLong, RepeatingSet, TooFar, TooLarge }
 import ./formulas { Formula, reach, small_formula }
-import ./large { large_formula, magnitude, position }
+import ./large_formulas { large_formula, magnitude, position }
 
 // Says which numbers are picked, from -width to width.
 fn plain_picks(set: Formula, origin: Int, positions: Formula, width: Int) -> List<Bool> {

@@ -1,10 +1,7 @@
 // Examples of counting along a set.
 
 import repeating { BeyondInt, RepeatingSet, congruent, cycle, empty, integers, of }
-
-const quintillion = 1_000_000_000_000_000_000
-
-fn calendar() -> RepeatingSet { cycle(0, 5, 7).excluding([2, 14]) }
+import ./examples { calendar, quintillion }
 
 test "a member's position is counted from the origin, which needn't be a member" {
   expect calendar().position_of(0, 15) == 9 and calendar().position_of(0, -3) == -1

@@ -2,10 +2,12 @@
 
 import repeating { RepeatingSet, congruent, cycle, of, progression }
 
+// The even seconds on weekdays.
+fn ticks() -> RepeatingSet { cycle(0, 432_000, 604_800).intersection(congruent(0, 2)) }
+
 test "a long text is cut, and a short one isn't" {
-  ticks = cycle(0, 432_000, 604_800).intersection(congruent(0, 2))
-  readings = ticks.excluding(List.filled_by(10_000, n => 30_000 * n))
-  for set in [ticks, readings] {
+  readings = ticks().excluding(List.filled_by(10_000, n => 30_000 * n))
+  for set in [ticks(), readings] {
     text = "{set}"
     expect text.char_count() <= 10_000
     expect text.starts_with(`{0, 2, 4, 6, 8, `) and text.ends_with("…")
@@ -15,7 +17,7 @@ test "a long text is cut, and a short one isn't" {
 }
 
 test "a cut text fills just 10,000 bytes" {
-  text = "{cycle(0, 432_000, 604_800).intersection(congruent(0, 2))}"
+  text = "{ticks()}"
   expect text.char_count() == 9998 and text.size == 10_000
   expect text.ends_with("3512, 3514, 351…")
 }

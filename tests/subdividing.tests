@@ -4,13 +4,7 @@ import repeating {
   BeyondInt, PeriodTooLong, RepeatingSet, TooFar, between, congruent, cycle, empty, integers, of,
   progression,
 }
-
-const trillion = 1_000_000_000_000
-const quintillion = 1_000_000_000_000_000_000
-
-fn weekdays() -> RepeatingSet { cycle(0, 5, 7) }
-
-fn calendar() -> RepeatingSet { weekdays().excluding([2, 14]) }
+import ./examples { calendar, quintillion, trillion, weekdays }
 
 test "weekdays in hours" {
   hours = weekdays().subdivided(24)

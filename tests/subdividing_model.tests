@@ -3,7 +3,7 @@
 import random
 import repeating { BeyondInt, PeriodTooLong, RepeatingSet, TooFar }
 import ./formulas { reach, small_formula, window }
-import ./large { large_formula, magnitude, position }
+import ./large_formulas { large_formula, magnitude, position }
 
 test "subdivided sets, their periods and their refusals agree with the model" (seed: u64) {
   var rng = random.new(seed)
