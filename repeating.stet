@@ -14,13 +14,18 @@ part inner/pick_planning
 part inner/picking
 part inner/planning
 part inner/ranks
+part inner/reach
 part inner/showing
+part inner/stretches
 part inner/subdividing
+part inner/proofs/combining
+part inner/proofs/combining_refusals
 part inner/proofs/ends
+part inner/proofs/limits
 part inner/proofs/pick_refusals
 part inner/proofs/picking
 part inner/proofs/ranks
-part inner/proofs/refusals
+part inner/proofs/reach
 part inner/proofs/sets
 part inner/proofs/subdividing
 part inner/proofs/subdivision_refusals
@@ -36,11 +41,11 @@ import ./inner/pattern {
   period_has_members, periods_are_multiples, rank_grows, rank_of_laps, rank_steps,
   ranks_are_ordered, repeats_itself, same_members_are_equal,
 }
-import ./inner/picked_period { PickedPeriods }
 import ./inner/ranking { sparse_ranks }
 import ./inner/remainders { lcm }
 import ./inner/search { Search }
 import ./inner/selection { Patch, Selection, end_of, picks_grow, picks_recur, picks_step }
+import ./inner/selection_period { PickedPeriods }
 import ./inner/span { Span }
 
 pub type Period = pattern.Period

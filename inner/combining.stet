@@ -1,4 +1,7 @@
 // Intersects two sets. Unions and differences are made from this and complements.
+//
+// It goes through the two sets' stretches (stretches.stet), makes a plan for each pair of patterns
+// that meet (planning.stet), and builds the result by the rules in limits.stet.
 
 part of repeating
 

@@ -3,15 +3,15 @@
 //
 // An Overlap does that for any pair, in time for the runs of both. If one pattern has far fewer,
 // it's quicker to rank the other's members that are in it (ranking.stet). The intersection is then
-// a selection by those ranks, and gets its period as a pick does (picked_period.stet).
+// a selection by those ranks, and gets its period as a pick does (selection_period.stet).
 
 import ./echoes { Echoes }
 import ./multiples { Integer }
 import ./overlap { Overlap }
 import ./pattern { Pattern, Period, needs_period }
-import ./picked_period { period_of_ranks }
 import ./ranking { are_ranks_in, sparse_ranks }
 import ./selection { Selection }
+import ./selection_period { period_of_ranks }
 
 pub type Intersection {
   pub readonly left: read Pattern,

@@ -1,4 +1,5 @@
 // Decides whether a pick builds the pattern for a stretch's course, or lists the stretch's picks.
+// The period that this goes by comes from selection_period.stet.
 
 part of repeating
 

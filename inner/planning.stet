@@ -1,4 +1,5 @@
 // Decides whether an intersection builds the pattern where two others meet, or lists its runs.
+// The period that this goes by comes from intersection.stet, and the runs from search.stet.
 
 part of repeating
 

@@ -1,4 +1,5 @@
 // Gives a set in a finer unit, one piece at a time. Each number becomes a block of numbers.
+// The result keeps to the rules in limits.stet and reach.stet.
 
 part of repeating
 

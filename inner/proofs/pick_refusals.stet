@@ -62,20 +62,6 @@ proof fn small_picks_are_kept(pick: Pick, holds: pure fn(Int) -> Bool, limit: In
   claim if is_small(holds, limit) { not pick.is_large(limit) }
 }
 
-spec fn outward(distance: Int, is_above: Bool) -> Int {
-  if is_above { distance } else { -distance }
-}
-
-spec fn Layout.repeats_outward(self, start: Int, distance: Int, is_above: Bool) -> Bool {
-  opaque
-
-  every n: Integer {
-    if is_outward(n.value, start, is_above) {
-      @holds(n.value + outward(distance, is_above)) == @holds(n.value)
-    }
-  }
-}
-
 spec fn Pick.repeats_outward(self, start: Int, distance: Int, is_above: Bool) -> Bool {
   opaque
 
@@ -84,10 +70,6 @@ spec fn Pick.repeats_outward(self, start: Int, distance: Int, is_above: Bool) ->
       @holds(n.value + outward(distance, is_above)) == @holds(n.value)
     }
   }
-}
-
-spec fn reach_of(is_above: Bool) -> Int {
-  if is_above { furthest_end + 1 } else { -furthest_end }
 }
 
 spec fn Pick.settles(self, is_above: Bool) -> Bool {
@@ -100,26 +82,6 @@ spec fn Pick.settles_by(self, distance: Int) -> Bool {
   distance > 0
     and @repeats_outward(reach_of(false), distance, false)
     and @repeats_outward(reach_of(true), distance, true)
-}
-
-proof fn set_repeats_often(
-  set: Layout,
-  start: Int,
-  distance: Int,
-  is_above: Bool,
-  n: Int,
-  times: Int,
-) {
-  require distance > 0,
-    times >= 0,
-    set.repeats_outward(start, distance, is_above),
-    is_outward(n, start, is_above)
-  claim set.holds(n + outward(times * distance, is_above)) == set.holds(n)
-  decreases times
-
-  if times > 0 {
-    set_repeats_often(set, start, distance, is_above, n, times - 1)
-  }
 }
 
 proof fn pick_repeats_often(
@@ -139,22 +101,6 @@ proof fn pick_repeats_often(
 
   if times > 0 {
     pick_repeats_often(pick, start, distance, is_above, n, times - 1)
-  }
-}
-
-// A set that repeats from some number outward has been following its outermost pattern all along.
-proof fn repeating_follows_side(set: Layout, start: Int, distance: Int, is_above: Bool) {
-  require distance > 0, set.repeats_outward(start, distance, is_above)
-  claim set.follows_outward(start, is_above)
-
-  side = set.side(is_above)
-  prove every n: Integer {
-    if is_outward(n.value, start, is_above) { set.holds(n.value) == side.holds(n.value) }
-  } by {
-    laps = max(n.value, -n.value) + set.reach() + 1
-    set_repeats_often(set, start, distance, is_above, n.value, laps * side.period)
-    rank_of_laps(side, n.value, outward(laps * distance, is_above))
-    follows_side(set, n.value + outward(laps * side.period * distance, is_above))
   }
 }
 

@@ -28,14 +28,6 @@ spec fn Pick.are_cuts(self, cuts: [i128]) -> Bool {
   }
 }
 
-spec fn is_outward(n: Int, start: Int, is_above: Bool) -> Bool { (n >= start) == is_above }
-
-spec fn Layout.follows_outward(self, start: Int, is_above: Bool) -> Bool {
-  every n: Integer {
-    if is_outward(n.value, start, is_above) { @holds(n.value) == @side(is_above).holds(n.value) }
-  }
-}
-
 spec fn Pick.is_steady_outward(self, start: Int, is_above: Bool) -> Bool {
   is_by_piece(@set.layout.pieces, if is_above { @set.layout.pieces.size } else { 0 }, start)
     and (@set.layout.side(is_above).is_empty()

@@ -1,5 +1,8 @@
-// Finds a selection's shortest period without building it. That needn't be a multiple of the
-// members' period: every other one of 0, 1, 4 and 6 in each 8 is just the multiples of 4.
+// Finds a selection's shortest period without building it. A pick asks through `PickedPeriods`, and
+// an intersection with a sparse pattern through `period_of_ranks`.
+//
+// That period needn't be a multiple of the members' own: every other one of 0, 1, 4 and 6 in each 8
+// is just the multiples of 4.
 //
 // Let g be the gcd of the members in a period and the positions' period. A member is picked, some
 // whole periods later, exactly when its position has the same remainder by g as one that's asked
@@ -7,7 +10,7 @@
 // the picks do. The picks then repeat after the fewest periods of the candidates that also bring
 // round the choice of which candidates are picked.
 
-part proofs/picked_period
+part proofs/selection_period
 
 import ./echoes { Echoes, are_echoes_of, echo_keeps_ranks, is_echo }
 import ./multiples { Integer, modulo, quotient, remainder_is }

@@ -1,7 +1,7 @@
 // Lemmas for the proof that the picks repeat with the period that's found. That no shorter period
 // would do is only tested.
 
-part of picked_period
+part of selection_period
 
 // Whether the distance is a period of the picks at every offset that has this remainder.
 spec fn fits_offsets(

@@ -1,4 +1,4 @@
-// Definitions and lemmas for the proof that nothing is refused needlessly.
+// Definitions and lemmas for the proof that no intersection is refused needlessly.
 
 part of repeating
 
