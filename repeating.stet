@@ -2,6 +2,10 @@
 //
 // A set holds integers of any size, though it's built and asked about with Ints. It's a value, so
 // each operation returns a new set.
+//
+// This file has all that a caller sees: the ways to start a set, the questions, the operations, and
+// last the failures. A set is held as a layout (inner/layout.stet) of patterns
+// (inner/pattern.stet).
 
 pub module
 
@@ -237,16 +241,6 @@ pub fn RepeatingSet.period(self) -> Period {
   period
 }
 
-// The member that was asked for exists, but is too large or too small for an Int.
-pub data BeyondInt { member: i128 }
-
-BeyondInt is Shown {
-  fn text(self) -> Text {
-    size = if @member < 0 { "small" } else { "large" }
-    "the member is {@member}, which is too {size} for an Int"
-  }
-}
-
 // The least member that's greater than n, or none if there isn't one.
 pub fn RepeatingSet.next_after(self, n: Int) -> Int? fails BeyondInt {
   claim if succeeds and result is some(next) {
@@ -351,6 +345,25 @@ pub fn RepeatingSet.shifted(self, distance: Int) -> RepeatingSet {
   RepeatingSet.new(@layout.shifted(distance))
 }
 
+// The set with these members too. An exception doesn't change the period, so there's no limit.
+// Each call copies the set, so pass many exceptions at once.
+pub fn RepeatingSet.including(self, members: [Int]) -> RepeatingSet {
+  claim every n: Integer {
+    result.holds(n.value) == (@holds(n.value) or any member in members { member == n.value })
+  }
+
+  RepeatingSet.new(@layout.complement().without(members).complement())
+}
+
+// The set without these numbers, which needn't be members.
+pub fn RepeatingSet.excluding(self, numbers: [Int]) -> RepeatingSet {
+  claim every n: Integer {
+    result.holds(n.value) == (@holds(n.value) and every number in numbers { number != n.value })
+  }
+
+  RepeatingSet.new(@layout.without(numbers))
+}
+
 // Sets are == exactly when they have the same members, however they were built.
 RepeatingSet is Equal {
   fn equals(self, other: RepeatingSet) -> Bool {
@@ -374,42 +387,19 @@ pub fn RepeatingSet.is_subset_of(self, other: RepeatingSet) -> Bool {
   is_subset(@layout, other.layout)
 }
 
+// A set prints as its pieces, as in {5; 1 mod 3 in 10..}. A longer text than 10,000 characters is
+// cut, and ends with "…".
+RepeatingSet is Shown {
+  fn text(self) -> Text {
+    claim result.size <= 10_000
+
+    describe(@layout)
+  }
+}
+
 // The longest period that a union, an intersection, a difference, a pick or a subdivision may have,
 // unless its caller gives another limit. Time and memory can grow in proportion to that period.
 pub const default_limit: Period = 1_000_000
-
-// The result, or some part of it, has this shortest period.
-pub data PeriodTooLong { period: i128, limit: Period }
-
-// When an intersection may be refused. A union has the periods and the changes of the intersection
-// of the complements. Either no distance within the limit is a period of the result, or the
-// stretches that have no such period have too many runs, each of which changes membership twice.
-spec fn PeriodTooLong.is_justified(self, left: Layout, right: Layout, limit: Period) -> Bool {
-  @limit == limit
-    and @period > limit
-    and ((every distance in 1..=limit { not repeat_together(left, right, distance) })
-      or any span: Span {
-        changes_over_limit(left, right, limit, span.start, span.end) > 2 * min(limit, 1_000_000)
-      })
-}
-
-// Whether these are finitely many numbers, and no more than the limit or a million.
-pub spec fn is_small(holds: pure fn(Int) -> Bool, limit: Int) -> Bool {
-  (any bound: Integer {
-    every n: Integer { not (is_beyond(n.value, bound.value) and holds(n.value)) }
-  })
-    and every first: Integer {
-      every end: Integer {
-        range_list(first.value, end.value).count(holds) <= min(limit, 1_000_000)
-      }
-    }
-}
-
-PeriodTooLong is Shown {
-  fn text(self) -> Text {
-    "the result needs a period of {@period}, but `limit` is {@limit}"
-  }
-}
 
 // The integers that are in both sets.
 //
@@ -493,39 +483,6 @@ pub fn RepeatingSet.difference(
   RepeatingSet.new(intersect(@layout, other.layout.complement(), limit))
 }
 
-// A picked or subdivided set would need an end or an exception more than 10^30 from 0.
-pub data TooFar {}
-
-// Whether these numbers need no such end or exception, since they simply repeat from there outward.
-pub spec fn is_within_reach(holds: pure fn(Int) -> Bool) -> Bool {
-  any distance: Integer {
-    distance.value > 0 and repeats_out_of_reach(holds, distance.value)
-  }
-}
-
-pub spec fn repeats_out_of_reach(holds: pure fn(Int) -> Bool, distance: Int) -> Bool {
-  reach = 1_000_000_000_000_000_000_000_000_000_000
-  every n: Integer {
-    (n.value <= reach or holds(n.value + distance) == holds(n.value))
-      and (n.value >= -reach or holds(n.value - distance) == holds(n.value))
-  }
-}
-
-TooFar is Shown {
-  fn text(self) -> Text {
-    "the result needs an end or an exception more than 10^30 from 0"
-  }
-}
-
-// A picked set's size would be more than this.
-pub data TooLarge { most: i128 }
-
-TooLarge is Shown {
-  fn text(self) -> Text {
-    "the result is too large to hold, since `limit` allows a size of {@most}"
-  }
-}
-
 // The members whose positions from the origin are in the other set. Positions that no member has
 // are ignored. The limit is as for `intersection`.
 //
@@ -596,31 +553,80 @@ pub fn RepeatingSet.subdivided(self, factor: Factor, limit: Period = default_lim
   RepeatingSet.new(@layout.subdivided(factor, limit))
 }
 
-// The set with these members too. An exception doesn't change the period, so there's no limit.
-// Each call copies the set, so pass many exceptions at once.
-pub fn RepeatingSet.including(self, members: [Int]) -> RepeatingSet {
-  claim every n: Integer {
-    result.holds(n.value) == (@holds(n.value) or any member in members { member == n.value })
-  }
+// The failures, each with the terms in which the calls' claims say when it may happen.
 
-  RepeatingSet.new(@layout.complement().without(members).complement())
-}
+// The member that was asked for exists, but is too large or too small for an Int.
+pub data BeyondInt { member: i128 }
 
-// The set without these numbers, which needn't be members.
-pub fn RepeatingSet.excluding(self, numbers: [Int]) -> RepeatingSet {
-  claim every n: Integer {
-    result.holds(n.value) == (@holds(n.value) and every number in numbers { number != n.value })
-  }
-
-  RepeatingSet.new(@layout.without(numbers))
-}
-
-// A set prints as its pieces, as in {5; 1 mod 3 in 10..}. A longer text than 10,000 characters is
-// cut, and ends with "…".
-RepeatingSet is Shown {
+BeyondInt is Shown {
   fn text(self) -> Text {
-    claim result.size <= 10_000
+    size = if @member < 0 { "small" } else { "large" }
+    "the member is {@member}, which is too {size} for an Int"
+  }
+}
 
-    describe(@layout)
+// The result, or some part of it, has this shortest period.
+pub data PeriodTooLong { period: i128, limit: Period }
+
+PeriodTooLong is Shown {
+  fn text(self) -> Text {
+    "the result needs a period of {@period}, but `limit` is {@limit}"
+  }
+}
+
+// When an intersection may be refused. A union has the periods and the changes of the intersection
+// of the complements. Either no distance within the limit is a period of the result, or the
+// stretches that have no such period have too many runs, each of which changes membership twice.
+spec fn PeriodTooLong.is_justified(self, left: Layout, right: Layout, limit: Period) -> Bool {
+  @limit == limit
+    and @period > limit
+    and ((every distance in 1..=limit { not repeat_together(left, right, distance) })
+      or any span: Span {
+        changes_over_limit(left, right, limit, span.start, span.end) > 2 * min(limit, 1_000_000)
+      })
+}
+
+// Whether these are finitely many numbers, and no more than the limit or a million.
+pub spec fn is_small(holds: pure fn(Int) -> Bool, limit: Int) -> Bool {
+  (any bound: Integer {
+    every n: Integer { not (is_beyond(n.value, bound.value) and holds(n.value)) }
+  })
+    and every first: Integer {
+      every end: Integer {
+        range_list(first.value, end.value).count(holds) <= min(limit, 1_000_000)
+      }
+    }
+}
+
+// A picked or subdivided set would need an end or an exception more than 10^30 from 0.
+pub data TooFar {}
+
+TooFar is Shown {
+  fn text(self) -> Text {
+    "the result needs an end or an exception more than 10^30 from 0"
+  }
+}
+
+// Whether these numbers need no such end or exception, since they simply repeat from there outward.
+pub spec fn is_within_reach(holds: pure fn(Int) -> Bool) -> Bool {
+  any distance: Integer {
+    distance.value > 0 and repeats_out_of_reach(holds, distance.value)
+  }
+}
+
+pub spec fn repeats_out_of_reach(holds: pure fn(Int) -> Bool, distance: Int) -> Bool {
+  reach = 1_000_000_000_000_000_000_000_000_000_000
+  every n: Integer {
+    (n.value <= reach or holds(n.value + distance) == holds(n.value))
+      and (n.value >= -reach or holds(n.value - distance) == holds(n.value))
+  }
+}
+
+// A picked set's size would be more than this.
+pub data TooLarge { most: i128 }
+
+TooLarge is Shown {
+  fn text(self) -> Text {
+    "the result is too large to hold, since `limit` allows a size of {@most}"
   }
 }
