@@ -34,6 +34,7 @@ part inner/proofs/sets
 part inner/proofs/subdividing
 part inner/proofs/subdivision_refusals
 
+import ./inner/common_members { sparse_ranks }
 import ./inner/echoes { Echoes }
 import ./inner/intersection { Intersection }
 import ./inner/multiples {
@@ -45,7 +46,6 @@ import ./inner/pattern {
   period_has_members, periods_are_multiples, rank_grows, rank_of_laps, rank_steps,
   ranks_are_ordered, repeats_itself, same_members_are_equal,
 }
-import ./inner/ranking { sparse_ranks }
 import ./inner/remainders { lcm }
 import ./inner/search { Search }
 import ./inner/selection { Patch, Selection, end_of, picks_grow, picks_recur, picks_step }

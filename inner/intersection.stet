@@ -2,14 +2,14 @@
 // caller can choose whether to build it.
 //
 // An Overlap does that for any pair, in time for the runs of both. If one pattern has far fewer,
-// it's quicker to rank the other's members that are in it (ranking.stet). The intersection is then
-// a selection by those ranks, and gets its period as a pick does (selection_period.stet).
+// it's quicker to rank the other's members that are in it (common_members.stet). The intersection
+// is then a selection by those ranks, and gets its period as a pick does (selection_period.stet).
 
+import ./common_members { are_ranks_in, sparse_ranks }
 import ./echoes { Echoes }
 import ./multiples { Integer }
 import ./overlap { Overlap }
 import ./pattern { Pattern, Period, needs_period }
-import ./ranking { are_ranks_in, sparse_ranks }
 import ./selection { Selection }
 import ./selection_period { period_of_ranks }
 

@@ -1,4 +1,4 @@
-// Numbers a set's members in order. A position is the difference between two of these ranks.
+// Numbers a whole set's members in order. A position is the difference between two of these ranks.
 
 part of repeating
 

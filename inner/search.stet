@@ -42,27 +42,27 @@ fn bands_of(pattern: Pattern, other: Pattern, ahead: Span) -> List<Band> {
   claim are_bands(result, pattern, other, ahead.end)
 
   all_runs = pattern.runs()
-  var sizes = all_runs.map(size_of).sorted(), bands = List<Band>()
-  sizes.dedup()
-  for done, size in sizes {
+  var classes = all_runs.map(width_class).sorted(), bands = List<Band>()
+  classes.dedup()
+  for done, class in classes {
     invariant every band in bands { band.foresees(other, ahead.end) }
     invariant every n: Integer {
       every run in all_runs {
-        if sizes[..done].has(size_of(run)) and run.repeats_at(n.value, pattern.period) {
+        if classes[..done].has(width_class(run)) and run.repeats_at(n.value, pattern.period) {
           any band in bands { band.runs.holds(n.value) }
         }
       }
     }
 
-    runs = Pattern.repeating(all_runs.filter(run => size_of(run) == size), pattern.period)
+    runs = Pattern.repeating(all_runs.filter(run => width_class(run) == class), pattern.period)
     bands.push(Band { forecast: Forecast.new(runs, other, ahead), runs })
   }
 
   bands
 }
 
-// Runs of one size are less than 8 times as wide as each other.
-fn size_of(run: Span) -> Int { Int(run.length()).bit_width() / 3 }
+// Runs of one class are less than 8 times as wide as each other.
+fn width_class(run: Span) -> Int { Int(run.length()).bit_width() / 3 }
 
 // Returns a number before which the band doesn't meet the other pattern, from `from` on.
 fn Band.skip_from(edit self, from: i128, other: ProofOnly<Pattern>) -> i128 {

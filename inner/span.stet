@@ -2,7 +2,7 @@ import ./multiples { modulo }
 
 // The integers from start up to end, without end itself. It's empty unless start < end.
 //
-// Positions are i128s, since shifting a set can move its ends beyond the range of an Int. It would
+// These are i128s, since shifting a set can move its ends beyond the range of an Int. It would
 // take 2^63 shifts to get near the end of an i128.
 pub data Span { start: i128, end: i128 }
 

@@ -15,7 +15,7 @@ fn main() {
 }
 
 // The narrow runs fall between the polls, apart from any stray ones. The wide runs have several
-// sizes, and taking each by itself says what's right.
+// widths, and taking each by itself says what's right.
 fn try_drawn_line(seed: u64) {
   var rng = random.new(seed)
   width = [1, 1, 2, 10][rng.below(4)]

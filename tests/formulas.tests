@@ -73,25 +73,25 @@ pub fn small_formula(edit rng: random.Rng, depth: Int) -> Formula {
 }
 
 fn small_leaf(edit rng: random.Rng) -> Formula {
-  start = small_position(edit rng)
+  start = small_number(edit rng)
   period = small_periods[rng.below(small_periods.size)]
   step = if rng.below(2) == 0 { period } else { -period }
   match rng.below(7) {
     0 | 1 => :progression(start, step, none)
-    2 | 3 => :progression(start, step, small_position(edit rng))
+    2 | 3 => :progression(start, step, small_number(edit rng))
     4 | 5 => :cycle(start, rng.below(period + 1), period)
     else => :listed(small_list(edit rng))
   }
 }
 
 // Half of these are close together, so that ends and exceptions often touch.
-fn small_position(edit rng: random.Rng) -> Int {
+fn small_number(edit rng: random.Rng) -> Int {
   if rng.below(2) == 0 { rng.below(11) - 5 } else { rng.below(401) - 200 }
 }
 
 fn small_list(edit rng: random.Rng) -> List<Int> {
   var members = List<Int>()
-  for _ in 0..rng.below(6) { members.push(small_position(edit rng)) }
+  for _ in 0..rng.below(6) { members.push(small_number(edit rng)) }
   members
 }
 

@@ -5,7 +5,7 @@ import random
 import repeating { RepeatingSet }
 import ./examples { trillion }
 import ./formulas { Formula }
-import ./large_formulas { large_formula, magnitude, position }
+import ./large_formulas { large_formula, large_number, magnitude }
 
 // Checks both sides of the next member and of the next gap.
 fn expect_same_after(set: RepeatingSet, formula: Formula, n: Int) {
@@ -29,7 +29,7 @@ test "positions in large sets agree with counts and with each other" (seed: u64)
   for _ in 0..50 {
     formula = large_formula(edit rng, magnitude(edit rng, 58))
     set = formula.build(limit: Int.max_value())
-    (origin, wanted) = (position(edit rng), position(edit rng))
+    (origin, wanted) = (large_number(edit rng), large_number(edit rng))
     found = set.member_at(origin, wanted) catch beyond {
       expect formula.has(beyond.member) and Int.of(beyond.member) is none
       continue
@@ -74,13 +74,13 @@ fn expect_combined(edit rng: random.Rng, left: Formula, right: Formula) {
   expect both.is_subset_of(a) and both.is_subset_of(b)
   expect (both == a) == a.is_subset_of(b)
   for _ in 0..5 {
-    n = position(edit rng)
+    n = large_number(edit rng)
     expect_same_after(a, left, n)
     expect_same_after(both, :intersection(left, right), n)
   }
 
   only_a = a.difference(b, limit) catch _ { return }
-  (first, last) = (position(edit rng), position(edit rng))
+  (first, last) = (large_number(edit rng), large_number(edit rng))
   expect both.count(first, last) + only_a.count(first, last) == a.count(first, last)
   expect only_a.is_disjoint_from(b)
 }

@@ -6,7 +6,7 @@ import ./formulas { Formula }
 // A number of any magnitude up to 2^bits.
 pub fn magnitude(edit rng: random.Rng, bits: Int) -> Int { 1 + rng.below(1 << rng.below(bits + 1)) }
 
-pub fn position(edit rng: random.Rng) -> Int {
+pub fn large_number(edit rng: random.Rng) -> Int {
   match rng.below(8) {
     0 => Int.min_value() + rng.below(3)
     1 => Int.max_value() - rng.below(3)
@@ -24,17 +24,17 @@ fn large_leaf(edit rng: random.Rng, factor: Int) -> Formula {
     else => factor * (1 + rng.below(6))
   }
 
-  start = position(edit rng)
+  start = large_number(edit rng)
   step = if rng.below(2) == 0 { period } else { -period }
   match rng.below(5) {
     0 => :progression(start, step, none)
-    1 => :progression(start, step, position(edit rng))
+    1 => :progression(start, step, large_number(edit rng))
     2 => :cycle(start, rng.below(period), period)
     3 => :intersection(
       :cycle(start, rng.below(period), period),
-      :progression(start, 1, position(edit rng)),
+      :progression(start, 1, large_number(edit rng)),
     )
-    else => :listed([start, position(edit rng)])
+    else => :listed([start, large_number(edit rng)])
   }
 }
 
@@ -42,8 +42,8 @@ pub fn large_formula(edit rng: random.Rng, factor: Int) -> Formula {
   leaf = large_leaf(edit rng, factor)
   match rng.below(5) {
     0 => :complement(leaf)
-    1 => :shifted(leaf, position(edit rng))
-    2 => :excluding(leaf, [position(edit rng)])
+    1 => :shifted(leaf, large_number(edit rng))
+    2 => :excluding(leaf, [large_number(edit rng)])
     else => leaf
   }
 }

@@ -4,7 +4,7 @@
 import random
 import repeating { PeriodTooLong, RepeatingSet, TooFar, TooLarge }
 import ./formulas { Formula, reach, small_formula }
-import ./large_formulas { large_formula, magnitude, position }
+import ./large_formulas { large_formula, large_number, magnitude }
 
 // Says which numbers are picked, from -width to width.
 fn plain_picks(set: Formula, origin: Int, positions: Formula, width: Int) -> List<Bool> {
@@ -83,7 +83,7 @@ test "picks from large sets agree with positions and counts, however often repea
 
 // It's none if the pick is refused.
 fn checked_pick(edit rng: random.Rng, set: RepeatingSet, positions: RepeatingSet) -> RepeatingSet? {
-  (origin, limit) = (position(edit rng), 500)
+  (origin, limit) = (large_number(edit rng), 500)
   picked = set.picked(origin, positions, limit) catch refusal {
     match refusal {
       PeriodTooLong(long) => expect long.period > limit
@@ -96,7 +96,7 @@ fn checked_pick(edit rng: random.Rng, set: RepeatingSet, positions: RepeatingSet
 
   expect picked.period() <= limit and picked.is_subset_of(set)
   for _ in 0..5 {
-    start = position(edit rng)
+    start = large_number(edit rng)
     for side in [set, picked, picked.complement()] {
       n = (side.next_after(start) catch _ { none }) else continue
       found = set.position_of(origin, n) else continue
@@ -109,7 +109,7 @@ fn checked_pick(edit rng: random.Rng, set: RepeatingSet, positions: RepeatingSet
   }
 
   others = set.picked(origin, positions.complement(), limit) catch _ { return picked }
-  (first, last) = (position(edit rng), position(edit rng))
+  (first, last) = (large_number(edit rng), large_number(edit rng))
   expect picked.is_disjoint_from(others)
   expect picked.count(first, last) + others.count(first, last) == set.count(first, last)
   picked

@@ -3,7 +3,7 @@
 import random
 import repeating { BeyondInt, PeriodTooLong, RepeatingSet, TooFar }
 import ./formulas { reach, small_formula, window }
-import ./large_formulas { large_formula, magnitude, position }
+import ./large_formulas { large_formula, large_number, magnitude }
 
 test "subdivided sets, their periods and their refusals agree with the model" (seed: u64) {
   var rng = random.new(seed)
@@ -76,7 +76,7 @@ fn checked_subdivision(edit rng: random.Rng, set: RepeatingSet) -> RepeatingSet?
   expect fine.is_empty() == set.is_empty() and fine.is_finite() == set.is_finite()
   expect fine.period() == if set.period() == 1 { 1 } else { set.period() * factor }
   for _ in 0..5 {
-    n = position(edit rng)
+    n = large_number(edit rng)
     coarse = n.floor_div(factor)
     expect fine.has(n) == set.has(coarse)
 
@@ -99,7 +99,7 @@ fn next_of_any_size(set: RepeatingSet, n: Int) -> i128? {
 
 // The other calls give consistent answers or refuse, and don't panic.
 fn expect_usable(edit rng: random.Rng, set: RepeatingSet, other: RepeatingSet) {
-  (first, last) = (position(edit rng), position(edit rng))
+  (first, last) = (large_number(edit rng), large_number(edit rng))
   expect not set.excluding([first]).has(first) and set.including([first]).has(first)
   expect set.shifted(max(first, -Int.max_value())).shifted(-max(first, -Int.max_value())) == set
   if (set.member_at(first, last) catch _ { none }) is some(member) {

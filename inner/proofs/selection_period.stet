@@ -78,22 +78,22 @@ proof fn laps_add_up(selection: Selection, lap: Int, n: Int, laps: Int) {
 proof fn choice_comes_round(
   picks: Selection,
   candidates: Selection,
-  choice: Pattern,
+  picked: Pattern,
   lap: Int,
   laps: Int,
 ) {
   require picks.members == candidates.members,
-    is_choice(picks.positions, candidates.positions, choice)
+    is_choice(picks.positions, candidates.positions, picked)
   require (picks.offset - candidates.offset) % candidates.positions.period == 0
   require candidates.has_period(lap), laps >= 0
-  require laps * (candidates.rank(lap) - candidates.rank(0)) % choice.period == 0
+  require laps * (candidates.rank(lap) - candidates.rank(0)) % picked.period == 0
   claim picks.has_period(laps * lap)
 
   shift = picks.offset - candidates.offset
   prove every n: Integer {
     picks.holds(n.value)
       == (candidates.holds(n.value)
-        and choice.holds(candidates.rank(n.value) + candidates.positions.rank(shift)))
+        and picked.holds(candidates.rank(n.value) + candidates.positions.rank(shift)))
   } by {
     rank_of_multiple(candidates.positions, candidates.position(n.value), shift)
   }
@@ -103,20 +103,21 @@ proof fn choice_comes_round(
     later = Integer { value: n.value + laps * lap }
     prove picks.holds(later.value)
       == (candidates.holds(later.value)
-        and choice.holds(candidates.rank(later.value) + candidates.positions.rank(shift)))
+        and picked.holds(candidates.rank(later.value) + candidates.positions.rank(shift)))
     picks_repeat(candidates, lap, n.value, laps)
     laps_add_up(candidates, lap, n.value, laps)
     rank_of_multiple(
-      choice,
+      picked,
       candidates.rank(n.value) + candidates.positions.rank(shift),
       laps * (candidates.rank(lap) - candidates.rank(0)),
     )
   }
 }
 
-// Whether the part has just those members of the whole whose ranks are in the choice.
-spec fn is_choice(part: Pattern, whole: Pattern, choice: Pattern) -> Bool {
+// Whether the positions are just those of the candidates whose ranks are picked.
+spec fn is_choice(positions: Pattern, candidates: Pattern, picked: Pattern) -> Bool {
   every n: Integer {
-    part.holds(n.value) == (whole.holds(n.value) and choice.holds(whole.rank(n.value)))
+    positions.holds(n.value)
+      == (candidates.holds(n.value) and picked.holds(candidates.rank(n.value)))
   }
 }

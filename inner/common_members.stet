@@ -3,7 +3,7 @@
 // That makes an intersection into a selection. It takes time for just one of the patterns' runs,
 // where an Overlap takes it for both, so a dense pattern can meet thousands of sparse ones.
 
-part proofs/ranking
+part proofs/common_members
 
 import ./multiples { Integer, modulo, quotient, remainder_is }
 import ./overlap { repeat_is_member }

@@ -1,6 +1,6 @@
 // Lemmas for the proof that a pattern's runs become the right ranks.
 
-part of ranking
+part of common_members
 
 pub proof fn rank_of_multiple(pattern: Pattern, n: Int, distance: Int) {
   require distance % pattern.period == 0
@@ -11,23 +11,22 @@ pub proof fn rank_of_multiple(pattern: Pattern, n: Int, distance: Int) {
   rank_of_laps(pattern, 0, distance / pattern.period)
 }
 
-// A member of the whole is in a repeat of the run exactly when its rank is in one of the run's
-// ranks.
-proof fn ranks_repeat_alike(whole: Pattern, run: Span, ranks: Span, period: Int, n: Int) {
-  require period > 0, period % whole.period == 0, whole.rank(period) > 0, whole.holds(n)
-  require ranks.start == whole.rank(run.start), ranks.end == whole.rank(run.end)
-  claim run.repeats_at(n, period) == ranks.repeats_at(whole.rank(n), whole.rank(period))
+// A member is in a repeat of the run exactly when its rank is in a repeat of the run's ranks.
+proof fn ranks_repeat_alike(members: Pattern, run: Span, ranks: Span, period: Int, n: Int) {
+  require period > 0, period % members.period == 0, members.rank(period) > 0, members.holds(n)
+  require ranks.start == members.rank(run.start), ranks.end == members.rank(run.end)
+  claim run.repeats_at(n, period) == ranks.repeats_at(members.rank(n), members.rank(period))
 
   (laps, place) = (quotient(n - run.start, period), run.place_of(n, period))
-  rank_of_periods(whole, place, period, laps)
-  rank_of_multiple(whole, run.start, period)
+  rank_of_periods(members, place, period, laps)
+  rank_of_multiple(members, run.start, period)
   remainder_is(
-    whole.rank(n) - ranks.start,
-    whole.rank(period),
+    members.rank(n) - ranks.start,
+    members.rank(period),
     laps,
-    whole.rank(place) - ranks.start,
+    members.rank(place) - ranks.start,
   )
-  ranks_are_ordered(whole, run.end, place)
+  ranks_are_ordered(members, run.end, place)
 }
 
 proof fn rank_of_periods(pattern: Pattern, n: Int, period: Int, laps: Int) {
