@@ -43,8 +43,8 @@ import ./inner/multiples {
 import ./inner/overlap { Overlap }
 import ./inner/pattern {
   Pattern, constant_has_period_one, have_joint_period, has_a_member, needs_period,
-  period_has_members, periods_are_multiples, rank_grows, rank_of_laps, rank_steps,
-  ranks_are_ordered, repeats_itself, same_members_are_equal,
+  period_has_members, periods_are_multiples, rank_grows, rank_steps, ranks_are_ordered,
+  ranks_repeat, repeats_itself, same_members_are_equal,
 }
 import ./inner/remainders { lcm }
 import ./inner/search { Search }

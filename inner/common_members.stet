@@ -5,9 +5,12 @@
 
 part proofs/common_members
 
-import ./multiples { Integer, modulo, quotient, remainder_is }
-import ./overlap { repeat_is_member }
-import ./pattern { Pattern, Period, rank_of_laps, ranks_are_ordered }
+import ./multiples {
+  Integer, modulo, multiple_of_multiple, product_is_multiple, quotient, remainder_is,
+}
+import ./pattern {
+  Pattern, Period, ranks_are_ordered, ranks_repeat, repeat_is_member, repeats_itself,
+}
 import ./remainders { lcm }
 import ./span { Span }
 
@@ -91,7 +94,7 @@ fn runs_in_period(pattern: Pattern, period: Period) -> List<Span> {
     moved = own_runs.map(run => Span { start: run.start + distance, end: run.end + distance })
     prove every at in 0..moved.size { pattern.fills(moved[at]) } by {
       prove every n in moved[at].start..moved[at].end { pattern.holds(n) } by {
-        rank_of_laps(pattern, n - distance, lap)
+        repeats_itself(pattern, n, n - distance)
       }
     }
 

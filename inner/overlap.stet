@@ -13,7 +13,8 @@ import ./multiples {
   same_remainder, sum_is_multiple,
 }
 import ./pattern {
-  Pattern, Period, has_a_member, have_joint_period, periods_are_multiples, repeats_itself,
+  Pattern, Period, has_a_member, have_joint_period, periods_are_multiples, repeat_is_member,
+  repeats_itself,
 }
 import ./remainders {
   Moduli, agree_by_gcd, are_sorted_remainders, is_listed, lcm, multiple_of_both, places_in,

@@ -516,7 +516,8 @@ pub fn Pattern.member_with_rank(self, rank: i128) -> i128 {
   }
 
   remainder = if low == 0 { wanted } else { @edges[low - 1] + (wanted - @rank_of_edge(low - 1)) }
-  proof rank_of_laps(self, remainder, laps)
+  proof ranks_repeat(self, remainder, @period, laps)
+  proof repeats_itself(self, laps * @period + remainder, remainder)
   proof rank_is_between_edges(self, low, wanted)
   laps * @period + remainder
 }
@@ -576,7 +577,8 @@ pub fn Pattern.first_difference(self, other: Pattern, span: Span, distance: Int 
   if difference < span.end { difference } else { none }
 }
 
-// Numbers that are whole periods apart are both members or both not.
+// Numbers that are whole periods apart are both members or both not. For their ranks, use
+// `ranks_repeat`.
 pub proof fn repeats_itself(pattern: Pattern, a: Int, b: Int) {
   require (a - b) % pattern.period == 0
   claim pattern.holds(a) == pattern.holds(b)

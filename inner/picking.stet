@@ -42,11 +42,8 @@ fn Pick.course(self, started: Int, pattern: Size) -> Course {
     }
   } by {
     follows_piece(@set.layout, started, n.value)
-    rank_of_laps(
-      wanted,
-      @set.layout.pattern_after(started).rank(n.value) + course.offset,
-      quotient(offset, wanted.period),
-    )
+    rank = @set.layout.pattern_after(started).rank(n.value)
+    repeats_itself(wanted, rank + offset, rank + course.offset)
   }
 
   course

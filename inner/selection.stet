@@ -8,7 +8,7 @@ part proofs/selection
 import ./multiples { Integer, modulo, quotient }
 import ./pattern {
   Pattern, Period, full_has_ranks, period_has_members, periods_are_multiples, rank_grows,
-  rank_is_steady, rank_of_laps, rank_steps, ranks_are_ordered, runs_have_members,
+  rank_is_steady, rank_steps, ranks_are_ordered, ranks_repeat, repeats_itself, runs_have_members,
 }
 import ./span { Span }
 
@@ -83,7 +83,7 @@ pub fn Selection.pattern(self, period: Period) -> Pattern {
     moved = @positions.shifted(Int((-@offset).floor_mod(@positions.period)))
     prove every n: Integer { moved.holds(n.value) == @holds(n.value) } by {
       full_has_ranks(@members, n.value)
-      rank_of_laps(@positions, n.value + @offset, quotient(-@offset, @positions.period))
+      repeats_itself(@positions, n.value + @offset, n.value - modulo(-@offset, @positions.period))
     }
 
     proof periods_are_multiples(moved, period)
@@ -211,7 +211,7 @@ fn Selection.widened(self, run: Span, end: i128, limit: Period) -> Patch {
     prove every n in run.start..run.start + length {
       @holds(n) == @positions.holds(n - distance)
     } by {
-      rank_of_laps(@positions, @position(n), quotient(run.start - position, @positions.period))
+      repeats_itself(@positions, @position(n), n - distance)
     }
 
     proof runs_have_members(@positions, position, position + length)

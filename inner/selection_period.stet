@@ -12,11 +12,11 @@
 
 part proofs/selection_period
 
-import ./common_members { rank_of_multiple, ranks_in }
+import ./common_members { ranks_in }
 import ./echoes { Echoes, are_echoes_of, echo_keeps_ranks, is_echo }
 import ./multiples { Integer, modulo, quotient, remainder_is }
 import ./overlap { remainders_by }
-import ./pattern { Pattern, Period, rank_grows, rank_of_laps, ranks_are_ordered, repeats_itself }
+import ./pattern { Pattern, Period, rank_grows, ranks_are_ordered, ranks_repeat, repeats_itself }
 import ./remainders { Moduli }
 import ./selection { Selection, picks_repeat, picks_step }
 import ./span { Span }

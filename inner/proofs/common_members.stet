@@ -2,15 +2,6 @@
 
 part of common_members
 
-pub proof fn rank_of_multiple(pattern: Pattern, n: Int, distance: Int) {
-  require distance % pattern.period == 0
-  claim pattern.rank(n + distance) == pattern.rank(n) + pattern.rank(distance)
-  claim pattern.holds(n + distance) == pattern.holds(n)
-
-  rank_of_laps(pattern, n, distance / pattern.period)
-  rank_of_laps(pattern, 0, distance / pattern.period)
-}
-
 // A member is in a repeat of the run exactly when its rank is in a repeat of the run's ranks.
 proof fn ranks_repeat_alike(members: Pattern, run: Span, ranks: Span, period: Int, n: Int) {
   require period > 0, period % members.period == 0, members.rank(period) > 0, members.holds(n)
@@ -18,8 +9,11 @@ proof fn ranks_repeat_alike(members: Pattern, run: Span, ranks: Span, period: In
   claim run.repeats_at(n, period) == ranks.repeats_at(members.rank(n), members.rank(period))
 
   (laps, place) = (quotient(n - run.start, period), run.place_of(n, period))
-  rank_of_periods(members, place, period, laps)
-  rank_of_multiple(members, run.start, period)
+  ranks_repeat(members, place, period, laps)
+  ranks_repeat(members, run.start, period, 1)
+  product_is_multiple(laps, period)
+  multiple_of_multiple(n - place, period, members.period)
+  repeats_itself(members, n, place)
   remainder_is(
     members.rank(n) - ranks.start,
     members.rank(period),
@@ -27,16 +21,6 @@ proof fn ranks_repeat_alike(members: Pattern, run: Span, ranks: Span, period: In
     members.rank(place) - ranks.start,
   )
   ranks_are_ordered(members, run.end, place)
-}
-
-proof fn rank_of_periods(pattern: Pattern, n: Int, period: Int, laps: Int) {
-  require period % pattern.period == 0
-  claim pattern.rank(n + laps * period) == pattern.rank(n) + laps * pattern.rank(period)
-  claim pattern.holds(n + laps * period) == pattern.holds(n)
-
-  times = period / pattern.period
-  rank_of_laps(pattern, n, laps * times)
-  rank_of_laps(pattern, 0, times)
 }
 
 // Which of the run's copies comes last before n, in a period that has this many of them.

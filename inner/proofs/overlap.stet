@@ -42,13 +42,6 @@ proof fn repeats_by_divisor(span: Span, n: Int, period: Int, divisor: Int) {
   place_is_congruent(span, n, period)
 }
 
-pub proof fn repeat_is_member(pattern: Pattern, span: Span, n: Int, period: Int) {
-  require pattern.fills(span), span.repeats_at(n, period), period % pattern.period == 0
-  claim pattern.holds(n)
-
-  repeats_itself(pattern, n, span.place_of(n, period))
-}
-
 // Moving a run's start and end up to the next samples passes over no sample.
 proof fn moving_keeps_samples(samples: Pattern, run: Span, moved: Span, n: Int, period: Int) {
   require period > 0, period % samples.period == 0, samples.holds(n)

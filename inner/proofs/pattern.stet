@@ -166,3 +166,10 @@ proof fn count_is_difference(pattern: Pattern, start: Int, end: Int) {
     total_steps(pattern, end - 1)
   }
 }
+
+pub proof fn repeat_is_member(pattern: Pattern, span: Span, n: Int, period: Int) {
+  require pattern.fills(span), span.repeats_at(n, period), period % pattern.period == 0
+  claim pattern.holds(n)
+
+  repeats_itself(pattern, n, span.place_of(n, period))
+}

@@ -41,8 +41,8 @@ proof fn blocks_have_no_shorter(pattern: Pattern, fine: Pattern, factor: Int) {
   prove pattern.holds(edge) != pattern.holds(edge - 1)
   block_follows(pattern, fine, factor, edge, 0)
   block_follows(pattern, fine, factor, edge - 1, factor - 1)
-  rank_of_laps(fine, edge * factor, 1)
-  rank_of_laps(fine, edge * factor - 1, 1)
+  repeats_itself(fine, edge * factor + fine.period, edge * factor)
+  repeats_itself(fine, edge * factor - 1 + fine.period, edge * factor - 1)
 
   // A period of part of a block would move that edge inside one.
   if modulo(fine.period, factor) > 0 {
@@ -54,7 +54,7 @@ proof fn blocks_have_no_shorter(pattern: Pattern, fine: Pattern, factor: Int) {
   prove every n: Integer { pattern.holds(n.value + blocks) == pattern.holds(n.value) } by {
     block_follows(pattern, fine, factor, n.value, 0)
     block_follows(pattern, fine, factor, n.value + blocks, 0)
-    rank_of_laps(fine, n.value * factor, 1)
+    repeats_itself(fine, n.value * factor + fine.period, n.value * factor)
   }
 
   periods_are_multiples(pattern, blocks)

@@ -58,22 +58,30 @@ proof fn rank_in_period(pattern: Pattern, remainder: Int) {
   if remainder == pattern.period { remainder_is(remainder, pattern.period, 1, 0) }
 }
 
-pub proof fn rank_of_laps(pattern: Pattern, n: Int, laps: Int) {
-  claim pattern.rank(n + laps * pattern.period)
-    == pattern.rank(n) + laps * pattern.rank(pattern.period)
-  claim pattern.holds(n + laps * pattern.period) == pattern.holds(n)
+// Each lap of any of a pattern's periods adds as much to a rank. For membership, which repeats too,
+// use `repeats_itself`.
+pub proof fn ranks_repeat(pattern: Pattern, n: Int, period: Int, laps: Int) {
+  require period % pattern.period == 0
+  claim pattern.rank(n + laps * period) == pattern.rank(n) + laps * pattern.rank(period)
   claim pattern.rank(0) == 0
 
-  period = pattern.period
-  rank_in_period(pattern, period)
-  remainder_is(n + laps * period, period, quotient(n, period) + laps, modulo(n, period))
+  (shortest, times) = (pattern.period, period / pattern.period)
+  rank_in_period(pattern, shortest)
+  remainder_is(period, shortest, times, 0)
+  remainder_is(
+    n + laps * period,
+    shortest,
+    quotient(n, shortest) + laps * times,
+    modulo(n, shortest),
+  )
 }
 
 pub proof fn period_has_members(pattern: Pattern) {
   claim pattern.is_empty() or 1 <= pattern.rank(pattern.period) <= pattern.period
 
   member = modulo(pattern.some_member(), pattern.period)
-  rank_of_laps(pattern, member, quotient(pattern.some_member(), pattern.period))
+  repeats_itself(pattern, member, pattern.some_member())
+  rank_in_period(pattern, 0)
   rank_grows(pattern, 0, member)
   rank_grows(pattern, member, pattern.period)
 }
@@ -115,7 +123,7 @@ pub proof fn runs_have_members(pattern: Pattern, start: Int, end: Int) {
   require start + pattern.period <= end
   claim pattern.run_count() <= pattern.rank(end) - pattern.rank(start)
 
-  rank_of_laps(pattern, start, 1)
+  ranks_repeat(pattern, start, pattern.period, 1)
   rank_grows(pattern, start + pattern.period, end)
   rank_in_period(pattern, pattern.period)
   if pattern.edges.size > 0 { pairs_enclose(pattern, pattern.edges.size / 2) }

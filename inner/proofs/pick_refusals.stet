@@ -114,7 +114,8 @@ proof fn side_has_laps(set: Layout, is_above: Bool, n: Int, laps: Int) {
   claim set.rank(far) == set.rank(n) + outward(laps, is_above) * side.rank(side.period)
   claim if is_in_piece(set.pieces, started, n) { set.holds(far) == set.holds(n) }
 
-  rank_of_laps(side, n, outward(laps, is_above))
+  ranks_repeat(side, n, side.period, outward(laps, is_above))
+  repeats_itself(side, far, n)
   rank_follows_piece(set, started, n, far)
   follows_throughout(set, started)
 }

@@ -88,7 +88,7 @@ pub proof fn picks_recur(selection: Selection, start: Int) {
   (members, positions) = (selection.members, selection.positions)
   period_has_members(members)
   period_has_members(positions)
-  rank_of_laps(members, start, positions.period)
-  rank_of_laps(positions, selection.position(start), members.rank(members.period))
+  ranks_repeat(members, start, members.period, positions.period)
+  ranks_repeat(positions, selection.position(start), positions.period, members.rank(members.period))
   gap_keeps_rank(selection, start, start + members.period * positions.period)
 }

@@ -28,8 +28,13 @@ proof fn candidates_repeat(candidates: Selection) {
   prove every n: Integer {
     candidates.holds(n.value + period) == candidates.holds(n.value)
   } by {
-    rank_of_laps(members, n.value, 1)
-    rank_of_multiple(candidates.positions, candidates.position(n.value), members.rank(period))
+    ranks_repeat(members, n.value, period, 1)
+    repeats_itself(members, n.value + period, n.value)
+    repeats_itself(
+      candidates.positions,
+      candidates.position(n.value + period),
+      candidates.position(n.value),
+    )
   }
 }
 
@@ -95,7 +100,8 @@ proof fn choice_comes_round(
       == (candidates.holds(n.value)
         and picked.holds(candidates.rank(n.value) + candidates.positions.rank(shift)))
   } by {
-    rank_of_multiple(candidates.positions, candidates.position(n.value), shift)
+    ranks_repeat(candidates.positions, candidates.position(n.value), shift, 1)
+    repeats_itself(candidates.positions, picks.position(n.value), candidates.position(n.value))
   }
 
   prove every n: Integer { picks.holds(n.value + laps * lap) == picks.holds(n.value) } by {
@@ -106,11 +112,8 @@ proof fn choice_comes_round(
         and picked.holds(candidates.rank(later.value) + candidates.positions.rank(shift)))
     picks_repeat(candidates, lap, n.value, laps)
     laps_add_up(candidates, lap, n.value, laps)
-    rank_of_multiple(
-      picked,
-      candidates.rank(n.value) + candidates.positions.rank(shift),
-      laps * (candidates.rank(lap) - candidates.rank(0)),
-    )
+    rank = candidates.rank(n.value) + candidates.positions.rank(shift)
+    repeats_itself(picked, rank + laps * (candidates.rank(lap) - candidates.rank(0)), rank)
   }
 }
 

@@ -155,7 +155,8 @@ proof fn far_block_repeats(set: Layout, factor: Int, is_above: Bool, n: Int, lap
     (Integer { value: quotient(n, factor) }, Integer { value: quotient(n, factor) + blocks })
   remainder_is(n + blocks * factor, factor, later.value, modulo(n, factor))
   block_is_before(n, factor, block_reach(factor, is_above))
-  rank_of_laps(set.side(is_above), block.value, outward(laps, is_above))
+  product_is_multiple(outward(laps, is_above), set.side(is_above).period)
+  repeats_itself(set.side(is_above), later.value, block.value)
 }
 
 proof fn near_blocks_are_within_reach(set: Layout, factor: Int, holds: pure fn(Int) -> Bool) {
