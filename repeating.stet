@@ -37,14 +37,12 @@ part inner/proofs/subdivision_refusals
 import ./inner/common_members { sparse_ranks }
 import ./inner/echoes { Echoes }
 import ./inner/intersection { Intersection }
-import ./inner/multiples {
-  block_is_before, modulo, multiple_of_multiple, product_is_multiple, quotient, remainder_is,
-}
+import ./inner/multiples { block_is_before, modulo, product_is_multiple, quotient, remainder_is }
 import ./inner/overlap { Overlap }
 import ./inner/pattern {
-  Pattern, constant_has_period_one, have_joint_period, has_a_member, needs_period,
-  period_has_members, periods_are_multiples, rank_grows, rank_steps, ranks_are_ordered,
-  ranks_repeat, repeats_itself, same_members_are_equal,
+  Pattern, constant_has_period_one, have_joint_period, needs_period, period_has_members,
+  periods_are_multiples, rank_grows, rank_steps, ranks_are_ordered, ranks_repeat, repeats_itself,
+  same_members_are_equal,
 }
 import ./inner/remainders { lcm }
 import ./inner/search { Search }

@@ -5,9 +5,7 @@
 
 part proofs/common_members
 
-import ./multiples {
-  Integer, modulo, multiple_of_multiple, product_is_multiple, quotient, remainder_is,
-}
+import ./multiples { Integer, modulo, quotient, remainder_is }
 import ./pattern {
   Pattern, Period, ranks_are_ordered, ranks_repeat, repeat_is_member, repeats_itself,
 }

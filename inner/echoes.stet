@@ -61,6 +61,5 @@ pub proof fn echo_keeps_ranks(pattern: Pattern, echo: Span, distance: Int, n: In
   if n > echo.start {
     echo_keeps_ranks(pattern, echo, distance, n - 1)
     rank_steps(pattern, n - 1)
-    rank_steps(pattern, n - 1 + distance)
   }
 }

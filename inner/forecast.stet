@@ -6,11 +6,11 @@
 
 part proofs/forecast
 
-import ./multiples { Integer, modulo, quotient, remainder_is, same_remainder }
+import ./multiples { Integer, modulo, quotient }
 import ./orbits { Orbits }
-import ./pattern { Pattern, Period, repeats_itself }
+import ./pattern { Pattern, Period }
 import ./remainders { steps_to_land }
-import ./span { Span, place_is_congruent, place_is_first }
+import ./span { Span }
 
 // About how many steps of a walk cost as much as one call of steps_to_land.
 const steps_per_jump = 8

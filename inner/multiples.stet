@@ -46,11 +46,6 @@ pub spec fn quotient(n: Int, divisor: Int) -> Int {
   if divisor > 0 { n.floor_div(divisor) } else { 0 }
 }
 
-pub proof fn sum_is_multiple(a: Int, b: Int, divisor: Int) {
-  require divisor > 0, a % divisor == 0, b % divisor == 0
-  claim (a + b) % divisor == 0 and (a - b) % divisor == 0
-}
-
 // A number is before a block exactly when its own block is.
 pub proof fn block_is_before(n: Int, factor: Int, block: Int) {
   require factor > 0

@@ -9,8 +9,7 @@
 part proofs/joint_period, proofs/overlap
 
 import ./multiples {
-  Integer, modulo, multiple_of_multiple, product_is_multiple, remainder_is, quotient,
-  same_remainder, sum_is_multiple,
+  Integer, modulo, multiple_of_multiple, product_is_multiple, quotient, same_remainder,
 }
 import ./pattern {
   Pattern, Period, has_a_member, have_joint_period, periods_are_multiples, repeat_is_member,

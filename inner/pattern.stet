@@ -607,7 +607,6 @@ pub proof fn same_members_are_equal(a: Pattern, b: Pattern) {
   passed_at_ends(a.edges, a.period)
   same_members_pass_alike(a, b, a.period - 1)
   prove every at in 0..a.edges.size { a.edges[at] == b.edges[at] } by {
-    passed_at_edge(a.edges, at)
     same_members_pass_alike(a, b, a.edges[at])
     same_members_pass_alike(a, b, a.edges[at] - 1)
     edge_is(b.edges, at, a.edges[at])
@@ -624,6 +623,4 @@ pub spec fn Pattern.some_member(self) -> Int {
 pub proof fn has_a_member(pattern: Pattern) {
   claim pattern.is_empty() or pattern.holds(pattern.some_member())
   claim not pattern.is_empty() or every n: Integer { not pattern.holds(n.value) }
-
-  if pattern.edges.size > 0 { passed_at_edge(pattern.edges, 0) }
 }

@@ -165,8 +165,6 @@ fn Pick.layout(self, limit: Period) -> Layout fails PeriodTooLong | TooFar | Too
 
   prove every n: Integer {
     if n.value >= cuts[cuts.size - 1] { @selects(highest, n.value) == @holds(n.value) }
-  } by {
-    side_has_one_course(self, cuts[cuts.size - 1], true, n.value)
   }
 
   proof side_makes_endless(self, @selection(lowest), cuts[0], false)
@@ -265,7 +263,6 @@ fn Draft.add_patches(
 
   @switch_at(span.start, no_members)
   for done, patch in patches {
-    invariant members.is_for(selection.members, @set.patterns) and @set.grew_from(old @set)
     invariant span.start <= end_of(patches, done, span)
     invariant every n: Integer {
       @set.holds(n.value)

@@ -7,8 +7,8 @@ part proofs/selection
 
 import ./multiples { Integer, modulo, quotient }
 import ./pattern {
-  Pattern, Period, full_has_ranks, period_has_members, periods_are_multiples, rank_grows,
-  rank_is_steady, rank_steps, ranks_are_ordered, ranks_repeat, repeats_itself, runs_have_members,
+  Pattern, Period, full_has_ranks, period_has_members, periods_are_multiples, rank_is_steady,
+  rank_steps, ranks_are_ordered, ranks_repeat, repeats_itself, runs_have_members,
 }
 import ./span { Span }
 
@@ -49,10 +49,7 @@ pub fn Selection.first_from(self, n: i128) -> i128? {
   proof ranks_are_ordered(@members, n, first)
 
   // The members on the way have the positions that were skipped.
-  prove every m in n..first { not @holds(m) } by {
-    rank_grows(@members, n, m)
-    rank_grows(@members, m, first)
-  }
+  prove every m in n..first { not @holds(m) }
 
   first
 }
@@ -175,7 +172,6 @@ pub fn Selection.patches(self, span: Span, limit: Period, most: i128) -> (List<P
     patch = @widened(run, span.end, limit)
     proof picks_grow(self, rest.start, run.start)
     proof picks_grow(self, run.start, patch.span.end)
-    proof picks_grow(self, patch.span.end, span.end)
     cost += @cost_of(patch)
     patches.push(patch)
     rest.start = patch.span.end

@@ -14,7 +14,7 @@ part proofs/selection_period
 
 import ./common_members { ranks_in }
 import ./echoes { Echoes, are_echoes_of, echo_keeps_ranks, is_echo }
-import ./multiples { Integer, modulo, quotient, remainder_is }
+import ./multiples { Integer, modulo, quotient }
 import ./overlap { remainders_by }
 import ./pattern { Pattern, Period, rank_grows, ranks_are_ordered, ranks_repeat, repeats_itself }
 import ./remainders { Moduli }
@@ -152,7 +152,6 @@ fn Choice.period(self, edit echoes: Echoes, remainder: i128) -> i128 {
     - @candidates.rank_of(candidates.position_of(0))
   moduli = Moduli.new(Int(per_lap), @picked.period)
   period = i128(moduli.orbit_size()) * lap
-  prove moduli.lcm() % @picked.period == 0
   prove every other: i128 {
     if modulo(other, @candidates.period) == remainder {
       Selection { members, positions: @positions, offset: other }.has_period(period)
@@ -250,7 +249,6 @@ fn end_of_repeat(selection: Selection, echo: Span, distance: Period) -> i128 {
   end = positions.first_difference(positions, covered, Int(theirs - ours)) else covered.end
   last = members.member_with_rank(end - 1 - selection.offset)
   proof ranks_are_ordered(members, echo.start, last)
-  proof ranks_are_ordered(members, echo.end, last)
   prove every n in echo.start..=last { selection.holds(n + distance) == selection.holds(n) } by {
     echo_keeps_ranks(members, echo, distance, n)
   }

@@ -26,8 +26,3 @@ pub proof fn place_is_congruent(span: Span, n: Int, period: Int) {
   require period > 0
   claim (n - span.place_of(n, period)) % period == 0
 }
-
-pub proof fn place_is_first(span: Span, n: Int, other: Int, period: Int) {
-  require period > 0, (n - other) % period == 0, other >= span.start
-  claim span.place_of(n, period) <= other
-}

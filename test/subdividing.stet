@@ -1,6 +1,6 @@
 // Subdivides sets at full size. It prints how long each part took.
 
-import repeating { PeriodTooLong, RepeatingSet, congruent, cycle, progression }
+import repeating { PeriodTooLong, RepeatingSet, cycle, progression }
 import ./fixtures { dense_set, far, long_calendar, million_holes }
 import ./timing { Timer }
 

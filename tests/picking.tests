@@ -1,8 +1,7 @@
 // Examples of picking members by their positions.
 
 import repeating {
-  BeyondInt, PeriodTooLong, RepeatingSet, TooFar, between, congruent, cycle, empty, integers, of,
-  progression,
+  BeyondInt, PeriodTooLong, TooFar, between, congruent, cycle, empty, integers, of, progression,
 }
 import ./examples { calendar, members, quintillion, trillion, weekdays }
 

@@ -1,6 +1,6 @@
 // Examples of counting along a set.
 
-import repeating { BeyondInt, RepeatingSet, congruent, cycle, empty, integers, of }
+import repeating { BeyondInt, congruent, empty, integers, of }
 import ./examples { calendar, quintillion }
 
 test "a member's position is counted from the origin, which needn't be a member" {

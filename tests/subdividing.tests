@@ -1,8 +1,7 @@
 // Examples of giving a set in a finer unit.
 
 import repeating {
-  BeyondInt, PeriodTooLong, RepeatingSet, TooFar, between, congruent, cycle, empty, integers, of,
-  progression,
+  BeyondInt, PeriodTooLong, TooFar, between, congruent, cycle, empty, integers, of, progression,
 }
 import ./examples { calendar, quintillion, trillion, weekdays }
 

@@ -1,7 +1,7 @@
 // Compares subdividing with a division of each number by the factor.
 
 import random
-import repeating { BeyondInt, PeriodTooLong, RepeatingSet, TooFar }
+import repeating { PeriodTooLong, RepeatingSet, TooFar }
 import ./formulas { reach, small_formula, window }
 import ./large_formulas { large_formula, large_number, magnitude }
 

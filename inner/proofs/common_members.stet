@@ -11,8 +11,6 @@ proof fn ranks_repeat_alike(members: Pattern, run: Span, ranks: Span, period: In
   (laps, place) = (quotient(n - run.start, period), run.place_of(n, period))
   ranks_repeat(members, place, period, laps)
   ranks_repeat(members, run.start, period, 1)
-  product_is_multiple(laps, period)
-  multiple_of_multiple(n - place, period, members.period)
   repeats_itself(members, n, place)
   remainder_is(
     members.rank(n) - ranks.start,

@@ -38,10 +38,8 @@ proof fn twin_is_far(n: Int, a: Pattern, b: Pattern, bound: Int, is_above: Bool,
     and b.holds(twin + distance) == b.holds(n + distance)
 
   laps = (max(n, -n) + max(bound, 0) + 1) * if is_above { 1 } else { -1 }
-  product_is_multiple(laps * b.period, a.period)
   product_is_multiple(laps * a.period, b.period)
   repeats_itself(a, twin + distance, n + distance)
-  repeats_itself(b, twin + distance, n + distance)
 }
 
 // What two sets' outermost patterns do at n, the sets themselves do beyond any bound.
@@ -114,7 +112,6 @@ proof fn side_is_endless(set: Layout, is_above: Bool) {
     any n: Integer { is_beyond(n.value, bound.value) and set.holds(n.value) }
   }
 
-  has_a_member(set.side(is_above))
   if not set.side(is_above).is_empty() {
     prove every bound: Integer {
       any n: Integer { is_beyond(n.value, bound.value) and set.holds(n.value) }

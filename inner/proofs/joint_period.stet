@@ -86,10 +86,6 @@ proof fn changes_at_samples(samples: Pattern, span: Span, n: Int, period: Int) {
   claim samples.holds(n) or span.repeats_at(n, period) == span.repeats_at(n - 1, period)
 
   repeats_itself(samples, n, span.place_of(n, period))
-  offset = modulo(n - span.start, period)
-  if offset > 0 {
-    remainder_is(n - 1 - span.start, period, quotient(n - span.start, period), offset - 1)
-  }
 }
 
 // The Chinese remainder theorem's number that's whole periods of `left` from a, and of the other

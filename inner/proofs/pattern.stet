@@ -142,7 +142,7 @@ proof fn total_steps(pattern: Pattern, n: Int) {
     == passed(pattern.edges, modulo(n, pattern.period)) % 2
 
   (period, remainder) = (pattern.period, modulo(n, pattern.period))
-  if remainder + 1 < period {} else {
+  if remainder + 1 == period {
     remainder_is(n + 1, period, quotient(n, period) + 1, 0)
     passed_is(pattern.edges, period, pattern.edges.size)
     passed_is(pattern.edges, -1, 0)

@@ -42,7 +42,6 @@ proof fn blocks_have_no_shorter(pattern: Pattern, fine: Pattern, factor: Int) {
   block_follows(pattern, fine, factor, edge, 0)
   block_follows(pattern, fine, factor, edge - 1, factor - 1)
   repeats_itself(fine, edge * factor + fine.period, edge * factor)
-  repeats_itself(fine, edge * factor - 1 + fine.period, edge * factor - 1)
 
   // A period of part of a block would move that edge inside one.
   if modulo(fine.period, factor) > 0 {

@@ -248,9 +248,4 @@ proof fn settling_is_within_reach(pick: Pick, holds: pure fn(Int) -> Bool) {
 proof fn sides_repeat_alike(pick: Pick, holds: pure fn(Int) -> Bool, distance: Int) {
   require every n: Integer { holds(n.value) == pick.holds(n.value) }
   claim (distance > 0 and repeats_out_of_reach(holds, distance)) == pick.settles_by(distance)
-
-  prove every n: Integer { holds(n.value + distance) == pick.holds(n.value + distance) } by {
-    m = Integer { value: n.value + distance }
-    prove holds(m.value) == pick.holds(m.value)
-  }
 }

@@ -60,7 +60,6 @@ proof fn repeating_follows_side(set: Layout, start: Int, distance: Int, is_above
   } by {
     laps = max(n.value, -n.value) + set.reach() + 1
     set_repeats_often(set, start, distance, is_above, n.value, laps * side.period)
-    product_is_multiple(outward(laps * distance, is_above), side.period)
     repeats_itself(side, n.value + outward(laps * side.period * distance, is_above), n.value)
     follows_side(set, n.value + outward(laps * side.period * distance, is_above))
   }

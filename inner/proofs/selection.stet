@@ -86,7 +86,6 @@ pub proof fn picks_recur(selection: Selection, start: Int) {
   }
 
   (members, positions) = (selection.members, selection.positions)
-  period_has_members(members)
   period_has_members(positions)
   ranks_repeat(members, start, members.period, positions.period)
   ranks_repeat(positions, selection.position(start), positions.period, members.rank(members.period))

@@ -30,11 +30,6 @@ proof fn candidates_repeat(candidates: Selection) {
   } by {
     ranks_repeat(members, n.value, period, 1)
     repeats_itself(members, n.value + period, n.value)
-    repeats_itself(
-      candidates.positions,
-      candidates.position(n.value + period),
-      candidates.position(n.value),
-    )
   }
 }
 

@@ -67,9 +67,6 @@ proof fn passed_at_ends(edges: [Int], period: Int) {
 proof fn passed_at_edge(edges: [Int], at: Int) {
   require is_rising(edges), 0 <= at < edges.size
   claim passed(edges, edges[at]) == at + 1 and passed(edges, edges[at] - 1) == at
-
-  passed_is(edges, edges[at], at + 1)
-  passed_is(edges, edges[at] - 1, at)
 }
 
 proof fn edge_is(edges: [Int], at: Int, edge: Int) {
@@ -86,7 +83,6 @@ proof fn passed_recurs(edges: [Int], period: Int, distance: Int, remainder: Int)
   decreases remainder + 1
 
   recurs_once(edges, period, distance, remainder)
-  remainder_is(remainder + distance, period, 0, remainder + distance)
   if remainder >= 0 {
     passed_recurs(edges, period, distance, remainder - 1)
     passed_steps(edges, remainder)
@@ -118,7 +114,6 @@ proof fn splits_edges(edges: [Int], period: Int, parts: Int) {
     stride = passed(edges, distance - 1)
     passed_recurs(edges, period, distance, -1)
     passed_in_parts(edges, period, distance, parts)
-    prove edges.size == 2 * (stride / 2 * parts)
     prove every at in stride..edges.size { edges[at] - edges[at - stride] == distance } by {
       passed_at_edge(edges, at)
       passed_recurs(edges, period, distance, edges[at] - distance)

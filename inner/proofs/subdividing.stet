@@ -42,7 +42,6 @@ proof fn sides_are_subdivided(set: Layout, factor: Factor, below: Period, above:
   (coarse, fine) = (Integer { value: lcm(a, b) }, Integer { value: lcm(below, above) })
   prove is_common_multiple(coarse.value, a, b) and is_common_multiple(fine.value, below, above)
   if a > 1 or b > 1 {
-    multiple_of_multiple(fine.value, if a > 1 { below } else { above }, factor)
     blocks = Integer { value: fine.value / factor }
     whole = Integer { value: coarse.value * factor }
     prove fine.value == blocks.value * factor

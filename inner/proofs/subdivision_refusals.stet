@@ -134,7 +134,6 @@ proof fn far_blocks_follow_side(
       set.holds(n.value + outward(distance, is_above)) == set.holds(n.value)
     }
   } by {
-    block_is_before(furthest_end, factor, -n.value)
     far_numbers_repeat_often(holds, distance, is_above, n.value * factor + offset, factor)
     block_is_alike(set, factor, holds, n.value, offset)
     block_is_alike(set, factor, holds, n.value + outward(distance, is_above), offset)
@@ -155,7 +154,6 @@ proof fn far_block_repeats(set: Layout, factor: Int, is_above: Bool, n: Int, lap
     (Integer { value: quotient(n, factor) }, Integer { value: quotient(n, factor) + blocks })
   remainder_is(n + blocks * factor, factor, later.value, modulo(n, factor))
   block_is_before(n, factor, block_reach(factor, is_above))
-  product_is_multiple(outward(laps, is_above), set.side(is_above).period)
   repeats_itself(set.side(is_above), later.value, block.value)
 }
 
