@@ -15,7 +15,7 @@ fn main() {
     try_bursts(doublings)
   }
 
-  // Each of these windows has to be compared edge by edge, as README.md says, so there are fewer.
+  // Each of these windows has to be compared edge by edge, which is slow, so there are fewer.
   try_near_copies([period / 3, period, period + period / 2], 9)
   try_drifting_windows()
 }
